@@ -1,0 +1,153 @@
+// One application, and what's known of each time that it was handed over.
+import ./receipt_file { Verdict }
+
+// How the watcher came to know of an attempt.
+pub table Origin | is_dated: Bool {
+  portal         | true   // It read the portal's batch in the outbox.
+  rebuilt        | true   // It wrote the batch itself.
+  receipt        | false  // A receipt named the application in a batch where it hadn't seen it.
+  recovered      | false  // It read the batch only afterward.
+}
+
+pub data Heard { verdict: Verdict, reason: Text, at: Moment }
+
+// One handing over of an application, in one batch.
+pub data Attempt {
+  batch: Text,
+  origin: Origin,
+  began: Moment,
+  // The application had been in a batch of this name before. A receipt can't say which of the two
+  // it means, so none is believed of this one.
+  is_repeat: Bool = false,
+  heard: List<Heard> = [],
+  // What a person found out. It overrules the receipts that came before it.
+  finding: Verdict? = none,
+}
+
+pub fn Attempt.has_heard(self, verdict: Verdict) -> Bool {
+  @heard.any(heard => heard.verdict == verdict)
+}
+
+// If receipts disagree, the one that's safest to believe wins, whichever came first.
+pub fn Attempt.outcome(self) -> Verdict? {
+  if @finding is some(finding) { return finding }
+  if @has_heard(:accepted) { return :accepted }
+  if @has_heard(:rejected) { return :rejected }
+  if @has_heard(:deferred) { return :deferred }
+  none
+}
+
+table overturns(news: Verdict, finding: Verdict) -> Bool {
+  :accepted | :rejected or :deferred => true
+  :rejected | :deferred              => true
+  _         | _                      => false
+}
+
+fn Attempt.hear(edit self, take heard: Heard) {
+  if @has_heard(heard.verdict) { return }
+  if @finding is some(finding) and overturns(heard.verdict, finding) { @finding = none }
+  @heard.push(heard)
+}
+
+// The attempts are oldest first. One whose age isn't known counts as older than the rest, so that
+// old news can't displace the newest attempt.
+pub type Application {
+  pub readonly attempts: List<Attempt>,
+  // The portal's latest line for it, or none if only receipts have named it.
+  pub readonly line: List<u8>?,
+}
+  claim @attempts.size > 0
+
+pub fn Application.new(take first: Attempt, take line: List<u8>?) -> Application {
+  Application { attempts: [first], line }
+}
+
+pub fn Application.newest(self) -> read Attempt { @attempts[@attempts.size - 1] }
+
+pub fn Application.was_in(self, batch: Str) -> Bool {
+  @attempts.any(attempt => attempt.batch == batch)
+}
+
+// Returns the position of the attempt that receipts for this batch are about.
+fn Application.find_attempt(self, batch: Str) -> Size? {
+  @attempts.find_where(attempt => attempt.batch == batch and not attempt.is_repeat)
+}
+
+pub fn Application.has_heard(self, batch: Str, verdict: Verdict) -> Bool {
+  @find_attempt(batch) is some(index) and @attempts[index].has_heard(verdict)
+}
+
+// Notes that the application is in a batch that has just been handed over.
+pub fn Application.send(edit self, batch: Str, origin: Origin, now: Moment) {
+  claim @may_have_been_accepted() and @newest().outcome() is none
+
+  @attempts.push(Attempt { batch, origin, began: now, is_repeat: @was_in(batch) })
+}
+
+// Notes that the application was in a batch that has now been read. A receipt may have told of that
+// attempt already, unless the batch is still waiting to be taken.
+pub fn Application.find_in_batch(
+  edit self,
+  batch: Str,
+  take line: List<u8>,
+  source: Source,
+  now: Moment,
+) {
+  if source is not :waiting_file
+      and @find_attempt(batch) is some(index)
+      and @attempts[index].origin is :receipt {
+    @attempts[index].origin = :recovered
+    if @line is none { @line = line }
+  } else if source is :imported_copy {
+    attempt = Attempt { batch, origin: :recovered, began: now, is_repeat: @was_in(batch) }
+    @attempts.insert(0, attempt)
+    if @line is none { @line = line }
+  } else {
+    @send(batch, :portal, now)
+    @line = line
+  }
+}
+
+// Where a batch's contents were read.
+pub table Source | origin: Origin {
+  waiting_file   | :portal
+  renamed_file   | :portal
+  imported_copy  | :recovered
+}
+
+// Notes a receipt's verdict on the attempt in this batch.
+pub fn Application.hear(edit self, batch: Str, take heard: Heard) {
+  // A repeated receipt changes nothing.
+  claim if (old self).has_heard(batch, old heard.verdict) { self == old self }
+
+  // A receipt for any other batch leaves the newest attempt as it was.
+  claim @newest().batch == (old self).newest().batch
+  claim if (old self).newest().batch != batch { @newest() == (old self).newest() }
+
+  // No receipt takes an acceptance back.
+  claim if (old self).newest().outcome() == :accepted { @newest().outcome() == :accepted }
+
+  // News of an acceptance counts however late it is, and whatever a person had found.
+  claim if old heard.verdict == :accepted and not (old self).has_heard(batch, :accepted) {
+    @may_have_been_accepted()
+  }
+
+  if @find_attempt(batch) is some(index) {
+    @attempts[index].hear(heard)
+  } else {
+    @attempts.insert(0, Attempt { batch, origin: :receipt, began: heard.at, heard: [heard] })
+  }
+}
+
+// Silence isn't a refusal, so this holds until every attempt is known to have been refused.
+pub fn Application.may_have_been_accepted(self) -> Bool {
+  claim result == not every attempt in @attempts { was_refused(attempt) }
+
+  @attempts.any(attempt => attempt.outcome() is none | some(:accepted))
+}
+
+// Either a person says that it was refused, or a receipt does and no receipt says otherwise.
+pub spec fn was_refused(attempt: Attempt) -> Bool {
+  if attempt.finding is some(finding) { return finding != :accepted }
+  attempt.heard.size > 0 and every heard in attempt.heard { heard.verdict != :accepted }
+}

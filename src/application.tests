@@ -1,0 +1,65 @@
+import ./receipt_file { Verdict }
+
+const start = Moment.epoch()
+
+fn sent_in(batch: Str) -> Application {
+  Application(Attempt { batch, origin: :portal, began: start }, copy "A,first".bytes)
+}
+
+fn Application.told(edit self, batch: Str, verdict: Verdict) {
+  @hear(batch, Heard { verdict, reason: "", at: start })
+}
+
+test "an attempt may have been accepted until a receipt refuses it" {
+  var application = sent_in("mon")
+  expect application.may_have_been_accepted()
+  application.told("mon", each(Verdict.deferred, Verdict.rejected))
+  expect not application.may_have_been_accepted()
+}
+
+test "the order of an attempt's receipts doesn't matter" (verdicts: List<Verdict>) {
+  var forward = sent_in("mon"), backward = sent_in("mon")
+  for verdict in verdicts { forward.told("mon", verdict) }
+  for verdict in reverse verdicts { backward.told("mon", verdict) }
+  expect forward.newest().outcome() == backward.newest().outcome()
+  expect (forward.newest().outcome() == :accepted) == verdicts.has(:accepted)
+}
+
+test "a late receipt leaves a newer attempt alone, even if its batch was never seen" {
+  var application = sent_in("mon")
+  application.told("mon", :deferred)
+  application.send("retry", :rebuilt, start)
+  outcome = each(Verdict.all)
+  application.told("retry", outcome)
+
+  late = each(Verdict.all)
+  application.told(each("mon", "unseen"), late)
+  expect application.newest().outcome() == outcome
+  expect application.may_have_been_accepted() == (outcome == :accepted or late == :accepted)
+}
+
+test "one refusal doesn't answer for two batches of the same name" {
+  var application = sent_in("daily")
+  application.find_in_batch("daily", copy "A,second".bytes, each(Source.all), start)
+  application.told("daily", :deferred)
+  application.told("daily", :deferred)
+  expect application.may_have_been_accepted()
+}
+
+test "a batch that's read after its receipt is the attempt that the receipt answered" {
+  var application = sent_in("mon")
+  application.told("mon", :deferred)
+  application.told("unseen", :deferred)
+  source = each(Source.all)
+  application.find_in_batch("unseen", copy "A,second".bytes, source, start)
+
+  // One that's still waiting can't be, so it's a new attempt.
+  expect application.may_have_been_accepted() == (source is :waiting_file)
+  expect application.attempts.size == if source is :waiting_file { 3 } else { 2 }
+}
+
+test "an imported copy doesn't displace the newest attempt or its line" {
+  var application = sent_in("tue")
+  application.find_in_batch("mon", copy "A,older".bytes, :imported_copy, start)
+  expect application.newest().batch == "tue" and application.line == "A,first".bytes
+}
