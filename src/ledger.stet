@@ -1,0 +1,134 @@
+// All that the watcher knows. It changes only by events, so replaying them restores it.
+import ./application { Application, Attempt, Heard, Source }
+import ./batch_file { Contents }
+import ./receipt_file { Answer }
+
+pub table Place | is_in_outbox: Bool {
+  unseen        | false  // It's known only from a receipt, a renamed file or a copy.
+  waiting       | true
+  unreadable    | true
+  gone          | false
+}
+
+pub data Batch {
+  place: Place = :unseen,
+  since: Moment,
+  // Tells the file that was read from another that takes its name.
+  stamp: Text? = none,
+  // One for each file that was read under this name.
+  digests: List<Text> = [],
+  // Applications may have been handed over under this name without being read.
+  has_gap: Bool = false,
+}
+
+pub type Status = waiting | unanswered | accepted | rejected | deferred
+
+pub data Reading { batch: Text, source: Source, stamp: Text?, contents: Contents }
+
+pub type Event =
+  | batch_read(Reading)
+  | batch_moved(batch: Text, place: Place)
+  | batch_missed(batch: Text)  // It left the outbox unread.
+  | answered(Answer)
+
+pub type Ledger {
+  pub readonly applications: Map<Text, Application> = Map(),
+  pub readonly batches: Map<Text, Batch> = Map(),
+}
+
+pub fn Ledger.new() -> Ledger { Ledger {} }
+
+pub fn Ledger.is_in_outbox(self, batch: Str) -> Bool {
+  @batches.get(batch) is some(known) and known.place.is_in_outbox
+}
+
+// The status isn't stored, so there's no second copy to disagree with the attempts.
+pub fn Ledger.status_of(self, application: Application) -> Status {
+  newest = application.newest()
+  match newest.outcome() {
+    some(:accepted) => :accepted
+    some(:rejected) => :rejected
+    some(:deferred) => :deferred
+    none => if @is_in_outbox(newest.batch) { :waiting } else { :unanswered }
+  }
+}
+
+pub fn Ledger.status(self, id: Str) -> Status? {
+  claim (result is not none) == @applications.has(id)
+
+  @status_of(try @applications.get(id))
+}
+
+pub fn Ledger.has_heard(self, answer: Answer) -> Bool {
+  @applications.get(answer.id) is some(known) and known.has_heard(answer.batch, answer.verdict)
+}
+
+pub fn Ledger.apply(edit self, event: Event, now: Moment) {
+  // No application ever loses its status.
+  claim every id: Text {
+    if (old @applications).has(id) { @applications.has(id) }
+  }
+
+  match event {
+    :batch_read(reading) => @add_reading(reading, now)
+    :batch_moved(name, place) => @move(name, place, now)
+    :batch_missed(name) => {
+      @move(name, :gone, now)
+      @batches[name].has_gap = true
+    }
+    :answered(answer) => @hear(answer, now)
+  }
+}
+
+fn Ledger.move(edit self, name: Str, place: Place, now: Moment) {
+  edit batch = @batches.get_or_insert(name, Batch { since: now })
+  batch.place = place
+  batch.since = now
+}
+
+fn Ledger.add_reading(edit self, reading: Reading, now: Moment) {
+  Reading { batch: name, source, stamp, contents } = reading
+  if source is :waiting_file { @move(name, :waiting, now) }
+  edit batch = @batches.get_or_insert(name, Batch { since: now })
+  if source is :waiting_file or batch.place is :unseen { batch.stamp = stamp }
+  batch.digests.push_unique(contents.digest)
+
+  // A file that's still waiting can't be the one that left unread.
+  if source is not :waiting_file { batch.has_gap = false }
+
+  for record in contents.records {
+    if edit @applications.get(record.id) is some(known) {
+      known.find_in_batch(name, record.line, source, now)
+    } else {
+      first = Attempt { batch: name, origin: source.origin, began: now }
+      @applications[record.id] = Application(first, record.line)
+    }
+  }
+}
+
+fn Ledger.hear(edit self, answer: Answer, now: Moment) {
+  // A receipt changes no status but that of the application that it names, and that one only if
+  // it's news of the newest attempt.
+  claim every id: Text {
+    if (old @applications).get(id) is some(was) {
+      is_news =
+        id == answer.id and was.newest().batch == answer.batch and not (old self).has_heard(answer)
+      is_news or @status(id) == (old self).status(id)
+    }
+  }
+
+  if not (@applications.get(answer.id)?.was_in(answer.batch) else false) {
+    // The receipt is about something that wasn't read. If nothing ever was under that name, the gap
+    // has been noted already, and a person may have dismissed it.
+    edit batch = @batches.get_or_insert(answer.batch, Batch { since: now, has_gap: true })
+    if not batch.digests.is_empty() { batch.has_gap = true }
+  }
+
+  heard = Heard { verdict: answer.verdict, reason: answer.reason, at: now }
+  if edit @applications.get(answer.id) is some(known) {
+    known.hear(answer.batch, heard)
+  } else {
+    first = Attempt { batch: answer.batch, origin: :receipt, began: now, heard: [heard] }
+    @applications[answer.id] = Application(first, none)
+  }
+}

@@ -1,0 +1,32 @@
+import ./events { after, answered, found, left, start }
+
+test "a status follows the batch, and then the receipts" {
+  var known = after([found("mon", "A B C D")])
+  expect known.status("A") == :waiting and known.status("Z") is none
+
+  known.apply(left("mon"), start)
+  known.apply(answered("mon", "A", :accepted), start)
+  known.apply(answered("mon", "B", :rejected), start)
+  known.apply(answered("mon", "C", :deferred), start)
+  statuses = ["A", "B", "C", "D"].filter_map(id => known.status(id))
+  expect statuses == [:accepted, :rejected, :deferred, :unanswered]
+  expect not known.batches["mon"].has_gap
+}
+
+test "the portal's corrected application is a new attempt" {
+  known =
+    after([found("mon", "A"), left("mon"), answered("mon", "A", :rejected), found("tue", "A")])
+  expect known.status("A") == :waiting and known.applications["A"].line == "A,from tue".bytes
+}
+
+test "a receipt for something unread is believed, and shows a gap" {
+  batch = each("mon", "unseen")
+  known = after([found("mon", "A"), answered(batch, "B", :accepted)])
+  expect known.status("B") == :accepted and known.batches[batch].has_gap
+}
+
+test "a gap is filled by a copy, but not by a new file of that name" {
+  source = each(Source.all)
+  known = after([:batch_missed("mon"), found("mon", "A", source)])
+  expect known.batches["mon"].has_gap == (source is :waiting_file)
+}
