@@ -19,6 +19,8 @@ pub data Batch {
   digests: List<Text> = [],
   // Applications may have been handed over under this name without being read.
   has_gap: Bool = false,
+  // Why its file couldn't be read, the last time that it couldn't.
+  problem: Text? = none,
 }
 
 pub type Status = waiting | unanswered | accepted | rejected | deferred
@@ -28,6 +30,7 @@ pub data Reading { batch: Text, source: Source, stamp: Text?, contents: Contents
 pub type Event =
   | batch_read(Reading)
   | batch_moved(batch: Text, place: Place)
+  | batch_unreadable(batch: Text, problem: Text)
   | batch_missed(batch: Text)  // It left the outbox unread.
   | answered(Answer)
 
@@ -72,6 +75,10 @@ pub fn Ledger.apply(edit self, event: Event, now: Moment) {
   match event {
     :batch_read(reading) => @add_reading(reading, now)
     :batch_moved(name, place) => @move(name, place, now)
+    :batch_unreadable(name, problem) => {
+      @move(name, :unreadable, now)
+      @batches[name].problem = problem
+    }
     :batch_missed(name) => {
       @move(name, :gone, now)
       @batches[name].has_gap = true

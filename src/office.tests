@@ -1,0 +1,42 @@
+// Plays the portal, the older system and a person, around the real program on a simulated machine.
+import io
+import server/scenarios { CommandResult, main_host, run_command, write_file }
+import ./main
+
+pub const watch = "watch --outbox outbox"
+
+pub fn with_office(scene: fn()) {
+  scenarios.run(main.main, autostart: false, files: [("outbox/.keep", "")], () => {
+    expect command("init") == CommandResult {}
+    scene()
+  })
+}
+
+pub fn command(arguments: Str) -> CommandResult { run_command("--ledger ledger {arguments}") }
+
+// Runs a command that has to succeed, and returns what it prints.
+pub fn output(arguments: Str) -> Text {
+  ran = command(arguments)
+  if ran.exit_code != 0 { panic("`{arguments}` failed: {ran.stderr}") }
+  ran.stdout
+}
+
+pub fn scan() { _ = output("{watch} --once") }
+
+// `ids` are separated by spaces.
+pub fn batch_of(ids: Str) -> Text {
+  lines = ids.words().map(id => "{id},details of {id}\n")
+  "{lines.join("")}END {lines.size}\n"
+}
+
+// Does something to the machine's files, as another program would.
+fn on_disk(action: fn() fails io.Error) {
+  main_host().run_function(() => action() catch e { panic("the test's own step failed: {e}") })
+}
+
+pub fn submit(batch: Str, ids: Str) {
+  on_disk(() => io.save("outbox/{batch}.batch", batch_of(ids)))
+}
+
+pub fn remove(batch: Str) { on_disk(() => io.remove("outbox/{batch}.batch")) }
+pub fn rename(from: Str, to: Str) { on_disk(() => io.rename("outbox/{from}", "outbox/{to}")) }

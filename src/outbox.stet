@@ -1,0 +1,109 @@
+// Compares the outbox with the ledger, and records what has arrived and what has left.
+import file_details
+import io
+import ./batch_file { Contents }
+import ./journal { Draft }
+import ./ledger { Batch, Event, Ledger, Reading }
+
+pub type Outbox {
+  folder: Path,
+  // The renamed files that this run has read, so that it needn't read them again.
+  renamed_files: Map<Text, io.Stat> = Map(),
+}
+
+pub fn Outbox.new(folder: Path) -> Outbox { Outbox { folder } }
+
+type FileName = waiting(batch: Text) | renamed(batch: Text) | other
+
+// A batch waits as NAME.batch, and the older system may rename it to NAME.batch.ANYTHING.
+fn classify(name: Str) -> FileName {
+  is_unfinished = name.starts_with(".") or [".tmp", ".part", "~"].any(end => name.ends_with(end))
+  if is_unfinished or name.ends_with(".receipt") { return :other }
+  if name.strip_suffix(".batch") is some(batch) { return :waiting(batch) }
+  if name.cut_text(".batch.") is (batch, some(_)) { :renamed(batch) } else { :other }
+}
+
+// A rename keeps both of these. The inode alone isn't enough, since Linux soon reuses a free one.
+fn stamp_of(stat: io.Stat) -> Text { "{stat.inode}@{stat.modified}" }
+
+type Look = whole(Contents, stamp: Text) | damaged(problem: Text) | failed(problem: Text) | vanished
+
+fn Outbox.look_at(self, entry: io.Entry) -> Look {
+  if entry.stat.kind is not :file { return :damaged("it isn't a regular file") }
+
+  {
+    file = file_details.open_regular_file("{@folder}/{entry.name}")
+    contents = batch_file.parse(file.read_all())
+    Look.whole(contents, stamp_of(file.stat()))
+  } catch e {
+    match e {
+      batch_file.Damage(damage) => :damaged("{damage}")
+      io.Error(failure) => if failure.reason is :missing {
+        :vanished
+      } else {
+        :failed("{failure.reason}")
+      }
+    }
+  }
+}
+
+// Departures come first, so that a renamed file can fill the gap that its departure left.
+pub fn Outbox.survey(edit self, edit draft: Draft) {
+  var waiting = Map<Text, io.Entry>(), renamed = List<(Text, io.Entry)>()
+  for entry in io.list(@folder).sorted_by(entry => entry.stat.modified) {
+    match classify(entry.name) {
+      :waiting(batch) => waiting[batch] = entry
+      :renamed(batch) => renamed.push((batch, entry))
+      :other => {}
+    }
+  }
+
+  departed = draft.ledger.batches.filter_map((name, batch) => {
+    if batch.place.is_in_outbox and not waiting.has(name) { some(copy name) } else { none }
+  })
+
+  for batch in departed { draft.add(departure(draft.ledger, batch)) }
+  for (batch, entry) in renamed { @note_renamed(batch, entry, edit draft) }
+  for batch, entry in waiting { @note_waiting(batch, entry, edit draft) }
+}
+
+fn departure(known: Ledger, name: Str) -> Event {
+  was_read = known.batches.get(name) is some(batch)
+    and batch.place is :waiting | :unseen
+    and not batch.digests.is_empty()
+  if was_read { :batch_moved(name, :gone) } else { :batch_missed(name) }
+}
+
+fn Outbox.note_renamed(edit self, batch: Str, entry: io.Entry, edit draft: Draft) {
+  if @renamed_files.get(entry.name) == entry.stat { return }
+
+  look = @look_at(entry)
+  if look is :whole(..) | :damaged(..) { @renamed_files[entry.name] = entry.stat }
+  if look is :whole(contents, stamp) {
+    if draft.ledger.batches.get(batch)?.digests.has(contents.digest) else false { return }
+    draft.add(:batch_read(Reading { batch, source: :renamed_file, stamp, contents }))
+  } else if not draft.ledger.batches.has(batch) {
+    draft.add(:batch_missed(batch))
+  }
+}
+
+fn Outbox.note_waiting(self, batch: Str, entry: io.Entry, edit draft: Draft) {
+  known: read Batch? = draft.ledger.batches.get(batch)
+
+  // Even the same file is handed over anew if it comes back after it has left.
+  if known?.stamp == stamp_of(entry.stat) and known?.place is some(:waiting | :unseen) {
+    if known?.place == :unseen { draft.add(:batch_moved(batch, :waiting)) }
+    return
+  }
+
+  match @look_at(entry) {
+    :whole(contents, stamp) => {
+      draft.add(:batch_read(Reading { batch, source: :waiting_file, stamp, contents }))
+    }
+    :damaged(problem) | :failed(problem) => {
+      if known?.place == :unreadable and known?.problem == problem { return }
+      draft.add(:batch_unreadable(batch, problem))
+    }
+    :vanished => draft.add(:batch_unreadable(batch, "it left before it could be opened"))
+  }
+}
