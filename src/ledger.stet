@@ -23,6 +23,9 @@ pub data Batch {
   problem: Text? = none,
 }
 
+// What's wrong with a receipt. `digest` is none if the file couldn't be read at all.
+pub data Flaw { problem: Text, digest: Text? }
+
 pub type Status = waiting | unanswered | accepted | rejected | deferred
 
 pub data Reading { batch: Text, source: Source, stamp: Text?, contents: Contents }
@@ -33,10 +36,12 @@ pub type Event =
   | batch_unreadable(batch: Text, problem: Text)
   | batch_missed(batch: Text)  // It left the outbox unread.
   | answered(Answer)
+  | receipt_checked(file: Text, flaw: Flaw?)
 
 pub type Ledger {
   pub readonly applications: Map<Text, Application> = Map(),
   pub readonly batches: Map<Text, Batch> = Map(),
+  pub readonly flawed_receipts: Map<Text, Flaw> = Map(),
 }
 
 pub fn Ledger.new() -> Ledger { Ledger {} }
@@ -84,6 +89,8 @@ pub fn Ledger.apply(edit self, event: Event, now: Moment) {
       @batches[name].has_gap = true
     }
     :answered(answer) => @hear(answer, now)
+    :receipt_checked(file, some(flaw)) => @flawed_receipts[file] = flaw
+    :receipt_checked(file, none) => _ = @flawed_receipts.swap_remove(file)
   }
 }
 

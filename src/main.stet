@@ -17,12 +17,13 @@ type Command =
   | status(ids: List<Text>)  // print the status of these applications, or of all
 
 data Watch {
-  outbox: cli.File,  // where batches wait for the older system
-  once: Bool,        // do one round of work, and exit
+  outbox: cli.File,    // where batches wait for the older system
+  receipts: cli.File,  // where that system writes its receipts
+  once: Bool,          // do one round of work, and exit
 }
 
 Options is cli.Cli { ledger as "--ledger FOLDER", command as "COMMAND" }
-Watch is cli.Cli { outbox as "--outbox FOLDER" }
+Watch is cli.Cli { outbox as "--outbox FOLDER", receipts as "--receipts FOLDER" }
 
 fn print(report: Str) { io.with_stdout(add => add(report)) }
 
@@ -30,8 +31,11 @@ fn run(options: Options) {
   folder = options.ledger.path()
   match options.command {
     :init => journal.create(folder)
-    :watch(watch) =>
-      watcher.run_once(watcher.Settings { ledger: folder, outbox: watch.outbox.path() })
+    :watch(watch) => watcher.run_once(watcher.Settings {
+      ledger: folder,
+      outbox: watch.outbox.path(),
+      receipts: watch.receipts.path(),
+    })
     :status(ids) => print(reports.statuses(journal.open(folder).ledger, ids))
   }
 }

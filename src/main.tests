@@ -1,6 +1,8 @@
 // These tests run the real main on a simulated machine.
 import server/scenarios { CommandResult, run_command, write_file }
-import ./office { batch_of, command, output, remove, rename, scan, submit, watch, with_office }
+import ./office {
+  answer, batch_of, command, output, remove, rename, scan, submit, watch, with_office,
+}
 
 with scenarios
 
@@ -41,6 +43,36 @@ test "a batch is only read once it's whole" {
   })
 }
 
+test "receipts may come in parts, and again" {
+  with_office(() => {
+    submit("mon", "A B C D")
+    scan()
+    remove("mon")
+    answer("first", "mon,A,ACCEPTED mon,B,DEFERRED")
+    scan()
+    expect output("status") == "A accepted\nB deferred\nC unanswered\nD unanswered\n"
+
+    answer("second", "mon,C,REJECTED mon,A,DEFERRED")
+    scan()
+    answer("again", "mon,A,ACCEPTED mon,B,DEFERRED")
+    expect command("{watch} --once") == CommandResult {}
+    expect output("status") == "A accepted\nB deferred\nC rejected\nD unanswered\n"
+  })
+}
+
+test "the good lines of a flawed receipt count" {
+  with_office(() => {
+    submit("mon", "A B")
+    write_file("receipts/r.receipt", "mon,A,ACCEPTED\nmon,B,REJ")
+    expect command("{watch} --once").stderr.contains("1 line can't be understood, from line 2")
+    expect output("status") == "A accepted\nB waiting\n"
+
+    answer("r", "mon,A,ACCEPTED mon,B,REJECTED")
+    expect command("{watch} --once").stderr.contains("read in full")
+    expect output("status") == "A accepted\nB rejected\n"
+  })
+}
+
 test "mistakes are reported" {
   with_office(() => {
     expect command("status Z")
@@ -48,6 +80,7 @@ test "mistakes are reported" {
     expect command("init").exit_code == 1
     expect command("frobnicate").exit_code == 2
     expect run_command("--ledger typo status").stderr.contains("there's no ledger in that folder")
-    expect command("watch --once --outbox typo").stderr.contains("no such file or folder")
+    expect command("watch --once --outbox typo --receipts receipts").stderr
+      .contains("no such file or folder")
   })
 }

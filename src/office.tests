@@ -3,13 +3,18 @@ import io
 import server/scenarios { CommandResult, main_host, run_command, write_file }
 import ./main
 
-pub const watch = "watch --outbox outbox"
+pub const watch = "watch --outbox outbox --receipts receipts"
 
 pub fn with_office(scene: fn()) {
-  scenarios.run(main.main, autostart: false, files: [("outbox/.keep", "")], () => {
-    expect command("init") == CommandResult {}
-    scene()
-  })
+  scenarios.run(
+    main.main,
+    autostart: false,
+    files: [("outbox/.keep", ""), ("receipts/.keep", "")],
+    () => {
+      expect command("init") == CommandResult {}
+      scene()
+    },
+  )
 }
 
 pub fn command(arguments: Str) -> CommandResult { run_command("--ledger ledger {arguments}") }
@@ -40,3 +45,8 @@ pub fn submit(batch: Str, ids: Str) {
 
 pub fn remove(batch: Str) { on_disk(() => io.remove("outbox/{batch}.batch")) }
 pub fn rename(from: Str, to: Str) { on_disk(() => io.rename("outbox/{from}", "outbox/{to}")) }
+
+// `lines` are separated by spaces.
+pub fn answer(receipt: Str, lines: Str) {
+  on_disk(() => io.save("receipts/{receipt}.receipt", "{lines.replace(" ", "\n")}\n"))
+}

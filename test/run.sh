@@ -4,8 +4,8 @@ set -eu
 
 tool() { "$PROGRAM" --ledger ledger "$@"; }
 
-mkdir outbox
+mkdir outbox receipts
 tool init
 printf 'A,Ada\nEND 1\n' > outbox/mon.batch
-tool watch --outbox outbox --once
+tool watch --outbox outbox --receipts receipts --once
 [ "$(tool status)" = "A waiting" ]
