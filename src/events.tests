@@ -1,7 +1,7 @@
 // Short ways for tests to write events.
 import ./application { Source }
 import ./batch_file { Contents, Record }
-import ./ledger { Event, Ledger, Reading }
+import ./ledger { Event, Ledger, Reading, Rebuild }
 import ./receipt_file { Answer, Verdict }
 
 pub const start = Moment.epoch()
@@ -10,6 +10,10 @@ pub const start = Moment.epoch()
 pub fn found(batch: Str, ids: Str, source: Source = :waiting_file) -> Event {
   records = ids.words().map(id => Record { id, line: concat(["{id},from {batch}"]) })
   :batch_read(Reading { batch, source, stamp: none, contents: Contents { digest: ids, records } })
+}
+
+pub fn rebuilt(batch: Str, ids: Str) -> Event {
+  :batch_rebuilt(Rebuild { batch, stamp: "", digest: ids, ids: ids.words().map(id => copy id) })
 }
 
 pub fn left(batch: Str) -> Event { :batch_moved(batch, :gone) }

@@ -30,11 +30,14 @@ pub type Status = waiting | unanswered | accepted | rejected | deferred
 
 pub data Reading { batch: Text, source: Source, stamp: Text?, contents: Contents }
 
+pub data Rebuild { batch: Text, stamp: Text, digest: Text, ids: List<Text> }
+
 pub type Event =
   | batch_read(Reading)
   | batch_moved(batch: Text, place: Place)
   | batch_unreadable(batch: Text, problem: Text)
   | batch_missed(batch: Text)  // It left the outbox unread.
+  | batch_rebuilt(Rebuild)     // This is recorded before the batch goes in the outbox.
   | answered(Answer)
   | receipt_checked(file: Text, flaw: Flaw?)
 
@@ -88,6 +91,7 @@ pub fn Ledger.apply(edit self, event: Event, now: Moment) {
       @move(name, :gone, now)
       @batches[name].has_gap = true
     }
+    :batch_rebuilt(rebuild) => @add_rebuild(rebuild, now)
     :answered(answer) => @hear(answer, now)
     :receipt_checked(file, some(flaw)) => @flawed_receipts[file] = flaw
     :receipt_checked(file, none) => _ = @flawed_receipts.swap_remove(file)
@@ -117,6 +121,20 @@ fn Ledger.add_reading(edit self, reading: Reading, now: Moment) {
       first = Attempt { batch: name, origin: source.origin, began: now }
       @applications[record.id] = Application(first, record.line)
     }
+  }
+}
+
+fn Ledger.add_rebuild(edit self, rebuild: Rebuild, now: Moment) {
+  // From here on each of them may have been accepted, so it can't be sent again without a refusal.
+  claim every id in rebuild.ids {
+    @applications.get(id) is some(sent) and sent.may_have_been_accepted()
+  }
+
+  Rebuild { batch, stamp, digest, ids } = rebuild
+  @batches[batch] = Batch { place: :waiting, since: now, stamp, digests: [digest] }
+  for id in ids {
+    edit application = @applications.get(id) else panic("only known applications are rebuilt")
+    application.send(batch, :rebuilt, now)
   }
 }
 

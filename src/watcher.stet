@@ -56,6 +56,9 @@ fn announce(events: [Event]) {
       :batch_moved(batch, place) => Log.line("batch {batch}: {place}")
       :batch_unreadable(batch, problem) => Log.line("batch {batch}: can't be read yet: {problem}")
       :batch_missed(batch) => Log.line("batch {batch}: left before it could be read")
+      :batch_rebuilt(rebuild) => {
+        Log.line("batch {rebuild.batch}: rebuilt, with {rebuild.ids.size} application(s)")
+      }
       :answered(_) => {}  // There may be very many, so they're only counted.
       :receipt_checked(file, some(flaw)) => Log.line("receipt {file}: {flaw.problem}")
       :receipt_checked(file, none) => Log.line("receipt {file}: read in full")

@@ -1,0 +1,71 @@
+// Decides which applications to send again, and when.
+import ./application { Application, was_refused }
+import ./batch_file { Record }
+import ./ledger { Ledger }
+
+// The delay doubles with each retry, so that a long outage doesn't fill the ledger.
+const max_doublings = 6
+
+// What's unread may hold any application, or say that it was accepted.
+pub fn is_paused(known: Ledger) -> Bool {
+  known.batches.any((_, batch) => batch.has_gap or batch.place is :unreadable)
+    or not known.flawed_receipts.is_empty()
+}
+
+// A batch that's still in the outbox may yet be read again, whatever its receipts say.
+pub fn can_resend(known: Ledger, application: Application) -> Bool {
+  application.newest().outcome() == :deferred
+    and not application.may_have_been_accepted()
+    and not application.attempts.any(attempt => known.is_in_outbox(attempt.batch))
+}
+
+// The wait runs from the last thing that was seen of the newest attempt. A person's word needs
+// none.
+fn has_waited(known: Ledger, application: Application, now: Moment, first_delay: Duration) -> Bool {
+  newest = application.newest()
+  if newest.finding is not none { return true }
+
+  retries = application.attempts.count(attempt => attempt.origin is :rebuilt)
+  delay = first_delay * (1 << min(retries, max_doublings))
+  newest.heard.all(heard => now - heard.at >= delay)
+    and (known.batches.get(newest.batch) is not some(batch) or now - batch.since >= delay)
+}
+
+// Returns what the next rebuilt batch should hold.
+pub fn due(known: Ledger, now: Moment, first_delay: Duration) -> List<Record> {
+  claim every record in result { is_harmless(known, record) }
+
+  // Nothing is sent while something is unread.
+  claim every _, batch in known.batches {
+    if batch.has_gap or batch.place == :unreadable { result.is_empty() }
+  }
+
+  claim if known.flawed_receipts.size > 0 { result.is_empty() }
+
+  if is_paused(known) { return [] }
+  known.applications.filter_map((id, application) => {
+    if not can_resend(known, application) or not has_waited(known, application, now, first_delay) {
+      return none
+    }
+
+    Record { id, line: try application.line }
+  })
+}
+
+// The record is the portal's own, every attempt at it was refused, and none is still in the outbox.
+pub spec fn is_harmless(known: Ledger, record: Record) -> Bool {
+  known.applications.get(record.id) is some(application)
+    and application.line == record.line
+    and every attempt in application.attempts {
+      was_refused(attempt) and not known.is_in_outbox(attempt.batch)
+    }
+}
+
+// Receipts go by a batch's name, so this is one that no batch or receipt has used.
+pub fn unused_name(known: Ledger) -> Text {
+  claim not known.batches.has(result)
+
+  var number = 1
+  while known.batches.has("retry-{number}") { number += 1 }
+  "retry-{number}"
+}

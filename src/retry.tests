@@ -1,0 +1,66 @@
+import ./events { after, answered, found, left, rebuilt, start }
+import ./ledger { Event, Flaw }
+import ./receipt_file { Verdict }
+
+fn due_after(known: Ledger, time: Duration) -> List<Text> {
+  due(known, start + time, 15m).map(record => copy record.id)
+}
+
+fn deferred_and(more: [Event]) -> Ledger {
+  after([found("mon", "A"), left("mon"), answered("mon", "A", :deferred)] + more)
+}
+
+test "only what was deferred is due, after the delay" {
+  known = after([
+    found("mon", "A B C D"),
+    left("mon"),
+    answered("mon", "A", :accepted),
+    answered("mon", "B", :rejected),
+    answered("mon", "C", :deferred),
+  ])
+  expect due_after(known, 15m - 1ms).is_empty()
+  expect due_after(known, each(15m, 24h * 36_500)) == ["C"]
+  expect due_after(known, -24h).is_empty()
+}
+
+test "the delay doubles, up to a limit" {
+  var known = deferred_and([])
+  for delay in [30m, 1h, 2h, 4h, 8h, 16h, 16h] {
+    name = unused_name(known)
+    known.apply(rebuilt(name, "A"), start)
+    expect due_after(known, 100h).is_empty()
+    for event in [left(name), answered(name, "A", :deferred)] { known.apply(event, start) }
+    expect due_after(known, delay - 1ms).is_empty() and due_after(known, delay) == ["A"]
+  }
+}
+
+test "nothing is due while its batch is in the outbox" {
+  expect due_after(after([found("mon", "A"), answered("mon", "A", :deferred)]), 1h).is_empty()
+}
+
+test "nothing is due while another attempt is unanswered or accepted" {
+  var known = deferred_and([found("tue", "A"), left("tue")])
+  for event in [found("wed", "A"), left("wed"), answered("wed", "A", :deferred)] {
+    known.apply(event, start)
+  }
+
+  expect due_after(known, 1h).is_empty()
+  verdict = each(Verdict.all)
+  known.apply(answered("tue", "A", verdict), start)
+  expect due_after(known, 1h).is_empty() == (verdict is :accepted)
+}
+
+test "an id that's twice in one batch isn't sent again" {
+  known = after([found("mon", "A A"), left("mon"), answered("mon", "A", :deferred)])
+  expect due_after(known, 1h).is_empty()
+}
+
+test "nothing is due while something is unread" {
+  unread = each(
+    Event.batch_missed("tue"),
+    Event.batch_unreadable("tue", "denied"),
+    Event.receipt_checked("r.receipt", Flaw { problem: "denied", digest: none }),
+    answered("tue", "B", :accepted),
+  )
+  expect due_after(deferred_and([unread]), 1h).is_empty()
+}
