@@ -17,9 +17,10 @@ type Command =
   | status(ids: List<Text>)  // print the status of these applications, or of all
 
 data Watch {
-  outbox: cli.File,    // where batches wait for the older system
-  receipts: cli.File,  // where that system writes its receipts
-  once: Bool,          // do one round of work, and exit
+  outbox: cli.File,             // where batches wait for the older system
+  receipts: cli.File,           // where that system writes its receipts
+  retry_after: Duration = 15m,  // how long to wait before an application's first retry
+  once: Bool,                   // do one round of work, and exit
 }
 
 Options is cli.Cli { ledger as "--ledger FOLDER", command as "COMMAND" }
@@ -35,6 +36,7 @@ fn run(options: Options) {
       ledger: folder,
       outbox: watch.outbox.path(),
       receipts: watch.receipts.path(),
+      retry_after: watch.retry_after,
     })
     :status(ids) => print(reports.statuses(journal.open(folder).ledger, ids))
   }

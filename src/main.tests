@@ -1,7 +1,8 @@
 // These tests run the real main on a simulated machine.
-import server/scenarios { CommandResult, run_command, write_file }
+import server/scenarios { CommandResult, move_clock, read_file, run_command, write_file }
 import ./office {
-  answer, batch_of, command, output, remove, rename, scan, submit, watch, with_office,
+  answer, batch_of, command, defer_one, waiting_batches, output, remove, rename, scan, submit,
+  watch, with_office,
 }
 
 with scenarios
@@ -70,6 +71,55 @@ test "the good lines of a flawed receipt count" {
     answer("r", "mon,A,ACCEPTED mon,B,REJECTED")
     expect command("{watch} --once").stderr.contains("read in full")
     expect output("status") == "A accepted\nB rejected\n"
+  })
+}
+
+test "deferred applications are rebuilt into a batch, once" {
+  with_office(() => {
+    submit("mon", "A B C")
+    submit("tue", "D")
+    scan()
+    remove("mon")
+    rename("tue.batch", "tue.batch.taken")
+    answer("first", "mon,A,ACCEPTED mon,B,DEFERRED tue,D,DEFERRED")
+    scan()
+    expect waiting_batches().is_empty()
+
+    move_clock(15m)
+    scan()
+    expect read_file("outbox/retry-1.batch") == batch_of("B D")
+    expect output("status") == "A accepted\nB waiting\nC unanswered\nD waiting\n"
+
+    rename("retry-1.batch", "retry-1.batch.taken")
+    answer("second", "retry-1,B,ACCEPTED")
+    answer("late", "mon,B,REJECTED tue,D,DEFERRED")
+    scan()
+    move_clock(1000h)
+    scan()
+    expect waiting_batches().is_empty()
+    expect output("status B D") == "B accepted\nD unanswered\n"
+  })
+}
+
+test "an acceptance that comes just before the retry stops it" {
+  with_office(() => {
+    defer_one()
+    answer("second", "mon,A,ACCEPTED")
+    scan()
+    expect waiting_batches().is_empty()
+  })
+}
+
+test "a batch that comes back under the same name isn't answered by the old receipt" {
+  with_office(() => {
+    defer_one()
+    submit("mon", "A")
+    scan()
+    remove("mon")
+    scan()
+    move_clock(1000h)
+    scan()
+    expect waiting_batches().is_empty() and output("status") == "A unanswered\n"
   })
 }
 

@@ -1,6 +1,6 @@
 // Plays the portal, the older system and a person, around the real program on a simulated machine.
 import io
-import server/scenarios { CommandResult, main_host, run_command, write_file }
+import server/scenarios { CommandResult, main_host, move_clock, run_command, write_file }
 import ./main
 
 pub const watch = "watch --outbox outbox --receipts receipts"
@@ -49,4 +49,20 @@ pub fn rename(from: Str, to: Str) { on_disk(() => io.rename("outbox/{from}", "ou
 // `lines` are separated by spaces.
 pub fn answer(receipt: Str, lines: Str) {
   on_disk(() => io.save("receipts/{receipt}.receipt", "{lines.replace(" ", "\n")}\n"))
+}
+
+pub fn waiting_batches() -> List<Text> {
+  var names = List<Text>()
+  on_disk(() => { names = io.list_names("outbox") })
+  names.filter_map(name => name.strip_suffix(".batch").map(batch => copy batch))
+}
+
+// Leaves application A deferred in batch mon, and due at the next scan.
+pub fn defer_one() {
+  submit("mon", "A")
+  scan()
+  remove("mon")
+  answer("first", "mon,A,DEFERRED")
+  scan()
+  move_clock(15m)
 }

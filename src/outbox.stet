@@ -24,7 +24,7 @@ fn classify(name: Str) -> FileName {
 }
 
 // A rename keeps both of these. The inode alone isn't enough, since Linux soon reuses a free one.
-fn stamp_of(stat: io.Stat) -> Text { "{stat.inode}@{stat.modified}" }
+pub fn stamp_of(stat: io.Stat) -> Text { "{stat.inode}@{stat.modified}" }
 
 type Look = whole(Contents, stamp: Text) | damaged(problem: Text) | failed(problem: Text) | vanished
 

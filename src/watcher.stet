@@ -5,8 +5,9 @@ import ./journal { Journal }
 import ./ledger { Event }
 import ./outbox { Outbox }
 import ./receipts { Receipts }
+import ./sender
 
-pub data Settings { ledger: Path, outbox: Path, receipts: Path }
+pub data Settings { ledger: Path, outbox: Path, receipts: Path, retry_after: Duration }
 
 type Watcher { journal: Journal, outbox: Outbox, receipts: Receipts }
 
@@ -19,8 +20,10 @@ pub fn run_once(settings: Settings) {
     receipts: Receipts(settings.receipts),
   }
 
+  sender.discard_staged(settings.outbox)
   watcher.survey_outbox()
   watcher.read_receipts()
+  announce(sender.send_due(edit watcher.journal, settings.outbox, settings.retry_after))
 }
 
 // The system releases the lock however this process ends, so it's never left stale.

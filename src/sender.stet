@@ -1,0 +1,60 @@
+// Puts rebuilt batches in the outbox.
+//
+// A batch is written under a hidden name, recorded in the journal, and only then renamed. If a
+// crash comes between the last two steps, the rename is never tried again: a power cut can undo a
+// rename that the older system has already acted on. The batch counts as vanished, and a person
+// decides.
+import error
+import io
+import ./batch_file
+import ./journal { Draft, Journal }
+import ./ledger { Event, Rebuild }
+import ./outbox
+import ./retry
+
+fn staged_in(folder: Path) -> Path { "{folder}/.rebuilding" }
+
+// Removes what an interrupted run left behind.
+pub fn discard_staged(folder: Path) { io.remove(staged_in(folder)) }
+
+// Sends one batch of all that's due, if anything is.
+pub fn send_due(edit saved: Journal, folder: Path, first_delay: Duration) -> List<Event> {
+  // At most one batch is sent, and only once the journal has said that it's durably recorded.
+  claim io.rename_new.calls.size <= 1
+  claim before io.rename_new(_, _, _) {
+    any Journal.change(_, _) returned recorded { recorded is [:batch_rebuilt(_)] }
+  }
+
+  events = saved.change((edit draft) => stage_due(edit draft, folder, first_delay))
+  if events is [:batch_rebuilt(rebuild)] {
+    io.rename_new(staged_in(folder), "{folder}/{rebuild.batch}.batch")
+  }
+
+  events
+}
+
+fn stage_due(edit draft: Draft, folder: Path, first_delay: Duration) {
+  // What's written is just what's due, and the journal is told of each application in it.
+  claim before batch_file.render(rendered) { retry.due returned rendered }
+  claim before io.save_new(_, written, _) { batch_file.render returned written }
+  claim before Draft.add(_, event) {
+    any retry.due returned chosen {
+      event is :batch_rebuilt(rebuild) and rebuild.ids == chosen.map(record => copy record.id)
+    }
+  }
+
+  records = retry.due(draft.ledger, draft.now, first_delay)
+  if records.is_empty() { return }
+
+  file = batch_file.render(records)
+  io.save_new(staged_in(folder), file)
+  stat = io.stat(staged_in(folder)) else fail error.other("a rebuilt batch was taken too soon")
+  rebuild = Rebuild {
+    batch: retry.unused_name(draft.ledger),
+    stamp: outbox.stamp_of(stat),
+    digest: batch_file.digest(file),
+    ids: records.map(record => copy record.id),
+  }
+
+  draft.add(:batch_rebuilt(rebuild))
+}
