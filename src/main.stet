@@ -1,6 +1,7 @@
 // The command line. README.md describes each command.
 import cli
 import io
+import sockets
 import ./journal
 import ./reports
 import ./watcher
@@ -20,24 +21,36 @@ data Watch {
   outbox: cli.File,             // where batches wait for the older system
   receipts: cli.File,           // where that system writes its receipts
   retry_after: Duration = 15m,  // how long to wait before an application's first retry
+  poll: Interval = 10s,         // how often to read receipts and send retries
   once: Bool,                   // do one round of work, and exit
 }
+
+type Interval = Duration where it > 0s, "has to be more than 0s"
 
 Options is cli.Cli { ledger as "--ledger FOLDER", command as "COMMAND" }
 Watch is cli.Cli { outbox as "--outbox FOLDER", receipts as "--receipts FOLDER" }
 
 fn print(report: Str) { io.with_stdout(add => add(report)) }
 
+fn run_watcher(ledger: Path, watch: Watch) {
+  settings = watcher.Settings {
+    ledger,
+    outbox: watch.outbox.path(),
+    receipts: watch.receipts.path(),
+    retry_after: watch.retry_after,
+    poll: if watch.once { none } else { watch.poll },
+  }
+
+  // A signal lets the round finish, so that stopping the watcher never strands a rebuilt batch.
+  (_, received) = sockets.until_signal([:int, :term, :hup], 60s, () => watcher.run(settings))
+  if received is some(signal) { Signals.exit_with_signal(signal) }
+}
+
 fn run(options: Options) {
   folder = options.ledger.path()
   match options.command {
     :init => journal.create(folder)
-    :watch(watch) => watcher.run_once(watcher.Settings {
-      ledger: folder,
-      outbox: watch.outbox.path(),
-      receipts: watch.receipts.path(),
-      retry_after: watch.retry_after,
-    })
+    :watch(watch) => run_watcher(folder, watch)
     :status(ids) => print(reports.statuses(journal.open(folder).ledger, ids))
   }
 }

@@ -1,6 +1,8 @@
 // Plays the portal, the older system and a person, around the real program on a simulated machine.
 import io
-import server/scenarios { CommandResult, main_host, move_clock, run_command, write_file }
+import server/scenarios {
+  CommandResult, HostProcess, main_host, move_clock, run_command, start_command, wait, write_file,
+}
 import ./main
 
 pub const watch = "watch --outbox outbox --receipts receipts"
@@ -65,4 +67,18 @@ pub fn defer_one() {
   answer("first", "mon,A,DEFERRED")
   scan()
   move_clock(15m)
+}
+
+pub fn start_watcher() -> HostProcess {
+  process = start_command("--ledger ledger {watch}")
+  wait(1s)
+  process
+}
+
+// A batch comes and goes too quickly to be read.
+pub fn flash(batch: Str) {
+  on_disk(() => {
+    io.save("outbox/{batch}.batch", batch_of("Z"), durable: false)
+    io.remove("outbox/{batch}.batch", durable: false)
+  })
 }

@@ -1,6 +1,8 @@
 // Compares the outbox with the ledger, and records what has arrived and what has left.
 import file_details
 import io
+import system
+import unix
 import ./batch_file { Contents }
 import ./journal { Draft }
 import ./ledger { Batch, Event, Ledger, Reading }
@@ -9,16 +11,25 @@ pub type Outbox {
   folder: Path,
   // The renamed files that this run has read, so that it needn't read them again.
   renamed_files: Map<Text, io.Stat> = Map(),
+  // The batches whose departure has been accounted for. Another would be of a second file.
+  departed: Set<Text>,
 }
 
-pub fn Outbox.new(folder: Path) -> Outbox { Outbox { folder } }
+pub fn Outbox.new(folder: Path, known: Ledger) -> Outbox {
+  var departed = Set<Text>()
+  for name, batch in known.batches {
+    if batch.place is :gone { departed.add(name) }
+  }
+
+  Outbox { folder, departed }
+}
 
 type FileName = waiting(batch: Text) | renamed(batch: Text) | other
 
 // A batch waits as NAME.batch, and the older system may rename it to NAME.batch.ANYTHING.
 fn classify(name: Str) -> FileName {
   is_unfinished = name.starts_with(".") or [".tmp", ".part", "~"].any(end => name.ends_with(end))
-  if is_unfinished or name.ends_with(".receipt") { return :other }
+  if is_unfinished or name.contains("/") or name.ends_with(".receipt") { return :other }
   if name.strip_suffix(".batch") is some(batch) { return :waiting(batch) }
   if name.cut_text(".batch.") is (batch, some(_)) { :renamed(batch) } else { :other }
 }
@@ -45,6 +56,22 @@ fn Outbox.look_at(self, entry: io.Entry) -> Look {
       }
     }
   }
+}
+
+pub fn may_matter(change: unix.Change) -> Bool {
+  change.kind is :events_lost or classify(system.decode_file_name(change.name)) is not :other
+}
+
+// Records a departure that the kernel reported. That may be the only sign of a batch that was taken
+// before a survey could find it.
+pub fn Outbox.note_change(edit self, change: unix.Change, edit draft: Draft) {
+  if change.kind is not :removed | :moved_away { return }
+  :waiting(batch) = classify(system.decode_file_name(change.name)) else return
+
+  // A survey may have noticed the departure before its report arrived.
+  was_noticed = draft.ledger.batches.get(batch)?.place == :gone and not @departed.has(batch)
+  if not was_noticed { draft.add(departure(draft.ledger, batch)) }
+  @departed.add(batch)
 }
 
 // Departures come first, so that a renamed file can fill the gap that its departure left.

@@ -1,29 +1,47 @@
-// Gathers the clues from the folders, and records them.
+// The event loop. It follows the outbox as it changes, since a batch may be there only briefly.
+// Receipts stay put, so it reads those and sends retries in a round now and then.
 import error
+import file_watch { TreeWatch }
 import io
+import tasks
+import unix
 import ./journal { Journal }
 import ./ledger { Event }
 import ./outbox { Outbox }
 import ./receipts { Receipts }
 import ./sender
 
-pub data Settings { ledger: Path, outbox: Path, receipts: Path, retry_after: Duration }
+pub data Settings {
+  ledger: Path,
+  outbox: Path,
+  receipts: Path,
+  retry_after: Duration,
+  // The time between rounds, or none to stop after the first.
+  poll: Duration?,
+}
 
-type Watcher { journal: Journal, outbox: Outbox, receipts: Receipts }
+type Watcher { journal: Journal, outbox: Outbox, receipts: Receipts, changes: TreeWatch }
 
-// Does one round of work.
-pub fn run_once(settings: Settings) {
+// Works until the task is canceled. A cancel only takes effect between changes to the journal.
+pub fn run(settings: Settings) {
   _locks = [lock(settings.ledger), lock(settings.outbox)]
+
+  // The watch begins first, so that no batch can come and go unnoticed during a long replay.
+  changes = file_watch.watch_tree(settings.outbox, [])
+  saved = journal.open(settings.ledger)
   var watcher = Watcher {
-    journal: journal.open(settings.ledger),
-    outbox: Outbox(settings.outbox),
+    outbox: Outbox(settings.outbox, saved.ledger),
+    journal: saved,
     receipts: Receipts(settings.receipts),
+    changes,
   }
 
   sender.discard_staged(settings.outbox)
-  watcher.survey_outbox()
-  watcher.read_receipts()
-  announce(sender.send_due(edit watcher.journal, settings.outbox, settings.retry_after))
+  watcher.survey_outbox([])
+  while not tasks.is_canceled() {
+    tasks.uncanceled(forever, () => watcher.do_round(settings))
+    watcher.follow_outbox(settings.poll else break)
+  }
 }
 
 // The system releases the lock however this process ends, so it's never left stale.
@@ -33,8 +51,36 @@ fn lock(folder: Path) -> io.Lock {
   }
 }
 
-fn Watcher.survey_outbox(edit self) {
-  announce(@journal.change((edit draft) => @outbox.survey(edit draft)))
+fn Watcher.do_round(edit self, settings: Settings) {
+  @read_receipts()
+  @follow_outbox(1ms)  // A batch that was missed meanwhile has to hold up the retries.
+  announce(sender.send_due(edit @journal, settings.outbox, settings.retry_after))
+}
+
+fn Watcher.follow_outbox(edit self, time: Duration) {
+  deadline = Clock.monotonic() + time
+  var time_left = time
+  while time_left > 0s and tasks.limit_waits(time_left, () => @changes.next()) is some(changes) {
+    if changes.any(change => change.kind is :watch_ended) {
+      fail error.other("the outbox was moved or removed")
+    }
+
+    if changes.any(change => change.kind is :events_lost) {
+      Log.line("the outbox changed too fast to follow, so a batch may have gone unnoticed")
+    }
+
+    if changes.any(outbox.may_matter) { @survey_outbox(changes) }
+    time_left = deadline - Clock.monotonic()
+  }
+}
+
+fn Watcher.survey_outbox(edit self, changes: [unix.Change]) {
+  events = tasks.uncanceled(forever, () => @journal.change((edit draft) => {
+    for change in changes { @outbox.note_change(change, edit draft) }
+    @outbox.survey(edit draft)
+  }))
+
+  announce(events)
 }
 
 // The outbox is surveyed after the receipts are read and before they're recorded. Otherwise a quick
