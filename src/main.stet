@@ -13,9 +13,15 @@ data Options {
 }
 
 type Command =
-  | init                     // make a new ledger
-  | watch(Watch)             // follow the outbox
-  | status(ids: List<Text>)  // print the status of these applications, or of all
+  | init                      // make a new ledger
+  | watch(Watch)              // follow the outbox
+  | status(ids: List<Text>)   // print the status of these applications, or of all
+  | history(id: Text)         // print each attempt at an application
+  | investigate(Investigate)  // list what a person has to look into
+
+data Investigate {
+  after: Duration = 24h,  // how long a batch may go without a receipt
+}
 
 data Watch {
   outbox: cli.File,             // where batches wait for the older system
@@ -52,6 +58,10 @@ fn run(options: Options) {
     :init => journal.create(folder)
     :watch(watch) => run_watcher(folder, watch)
     :status(ids) => print(reports.statuses(journal.open(folder).ledger, ids))
+    :history(id) => print(reports.history(journal.open(folder).ledger, id))
+    :investigate(Investigate { after }) => {
+      print(reports.investigations(journal.open(folder).ledger, Clock.now(), after))
+    }
   }
 }
 

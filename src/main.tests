@@ -123,6 +123,28 @@ test "a batch that comes back under the same name isn't answered by the old rece
   })
 }
 
+test "batches without their receipts are listed for a person" {
+  with_office(() => {
+    submit("mon", "A B")
+    submit("tue", "C D")
+    scan()
+    remove("mon")
+    remove("tue")
+    answer("first", "tue,C,REJECTED,no\u{1b}address")
+    scan()
+    expect output("investigate") == ""
+
+    move_clock(24h)
+    expect output("investigate")
+      == "vanished mon: no receipt at all, for A B\npartial tue: no receipt for D\n"
+    expect output("investigate --after 48h") == ""
+
+    history = output("history C")
+    expect history.starts_with("C rejected\n") and history.contains(" in tue (portal)\n")
+    expect history.ends_with(" a receipt says rejected: no\u{fffd}address\n")
+  })
+}
+
 test "mistakes are reported" {
   with_office(() => {
     expect command("status Z")

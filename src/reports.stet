@@ -1,6 +1,9 @@
 // What the commands print.
 import error
+import printf
+import ./concerns { Concern }
 import ./ledger { Ledger }
+import ./retry
 
 // Returns a line for each of `ids`, or for every application if there are none.
 pub fn statuses(known: Ledger, ids: [Text]) -> Text {
@@ -17,4 +20,46 @@ pub fn statuses(known: Ledger, ids: [Text]) -> Text {
   }
 
   report
+}
+
+// Returns an application's status, and then its attempts, oldest first.
+pub fn history(known: Ledger, id: Str) -> Text {
+  application = known.applications.get(id) else fail error.other("there's no application {id}")
+  var lines: List<Text> = ["{id} {known.status_of(application).name}"]
+  for attempt in application.attempts {
+    repeat = if attempt.is_repeat { ", again under that name" } else { "" }
+    lines.push("  {attempt.began} in {attempt.batch} ({attempt.origin.name}{repeat})")
+    for heard in attempt.heard {
+      reason = if heard.reason.is_empty() { "" } else { ": {heard.reason}" }
+      lines.push("    {heard.at} a receipt says {heard.verdict.name}{reason}")
+    }
+  }
+
+  printable(lines)
+}
+
+pub fn investigations(known: Ledger, now: Moment, patience: Duration) -> Text {
+  var lines = concerns.list(known, now, patience).map(describe)
+  if retry.is_paused(known) {
+    lines.push("paused: nothing is sent again while a batch or a receipt is unread")
+  }
+
+  printable(lines)
+}
+
+fn describe(concern: Concern) -> Text {
+  match concern {
+    :vanished(batch, ids) => "vanished {batch}: no receipt at all, for {ids.join(" ")}"
+    :partly_answered(batch, ids) => "partial {batch}: no receipt for {ids.join(" ")}"
+    :stuck(batch) => "stuck {batch}: it's still in the outbox"
+    :unread(batch) => "unread {batch}: it left the outbox with contents that weren't read"
+    :unreadable(batch, problem) => "unreadable {batch}: {problem}"
+    :flawed_receipt(file, problem) => "flawed {file}: {problem}"
+    :doubtful(id, doubt) => "doubtful {id}: {doubt.message}"
+  }
+}
+
+// Names and reasons come from other systems, and mustn't be able to forge a line.
+fn printable(lines: [Text]) -> Text {
+  lines.map(line => "{printf.replace_control_chars(line)}\n").join("")
 }

@@ -1,0 +1,114 @@
+// Works out what a person has to investigate.
+import ./application { Application, Attempt }
+import ./ledger { Ledger }
+
+pub type Concern =
+  | vanished(batch: Text, ids: List<Text>)         // It left, and no receipt has mentioned it.
+  | partly_answered(batch: Text, ids: List<Text>)  // Its receipts left these out.
+  | stuck(batch: Text)                             // It hasn't been taken.
+  | unread(batch: Text)
+  | unreadable(batch: Text, problem: Text)
+  | flawed_receipt(file: Text, problem: Text)
+  | doubtful(id: Text, Doubt)
+
+pub table Doubt | message: Str {
+  contradiction | "receipts say both that it was accepted and that it was rejected"
+  sent_again    | "it was accepted, but has been handed over more than once"
+  unknown_order | "it was both deferred and rejected, and which came last isn't known"
+  no_copy       | "it was deferred, but there's no copy of it to send"
+}
+
+// `patience` is how long the older system may take over a batch.
+pub fn list(known: Ledger, now: Moment, patience: Duration) -> List<Concern> {
+  var concerns = List<Concern>()
+  for name, batch in known.batches {
+    if batch.has_gap { concerns.push(:unread(name)) }
+    if batch.place is :unreadable {
+      problem = batch.problem else panic("an unreadable batch has a problem")
+      concerns.push(:unreadable(name, problem))
+    }
+
+    if batch.place is :waiting and now - batch.since >= patience { concerns.push(:stuck(name)) }
+  }
+
+  for file, flaw in known.flawed_receipts { concerns.push(:flawed_receipt(file, flaw.problem)) }
+
+  answered = batches_with_receipts(known)
+  for batch, ids in overdue_by_batch(known, now, patience) {
+    concerns.push(
+      if answered.has(batch) { :partly_answered(batch, ids) } else { :vanished(batch, ids) }
+    )
+  }
+
+  for id, application in known.applications {
+    if doubt_about(application) is some(doubt) { concerns.push(:doubtful(id, doubt)) }
+  }
+
+  concerns
+}
+
+fn batches_with_receipts(known: Ledger) -> Set<Text> {
+  var batches = Set<Text>()
+  for _, application in known.applications {
+    for attempt in application.attempts {
+      if not attempt.heard.is_empty() { batches.add(attempt.batch) }
+    }
+  }
+
+  batches
+}
+
+fn overdue_by_batch(known: Ledger, now: Moment, patience: Duration) -> Map<Text, List<Text>> {
+  var overdue = Map<Text, List<Text>>()
+  for id, application in known.applications {
+    for attempt in application.attempts {
+      if is_overdue(known, attempt, now, patience) {
+        edit ids = overdue.get_or_insert(attempt.batch, [])
+        if ids.last() != id { ids.push(id) }
+      }
+    }
+  }
+
+  overdue
+}
+
+fn is_overdue(known: Ledger, attempt: Attempt, now: Moment, patience: Duration) -> Bool {
+  attempt.outcome() is none
+    and not known.is_in_outbox(attempt.batch)
+    and now - attempt.began >= patience
+}
+
+// Returns why an application's status may not be the whole story.
+pub fn doubt_about(application: Application) -> Doubt? {
+  // A deferred application isn't stranded in silence. Once all its attempts are answered, there's
+  // either a doubt to list or nothing against sending it.
+  claim if result is none
+      and application.newest().outcome() == :deferred
+      and application.attempts.all(attempt => attempt.outcome() is not none) {
+    application.line is not none and not application.may_have_been_accepted()
+  }
+
+  newest = application.newest()
+  older = application.attempts[..application.attempts.size - 1]
+  is_confirmed = newest.finding == :accepted
+  if application.attempts.any(is_contradicted) { return :contradiction }
+  if older.any(
+    attempt => attempt.outcome() == :accepted
+      and not (is_confirmed and attempt.finding == :accepted)
+  ) {
+    return :sent_again
+  }
+
+  if newest.outcome() == :rejected and older.any(is_undated_deferral) { return :unknown_order }
+  if newest.outcome() == :deferred and application.line is none { return :no_copy }
+  none
+}
+
+fn is_contradicted(attempt: Attempt) -> Bool {
+  attempt.finding is none and attempt.has_heard(:accepted) and attempt.has_heard(:rejected)
+}
+
+// This may really be the newest attempt, with the portal's correction of what was rejected.
+fn is_undated_deferral(attempt: Attempt) -> Bool {
+  not attempt.origin.is_dated and attempt.finding is none and attempt.outcome() == :deferred
+}
