@@ -139,6 +139,23 @@ pub fn Application.hear(edit self, batch: Str, take heard: Heard) {
   }
 }
 
+pub fn Application.is_unanswered_in(self, batch: Str) -> Bool {
+  @attempts.any(attempt => attempt.batch == batch and attempt.outcome() is none)
+}
+
+// Notes what a person found of the unanswered attempts in this batch.
+pub fn Application.resolve(edit self, batch: Str, finding: Verdict) {
+  for edit attempt in @attempts {
+    if attempt.batch == batch and attempt.outcome() is none { attempt.finding = finding }
+  }
+}
+
+// Notes a person's final word, which answers for every attempt so far.
+pub fn Application.settle(edit self, was_accepted: Bool) {
+  finding: Verdict = if was_accepted { :accepted } else { :rejected }
+  for edit attempt in @attempts { attempt.finding = finding }
+}
+
 // Silence isn't a refusal, so this holds until every attempt is known to have been refused.
 pub fn Application.may_have_been_accepted(self) -> Bool {
   claim result == not every attempt in @attempts { was_refused(attempt) }

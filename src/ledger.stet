@@ -1,7 +1,8 @@
 // All that the watcher knows. It changes only by events, so replaying them restores it.
+import error
 import ./application { Application, Attempt, Heard, Source }
 import ./batch_file { Contents }
-import ./receipt_file { Answer }
+import ./receipt_file { Answer, Verdict }
 
 pub table Place | is_in_outbox: Bool {
   unseen        | false  // It's known only from a receipt, a renamed file or a copy.
@@ -40,6 +41,8 @@ pub type Event =
   | batch_rebuilt(Rebuild)     // This is recorded before the batch goes in the outbox.
   | answered(Answer)
   | receipt_checked(file: Text, flaw: Flaw?)
+  | resolved(id: Text, batch: Text, finding: Verdict)
+  | settled(id: Text, was_accepted: Bool)
 
 pub type Ledger {
   pub readonly applications: Map<Text, Application> = Map(),
@@ -48,6 +51,10 @@ pub type Ledger {
 }
 
 pub fn Ledger.new() -> Ledger { Ledger {} }
+
+pub fn Ledger.application(self, id: Str) -> read Application {
+  @applications.get(id) else fail error.other("there's no application {id}")
+}
 
 pub fn Ledger.is_in_outbox(self, batch: Str) -> Bool {
   @batches.get(batch) is some(known) and known.place.is_in_outbox
@@ -95,6 +102,8 @@ pub fn Ledger.apply(edit self, event: Event, now: Moment) {
     :answered(answer) => @hear(answer, now)
     :receipt_checked(file, some(flaw)) => @flawed_receipts[file] = flaw
     :receipt_checked(file, none) => _ = @flawed_receipts.swap_remove(file)
+    :resolved(id, batch, finding) => @applications[id].resolve(batch, finding)
+    :settled(id, was_accepted) => @applications[id].settle(was_accepted)
   }
 }
 

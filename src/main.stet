@@ -2,8 +2,10 @@
 import cli
 import io
 import sockets
-import ./journal
+import ./journal { Draft }
+import ./receipt_file { Verdict }
 import ./reports
+import ./review
 import ./watcher
 
 // Works out what became of each application that was left in an outbox.
@@ -13,11 +15,23 @@ data Options {
 }
 
 type Command =
-  | init                      // make a new ledger
-  | watch(Watch)              // follow the outbox
-  | status(ids: List<Text>)   // print the status of these applications, or of all
-  | history(id: Text)         // print each attempt at an application
+  | init  // make a new ledger
+  | watch(Watch)  // follow the outbox
+  | status(ids: List<Text>)  // print the status of these applications, or of all
+  | history(id: Text)  // print each attempt at an application
   | investigate(Investigate)  // list what a person has to look into
+  | resolve(batch: Text, ids: List<Text>, Resolve)  // answer for a batch that receipts didn't
+  | settle(id: Text, Settle)  // give an application its final outcome
+
+data Resolve { finding: Finding }
+data Settle { outcome: Outcome }
+type Outcome = accepted | rejected
+
+table Finding | verdict: Verdict {
+  accepted    | :accepted
+  rejected    | :rejected
+  resend      | :deferred
+}
 
 data Investigate {
   after: Duration = 24h,  // how long a batch may go without a receipt
@@ -34,9 +48,17 @@ data Watch {
 type Interval = Duration where it > 0s, "has to be more than 0s"
 
 Options is cli.Cli { ledger as "--ledger FOLDER", command as "COMMAND" }
+Resolve is cli.Cli { finding as "--as" }
+Settle is cli.Cli { outcome as "--as" }
 Watch is cli.Cli { outbox as "--outbox FOLDER", receipts as "--receipts FOLDER" }
 
 fn print(report: Str) { io.with_stdout(add => add(report)) }
+
+// Makes one change to the ledger, and returns how many events it took.
+fn change<E>(folder: Path, plan: fn(edit Draft) fails E) -> Size {
+  var saved = journal.open(folder)
+  saved.change(plan).size
+}
 
 fn run_watcher(ledger: Path, watch: Watch) {
   settings = watcher.Settings {
@@ -61,6 +83,14 @@ fn run(options: Options) {
     :history(id) => print(reports.history(journal.open(folder).ledger, id))
     :investigate(Investigate { after }) => {
       print(reports.investigations(journal.open(folder).ledger, Clock.now(), after))
+    }
+    :resolve(batch, ids, Resolve { finding }) => {
+      count =
+        change(folder, (edit draft) => review.resolve(edit draft, batch, ids, finding.verdict))
+      print("resolved {count.with_noun("application", "applications")}\n")
+    }
+    :settle(id, Settle { outcome }) => {
+      _ = change(folder, (edit draft) => review.settle(edit draft, id, outcome is :accepted))
     }
   }
 }

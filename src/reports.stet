@@ -1,5 +1,4 @@
 // What the commands print.
-import error
 import printf
 import ./concerns { Concern }
 import ./ledger { Ledger }
@@ -15,8 +14,7 @@ pub fn statuses(known: Ledger, ids: [Text]) -> Text {
   }
 
   for id in ids {
-    status = known.status(id) else fail error.other("there's no application {id}")
-    report.add("{id} {status.name}\n")
+    report.add("{id} {known.status_of(known.application(id)).name}\n")
   }
 
   report
@@ -24,7 +22,7 @@ pub fn statuses(known: Ledger, ids: [Text]) -> Text {
 
 // Returns an application's status, and then its attempts, oldest first.
 pub fn history(known: Ledger, id: Str) -> Text {
-  application = known.applications.get(id) else fail error.other("there's no application {id}")
+  application = known.application(id)
   var lines: List<Text> = ["{id} {known.status_of(application).name}"]
   for attempt in application.attempts {
     repeat = if attempt.is_repeat { ", again under that name" } else { "" }
@@ -33,6 +31,8 @@ pub fn history(known: Ledger, id: Str) -> Text {
       reason = if heard.reason.is_empty() { "" } else { ": {heard.reason}" }
       lines.push("    {heard.at} a receipt says {heard.verdict.name}{reason}")
     }
+
+    if attempt.finding is some(finding) { lines.push("    a person says {finding.name}") }
   }
 
   printable(lines)

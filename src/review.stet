@@ -1,0 +1,41 @@
+// Records what a person has found out.
+import error
+import ./journal { Draft }
+import ./ledger { Batch, Ledger }
+import ./receipt_file { Verdict }
+
+// What a person finds can't be final while the older system may still take the batch.
+fn check_has_left(known: Ledger, batch: Str) {
+  if not known.batches.has(batch) { fail error.other("there's no batch {batch}") }
+  if known.is_in_outbox(batch) { fail error.other("batch {batch} is still in the outbox") }
+}
+
+// Answers for these applications in a batch, or for all that it has unanswered if `ids` is empty.
+// It's tied to one batch so that repeating it can't also answer for a retry that has gone since.
+pub fn resolve(edit draft: Draft, batch: Str, ids: [Text], finding: Verdict) {
+  check_has_left(draft.ledger, batch)
+  for id in ids {
+    application = draft.ledger.application(id)
+    is_repeated =
+      application.attempts.any(attempt => attempt.batch == batch and attempt.finding == finding)
+    if not application.is_unanswered_in(batch) and not is_repeated {
+      fail error.other("batch {batch} has no unanswered application {id}")
+    }
+  }
+
+  chosen = if ids.is_empty() { draft.ledger.applications.keys() } else { copy ids }
+  for id in chosen {
+    if draft.ledger.application(id).is_unanswered_in(batch) {
+      draft.add(:resolved(id, batch, finding))
+    }
+  }
+}
+
+// Gives an application a final outcome, whatever its receipts have said.
+pub fn settle(edit draft: Draft, id: Str, was_accepted: Bool) {
+  for attempt in draft.ledger.application(id).attempts {
+    check_has_left(draft.ledger, attempt.batch)
+  }
+
+  draft.add(:settled(id, was_accepted))
+}

@@ -1,0 +1,91 @@
+import server/scenarios { check_all_or_nothing, check_concurrent, move_clock, read_file }
+import ./office {
+  answer, batch_of, command, output, remove, scan, submit, waiting_batches, with_office,
+}
+
+with scenarios
+
+// Leaves batch mon gone, with A accepted, and B and C unanswered.
+fn with_partial_batch(scene: fn()) {
+  with_office(() => {
+    submit("mon", "A B C")
+    scan()
+    remove("mon")
+    answer("first", "mon,A,ACCEPTED")
+    scan()
+    move_clock(24h)
+    scene()
+  })
+}
+
+test "a person answers for what the receipts left out, and can have it sent again" {
+  with_partial_batch(() => {
+    expect output("resolve mon B --as accepted") == "resolved 1 application\n"
+    expect output("resolve mon --as resend") == "resolved 1 application\n"
+    expect output("status") == "A accepted\nB accepted\nC deferred\n"
+    expect output("investigate") == ""
+    scan()
+    expect read_file("outbox/retry-1.batch") == batch_of("C")
+
+    // Saying it again doesn't answer for the retry.
+    remove("retry-1")
+    scan()
+    expect output("resolve mon C --as resend") == "resolved 0 applications\n"
+    scan()
+    expect waiting_batches().is_empty()
+  })
+}
+
+test "a late acceptance overrules a person, and a late deferral doesn't" {
+  with_partial_batch(() => {
+    _ = output("resolve mon B --as resend")
+    _ = output("resolve mon C --as accepted")
+    answer("late", "mon,B,ACCEPTED mon,C,DEFERRED")
+    scan()
+    move_clock(24h)
+    scan()
+    expect output("status B C") == "B accepted\nC accepted\n" and waiting_batches().is_empty()
+  })
+}
+
+test "a person can't have what's accepted or still waiting sent again" {
+  with_partial_batch(() => {
+    submit("tue", "D")
+    scan()
+    expect command("resolve mon B A --as resend").stderr.contains("no unanswered application A")
+    expect command("resolve tue --as resend").stderr.contains("still in the outbox")
+    expect command("settle D --as rejected").stderr.contains("still in the outbox")
+    expect command("resolve wed --as resend").stderr.contains("there's no batch wed")
+    expect output("status") == "A accepted\nB unanswered\nC unanswered\nD waiting\n"
+  })
+}
+
+test "a person settles a contradiction, and the same receipts don't reopen it" {
+  with_partial_batch(() => {
+    answer("second", "mon,A,REJECTED mon,B,REJECTED mon,C,REJECTED")
+    scan()
+    expect output("investigate").starts_with("doubtful A: ")
+    _ = output("settle A --as rejected")
+    scan()
+    expect output("investigate") == "" and output("status A") == "A rejected\n"
+    expect output("history A").ends_with("    a person says rejected\n")
+  })
+}
+
+test "whatever fails, all of a batch is resolved or none" {
+  with_partial_batch(() => {
+    check_all_or_nothing("--ledger ledger resolve mon --as resend", reads: [
+      "--ledger ledger status",
+    ])
+  })
+}
+
+test "two people at once act as if one came after the other" {
+  with_partial_batch(
+    () => check_concurrent(
+      "--ledger ledger resolve mon --as resend",
+      "--ledger ledger {each("resolve mon B --as accepted", "status")}",
+      reads: ["--ledger ledger status"],
+    )
+  )
+}
