@@ -43,11 +43,15 @@ pub type Event =
   | receipt_checked(file: Text, flaw: Flaw?)
   | resolved(id: Text, batch: Text, finding: Verdict)
   | settled(id: Text, was_accepted: Bool)
+  | batch_dismissed(batch: Text)
+  | receipt_dismissed(file: Text)
 
 pub type Ledger {
   pub readonly applications: Map<Text, Application> = Map(),
   pub readonly batches: Map<Text, Batch> = Map(),
   pub readonly flawed_receipts: Map<Text, Flaw> = Map(),
+  // These are kept so that reading the same file again doesn't bring its flaw back.
+  pub readonly dismissed_flaws: Map<Text, Flaw> = Map(),
 }
 
 pub fn Ledger.new() -> Ledger { Ledger {} }
@@ -104,6 +108,11 @@ pub fn Ledger.apply(edit self, event: Event, now: Moment) {
     :receipt_checked(file, none) => _ = @flawed_receipts.swap_remove(file)
     :resolved(id, batch, finding) => @applications[id].resolve(batch, finding)
     :settled(id, was_accepted) => @applications[id].settle(was_accepted)
+    :batch_dismissed(name) => @batches[name].has_gap = false
+    :receipt_dismissed(file) => {
+      flaw = @flawed_receipts.swap_remove(file) else panic("only a flawed receipt is dismissed")
+      @dismissed_flaws[file] = flaw
+    }
   }
 }
 

@@ -2,6 +2,7 @@
 import cli
 import io
 import sockets
+import ./batch_file
 import ./journal { Draft }
 import ./receipt_file { Verdict }
 import ./reports
@@ -22,6 +23,8 @@ type Command =
   | investigate(Investigate)  // list what a person has to look into
   | resolve(batch: Text, ids: List<Text>, Resolve)  // answer for a batch that receipts didn't
   | settle(id: Text, Settle)  // give an application its final outcome
+  | recover(batch: Text, file: cli.File)  // supply a copy of an unread batch
+  | dismiss(name: Text)  // give up on an unread batch or a flawed receipt
 
 data Resolve { finding: Finding }
 data Settle { outcome: Outcome }
@@ -92,6 +95,11 @@ fn run(options: Options) {
     :settle(id, Settle { outcome }) => {
       _ = change(folder, (edit draft) => review.settle(edit draft, id, outcome is :accepted))
     }
+    :recover(batch, file) => {
+      contents = batch_file.parse(io.read(file.path()))
+      _ = change(folder, (edit draft) => review.recover(edit draft, batch, contents))
+    }
+    :dismiss(name) => _ = change(folder, (edit draft) => review.dismiss(edit draft, name))
   }
 }
 

@@ -52,7 +52,8 @@ pub fn record(news: News, edit draft: Draft) {
     if not draft.ledger.has_heard(answer) { draft.add(:answered(answer)) }
   }
 
-  if draft.ledger.flawed_receipts.get(news.file) != news.flaw {
+  is_dismissed = news.flaw is some(flaw) and draft.ledger.dismissed_flaws.get(news.file) == flaw
+  if not is_dismissed and draft.ledger.flawed_receipts.get(news.file) != news.flaw {
     draft.add(:receipt_checked(news.file, news.flaw))
   }
 }

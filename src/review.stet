@@ -1,7 +1,8 @@
 // Records what a person has found out.
 import error
+import ./batch_file { Contents }
 import ./journal { Draft }
-import ./ledger { Batch, Ledger }
+import ./ledger { Batch, Ledger, Reading }
 import ./receipt_file { Verdict }
 
 // What a person finds can't be final while the older system may still take the batch.
@@ -38,4 +39,27 @@ pub fn settle(edit draft: Draft, id: Str, was_accepted: Bool) {
   }
 
   draft.add(:settled(id, was_accepted))
+}
+
+// Records a copy of a batch that left the outbox before the watcher could read it.
+pub fn recover(edit draft: Draft, name: Str, contents: Contents) {
+  if draft.ledger.batches.get(name) is some(batch) {
+    check_has_left(draft.ledger, name)
+    if not batch.has_gap and not batch.digests.is_empty() {
+      fail error.other("batch {name} has already been read")
+    }
+  }
+
+  draft.add(:batch_read(Reading { batch: name, source: :imported_copy, stamp: none, contents }))
+}
+
+// Gives up on reading a batch or a receipt, so that retries can go on without it.
+pub fn dismiss(edit draft: Draft, name: Str) {
+  if draft.ledger.flawed_receipts.has(name) { return draft.add(:receipt_dismissed(name)) }
+  if draft.ledger.is_in_outbox(name) { fail error.other("batch {name} is still in the outbox") }
+  if draft.ledger.batches.get(name)?.has_gap != true {
+    fail error.other("there's no unread batch or flawed receipt {name}")
+  }
+
+  draft.add(:batch_dismissed(name))
 }

@@ -1,6 +1,8 @@
-import server/scenarios { check_all_or_nothing, check_concurrent, move_clock, read_file }
+import server/scenarios {
+  check_all_or_nothing, check_concurrent, move_clock, read_file, write_file,
+}
 import ./office {
-  answer, batch_of, command, output, remove, scan, submit, waiting_batches, with_office,
+  answer, batch_of, command, defer_one, output, remove, scan, submit, waiting_batches, with_office,
 }
 
 with scenarios
@@ -69,6 +71,51 @@ test "a person settles a contradiction, and the same receipts don't reopen it" {
     scan()
     expect output("investigate") == "" and output("status A") == "A rejected\n"
     expect output("history A").ends_with("    a person says rejected\n")
+  })
+}
+
+test "a copy of an unread batch lets its deferred applications be sent" {
+  with_office(() => {
+    answer("first", "mon,A,DEFERRED")
+    scan()
+    move_clock(24h)
+    scan()
+    expect waiting_batches().is_empty() and output("investigate").starts_with("unread mon: ")
+
+    write_file("copy", "A,cut short")
+    expect command("recover mon copy").stderr.contains("its last line isn't END and a count")
+    write_file("copy", batch_of("A B"))
+    _ = output("recover mon copy")
+    expect command("recover mon copy").stderr.contains("has already been read")
+    scan()
+    expect read_file("outbox/retry-1.batch") == batch_of("A")
+    expect output("status B") == "B unanswered\n"
+  })
+}
+
+test "retries go on once all that's unread is dismissed" {
+  with_office(() => {
+    defer_one()
+    write_file("outbox/tue.batch", "garbage")
+    answer("odd", "garbage")
+    scan()
+    expect output("investigate") == """
+      unreadable tue: its last line isn't END and a count
+      flawed odd.receipt: 1 line can't be understood, from line 1
+      paused: nothing is sent again while a batch or a receipt is unread
+
+      """
+    expect command("dismiss tue").stderr.contains("still in the outbox")
+    expect command("dismiss mon").stderr.contains("there's no unread batch or flawed receipt")
+
+    remove("tue")
+    _ = output("dismiss odd.receipt")
+    scan()
+    expect waiting_batches().is_empty()
+    _ = output("dismiss tue")
+    answer("late", "tue,B,ACCEPTED")
+    scan()
+    expect waiting_batches() == ["retry-1"] and output("investigate") == ""
   })
 }
 

@@ -111,7 +111,8 @@ fn announce(events: [Event]) {
       :answered(_) => {}  // There may be very many, so they're only counted.
       :receipt_checked(file, some(flaw)) => Log.line("receipt {file}: {flaw.problem}")
       :receipt_checked(file, none) => Log.line("receipt {file}: read in full")
-      :resolved(..) | :settled(..) => {}  // Only a person's commands add these.
+      // Only a person's commands add these.
+      :resolved(..) | :settled(..) | :batch_dismissed(_) | :receipt_dismissed(_) => {}
     }
   }
 
