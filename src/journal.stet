@@ -8,7 +8,8 @@ import ./ledger { Event, Ledger }
 const header = "did-they-take-it journal 1\n"
 const checksum_size = 8
 
-data Change { at: Moment, events: List<Event> }
+// `position` is where its line begins, which shows if an earlier line has been removed or repeated.
+data Change { at: Moment, position: Size, events: List<Event> }
 
 Change is Json { is_saved = true }
 
@@ -68,7 +69,7 @@ pub fn Journal.change<E>(edit self, plan: fn(edit Draft) fails E) -> List<Event>
   var draft = Draft { ledger: replace(edit @ledger, Ledger()), now: Clock.now(), events: [] }
   plan(edit draft)
   Draft { ledger: changed, now, events } = take draft
-  change = Change { at: now, events }
+  change = Change { at: now, position: @end, events }
 
   turn.cut_to(@end)
   if not change.events.is_empty() { turn.add(encode(change)) }
@@ -100,6 +101,7 @@ fn Journal.replay(edit self, saved: [u8]) {
 
   while rest.cut('\n') is (line, some(after)) and checked_body(line) is some(body) {
     change = json.decode_saved<Change>(body) catch _ { fail Unusable.not_a_journal }
+    if change.position != @end { fail Unusable.damaged(@end) }
     for event in change.events { @ledger.apply(event, change.at) }
     @end += line.size + 1
     rest = after

@@ -53,6 +53,12 @@ test "damage before the last change is refused" {
   expect open("ledger") fails Unusable.damaged(_)
 }
 
+test "a journal that has lost a whole line is refused" {
+  second_start = write_two_changes()
+  io.save("ledger/journal", concat([header, io.read("ledger/journal")[second_start..]]))
+  expect open("ledger") fails Unusable.damaged(_)
+}
+
 test "a journal that's put back to an older copy is refused" {
   second_start = write_two_changes()
   var journal = open("ledger")
