@@ -1,0 +1,84 @@
+#!/usr/bin/env python3
+"""Plays a portal and an unreliable older system while the built watcher is killed over and over."""
+import os
+import random
+import subprocess
+import time
+from pathlib import Path
+
+TOOL = [os.environ["PROGRAM"], "--ledger", "ledger"]
+WATCH = TOOL + "watch --outbox outbox --receipts receipts --poll 5ms --retry-after 0s".split()
+
+rng = random.Random(1)
+outbox, receipts = Path("outbox"), Path("receipts")
+expected = {}  # Each application's status, as the older system sees it.
+written = []  # The receipts so far.
+retries = 0
+
+
+def output(*words):
+    return subprocess.run(TOOL + list(words), check=True, capture_output=True, text=True).stdout
+
+
+def put(path, text):
+    Path("unfinished").write_text(text)
+    Path("unfinished").rename(path)
+
+
+def submit(batch):
+    """Leaves a batch, and a hard link that shows it even to a watcher that's down."""
+    ids = [f"{batch}-{n}" for n in range(5)]
+    put(outbox / f"{batch}.batch.kept", "".join(f"{id},x\n" for id in ids) + "END 5\n")
+    os.link(outbox / f"{batch}.batch.kept", outbox / f"{batch}.batch")
+
+
+def take_batches():
+    global retries
+    for path in sorted(outbox.glob("*.batch")):
+        ids = [line.split(",")[0] for line in path.read_text().splitlines()[:-1]]
+        path.unlink()
+        lines = []
+        for id in ids:
+            assert expected.get(id, "deferred") == "deferred", f"{id} was sent again"
+            retries += id in expected
+            expected[id] = rng.choice(["accepted", "rejected", "unanswered"] + ["deferred"] * 3)
+            if expected[id] != "unanswered":
+                lines.append(f"{path.stem},{id},{expected[id].upper()}\n")
+
+        for text in ["".join(lines), rng.choice(written or [""])]:
+            written.append(text)
+            put(receipts / f"{len(written)}.receipt", text)
+
+
+outbox.mkdir()
+receipts.mkdir()
+output("init")
+for number in range(100):
+    watcher = subprocess.Popen(WATCH, stderr=subprocess.DEVNULL)
+    try:
+        submit(f"day{number}")
+        for _ in range(rng.randrange(1, 6)):
+            time.sleep(rng.random() / 30)
+            take_batches()
+        assert watcher.poll() is None, "the watcher stopped by itself"
+    finally:
+        watcher.kill()
+        watcher.wait()
+
+while True:
+    take_batches()
+    subprocess.run(WATCH + ["--once"], check=True, stderr=subprocess.DEVNULL)
+    if not any(outbox.glob("*.batch")):
+        break
+
+statuses = [line.split() for line in output("status").splitlines()]
+assert sorted(id for id, _ in statuses) == sorted(expected)
+listed = output("investigate", "--after", "0s")
+assert all(line.split()[0] in ("vanished", "partial") for line in listed.splitlines()), listed
+for id, status in statuses:
+    # What's still deferred was in a retry that a kill caught between its record and its rename.
+    assert status == expected[id].replace("deferred", "unanswered"), (id, status, expected[id])
+    assert (id in listed.split()) == (status == "unanswered"), id
+
+assert retries > 0
+print(f"{retries} retries, and {list(expected.values()).count('deferred')} left to a person")

@@ -1,0 +1,41 @@
+#!/bin/sh
+# Takes 200,000 applications through each command of the built program, $PROGRAM. BATCHES sets how
+# many batches of 100 there are.
+set -eu
+
+batches=${BATCHES:-2000}
+quarter=$((batches * 25))
+tool() { "$PROGRAM" --ledger ledger "$@"; }
+scan() { tool watch --outbox outbox --receipts receipts --retry-after 0s --once 2> log; }
+count() { tool status | grep -c " $1\$"; }
+
+mkdir outbox receipts
+tool init
+
+# A quarter each are accepted, rejected, deferred and left unanswered.
+awk -v batches="$batches" 'BEGIN {
+  split("ACCEPTED REJECTED DEFERRED", verdicts)
+  for (b = 0; b < batches; b++) {
+    batch = "outbox/b" b ".batch.taken"
+    receipt = "receipts/b" b ".receipt"
+    for (n = 0; n < 100; n++) {
+      printf "A%d-%d,%0100d\n", b, n, n > batch
+      if (n % 4) printf "b%d,A%d-%d,%s\n", b, b, n, verdicts[n % 4] > receipt
+    }
+    print "END 100" > batch
+    close(batch)
+    close(receipt)
+  }
+}'
+
+scan
+[ "$(tail -n 1 outbox/retry-1.batch)" = "END $quarter" ]
+[ "$(count accepted)" = $quarter ]
+[ "$(tool investigate --after 0s | grep -c '^partial')" = "$batches" ]
+tool history A0-3 | grep -q 'in retry-1'
+
+rm outbox/retry-1.batch
+scan
+[ "$(tool resolve retry-1 --as accepted | tr -dc 0-9)" = $quarter ]
+tool settle A0-0 --as accepted
+[ "$(count accepted)" = $((2 * quarter + 1)) ]
