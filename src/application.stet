@@ -58,6 +58,15 @@ pub type Application {
 }
   claim @attempts.size > 0
 
+  // No receipt is ever forgotten, so a repeat is known for one however much has happened since.
+  claim every method {
+    every batch: Text {
+      every verdict: Verdict {
+        if (old self).has_heard(batch, verdict) { @has_heard(batch, verdict) }
+      }
+    }
+  }
+
 pub fn Application.new(take first: Attempt, take line: List<u8>?) -> Application {
   Application { attempts: [first], line }
 }
@@ -117,7 +126,8 @@ pub table Source | origin: Origin {
 
 // Notes a receipt's verdict on the attempt in this batch.
 pub fn Application.hear(edit self, batch: Str, take heard: Heard) {
-  // A repeated receipt changes nothing.
+  // A receipt is remembered, and a repeat of it changes nothing.
+  claim @has_heard(batch, old heard.verdict)
   claim if (old self).has_heard(batch, old heard.verdict) { self == old self }
 
   // A receipt for any other batch leaves the newest attempt as it was.

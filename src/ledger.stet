@@ -91,6 +91,15 @@ pub fn Ledger.apply(edit self, event: Event, now: Moment) {
     if (old @applications).has(id) { @applications.has(id) }
   }
 
+  claim if event is :answered(answer) { only_news_counts(old self, self, answer) }
+
+  // What's rebuilt may have been accepted from then on, so it can't go again without a refusal.
+  claim if event is :batch_rebuilt(rebuild) {
+    every id in rebuild.ids {
+      @applications.get(id) is some(sent) and sent.may_have_been_accepted()
+    }
+  }
+
   match event {
     :batch_read(reading) => @add_reading(reading, now)
     :batch_moved(name, place) => @move(name, place, now)
@@ -113,6 +122,16 @@ pub fn Ledger.apply(edit self, event: Event, now: Moment) {
       flaw = @flawed_receipts.swap_remove(file) else panic("only a flawed receipt is dismissed")
       @dismissed_flaws[file] = flaw
     }
+  }
+}
+
+// A receipt changes no status but that of the application that it names, and that one only if it's
+// news of the newest attempt.
+spec fn only_news_counts(before: Ledger, after: Ledger, answer: Answer) -> Bool {
+  every id, was in before.applications {
+    is_news =
+      id == answer.id and was.newest().batch == answer.batch and not before.has_heard(answer)
+    is_news or after.status(id) == before.status(id)
   }
 }
 
@@ -143,11 +162,6 @@ fn Ledger.add_reading(edit self, reading: Reading, now: Moment) {
 }
 
 fn Ledger.add_rebuild(edit self, rebuild: Rebuild, now: Moment) {
-  // From here on each of them may have been accepted, so it can't be sent again without a refusal.
-  claim every id in rebuild.ids {
-    @applications.get(id) is some(sent) and sent.may_have_been_accepted()
-  }
-
   Rebuild { batch, stamp, digest, ids } = rebuild
   @batches[batch] = Batch { place: :waiting, since: now, stamp, digests: [digest] }
   for id in ids {
@@ -157,16 +171,6 @@ fn Ledger.add_rebuild(edit self, rebuild: Rebuild, now: Moment) {
 }
 
 fn Ledger.hear(edit self, answer: Answer, now: Moment) {
-  // A receipt changes no status but that of the application that it names, and that one only if
-  // it's news of the newest attempt.
-  claim every id: Text {
-    if (old @applications).get(id) is some(was) {
-      is_news =
-        id == answer.id and was.newest().batch == answer.batch and not (old self).has_heard(answer)
-      is_news or @status(id) == (old self).status(id)
-    }
-  }
-
   if not (@applications.get(answer.id)?.was_in(answer.batch) else false) {
     // The receipt is about something that wasn't read. If nothing ever was under that name, the gap
     // has been noted already, and a person may have dismissed it.

@@ -57,7 +57,8 @@ pub spec fn is_harmless(known: Ledger, record: Record) -> Bool {
   known.applications.get(record.id) is some(application)
     and application.line == record.line
     and every attempt in application.attempts {
-      was_refused(attempt) and not known.is_in_outbox(attempt.batch)
+      was_refused(attempt)
+        and known.batches.get(attempt.batch)?.place is not some(:waiting | :unreadable)
     }
 }
 
