@@ -141,6 +141,7 @@ test "batches without their receipts are listed for a person" {
 
     history = output("history C")
     expect history.starts_with("C rejected\n") and history.contains(" in tue (portal)\n")
+    expect history.contains(" the batch was found gone\n")
     expect history.ends_with(" a receipt says rejected: no\u{fffd}address\n")
   })
 }

@@ -27,6 +27,10 @@ pub fn history(known: Ledger, id: Str) -> Text {
   for attempt in application.attempts {
     repeat = if attempt.is_repeat { ", again under that name" } else { "" }
     lines.push("  {attempt.began} in {attempt.batch} ({attempt.origin.name}{repeat})")
+    if known.batches.get(attempt.batch) is some(batch) and batch.place is :gone {
+      lines.push("    {batch.since} the batch was found gone")
+    }
+
     for heard in attempt.heard {
       reason = if heard.reason.is_empty() { "" } else { ": {heard.reason}" }
       lines.push("    {heard.at} a receipt says {heard.verdict.name}{reason}")
