@@ -19,3 +19,24 @@
    portal wrote it.
 5. A batch that vanished without a receipt, or with only part of one, goes on the list for a person.
 6. The watcher never changes or removes a file of the portal's or the older system's.
+
+## Other rules
+- An application's status is the outcome of its newest attempt. An attempt that's known only from a
+  receipt or from `recover` counts as older than the rest.
+- If receipts disagree about one attempt, accepted beats rejected, and rejected beats deferred.
+- What a person says overrules earlier receipts. A later receipt overrules the person only if it's
+  higher in that order.
+- A retry has the portal's latest line for the application, and all that's due goes in one batch.
+- There's no limit on the number of retries. The delay runs from the receipt or from the batch's
+  departure, whichever was later, and `resolve --as resend` skips it.
+- A batch that returns to the outbox, or whose file is replaced or touched there after it was read,
+  is a second attempt. So is an id's second line in one batch. No receipt answers a second attempt
+  under the same batch name, so a person has to.
+- A receipt that names an application that its batch didn't hold marks that batch as unread.
+- The good lines of a flawed receipt count. None of an unreadable batch's lines do.
+- A batch's time without a receipt runs from when the watcher read it.
+- `resolve`, `settle`, `recover` and `dismiss` refuse a batch that's still in the outbox.
+- A journal that's damaged before its last line is refused. A damaged last line is taken for a write
+  that a crash cut short, and dropped.
+- The watcher exits with 1 if it can't list a folder, or write the journal or a retry. It's safe to
+  start it again.
