@@ -7,7 +7,19 @@ import ./journal { Draft }
 import ./receipt_file { Verdict }
 import ./reports
 import ./review
+import ./sender
 import ./watcher
+
+// Apart from the journal and the locks, only the sender changes files.
+claim never uses files except [
+  files.read,
+  io.lock,
+  journal.create,
+  journal.open,
+  journal.Journal.change,
+  sender.discard_staged,
+  sender.send_due,
+]
 
 // Works out what became of each application that was left in an outbox.
 data Options {

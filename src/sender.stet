@@ -43,6 +43,12 @@ fn stage_due(edit draft: Draft, folder: Path, first_delay: Duration) {
     }
   }
 
+  claim before Draft.add(_, event) {
+    any retry.unused_name returned name {
+      event is :batch_rebuilt(rebuild) and rebuild.batch == name
+    }
+  }
+
   records = retry.due(draft.ledger, draft.now, first_delay)
   if records.is_empty() { return }
 
