@@ -36,7 +36,8 @@
 - The good lines of a flawed receipt count. None of an unreadable batch's lines do.
 - A batch's time without a receipt runs from when the watcher read it.
 - `resolve`, `settle`, `recover` and `dismiss` refuse a batch that's still in the outbox.
-- A journal that's damaged before its last line is refused. A damaged last line is taken for a write
-  that a crash cut short, and dropped.
+- A journal is refused if any finished change in it is damaged or missing, even the last. The file
+  `mark` beside it says where those end. A last line past the mark that a crash cut short is dropped,
+  and that's logged. If the mark is missing or damaged, nothing is dropped, and it's made again.
 - The watcher exits with 1 if it can't list a folder, or write the journal or a retry. It's safe to
   start it again.

@@ -1,5 +1,8 @@
 // Keeps the ledger on disk, as a file of its events. Each change is one line with a checksum, so a
 // crash keeps all of a change or none. The watcher and a person's commands take turns to add lines.
+//
+// A damaged last line looks just like one that a crash cut short. So a second file, the mark, says
+// how much of the journal is known to have reached the disk, and nothing before that is dropped.
 import crc
 import io
 import json { Json }
@@ -28,7 +31,7 @@ pub Unusable is Shown {
 }
 
 // `end` is where the last whole change ends.
-pub type Journal { path: Path, pub readonly ledger: Ledger, end: Size, bookmark: io.Bookmark? }
+pub type Journal { folder: Path, pub readonly ledger: Ledger, end: Size, bookmark: io.Bookmark? }
 
 // A change that's being made. Its ledger already shows the events that have been added.
 pub type Draft { pub readonly ledger: Ledger, pub readonly now: Moment, events: List<Event> }
@@ -39,6 +42,7 @@ pub fn Draft.add(edit self, take event: Event) {
 }
 
 fn path_in(folder: Path) -> Path { "{folder}/journal" }
+fn mark_in(folder: Path) -> Path { "{folder}/mark" }
 
 // Only this makes a ledger. A watcher that began afresh after a typo would forget what it had sent.
 pub fn create(folder: Path) {
@@ -55,25 +59,43 @@ pub fn open(folder: Path) -> Journal {
   // The turn ends before the replay, so that a long one doesn't hold up the watcher.
   turn = io.open_appender(path)
   saved = read_from(turn, 0)
-  var journal = Journal { path, ledger: Ledger(), end: 0, bookmark: turn.into_bookmark() }
-  journal.replay(saved)
+  mark = read_mark(folder)
+  var journal = Journal { folder, ledger: Ledger(), end: 0, bookmark: turn.into_bookmark() }
+  journal.replay(saved, mark)
   journal
 }
 
 // Lets `plan` add events to the latest ledger, and returns them once they're durable.
 pub fn Journal.change<E>(edit self, plan: fn(edit Draft) fails E) -> List<Event> {
+  // Nothing before the mark is cut off, and no change is reported until the mark is past it.
+  claim before io.Appender.cut_to(_, size) {
+    any read_mark(_) returned mark { size >= (mark else 0) }
+  }
+
+  claim if succeeds { commit returned _ and commit never failed }
+
   // If this fails, it leaves no bookmark, so the next change reads the whole file again.
-  var turn = io.open_appender(@path, @bookmark.take())
-  @catch_up(turn)
+  var turn = io.open_appender(path_in(@folder), @bookmark.take())
+  mark = read_mark(@folder)
+  @catch_up(turn, mark)
 
   var draft = Draft { ledger: replace(edit @ledger, Ledger()), now: Clock.now(), events: [] }
   plan(edit draft)
   Draft { ledger: changed, now, events } = take draft
   change = Change { at: now, position: @end, events }
 
+  if turn.size > @end {
+    Log.line("the journal's last change was never finished, and is dropped")
+  }
+
   turn.cut_to(@end)
+
+  // Without a mark, a crash during the write would leave a journal that's refused.
+  if mark is none { commit(edit turn, @folder, mark) }
   if not change.events.is_empty() { turn.add(encode(change)) }
-  turn.sync()  // Even with nothing new, since the last writer may have been killed before its sync.
+
+  // Even with nothing new, since the last writer may have been killed before its commit.
+  commit(edit turn, @folder, mark)
 
   @ledger = changed
   @end = turn.size
@@ -81,10 +103,29 @@ pub fn Journal.change<E>(edit self, plan: fn(edit Draft) fails E) -> List<Event>
   take change.events
 }
 
-fn Journal.catch_up(edit self, turn: io.Appender) {
+// Makes all of the journal durable, and moves the mark to its end.
+fn commit(edit turn: io.Appender, folder: Path, mark: Size?) {
+  claim before io.save_private(_, _) { io.Appender.sync returned _ }
+  claim if succeeds {
+    turn.synced_size == turn.size and (mark == turn.size or io.save_private returned _)
+  }
+
+  turn.sync()
+  if mark != turn.size {
+    io.save_private(mark_in(folder), with_checksum("{turn.size}"))
+  }
+}
+
+// Returns none if the mark is damaged, or if the ledger hasn't been given one yet.
+fn read_mark(folder: Path) -> Size? {
+  saved = io.read(mark_in(folder)) catch io.Error { reason: :missing, .. } { return none }
+  Size.of(try checked_body(saved.trim_end())?.to_int())
+}
+
+fn Journal.catch_up(edit self, turn: io.Appender, mark: Size?) {
   if turn.size < @end { fail Unusable.shrank }
   if turn.change is :other { (@ledger, @end) = (Ledger(), 0) }
-  @replay(read_from(turn, @end))
+  @replay(read_from(turn, @end), mark)
 }
 
 fn read_from(turn: io.Appender, start: Size) -> List<u8> {
@@ -92,7 +133,10 @@ fn read_from(turn: io.Appender, start: Size) -> List<u8> {
 }
 
 // Applies the changes in `saved`, which is the file from `end` on.
-fn Journal.replay(edit self, saved: [u8]) {
+fn Journal.replay(edit self, saved: [u8], mark: Size?) {
+  // All that's before the mark is replayed. Without a mark, that's the whole file.
+  claim if succeeds { @end >= (mark else old @end + saved.size) }
+
   var rest = saved
   if @end == 0 {
     rest = saved.strip_prefix(header) else fail Unusable.not_a_journal
@@ -107,8 +151,11 @@ fn Journal.replay(edit self, saved: [u8]) {
     rest = after
   }
 
-  // A crash can only tear the last change. Skipping an earlier one could forget what was sent.
-  if has_whole_change(rest) { fail Unusable.damaged(@end) }
+  // A crash can only tear the last change, and only past the mark. Skipping any other could forget
+  // what was sent.
+  is_short_of_mark = if mark is some(size) { @end < size } else { not rest.is_empty() }
+  if is_short_of_mark and rest.is_empty() { fail Unusable.shrank }
+  if is_short_of_mark or has_whole_change(rest) { fail Unusable.damaged(@end) }
 }
 
 // Looks for where a change begins, and not for a line, since the damage may be to a line's end.
@@ -128,10 +175,9 @@ fn has_whole_change(saved: [u8]) -> Bool {
 
 fn checksum(body: [u8]) -> Text { Int(crc.crc32c(0, body)).hex(checksum_size) }
 
-fn encode(change: Change) -> Text {
-  body = json.encode(change)
-  "{checksum(body)} {body}\n"
-}
+fn with_checksum(body: Str) -> Text { "{checksum(body)} {body}\n" }
+
+fn encode(change: Change) -> Text { with_checksum(json.encode(change)) }
 
 fn checked_body(line: [u8]) -> [u8]? {
   (stated, some(body)) = line.cut(' ') else return none

@@ -123,6 +123,20 @@ test "a batch that comes back under the same name isn't answered by the old rece
   })
 }
 
+test "damage to the record of a retry doesn't get it sent again" {
+  with_office(() => {
+    defer_one()
+    scan()
+    remove("retry-1")
+    journal = read_file("ledger/journal") else panic("init makes the journal")
+    write_file("ledger/journal", journal.replace("retry-1", "retry-0"))
+
+    refused = command("{watch} --once")
+    expect refused.exit_code == 1 and refused.stderr.contains("journal is damaged at byte")
+    expect waiting_batches().is_empty()
+  })
+}
+
 test "batches without their receipts are listed for a person" {
   with_office(() => {
     submit("mon", "A B")
