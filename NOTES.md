@@ -32,6 +32,8 @@
 - A batch that returns to the outbox, or whose file is replaced or touched there after it was read,
   is a second attempt. So is an id's second line in one batch. No receipt answers a second attempt
   under the same batch name, so a person has to.
+- A renamed file shows that its batch has left. NAME.batch.kept doesn't, until a receipt or a person
+  answers for that batch.
 - A receipt that names an application that its batch didn't hold marks that batch as unread.
 - The good lines of a flawed receipt count. None of an unreadable batch's lines do.
 - A batch's time without a receipt runs from when the watcher read it.

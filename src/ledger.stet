@@ -5,7 +5,7 @@ import ./batch_file { Contents }
 import ./receipt_file { Answer, Verdict }
 
 pub table Place | is_in_outbox: Bool {
-  unseen        | false  // It's known only from a receipt, a renamed file or a copy.
+  unseen        | false  // It's known only from a receipt, the portal's link or a copy.
   waiting       | true
   unreadable    | true
   gone          | false
@@ -115,7 +115,10 @@ pub fn Ledger.apply(edit self, event: Event, now: Moment) {
     :answered(answer) => @hear(answer, now)
     :receipt_checked(file, some(flaw)) => @flawed_receipts[file] = flaw
     :receipt_checked(file, none) => _ = @flawed_receipts.swap_remove(file)
-    :resolved(id, batch, finding) => @applications[id].resolve(batch, finding)
+    :resolved(id, batch, finding) => {
+      @note_answered(batch, now)
+      @applications[id].resolve(batch, finding)
+    }
     :settled(id, was_accepted) => @applications[id].settle(was_accepted)
     :batch_dismissed(name) => @batches[name].has_gap = false
     :receipt_dismissed(file) => {
@@ -139,6 +142,14 @@ fn Ledger.move(edit self, name: Str, place: Place, now: Moment) {
   edit batch = @batches.get_or_insert(name, Batch { since: now })
   batch.place = place
   batch.since = now
+}
+
+// A batch that was read only through the portal's link may have been yet to arrive. An answer shows
+// that it has come and gone, so the same file in the outbox would be a second attempt.
+fn Ledger.note_answered(edit self, name: Str, now: Moment) {
+  if @batches.get(name) is some(batch) and batch.place is :unseen and batch.stamp is not none {
+    @move(name, :gone, now)
+  }
 }
 
 fn Ledger.add_reading(edit self, reading: Reading, now: Moment) {
@@ -171,6 +182,7 @@ fn Ledger.add_rebuild(edit self, rebuild: Rebuild, now: Moment) {
 }
 
 fn Ledger.hear(edit self, answer: Answer, now: Moment) {
+  @note_answered(answer.batch, now)
   if not (@applications.get(answer.id)?.was_in(answer.batch) else false) {
     // The receipt is about something that wasn't read. If nothing ever was under that name, the gap
     // has been noted already, and a person may have dismissed it.

@@ -1,7 +1,7 @@
 // These tests run the real main on a simulated machine.
 import server/scenarios { CommandResult, move_clock, read_file, run_command, write_file }
 import ./office {
-  answer, batch_of, command, defer_one, waiting_batches, output, remove, rename, scan, submit,
+  answer, batch_of, command, defer_one, waiting_batches, link, output, remove, rename, scan, submit,
   watch, with_office,
 }
 
@@ -120,6 +120,40 @@ test "a batch that comes back under the same name isn't answered by the old rece
     move_clock(1000h)
     scan()
     expect waiting_batches().is_empty() and output("status") == "A unanswered\n"
+  })
+}
+
+test "a batch that was first read after its rename is a second attempt if it comes back" {
+  with_office(() => {
+    submit("mon", "A")
+    rename("mon.batch", "mon.batch.taken")
+    scan()
+    rename("mon.batch.taken", "mon.batch")
+    scan()
+    remove("mon")
+    answer("first", "mon,A,DEFERRED")
+    _ = output("{watch} --once --retry-after 0s")
+    expect waiting_batches().is_empty() and output("status") == "A unanswered\n"
+  })
+}
+
+test "a kept batch is one attempt when it arrives, unless it has been answered already" {
+  with_office(() => {
+    write_file("outbox/mon.batch.kept", batch_of("A"))
+    scan()
+    answerer = each("nobody", "a receipt", "a person")
+    if answerer == "a receipt" {
+      answer("first", "mon,A,DEFERRED")
+      scan()
+    }
+
+    if answerer == "a person" { _ = output("resolve mon --as resend") }
+    link("mon.batch.kept", "mon.batch")
+    scan()
+    remove("mon")
+    answer("first", "mon,A,DEFERRED")
+    _ = output("{watch} --once --retry-after 0s")
+    expect waiting_batches().size == if answerer == "nobody" { 1 } else { 0 }
   })
 }
 

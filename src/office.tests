@@ -1,4 +1,5 @@
 // Plays the portal, the older system and a person, around the real program on a simulated machine.
+import file_details
 import io
 import server/scenarios {
   CommandResult, HostProcess, main_host, move_clock, run_command, start_command, wait, write_file,
@@ -47,6 +48,10 @@ pub fn submit(batch: Str, ids: Str) {
 
 pub fn remove(batch: Str) { on_disk(() => io.remove("outbox/{batch}.batch")) }
 pub fn rename(from: Str, to: Str) { on_disk(() => io.rename("outbox/{from}", "outbox/{to}")) }
+
+pub fn link(from: Str, to: Str) {
+  on_disk(() => file_details.make_hard_link("outbox/{from}", "outbox/{to}"))
+}
 
 // `lines` are separated by spaces.
 pub fn answer(receipt: Str, lines: Str) {

@@ -34,6 +34,10 @@ fn classify(name: Str) -> FileName {
   if name.cut_text(".batch.") is (batch, some(_)) { :renamed(batch) } else { :other }
 }
 
+// The portal makes this link before it hands the batch over, so it's no sign that the batch has
+// left.
+fn is_kept_link(name: Str) -> Bool { name.ends_with(".batch.kept") }
+
 // A rename keeps both of these. The inode alone isn't enough, since Linux soon reuses a free one.
 pub fn stamp_of(stat: io.Stat) -> Text { "{stat.inode}@{stat.modified}" }
 
@@ -92,6 +96,13 @@ pub fn Outbox.survey(edit self, edit draft: Draft) {
   for batch in departed { draft.add(departure(draft.ledger, batch)) }
   for (batch, entry) in renamed { @note_renamed(batch, entry, edit draft) }
   for batch, entry in waiting { @note_waiting(batch, entry, edit draft) }
+
+  // A batch that was never seen waiting has left all the same, and may yet come back.
+  for (batch, entry) in renamed {
+    if draft.ledger.batches.get(batch)?.place == :unseen and not is_kept_link(entry.name) {
+      draft.add(:batch_moved(batch, :gone))
+    }
+  }
 }
 
 fn departure(known: Ledger, name: Str) -> Event {
