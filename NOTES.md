@@ -23,6 +23,7 @@
 ## Other rules
 - An application's status is the outcome of its newest attempt. An attempt that's known only from a
   receipt or from `recover` counts as older than the rest.
+- Batches that are found together count in the order of their files' modification times.
 - If receipts disagree about one attempt, accepted beats rejected, and rejected beats deferred.
 - What a person says overrules earlier receipts. A later receipt overrules the person only if it's
   higher in that order.

@@ -1,5 +1,5 @@
 // These tests run the real main on a simulated machine.
-import server/scenarios { CommandResult, move_clock, read_file, run_command, write_file }
+import server/scenarios { CommandResult, move_clock, read_file, run_command, wait, write_file }
 import ./office {
   answer, batch_of, command, defer_one, waiting_batches, link, output, remove, rename, scan, submit,
   watch, with_office,
@@ -154,6 +154,19 @@ test "a kept batch is one attempt when it arrives, unless it has been answered a
     answer("first", "mon,A,DEFERRED")
     _ = output("{watch} --once --retry-after 0s")
     expect waiting_batches().size == if answerer == "nobody" { 1 } else { 0 }
+  })
+}
+
+test "batches that are found together count in the order that the portal wrote them" {
+  with_office(() => {
+    write_file("outbox/mon.batch{each("", ".taken")}", "A,first\nEND 1\n")
+    wait(1s)
+    write_file("outbox/fri.batch{each("", ".taken")}", "A,corrected\nEND 1\n")
+    scan()
+    for batch in waiting_batches() { remove(batch) }
+    answer("first", "fri,A,DEFERRED mon,A,REJECTED")
+    _ = output("{watch} --once --retry-after 0s")
+    expect read_file("outbox/retry-1.batch") == "A,corrected\nEND 1\n"
   })
 }
 

@@ -80,11 +80,16 @@ pub fn Outbox.note_change(edit self, change: unix.Change, edit draft: Draft) {
 
 // Departures come first, so that a renamed file can fill the gap that its departure left.
 pub fn Outbox.survey(edit self, edit draft: Draft) {
-  var waiting = Map<Text, io.Entry>(), renamed = List<(Text, io.Entry)>()
-  for entry in io.list(@folder).sorted_by(entry => entry.stat.modified) {
+  // Files are read in the order that they were written, so that the portal's latest line comes
+  // last.
+  entries =
+    io.list(@folder).sorted_by(entry => { (entry.stat.modified, entry.name.ends_with(".batch")) })
+
+  var waiting = Set<Text>(), renamed = Set<Text>()
+  for entry in entries {
     match classify(entry.name) {
-      :waiting(batch) => waiting[batch] = entry
-      :renamed(batch) => renamed.push((batch, entry))
+      :waiting(batch) => waiting.add(batch)
+      :renamed(batch) => if not is_kept_link(entry.name) { renamed.add(batch) }
       :other => {}
     }
   }
@@ -94,14 +99,17 @@ pub fn Outbox.survey(edit self, edit draft: Draft) {
   })
 
   for batch in departed { draft.add(departure(draft.ledger, batch)) }
-  for (batch, entry) in renamed { @note_renamed(batch, entry, edit draft) }
-  for batch, entry in waiting { @note_waiting(batch, entry, edit draft) }
+  for entry in entries {
+    match classify(entry.name) {
+      :waiting(batch) => @note_waiting(batch, entry, edit draft)
+      :renamed(batch) => @note_renamed(batch, entry, edit draft)
+      :other => {}
+    }
+  }
 
   // A batch that was never seen waiting has left all the same, and may yet come back.
-  for (batch, entry) in renamed {
-    if draft.ledger.batches.get(batch)?.place == :unseen and not is_kept_link(entry.name) {
-      draft.add(:batch_moved(batch, :gone))
-    }
+  for batch in renamed {
+    if draft.ledger.batches.get(batch)?.place == :unseen { draft.add(:batch_moved(batch, :gone)) }
   }
 }
 
