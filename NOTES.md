@@ -9,7 +9,8 @@
   more cautious than it needs to be.
 - **Does the portal ever reuse a batch's name?** We assume not, since a receipt couldn't say which
   batch it means. A reuse that the watcher sees goes to a person. It can't see one that happens
-  wholly while it's stopped.
+  wholly while it's stopped. If the first batch both came and went while it was stopped, and left no
+  renamed file, it may also take a second that leaves unread for the first.
 
 ## Rules that must always hold
 1. An application that may have been accepted is never sent again automatically.
@@ -36,6 +37,8 @@
 - A renamed file shows that its batch has left. NAME.batch.kept doesn't, until a receipt or a person
   answers for that batch.
 - A receipt that names an application that its batch didn't hold marks that batch as unread.
+- If several batches left unread under one name, a renamed file or a copy accounts for one of them.
+  `dismiss` gives up on them all.
 - The good lines of a flawed receipt count. None of an unreadable batch's lines do.
 - A batch's time without a receipt runs from when the watcher read it.
 - `resolve`, `settle`, `recover` and `dismiss` refuse a batch that's still in the outbox.

@@ -20,6 +20,8 @@ pub data Batch {
   digests: List<Text> = [],
   // Applications may have been handed over under this name without being read.
   has_gap: Bool = false,
+  // How many files have left unread under this name, and haven't been read since.
+  misses: Size = 0,
   // Why its file couldn't be read, the last time that it couldn't.
   problem: Text? = none,
 }
@@ -110,6 +112,7 @@ pub fn Ledger.apply(edit self, event: Event, now: Moment) {
     :batch_missed(name) => {
       @move(name, :gone, now)
       @batches[name].has_gap = true
+      @batches[name].misses += 1
     }
     :batch_rebuilt(rebuild) => @add_rebuild(rebuild, now)
     :answered(answer) => @hear(answer, now)
@@ -120,7 +123,10 @@ pub fn Ledger.apply(edit self, event: Event, now: Moment) {
       @applications[id].resolve(batch, finding)
     }
     :settled(id, was_accepted) => @applications[id].settle(was_accepted)
-    :batch_dismissed(name) => @batches[name].has_gap = false
+    :batch_dismissed(name) => {
+      @batches[name].has_gap = false
+      @batches[name].misses = 0
+    }
     :receipt_dismissed(file) => {
       flaw = @flawed_receipts.swap_remove(file) else panic("only a flawed receipt is dismissed")
       @dismissed_flaws[file] = flaw
@@ -159,8 +165,11 @@ fn Ledger.add_reading(edit self, reading: Reading, now: Moment) {
   if source is :waiting_file or batch.place is :unseen { batch.stamp = stamp }
   batch.digests.push_unique(contents.digest)
 
-  // A file that's still waiting can't be the one that left unread.
-  if source is not :waiting_file { batch.has_gap = false }
+  // A file that's still waiting can't be one that left unread, and any other is only one of them.
+  if source is not :waiting_file {
+    batch.misses = max(batch.misses - 1, 0)
+    batch.has_gap = batch.misses > 0
+  }
 
   for record in contents.records {
     if edit @applications.get(record.id) is some(known) {

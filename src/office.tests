@@ -81,9 +81,13 @@ pub fn start_watcher() -> HostProcess {
 }
 
 // A batch comes and goes too quickly to be read.
-pub fn flash(batch: Str) {
+pub fn flash(batch: Str, renamed_to: Str? = none) {
   on_disk(() => {
     io.save("outbox/{batch}.batch", batch_of("Z"), durable: false)
-    io.remove("outbox/{batch}.batch", durable: false)
+    if renamed_to is some(name) {
+      io.rename("outbox/{batch}.batch", "outbox/{name}", durable: false)
+    } else {
+      io.remove("outbox/{batch}.batch", durable: false)
+    }
   })
 }

@@ -15,10 +15,14 @@ pub type Outbox {
   departed: Set<Text>,
 }
 
-pub fn Outbox.new(folder: Path, known: Ledger) -> Outbox {
-  var departed = Set<Text>()
+// `earlier_files` are those that were there before the watch began. The kernel won't report a batch
+// that had left by then.
+pub fn Outbox.new(folder: Path, known: Ledger, earlier_files: [Text]) -> Outbox {
+  Presence { waiting, renamed } = presence_in(earlier_files)
+  var departed = renamed.difference(waiting)
   for name, batch in known.batches {
-    if batch.place is :gone { departed.add(name) }
+    has_left = batch.place is :gone or (batch.place.is_in_outbox and not waiting.has(name))
+    if has_left { departed.add(name) }
   }
 
   Outbox { folder, departed }
@@ -37,6 +41,22 @@ fn classify(name: Str) -> FileName {
 // The portal makes this link before it hands the batch over, so it's no sign that the batch has
 // left.
 fn is_kept_link(name: Str) -> Bool { name.ends_with(".batch.kept") }
+
+// The batches that some files show to be waiting, and those that they show to have been taken.
+data Presence { waiting: Set<Text> = Set(), renamed: Set<Text> = Set() }
+
+fn presence_in(files: [Text]) -> Presence {
+  var presence = Presence {}
+  for name in files {
+    match classify(name) {
+      :waiting(batch) => presence.waiting.add(batch)
+      :renamed(batch) => if not is_kept_link(name) { presence.renamed.add(batch) }
+      :other => {}
+    }
+  }
+
+  presence
+}
 
 // A rename keeps both of these. The inode alone isn't enough, since Linux soon reuses a free one.
 pub fn stamp_of(stat: io.Stat) -> Text { "{stat.inode}@{stat.modified}" }
@@ -85,15 +105,7 @@ pub fn Outbox.survey(edit self, edit draft: Draft) {
   entries =
     io.list(@folder).sorted_by(entry => { (entry.stat.modified, entry.name.ends_with(".batch")) })
 
-  var waiting = Set<Text>(), renamed = Set<Text>()
-  for entry in entries {
-    match classify(entry.name) {
-      :waiting(batch) => waiting.add(batch)
-      :renamed(batch) => if not is_kept_link(entry.name) { renamed.add(batch) }
-      :other => {}
-    }
-  }
-
+  Presence { waiting, renamed } = presence_in(entries.map(entry => copy entry.name))
   departed = draft.ledger.batches.filter_map((name, batch) => {
     if batch.place.is_in_outbox and not waiting.has(name) { some(copy name) } else { none }
   })
@@ -114,9 +126,10 @@ pub fn Outbox.survey(edit self, edit draft: Draft) {
 }
 
 fn departure(known: Ledger, name: Str) -> Event {
+  // A person's copy has no stamp, since it wasn't of the file that has just left.
   was_read = known.batches.get(name) is some(batch)
     and batch.place is :waiting | :unseen
-    and not batch.digests.is_empty()
+    and batch.stamp is not none
   if was_read { :batch_moved(name, :gone) } else { :batch_missed(name) }
 }
 

@@ -26,11 +26,12 @@ type Watcher { journal: Journal, outbox: Outbox, receipts: Receipts, changes: Tr
 pub fn run(settings: Settings) {
   _locks = [lock(settings.ledger), lock(settings.outbox)]
 
-  // The watch begins first, so that no batch can come and go unnoticed during a long replay.
+  // The watch begins early, so that no batch can come and go unnoticed during a long replay.
+  earlier_files = io.list_names(settings.outbox)
   changes = file_watch.watch_tree(settings.outbox, [])
   saved = journal.open(settings.ledger)
   var watcher = Watcher {
-    outbox: Outbox(settings.outbox, saved.ledger),
+    outbox: Outbox(settings.outbox, saved.ledger, earlier_files),
     journal: saved,
     receipts: Receipts(settings.receipts),
     changes,

@@ -1,7 +1,7 @@
 // These tests leave the watcher running.
-import server/scenarios { becomes_true, consistently, read_file, wait }
+import server/scenarios { becomes_true, consistently, read_file, wait, write_file }
 import ./office {
-  answer, batch_of, command, defer_one, flash, output, remove, rename, start_watcher, submit,
+  answer, batch_of, command, defer_one, flash, output, remove, rename, scan, start_watcher, submit,
   waiting_batches, watch, with_office,
 }
 
@@ -51,5 +51,47 @@ test "a second watcher refuses to start" {
     _ = start_watcher()
     second = command("{watch} --once")
     expect second.exit_code == 1 and second.stderr.contains("another watcher is using")
+  })
+}
+
+test "a reused name is noticed, however the first batch left while the watcher was stopped" {
+  with_office(() => {
+    submit("mon", "A")
+    way = each("removed", "renamed", "renamed unread", "removed unread")
+    if not way.ends_with("unread") { scan() }
+    if way.starts_with("removed") { remove("mon") } else { rename("mon.batch", "mon.batch.taken") }
+    answer("first", "mon,A,DEFERRED")
+    _ = start_watcher()
+    if way == "removed unread" {
+      write_file("copy", batch_of("A"))
+      _ = output("recover mon copy")
+    }
+
+    flash("mon")
+    wait(20m)
+    expect waiting_batches().is_empty() and output("investigate").starts_with("unread mon: ")
+  })
+}
+
+test "one renamed file doesn't account for two batches that left unread" {
+  with_office(() => {
+    defer_one()
+    write_file("outbox/tue.batch", "A,cut short")
+    scan()
+    watcher = start_watcher()
+    remove("tue")
+    wait(1s)
+
+    // The watcher may come upon the renamed file before the report of its rename, or after.
+    if each(true, false) { watcher.signal(:stop) }
+    flash("tue", renamed_to: "tue.batch.taken")
+    watcher.signal(:cont)
+    wait(1m)
+    expect output("status Z") == "Z unanswered\n"
+    expect waiting_batches().is_empty() and output("investigate").starts_with("unread tue: ")
+
+    _ = output("dismiss tue")
+    wait(1m)
+    expect waiting_batches() == ["retry-1"]
   })
 }
