@@ -35,7 +35,7 @@
   is a second attempt. So is an id's second line in one batch. No receipt answers a second attempt
   under the same batch name, so a person has to.
 - A renamed file shows that its batch has left. NAME.batch.kept doesn't, until a receipt or a person
-  answers for that batch.
+  answers for that batch. While it's unfinished or damaged, the batch is listed as unread.
 - A receipt that names an application that its batch didn't hold marks that batch as unread.
 - If several batches left unread under one name, a renamed file or a copy accounts for one of them.
   `dismiss` gives up on them all.

@@ -47,6 +47,7 @@ pub type Event =
   | settled(id: Text, was_accepted: Bool)
   | batch_dismissed(batch: Text)
   | receipt_dismissed(file: Text)
+  | link_unreadable(batch: Text)  // The batch may have left, or the portal may still be writing it.
 
 pub type Ledger {
   pub readonly applications: Map<Text, Application> = Map(),
@@ -114,6 +115,7 @@ pub fn Ledger.apply(edit self, event: Event, now: Moment) {
       @batches[name].has_gap = true
       @batches[name].misses += 1
     }
+    :link_unreadable(name) => @batches.get_or_insert(name, Batch { since: now }).has_gap = true
     :batch_rebuilt(rebuild) => @add_rebuild(rebuild, now)
     :answered(answer) => @hear(answer, now)
     :receipt_checked(file, some(flaw)) => @flawed_receipts[file] = flaw

@@ -142,7 +142,7 @@ fn Outbox.note_renamed(edit self, batch: Str, entry: io.Entry, edit draft: Draft
     if draft.ledger.batches.get(batch)?.digests.has(contents.digest) else false { return }
     draft.add(:batch_read(Reading { batch, source: :renamed_file, stamp, contents }))
   } else if not draft.ledger.batches.has(batch) {
-    draft.add(:batch_missed(batch))
+    draft.add(if is_kept_link(entry.name) { :link_unreadable(batch) } else { :batch_missed(batch) })
   }
 }
 

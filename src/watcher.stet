@@ -106,6 +106,7 @@ fn announce(events: [Event]) {
       :batch_moved(batch, place) => Log.line("batch {batch}: {place}")
       :batch_unreadable(batch, problem) => Log.line("batch {batch}: can't be read yet: {problem}")
       :batch_missed(batch) => Log.line("batch {batch}: left before it could be read")
+      :link_unreadable(batch) => Log.line("batch {batch}: its kept link can't be read yet")
       :batch_rebuilt(rebuild) => {
         Log.line("batch {rebuild.batch}: rebuilt, with {rebuild.ids.size} application(s)")
       }

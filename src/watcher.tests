@@ -1,8 +1,8 @@
 // These tests leave the watcher running.
 import server/scenarios { becomes_true, consistently, read_file, wait, write_file }
 import ./office {
-  answer, batch_of, command, defer_one, flash, output, remove, rename, scan, start_watcher, submit,
-  waiting_batches, watch, with_office,
+  answer, batch_of, command, defer_one, flash, link, output, remove, rename, scan, start_watcher,
+  submit, waiting_batches, watch, with_office,
 }
 
 with scenarios
@@ -93,5 +93,24 @@ test "one renamed file doesn't account for two batches that left unread" {
     _ = output("dismiss tue")
     wait(1m)
     expect waiting_batches() == ["retry-1"]
+  })
+}
+
+test "a kept batch that's seen half written is still one attempt" {
+  with_office(() => {
+    watcher = start_watcher()
+    write_file("outbox/mon.batch.kept", "A,det")
+    wait(1s)
+    expect output("investigate").starts_with("unread mon: ")
+
+    if each(true, false) { watcher.signal(:stop) }
+    write_file("outbox/mon.batch.kept", batch_of("A"))
+    link("mon.batch.kept", "mon.batch")
+    wait(1s)
+    remove("mon")
+    watcher.signal(:cont)
+    answer("first", "mon,A,DEFERRED")
+    wait(20m)
+    expect read_file("outbox/retry-1.batch") == batch_of("A") and output("investigate") == ""
   })
 }
