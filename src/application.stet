@@ -30,6 +30,8 @@ pub fn Attempt.has_heard(self, verdict: Verdict) -> Bool {
 
 // If receipts disagree, the one that's safest to believe wins, whichever came first.
 pub fn Attempt.outcome(self) -> Verdict? {
+  claim (result is none) == is_unanswered(self)
+
   if @finding is some(finding) { return finding }
   if @has_heard(:accepted) { return :accepted }
   if @has_heard(:rejected) { return :rejected }
@@ -58,6 +60,11 @@ pub type Application {
 }
   claim @attempts.size > 0
 
+  // One refusal can't answer for two trips under the same name.
+  claim every attempt in @attempts {
+    if attempt.is_repeat { attempt.heard.size == 0 }
+  }
+
   // No receipt is ever forgotten, so a repeat is known for one however much has happened since.
   claim every method {
     every batch: Text {
@@ -68,6 +75,8 @@ pub type Application {
   }
 
 pub fn Application.new(take first: Attempt, take line: List<u8>?) -> Application {
+  proved require not first.is_repeat
+
   Application { attempts: [first], line }
 }
 
@@ -89,6 +98,7 @@ pub fn Application.has_heard(self, batch: Str, verdict: Verdict) -> Bool {
 // Notes that the application is in a batch that has just been handed over.
 pub fn Application.send(edit self, batch: Str, origin: Origin, now: Moment) {
   claim @may_have_been_accepted() and @newest().outcome() is none
+  claim only_adds_attempts(old @attempts, @attempts)
 
   @attempts.push(Attempt { batch, origin, began: now, is_repeat: @was_in(batch) })
 }
@@ -102,6 +112,10 @@ pub fn Application.find_in_batch(
   source: Source,
   now: Moment,
 ) {
+  claim if (old self).may_have_been_accepted() { @may_have_been_accepted() }
+  claim only_adds_attempts(old @attempts, @attempts)
+  claim count_handovers(@attempts, batch) == count_handovers(old @attempts, batch) + 1
+
   if source is not :waiting_file
       and @find_attempt(batch) is some(index)
       and @attempts[index].origin is :receipt {
@@ -142,6 +156,11 @@ pub fn Application.hear(edit self, batch: Str, take heard: Heard) {
     @may_have_been_accepted()
   }
 
+  claim every other: Text {
+    has_no_new_finding(old @attempts, @attempts, other)
+      and (other == batch or has_same_answers(old @attempts, @attempts, other))
+  }
+
   if @find_attempt(batch) is some(index) {
     @attempts[index].hear(heard)
   } else {
@@ -155,6 +174,17 @@ pub fn Application.is_unanswered_in(self, batch: Str) -> Bool {
 
 // Notes what a person found of the unanswered attempts in this batch.
 pub fn Application.resolve(edit self, batch: Str, finding: Verdict) {
+  claim every index, was in old @attempts {
+    is_answered_now = was.batch == batch and is_unanswered(was)
+    @attempts.get(index) == if is_answered_now { Attempt { ..was, finding } } else { was }
+  }
+
+  claim every other: Text {
+    other == batch
+      or (has_same_answers(old @attempts, @attempts, other)
+        and has_no_new_finding(old @attempts, @attempts, other))
+  }
+
   for edit attempt in @attempts {
     if attempt.batch == batch and attempt.outcome() is none { attempt.finding = finding }
   }
@@ -173,8 +203,46 @@ pub fn Application.may_have_been_accepted(self) -> Bool {
   @attempts.any(attempt => attempt.outcome() is none | some(:accepted))
 }
 
+pub spec fn is_unanswered(attempt: Attempt) -> Bool {
+  attempt.finding is none and attempt.heard.size == 0
+}
+
 // Either a person says that it was refused, or a receipt does and no receipt says otherwise.
 pub spec fn was_refused(attempt: Attempt) -> Bool {
   if attempt.finding is some(finding) { return finding != :accepted }
   attempt.heard.size > 0 and every heard in attempt.heard { heard.verdict != :accepted }
+}
+
+spec fn count_outcomes(attempts: [Attempt], batch: Str, outcome: Verdict?) -> Int {
+  attempts.count(attempt => attempt.batch == batch and attempt.outcome() == outcome)
+}
+
+spec fn count_findings(attempts: [Attempt], batch: Str, finding: Verdict) -> Int {
+  attempts.count(attempt => attempt.batch == batch and attempt.finding == finding)
+}
+
+// The attempts in this batch that were read or sent, and not just told of by a receipt.
+pub spec fn count_handovers(attempts: [Attempt], batch: Str) -> Int {
+  attempts.count(attempt => attempt.batch == batch and attempt.origin != :receipt)
+}
+
+// The batch has as many attempts with each verdict as it had, and no fewer that are unanswered.
+pub spec fn has_same_answers(before: [Attempt], after: [Attempt], batch: Str) -> Bool {
+  count_outcomes(after, batch, none) >= count_outcomes(before, batch, none)
+    and every verdict: Verdict {
+      count_outcomes(after, batch, verdict) == count_outcomes(before, batch, verdict)
+    }
+}
+
+pub spec fn has_no_new_finding(before: [Attempt], after: [Attempt], batch: Str) -> Bool {
+  every verdict: Verdict {
+    count_findings(after, batch, verdict) <= count_findings(before, batch, verdict)
+  }
+}
+
+// Whatever attempts have been added, nothing has been answered or dropped.
+pub spec fn only_adds_attempts(before: [Attempt], after: [Attempt]) -> Bool {
+  every batch: Text {
+    has_same_answers(before, after, batch) and has_no_new_finding(before, after, batch)
+  }
 }

@@ -1,7 +1,8 @@
 // All that the watcher knows. It changes only by events, so replaying them restores it.
 import error
-import ./application { Application, Attempt, Heard, Source }
+import ./application { Application, Attempt, Heard, Source, only_adds_attempts }
 import ./batch_file { Contents }
+import ./ledger_rules as rules
 import ./receipt_file { Answer, Verdict }
 
 pub table Place | is_in_outbox: Bool {
@@ -94,13 +95,19 @@ pub fn Ledger.apply(edit self, event: Event, now: Moment) {
     if (old @applications).has(id) { @applications.has(id) }
   }
 
+  claim rules.keeps_outcomes(old self, self, event)
+  claim rules.only_people_add_findings(old self, self, event)
+  claim rules.keeps_possible_acceptances(old self, self, event)
+  claim rules.keeps_gaps(old self, self, event)
+  claim if event is :batch_read(reading) {
+    rules.counts_each_line(old self, self, reading.batch, reading.contents.records)
+  }
+
   claim if event is :answered(answer) { only_news_counts(old self, self, answer) }
 
   // What's rebuilt may have been accepted from then on, so it can't go again without a refusal.
   claim if event is :batch_rebuilt(rebuild) {
-    every id in rebuild.ids {
-      @applications.get(id) is some(sent) and sent.may_have_been_accepted()
-    }
+    every id in rebuild.ids { rules.may_have_been_accepted(self, id) }
   }
 
   match event {
@@ -161,6 +168,14 @@ fn Ledger.note_answered(edit self, name: Str, now: Moment) {
 }
 
 fn Ledger.add_reading(edit self, reading: Reading, now: Moment) {
+  claim every id: Text {
+    only_adds_attempts(rules.attempts_at(old self, id), rules.attempts_at(self, id))
+  }
+
+  claim rules.counts_each_line(old self, self, reading.batch, reading.contents.records)
+  claim rules.keeps_possible_acceptances(old self, self, :batch_read(reading))
+  claim rules.keeps_gaps(old self, self, :batch_read(reading))
+
   Reading { batch: name, source, stamp, contents } = reading
   if source is :waiting_file { @move(name, :waiting, now) }
   edit batch = @batches.get_or_insert(name, Batch { since: now })
@@ -184,6 +199,14 @@ fn Ledger.add_reading(edit self, reading: Reading, now: Moment) {
 }
 
 fn Ledger.add_rebuild(edit self, rebuild: Rebuild, now: Moment) {
+  claim every id: Text {
+    only_adds_attempts(rules.attempts_at(old self, id), rules.attempts_at(self, id))
+  }
+
+  claim rules.keeps_possible_acceptances(old self, self, :batch_rebuilt(rebuild))
+  claim rules.keeps_gaps(old self, self, :batch_rebuilt(rebuild))
+  claim every id in rebuild.ids { rules.may_have_been_accepted(self, id) }
+
   Rebuild { batch, stamp, digest, ids } = rebuild
   @batches[batch] = Batch { place: :waiting, since: now, stamp, digests: [digest] }
   for id in ids {
@@ -193,6 +216,12 @@ fn Ledger.add_rebuild(edit self, rebuild: Rebuild, now: Moment) {
 }
 
 fn Ledger.hear(edit self, answer: Answer, now: Moment) {
+  claim rules.keeps_outcomes(old self, self, :answered(answer))
+  claim rules.only_people_add_findings(old self, self, :answered(answer))
+  claim rules.keeps_possible_acceptances(old self, self, :answered(answer))
+  claim rules.keeps_gaps(old self, self, :answered(answer))
+  claim only_news_counts(old self, self, answer)
+
   @note_answered(answer.batch, now)
   if not (@applications.get(answer.id)?.was_in(answer.batch) else false) {
     // The receipt is about something that wasn't read. If nothing ever was under that name, the gap

@@ -4,6 +4,7 @@ import io
 import sockets
 import ./batch_file
 import ./journal { Draft }
+import ./ledger
 import ./receipt_file { Verdict }
 import ./reports
 import ./review
@@ -20,6 +21,9 @@ claim never uses files except [
   sender.discard_staged,
   sender.send_due,
 ]
+
+// A ledger changes only by the events that go in the journal.
+claim never uses ledger.Ledger.apply except [journal.Draft.add, journal.Journal.replay]
 
 // Works out what became of each application that was left in an outbox.
 data Options {

@@ -24,6 +24,11 @@ type Watcher { journal: Journal, outbox: Outbox, receipts: Receipts, changes: Tr
 
 // Works until the task is canceled. A cancel only takes effect between changes to the journal.
 pub fn run(settings: Settings) {
+  // The watcher never speaks for a person.
+  claim before journal.Draft.add(_, event) {
+    event is not :resolved(..) | :settled(..) | :batch_dismissed(_) | :receipt_dismissed(_)
+  }
+
   _locks = [lock(settings.ledger), lock(settings.outbox)]
 
   // The watch begins early, so that no batch can come and go unnoticed during a long replay.

@@ -1,0 +1,85 @@
+// What an event may do to the ledger. `Ledger.apply` is proved to keep each of these rules.
+import ./application { Attempt, count_handovers, has_no_new_finding, has_same_answers }
+import ./batch_file { Record }
+import ./ledger { Event, Ledger }
+
+pub spec fn attempts_at(known: Ledger, id: Str) -> [Attempt] {
+  if known.applications.get(id) is some(application) { application.attempts } else { [] }
+}
+
+// The event is a person's word on this application in this batch.
+pub spec fn is_finding(event: Event, id: Str, batch: Str) -> Bool {
+  match event {
+    :resolved(named, named_batch, _) => named == id and named_batch == batch
+    :settled(named, _) => named == id
+    else => false
+  }
+}
+
+pub spec fn is_receipt(event: Event, id: Str, batch: Str) -> Bool {
+  event is :answered(answer) and answer.id == id and answer.batch == batch
+}
+
+// Unless a receipt or a person speaks of it, an attempt keeps its outcome or stays unanswered, and
+// a new one is unanswered.
+pub spec fn keeps_outcomes(before: Ledger, after: Ledger, event: Event) -> Bool {
+  every id: Text {
+    every batch: Text {
+      is_receipt(event, id, batch)
+        or is_finding(event, id, batch)
+        or has_same_answers(attempts_at(before, id), attempts_at(after, id), batch)
+    }
+  }
+}
+
+pub spec fn only_people_add_findings(before: Ledger, after: Ledger, event: Event) -> Bool {
+  every id: Text {
+    every batch: Text {
+      is_finding(event, id, batch)
+        or has_no_new_finding(attempts_at(before, id), attempts_at(after, id), batch)
+    }
+  }
+}
+
+// Each of a batch's lines is one more attempt at its application.
+pub spec fn counts_each_line(before: Ledger, after: Ledger, batch: Str, records: [Record]) -> Bool {
+  every id: Text {
+    count_handovers(attempts_at(after, id), batch)
+      == count_handovers(attempts_at(before, id), batch) + records.count(record => record.id == id)
+  }
+}
+
+// What may have been accepted stays so, until a person speaks of it or a receipt refuses an attempt
+// that was unanswered.
+pub spec fn keeps_possible_acceptances(before: Ledger, after: Ledger, event: Event) -> Bool {
+  every id, was in before.applications {
+    may_clear = match event {
+      :resolved(named, _, _) | :settled(named, _) => named == id
+      :answered(answer) => {
+        answer.id == id and answer.verdict != :accepted and was.is_unanswered_in(answer.batch)
+      }
+      else => false
+    }
+
+    may_clear or not was.may_have_been_accepted() or may_have_been_accepted(after, id)
+  }
+}
+
+pub spec fn may_have_been_accepted(known: Ledger, id: Str) -> Bool {
+  known.applications.get(id) is some(application) and application.may_have_been_accepted()
+}
+
+// A batch that left unread stays unread until a file of that name is read, or it's dismissed.
+pub spec fn keeps_gaps(before: Ledger, after: Ledger, event: Event) -> Bool {
+  every name: Text {
+    match event {
+      :batch_missed(named) | :link_unreadable(named) if named == name => has_gap(after, name)
+      :batch_read(reading) if reading.batch == name and reading.source != :waiting_file => true
+      :batch_dismissed(named) if named == name => true
+      :batch_rebuilt(rebuild) if rebuild.batch == name => true  // The sender never reuses a name.
+      else => has_gap(after, name) or not has_gap(before, name)
+    }
+  }
+}
+
+pub spec fn has_gap(known: Ledger, name: Str) -> Bool { known.batches.get(name)?.has_gap == true }
