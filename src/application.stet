@@ -65,11 +65,27 @@ pub type Application {
     if attempt.is_repeat { attempt.heard.size == 0 }
   }
 
+  // So a receipt is about one attempt at most.
+  claim every i, one in @attempts {
+    every j, other in @attempts {
+      i == j or one.batch != other.batch or one.is_repeat or other.is_repeat
+    }
+  }
+
   // No receipt is ever forgotten, so a repeat is known for one however much has happened since.
   claim every method {
     every batch: Text {
       every verdict: Verdict {
         if (old self).has_heard(batch, verdict) { @has_heard(batch, verdict) }
+      }
+    }
+  }
+
+  // Nor is one made up.
+  claim every method except [hear] {
+    every batch: Text {
+      every verdict: Verdict {
+        if @has_heard(batch, verdict) { (old self).has_heard(batch, verdict) }
       }
     }
   }
@@ -142,13 +158,25 @@ pub table Source | origin: Origin {
 pub fn Application.hear(edit self, batch: Str, take heard: Heard) {
   // A receipt is remembered, and a repeat of it changes nothing.
   claim @has_heard(batch, old heard.verdict)
+  claim every other: Text {
+    every verdict: Verdict {
+      (other == batch and verdict == old heard.verdict)
+        or @has_heard(other, verdict) == (old self).has_heard(other, verdict)
+    }
+  }
+
   claim if (old self).has_heard(batch, old heard.verdict) { self == old self }
 
   // A receipt for any other batch leaves the newest attempt as it was.
   claim @newest().batch == (old self).newest().batch
   claim if (old self).newest().batch != batch { @newest() == (old self).newest() }
 
+  // The first answer for the newest attempt is its outcome.
+  claim if awaits_receipt((old self).newest(), batch) { @newest().outcome() == old heard.verdict }
+
   // No receipt takes an acceptance back.
+  claim count_outcomes(@attempts, batch, :accepted)
+    >= count_outcomes(old @attempts, batch, :accepted)
   claim if (old self).newest().outcome() == :accepted { @newest().outcome() == :accepted }
 
   // News of an acceptance counts however late it is, and whatever a person had found.
@@ -207,13 +235,17 @@ pub spec fn is_unanswered(attempt: Attempt) -> Bool {
   attempt.finding is none and attempt.heard.size == 0
 }
 
+pub spec fn awaits_receipt(attempt: Attempt, batch: Str) -> Bool {
+  attempt.batch == batch and not attempt.is_repeat and is_unanswered(attempt)
+}
+
 // Either a person says that it was refused, or a receipt does and no receipt says otherwise.
 pub spec fn was_refused(attempt: Attempt) -> Bool {
   if attempt.finding is some(finding) { return finding != :accepted }
   attempt.heard.size > 0 and every heard in attempt.heard { heard.verdict != :accepted }
 }
 
-spec fn count_outcomes(attempts: [Attempt], batch: Str, outcome: Verdict?) -> Int {
+pub spec fn count_outcomes(attempts: [Attempt], batch: Str, outcome: Verdict?) -> Int {
   attempts.count(attempt => attempt.batch == batch and attempt.outcome() == outcome)
 }
 

@@ -103,7 +103,12 @@ pub fn Ledger.apply(edit self, event: Event, now: Moment) {
     rules.counts_each_line(old self, self, reading.batch, reading.contents.records)
   }
 
-  claim if event is :answered(answer) { only_news_counts(old self, self, answer) }
+  claim rules.remembers_receipts(old self, self, event)
+  claim if event is :answered(answer) {
+    rules.believes(old self, self, answer)
+      and rules.only_news_counts(old self, self, answer)
+      and rules.keeps_acceptances(old self, self, answer)
+  }
 
   // What's rebuilt may have been accepted from then on, so it can't go again without a refusal.
   claim if event is :batch_rebuilt(rebuild) {
@@ -143,16 +148,6 @@ pub fn Ledger.apply(edit self, event: Event, now: Moment) {
   }
 }
 
-// A receipt changes no status but that of the application that it names, and that one only if it's
-// news of the newest attempt.
-spec fn only_news_counts(before: Ledger, after: Ledger, answer: Answer) -> Bool {
-  every id, was in before.applications {
-    is_news =
-      id == answer.id and was.newest().batch == answer.batch and not before.has_heard(answer)
-    is_news or after.status(id) == before.status(id)
-  }
-}
-
 fn Ledger.move(edit self, name: Str, place: Place, now: Moment) {
   edit batch = @batches.get_or_insert(name, Batch { since: now })
   batch.place = place
@@ -175,6 +170,7 @@ fn Ledger.add_reading(edit self, reading: Reading, now: Moment) {
   claim rules.counts_each_line(old self, self, reading.batch, reading.contents.records)
   claim rules.keeps_possible_acceptances(old self, self, :batch_read(reading))
   claim rules.keeps_gaps(old self, self, :batch_read(reading))
+  claim rules.remembers_receipts(old self, self, :batch_read(reading))
 
   Reading { batch: name, source, stamp, contents } = reading
   if source is :waiting_file { @move(name, :waiting, now) }
@@ -188,7 +184,13 @@ fn Ledger.add_reading(edit self, reading: Reading, now: Moment) {
     batch.has_gap = batch.misses > 0
   }
 
-  for record in contents.records {
+  for index, record in contents.records {
+    // Stating these keeps the proof quick.
+    invariant rules.counts_each_line(old self, self, name, contents.records[..index])
+    invariant every id: Text {
+      only_adds_attempts(rules.attempts_at(old self, id), rules.attempts_at(self, id))
+    }
+
     if edit @applications.get(record.id) is some(known) {
       known.find_in_batch(name, record.line, source, now)
     } else {
@@ -205,6 +207,7 @@ fn Ledger.add_rebuild(edit self, rebuild: Rebuild, now: Moment) {
 
   claim rules.keeps_possible_acceptances(old self, self, :batch_rebuilt(rebuild))
   claim rules.keeps_gaps(old self, self, :batch_rebuilt(rebuild))
+  claim rules.remembers_receipts(old self, self, :batch_rebuilt(rebuild))
   claim every id in rebuild.ids { rules.may_have_been_accepted(self, id) }
 
   Rebuild { batch, stamp, digest, ids } = rebuild
@@ -220,7 +223,10 @@ fn Ledger.hear(edit self, answer: Answer, now: Moment) {
   claim rules.only_people_add_findings(old self, self, :answered(answer))
   claim rules.keeps_possible_acceptances(old self, self, :answered(answer))
   claim rules.keeps_gaps(old self, self, :answered(answer))
-  claim only_news_counts(old self, self, answer)
+  claim rules.remembers_receipts(old self, self, :answered(answer))
+  claim rules.believes(old self, self, answer)
+  claim rules.only_news_counts(old self, self, answer)
+  claim rules.keeps_acceptances(old self, self, answer)
 
   @note_answered(answer.batch, now)
   if not (@applications.get(answer.id)?.was_in(answer.batch) else false) {
@@ -229,6 +235,9 @@ fn Ledger.hear(edit self, answer: Answer, now: Moment) {
     edit batch = @batches.get_or_insert(answer.batch, Batch { since: now, has_gap: true })
     if not batch.digests.is_empty() { batch.has_gap = true }
   }
+
+  // A status also depends on where its batch is.
+  prove every name: Text { @is_in_outbox(name) == (old self).is_in_outbox(name) }
 
   heard = Heard { verdict: answer.verdict, reason: answer.reason, at: now }
   if edit @applications.get(answer.id) is some(known) {

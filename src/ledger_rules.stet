@@ -1,7 +1,10 @@
 // What an event may do to the ledger. `Ledger.apply` is proved to keep each of these rules.
-import ./application { Attempt, count_handovers, has_no_new_finding, has_same_answers }
+import ./application {
+  Attempt, awaits_receipt, count_outcomes, count_handovers, has_no_new_finding, has_same_answers,
+}
 import ./batch_file { Record }
 import ./ledger { Event, Ledger }
+import ./receipt_file { Answer }
 
 pub spec fn attempts_at(known: Ledger, id: Str) -> [Attempt] {
   if known.applications.get(id) is some(application) { application.attempts } else { [] }
@@ -83,3 +86,45 @@ pub spec fn keeps_gaps(before: Ledger, after: Ledger, event: Event) -> Bool {
 }
 
 pub spec fn has_gap(known: Ledger, name: Str) -> Bool { known.batches.get(name)?.has_gap == true }
+
+// A receipt changes no status but that of the application that it names, and that one only if it's
+// news of the newest attempt.
+pub spec fn only_news_counts(before: Ledger, after: Ledger, answer: Answer) -> Bool {
+  every id, was in before.applications {
+    is_news =
+      id == answer.id and was.newest().batch == answer.batch and not before.has_heard(answer)
+    is_news or after.status(id) == before.status(id)
+  }
+}
+
+// Every receipt is remembered for good, and none is made up.
+pub spec fn remembers_receipts(before: Ledger, after: Ledger, event: Event) -> Bool {
+  every answer: Answer {
+    is_told = event is :answered(told)
+      and told.id == answer.id
+      and told.batch == answer.batch
+      and told.verdict == answer.verdict
+    after.has_heard(answer) == (is_told or before.has_heard(answer))
+  }
+}
+
+// A receipt takes effect. The first for the newest attempt gives the application its outcome, and
+// news of any acceptance stops its retries.
+pub spec fn believes(before: Ledger, after: Ledger, answer: Answer) -> Bool {
+  is_first = before.applications.get(answer.id) is not some(was)
+    or awaits_receipt(was.newest(), answer.batch)
+  is_new_acceptance = answer.verdict == :accepted and not before.has_heard(answer)
+
+  after.applications.get(answer.id) is some(application)
+    and (not is_first or application.newest().outcome() == answer.verdict)
+    and (not is_new_acceptance or application.may_have_been_accepted())
+}
+
+// No receipt undoes an accepted status, or the acceptance of an older attempt.
+pub spec fn keeps_acceptances(before: Ledger, after: Ledger, answer: Answer) -> Bool {
+  every id, was in before.applications {
+    (before.status(id) != :accepted or after.status(id) == :accepted)
+      and count_outcomes(attempts_at(after, id), answer.batch, :accepted)
+        >= count_outcomes(was.attempts, answer.batch, :accepted)
+  }
+}
