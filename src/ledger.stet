@@ -70,6 +70,10 @@ pub fn Ledger.is_in_outbox(self, batch: Str) -> Bool {
 
 // The status isn't stored, so there's no second copy to disagree with the attempts.
 pub fn Ledger.status_of(self, application: Application) -> Status {
+  claim every status: Status {
+    (result == status) == rules.has_status(self, application.attempts, status)
+  }
+
   newest = application.newest()
   match newest.outcome() {
     some(:accepted) => :accepted
@@ -80,6 +84,10 @@ pub fn Ledger.status_of(self, application: Application) -> Status {
 }
 
 pub fn Ledger.status(self, id: Str) -> Status? {
+  claim every status: Status {
+    (result == status) == rules.has_status(self, rules.attempts_at(self, id), status)
+  }
+
   claim (result is not none) == @applications.has(id)
 
   @status_of(try @applications.get(id))

@@ -1,13 +1,37 @@
-// What an event may do to the ledger. `Ledger.apply` is proved to keep each of these rules.
+// What a status means, and what an event may do to the ledger. ledger.stet is proved to keep these.
 import ./application {
   Attempt, awaits_receipt, count_outcomes, count_handovers, has_no_new_finding, has_same_answers,
+  is_unanswered,
 }
 import ./batch_file { Record }
-import ./ledger { Event, Ledger }
-import ./receipt_file { Answer }
+import ./ledger { Event, Ledger, Status }
+import ./receipt_file { Answer, Verdict }
 
 pub spec fn attempts_at(known: Ledger, id: Str) -> [Attempt] {
   if known.applications.get(id) is some(application) { application.attempts } else { [] }
+}
+
+// A status is the outcome of the newest attempt. A person's word comes before receipts, and among
+// receipts, accepted beats rejected, which beats deferred.
+pub spec fn has_status(known: Ledger, attempts: [Attempt], status: Status) -> Bool {
+  newest = attempts.last() else return false
+  is_in_outbox = known.batches.get(newest.batch)?.place is some(:waiting | :unreadable)
+  match status {
+    :waiting => is_unanswered(newest) and is_in_outbox
+    :unanswered => is_unanswered(newest) and not is_in_outbox
+    :accepted => is_said(newest, :accepted)
+    :rejected => is_said(newest, :rejected) and not is_said(newest, :accepted)
+    :deferred => {
+      is_said(newest, :deferred)
+        and not is_said(newest, :rejected)
+        and not is_said(newest, :accepted)
+    }
+  }
+}
+
+spec fn is_said(attempt: Attempt, verdict: Verdict) -> Bool {
+  if attempt.finding is some(finding) { return finding == verdict }
+  any heard in attempt.heard { heard.verdict == verdict }
 }
 
 // The event is a person's word on this application in this batch.

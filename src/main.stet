@@ -94,6 +94,13 @@ fn run_watcher(ledger: Path, watch: Watch) {
 }
 
 fn run(options: Options) {
+  // `status` prints its report on the ledger that it opened, and nothing else.
+  claim if succeeds and options.command is :status(ids) {
+    any journal.open(_) returned saved {
+      reports.statuses(saved.ledger, ids) returns report and io.printed() == report.bytes
+    }
+  }
+
   folder = options.ledger.path()
   match options.command {
     :init => journal.create(folder)

@@ -1,11 +1,24 @@
 // What the commands print.
+import error
 import printf
 import ./concerns { Concern }
-import ./ledger { Ledger }
+import ./ledger { Ledger, Status }
 import ./retry
 
 // Returns a line for each of `ids`, or for every application if there are none.
 pub fn statuses(known: Ledger, ids: [Text]) -> Text {
+  claim fails == ids.any(id => not known.applications.has(id))
+  claim if succeeds and ids.is_empty() {
+    result.bytes == known.applications.entry_list()
+      .flat_map(entry => { status_line(entry.key, known.status_of(entry.value)) })
+  }
+
+  claim if succeeds and not ids.is_empty() {
+    result.bytes == ids.flat_map(id => {
+      if known.status(id) is some(status) { status_line(id, status) } else { [] }
+    })
+  }
+
   var report = ""
   if ids.is_empty() {
     for id, application in known.applications {
@@ -14,11 +27,14 @@ pub fn statuses(known: Ledger, ids: [Text]) -> Text {
   }
 
   for id in ids {
-    report.add("{id} {known.status_of(known.application(id)).name}\n")
+    status = known.status(id) else fail error.other("there's no application {id}")
+    report.add("{id} {status.name}\n")
   }
 
   report
 }
+
+spec fn status_line(id: Str, status: Status) -> [u8] { "{id} {status.name}\n".bytes }
 
 // Returns an application's status, and then its attempts, oldest first.
 pub fn history(known: Ledger, id: Str) -> Text {
