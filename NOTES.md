@@ -40,7 +40,7 @@
 - If several batches left unread under one name, a renamed file or a copy accounts for one of them.
   `dismiss` gives up on them all.
 - The good lines of a flawed receipt count. None of an unreadable batch's lines do.
-- A batch's time without a receipt runs from when the watcher read it.
+- A batch's time without a receipt runs from when the watcher read it. An empty batch needs none.
 - `resolve`, `settle`, `recover` and `dismiss` refuse a batch that's still in the outbox.
 - A journal is refused if any finished change in it is damaged or missing, even the last. The file
   `mark` beside it says where those end. A last line past the mark that a crash cut short is dropped,

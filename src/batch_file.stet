@@ -51,6 +51,8 @@ pub fn parse(file: [u8]) -> Contents {
 }
 
 pub fn render(records: [Record]) -> List<u8> {
+  claim result == records.flat_map(record => record.line + ['\n']) + "END {records.size}\n".bytes
+
   var file = List<u8>()
   for record in records {
     file.extend(record.line)

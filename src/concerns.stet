@@ -1,5 +1,5 @@
 // Works out what a person has to investigate.
-import ./application { Application, Attempt }
+import ./application { Application, Attempt, is_unanswered }
 import ./ledger { Ledger }
 
 pub type Concern =
@@ -20,6 +20,38 @@ pub table Doubt | message: Str {
 
 // `patience` is how long the older system may take over a batch.
 pub fn list(known: Ledger, now: Moment, patience: Duration) -> List<Concern> {
+  // Each application that left without an answer is listed under its batch once its time is up.
+  claim every id, application in known.applications {
+    every attempt in application.attempts {
+      if is_late(known, attempt, now, patience) {
+        any concern in result { asks_about(concern, attempt.batch, id) }
+      }
+    }
+  }
+
+  // And no other is.
+  claim every concern in result {
+    if concern is :vanished(batch, ids) | :partly_answered(batch, ids) {
+      every id in ids { is_late_in(known, batch, id, now, patience) }
+    }
+  }
+
+  // So is a batch that's stuck, and all that holds up the retries.
+  claim every name, batch in known.batches {
+    (not batch.has_gap or result.has(:unread(name)))
+      and (batch.place != :waiting or now - batch.since < patience or result.has(:stuck(name)))
+      and (batch.place != :unreadable
+        or any concern in result { concern is :unreadable(listed, _) and listed == name })
+  }
+
+  claim every file, flaw in known.flawed_receipts {
+    result.has(:flawed_receipt(file, flaw.problem))
+  }
+
+  claim every id, application in known.applications {
+    if doubt_about(application) is some(doubt) { result.has(:doubtful(id, doubt)) }
+  }
+
   var concerns = List<Concern>()
   for name, batch in known.batches {
     if batch.has_gap { concerns.push(:unread(name)) }
@@ -47,6 +79,22 @@ pub fn list(known: Ledger, now: Moment, patience: Duration) -> List<Concern> {
   concerns
 }
 
+spec fn is_late(known: Ledger, attempt: Attempt, now: Moment, patience: Duration) -> Bool {
+  is_unanswered(attempt)
+    and known.batches.get(attempt.batch)?.place is not some(:waiting | :unreadable)
+    and now - attempt.began >= patience
+}
+
+spec fn is_late_in(known: Ledger, batch: Str, id: Str, now: Moment, patience: Duration) -> Bool {
+  known.applications.get(id) is some(application) and any attempt in application.attempts {
+    attempt.batch == batch and is_late(known, attempt, now, patience)
+  }
+}
+
+spec fn asks_about(concern: Concern, batch: Str, id: Text) -> Bool {
+  concern is :vanished(name, ids) | :partly_answered(name, ids) and name == batch and ids.has(id)
+}
+
 fn batches_with_receipts(known: Ledger) -> Set<Text> {
   var batches = Set<Text>()
   for _, application in known.applications {
@@ -59,6 +107,18 @@ fn batches_with_receipts(known: Ledger) -> Set<Text> {
 }
 
 fn overdue_by_batch(known: Ledger, now: Moment, patience: Duration) -> Map<Text, List<Text>> {
+  claim every id, application in known.applications {
+    every attempt in application.attempts {
+      if is_late(known, attempt, now, patience) {
+        result.get(attempt.batch) is some(ids) and ids.has(id)
+      }
+    }
+  }
+
+  claim every batch, ids in result {
+    every id in ids { is_late_in(known, batch, id, now, patience) }
+  }
+
   var overdue = Map<Text, List<Text>>()
   for id, application in known.applications {
     for attempt in application.attempts {

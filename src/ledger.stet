@@ -107,6 +107,7 @@ pub fn Ledger.apply(edit self, event: Event, now: Moment) {
   claim rules.only_people_add_findings(old self, self, event)
   claim rules.keeps_possible_acceptances(old self, self, event)
   claim rules.keeps_gaps(old self, self, event)
+  claim rules.keeps_lines(old self, self, event)
   claim if event is :batch_read(reading) {
     rules.counts_each_line(old self, self, reading.batch, reading.contents.records)
   }
@@ -178,6 +179,7 @@ fn Ledger.add_reading(edit self, reading: Reading, now: Moment) {
   claim rules.counts_each_line(old self, self, reading.batch, reading.contents.records)
   claim rules.keeps_possible_acceptances(old self, self, :batch_read(reading))
   claim rules.keeps_gaps(old self, self, :batch_read(reading))
+  claim rules.keeps_lines(old self, self, :batch_read(reading))
   claim rules.remembers_receipts(old self, self, :batch_read(reading))
 
   Reading { batch: name, source, stamp, contents } = reading
@@ -195,6 +197,10 @@ fn Ledger.add_reading(edit self, reading: Reading, now: Moment) {
   for index, record in contents.records {
     // Stating these keeps the proof quick.
     invariant rules.counts_each_line(old self, self, name, contents.records[..index])
+    invariant every id: Text {
+      rules.takes_lines(old self, self, id, source, contents.records[..index])
+    }
+
     invariant every id: Text {
       only_adds_attempts(rules.attempts_at(old self, id), rules.attempts_at(self, id))
     }
@@ -215,6 +221,7 @@ fn Ledger.add_rebuild(edit self, rebuild: Rebuild, now: Moment) {
 
   claim rules.keeps_possible_acceptances(old self, self, :batch_rebuilt(rebuild))
   claim rules.keeps_gaps(old self, self, :batch_rebuilt(rebuild))
+  claim rules.keeps_lines(old self, self, :batch_rebuilt(rebuild))
   claim rules.remembers_receipts(old self, self, :batch_rebuilt(rebuild))
   claim every id in rebuild.ids { rules.may_have_been_accepted(self, id) }
 
@@ -231,6 +238,7 @@ fn Ledger.hear(edit self, answer: Answer, now: Moment) {
   claim rules.only_people_add_findings(old self, self, :answered(answer))
   claim rules.keeps_possible_acceptances(old self, self, :answered(answer))
   claim rules.keeps_gaps(old self, self, :answered(answer))
+  claim rules.keeps_lines(old self, self, :answered(answer))
   claim rules.remembers_receipts(old self, self, :answered(answer))
   claim rules.believes(old self, self, answer)
   claim rules.only_news_counts(old self, self, answer)

@@ -1,7 +1,7 @@
 // What a status means, and what an event may do to the ledger. ledger.stet is proved to keep these.
 import ./application {
-  Attempt, awaits_receipt, count_outcomes, count_handovers, has_no_new_finding, has_same_answers,
-  is_unanswered,
+  Attempt, Source, awaits_receipt, count_outcomes, count_handovers, has_no_new_finding,
+  has_same_answers, is_unanswered,
 }
 import ./batch_file { Record }
 import ./ledger { Event, Ledger, Status }
@@ -152,3 +152,31 @@ pub spec fn keeps_acceptances(before: Ledger, after: Ledger, answer: Answer) -> 
         >= count_outcomes(was.attempts, answer.batch, :accepted)
   }
 }
+
+// An application's line changes only to one of its own in a batch that's read.
+pub spec fn keeps_lines(before: Ledger, after: Ledger, event: Event) -> Bool {
+  every id: Text {
+    if event is :batch_read(reading) {
+      takes_lines(before, after, id, reading.source, reading.contents.records)
+    } else {
+      line_of(after, id) == line_of(before, id)
+    }
+  }
+}
+
+// A batch that's waiting is the portal's latest, so its line counts. Any other may be an older one.
+pub spec fn takes_lines(
+  before: Ledger,
+  after: Ledger,
+  id: Str,
+  source: Source,
+  records: [Record],
+) -> Bool {
+  is_unchanged = line_of(after, id) == line_of(before, id)
+  if every record in records { record.id != id } { return is_unchanged }
+
+  (any record in records { record.id == id and line_of(after, id) == record.line })
+    or (is_unchanged and source != :waiting_file and line_of(before, id) is not none)
+}
+
+spec fn line_of(known: Ledger, id: Str) -> [u8]? { known.applications.get(id)?.line }

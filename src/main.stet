@@ -101,6 +101,15 @@ fn run(options: Options) {
     }
   }
 
+  // So does `investigate`.
+  claim if succeeds and options.command is :investigate(Investigate { after }) {
+    any journal.open(_) returned saved {
+      any Clock.now() returned now {
+        io.printed() == reports.investigations(saved.ledger, now, after).bytes
+      }
+    }
+  }
+
   folder = options.ledger.path()
   match options.command {
     :init => journal.create(folder)

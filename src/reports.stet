@@ -59,6 +59,17 @@ pub fn history(known: Ledger, id: Str) -> Text {
 }
 
 pub fn investigations(known: Ledger, now: Moment, patience: Duration) -> Text {
+  // Every concern has its line.
+  claim printable returned result
+  claim before printable(printed) {
+    any concerns.list(listed, at, allowed) returned found {
+      identical(listed, known)
+        and at == now
+        and allowed == patience
+        and every concern in found { printed.has(describe(concern)) }
+    }
+  }
+
   var lines = concerns.list(known, now, patience).map(describe)
   if retry.is_paused(known) {
     lines.push("paused: nothing is sent again while a batch or a receipt is unread")

@@ -42,6 +42,20 @@ pub fn due(known: Ledger, now: Moment, first_delay: Duration) -> List<Record> {
 
   claim if known.flawed_receipts.size > 0 { result.is_empty() }
 
+  // Otherwise all that's owed a retry gets one, by the end of the longest delay, and gets only one.
+  claim every id, application in known.applications {
+    if has_read_all(known) and is_owed_retry(known, application, now, first_delay * 64) {
+      any record in result { record.id == id }
+    }
+  }
+
+  claim every i, one in result {
+    every j, other in result { i == j or one.id != other.id }
+  }
+
+  // What was last rejected for good isn't sent again.
+  claim every record in result { known.status(record.id) == :deferred }
+
   if is_paused(known) { return [] }
   known.applications.filter_map((id, application) => {
     if not can_resend(known, application) or not has_waited(known, application, now, first_delay) {
@@ -59,6 +73,30 @@ pub spec fn is_harmless(known: Ledger, record: Record) -> Bool {
     and every attempt in application.attempts {
       was_refused(attempt)
         and known.batches.get(attempt.batch)?.place is not some(:waiting | :unreadable)
+    }
+}
+
+spec fn has_read_all(known: Ledger) -> Bool {
+  known.flawed_receipts.size == 0
+    and every _, batch in known.batches { not batch.has_gap and batch.place != :unreadable }
+}
+
+// It's deferred, there's a copy of it, every attempt was refused and has left, and there has been
+// no news for `delay`.
+spec fn is_owed_retry(
+  known: Ledger,
+  application: Application,
+  now: Moment,
+  delay: Duration,
+) -> Bool {
+  delay >= 0s
+    and known.status_of(application) == :deferred
+    and application.line is not none
+    and every attempt in application.attempts {
+      was_refused(attempt)
+        and (every heard in attempt.heard { now - heard.at >= delay })
+        and (known.batches.get(attempt.batch) is not some(batch)
+          or (batch.place != :waiting and now - batch.since >= delay))
     }
 }
 

@@ -25,6 +25,10 @@ pub fn send_due(edit saved: Journal, folder: Path, first_delay: Duration) -> Lis
     any Journal.change(_, _) returned recorded { recorded is [:batch_rebuilt(_)] }
   }
 
+  // And one that's recorded is sent, unless that fails.
+  claim if succeeds and result is [:batch_rebuilt(_)] { io.rename_new returned _ }
+  claim if succeeds { stage_due returned _ }
+
   events = saved.change((edit draft) => stage_due(edit draft, folder, first_delay))
   if events is [:batch_rebuilt(rebuild)] {
     io.rename_new(staged_in(folder), "{folder}/{rebuild.batch}.batch")
@@ -46,6 +50,13 @@ fn stage_due(edit draft: Draft, folder: Path, first_delay: Duration) {
   claim before Draft.add(_, event) {
     any retry.unused_name returned name {
       event is :batch_rebuilt(rebuild) and rebuild.batch == name
+    }
+  }
+
+  // If anything is due, it's written and recorded.
+  claim if succeeds {
+    any retry.due returned chosen {
+      chosen.is_empty() or (io.save_new returned _ and Draft.add called)
     }
   }
 
