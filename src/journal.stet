@@ -74,6 +74,10 @@ pub fn Journal.change<E>(edit self, plan: fn(edit Draft) fails E) -> List<Event>
 
   claim if succeeds { commit returned _ and commit never failed }
 
+  // It writes only the journal and the mark.
+  claim before io.open_appender(path, _, _, _) { path == path_in(old @folder) }
+  claim before io.save_private(path, _) { path == mark_in(old @folder) }
+
   // If this fails, it leaves no bookmark, so the next change reads the whole file again.
   var turn = io.open_appender(path_in(@folder), @bookmark.take())
   mark = read_mark(@folder)

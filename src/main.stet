@@ -22,6 +22,9 @@ claim never uses files except [
   sender.send_due,
 ]
 
+claim never uses io.remove except [sender.discard_staged]
+claim never uses io.rename_new except [sender.send_due]
+
 // A ledger changes only by the events that go in the journal.
 claim never uses ledger.Ledger.apply except [journal.Draft.add, journal.Journal.replay]
 

@@ -101,6 +101,16 @@ test "deferred applications are rebuilt into a batch, once" {
   })
 }
 
+test "a retry doesn't take the place of the portal's own batch of that name" {
+  with_office(() => {
+    defer_one()
+    submit("retry-1", "B")
+    scan()
+    expect read_file("outbox/retry-1.batch") == batch_of("B")
+    expect read_file("outbox/retry-2.batch") == batch_of("A")
+  })
+}
+
 test "an acceptance that comes just before the retry stops it" {
   with_office(() => {
     defer_one()

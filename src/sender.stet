@@ -15,7 +15,12 @@ import ./retry
 fn staged_in(folder: Path) -> Path { "{folder}/.rebuilding" }
 
 // Removes what an interrupted run left behind.
-pub fn discard_staged(folder: Path) { io.remove(staged_in(folder)) }
+pub fn discard_staged(folder: Path) {
+  claim never uses files except [io.remove]
+  claim before io.remove(removed, _) { removed == staged_in(folder) }
+
+  io.remove(staged_in(folder))
+}
 
 // Sends one batch of all that's due, if anything is.
 pub fn send_due(edit saved: Journal, folder: Path, first_delay: Duration) -> List<Event> {
@@ -28,6 +33,12 @@ pub fn send_due(edit saved: Journal, folder: Path, first_delay: Duration) -> Lis
   // And one that's recorded is sent, unless that fails.
   claim if succeeds and result is [:batch_rebuilt(_)] { io.rename_new returned _ }
   claim if succeeds { stage_due returned _ }
+
+  // It moves only the file that it has just made, and neither of these calls can replace another.
+  claim never uses files except [files.read, io.save_new, io.rename_new, Journal.change]
+  claim before io.rename_new(from, _, _) {
+    any io.save_new(made, _, _) returned _ { made == from }
+  }
 
   events = saved.change((edit draft) => stage_due(edit draft, folder, first_delay))
   if events is [:batch_rebuilt(rebuild)] {
