@@ -42,9 +42,8 @@ fn on_disk(action: fn() fails io.Error) {
   main_host().run_function(() => action() catch e { panic("the test's own step failed: {e}") })
 }
 
-pub fn submit(batch: Str, ids: Str) {
-  on_disk(() => io.save("outbox/{batch}.batch", batch_of(ids)))
-}
+pub fn put_in_outbox(name: Str, text: Str) { on_disk(() => io.save("outbox/{name}", text)) }
+pub fn submit(batch: Str, ids: Str) { put_in_outbox("{batch}.batch", batch_of(ids)) }
 
 pub fn remove(batch: Str) { on_disk(() => io.remove("outbox/{batch}.batch")) }
 pub fn rename(from: Str, to: Str) { on_disk(() => io.rename("outbox/{from}", "outbox/{to}")) }

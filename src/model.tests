@@ -1,0 +1,80 @@
+// A plain model of what the watcher should know and do. It's written from README.md and NOTES.md,
+// and shares no code with the program.
+
+// The first of these beats the others.
+pub table Word | in_receipt: Str {
+  accepted     | "ACCEPTED"
+  rejected     | "REJECTED"
+  deferred     | "DEFERRED"
+}
+
+// A batch file's lines, without its last.
+pub type Lines = List<Text>
+
+pub fn id_in(line: Str) -> Str { line.cut(',').0 }
+
+pub data Attempt { batch: Text, id: Text, words: List<Word> = [] }
+
+pub fn Attempt.outcome(self) -> Word? { Word.all.first_where(word => @words.has(word)) }
+
+pub data Model {
+  attempts: List<Attempt> = [],  // oldest first
+  latest_lines: Map<Text, Text> = Map(),
+  waiting: Map<Text, Lines> = Map(),
+}
+
+pub fn Model.arrive(edit self, batch: Str, lines: Lines) {
+  @waiting[batch] = lines
+  for line in lines {
+    @attempts.push(Attempt { batch, id: id_in(line) })
+    @latest_lines[id_in(line)] = line
+  }
+}
+
+pub fn Model.leave(edit self, batch: Str) { _ = @waiting.swap_remove(batch) }
+
+pub fn Model.hear(edit self, batch: Str, id: Str, word: Word) {
+  for edit attempt in @attempts {
+    if attempt.batch == batch and attempt.id == id { attempt.words.push(word) }
+  }
+}
+
+fn Model.is_in_outbox(self, batch: Str) -> Bool { @waiting.has(batch) }
+
+fn Model.ids(self) -> List<Text> {
+  Set.of(@attempts.map(attempt => copy attempt.id)).keys().sorted()
+}
+
+fn Model.status(self, id: Str) -> Str {
+  newest = @attempts.last_where(attempt => attempt.id == id) else return "lost"
+  if newest.outcome() is some(word) { return word.name }
+  if @is_in_outbox(newest.batch) { "waiting" } else { "unanswered" }
+}
+
+pub fn Model.statuses(self) -> Text { @ids().map(id => "{id} {@status(id)}\n").join("") }
+
+fn Model.is_refused(self, attempt: Attempt) -> Bool {
+  attempt.outcome() is some(:rejected | :deferred) and not @is_in_outbox(attempt.batch)
+}
+
+// Returns what the next retry should hold.
+pub fn Model.due(self) -> Lines {
+  @ids()
+    .filter(id => @status(id) == "deferred")
+    .filter(id => @attempts.all(attempt => attempt.id != id or @is_refused(attempt)))
+    .filter_map(id => @latest_lines.get(id).map(line => copy line))
+}
+
+// Returns what a person should be asked about, as "KIND NAME" and then any ids, in sorted order.
+pub fn Model.concerns(self) -> List<Text> {
+  var concerns = @waiting.keys().map(batch => "stuck {batch}")
+  for batch, attempts in @attempts.group_by(attempt => copy attempt.batch) {
+    silent = @ids().filter(id => attempts.any(one => one.id == id and one.outcome() is none))
+    if silent.is_empty() or @is_in_outbox(batch) { continue }
+
+    kind = if attempts.all(one => one.words.is_empty()) { "vanished" } else { "partial" }
+    concerns.push("{kind} {batch} {silent.join(" ")}")
+  }
+
+  concerns.sorted()
+}
