@@ -1,8 +1,8 @@
 // Plays generated stories on the whole program, and compares it with the model after every step.
 import server/scenarios { HostProcess, move_clock, power_loss, read_file, start_command, wait }
-import ./model { Lines, Model, Word, id_in }
+import ./model { Attempt, Lines, Model, Word, id_in }
 import ./office {
-  answer, output, put_in_outbox, remove, rename, waiting_batches, watch, with_office,
+  answer, command, output, put_in_outbox, remove, rename, waiting_batches, watch, with_office,
 }
 
 with scenarios
@@ -22,6 +22,10 @@ type Everyday =
   | let_time_pass
   | cut_power
 
+type Review = resolve(u8, Word, names_id: Bool) | settle(u8, was_accepted: Bool)
+
+type Step = everyday(Everyday) | review(Review)
+
 // Where the watcher is during a step.
 type Presence =
   | running
@@ -29,7 +33,12 @@ type Presence =
   | once       // It's killed before the step, and does one round after it.
 
 // One time that an application was really handed over, whatever the watcher knows of it.
-data Trip { batch: Text, id: Text, words: List<Word> = [] }
+data Trip {
+  batch: Text,
+  id: Text,
+  words: List<Word> = [],
+  is_vouched_for: Bool = false,  // A person has answered for it, and no acceptance has come since.
+}
 
 type Story {
   model: Model = Model {},
@@ -83,7 +92,9 @@ fn Story.write_receipt(edit self, trip_index: Size, word: Word) {
   line = "{batch},{id},{word.in_receipt}"
   answer(name, line)
   @files["receipts/{name}.receipt"] = "{line}\n"
-  @trips[trip_index].words.push(word)
+  edit trip = @trips[trip_index]
+  if word is :accepted and not trip.words.has(word) { trip.is_vouched_for = false }
+  trip.words.push(word)
   @model.hear(batch, id, word)
 }
 
@@ -104,6 +115,39 @@ fn Story.play_everyday(edit self, step: Everyday) {
     :cut_power => {
       power_loss()
       @watcher = none
+    }
+  }
+}
+
+fn expect_command(arguments: Str, is_allowed: Bool) {
+  expect command(arguments).exit_code == if is_allowed { 0 } else { 1 }
+}
+
+fn Story.vouch_for(edit self, is_meant: fn(Trip) -> Bool) {
+  for edit trip in @trips {
+    if is_meant(trip) { trip.is_vouched_for = true }
+  }
+}
+
+fn Story.play_review(edit self, step: Review) {
+  match step {
+    :resolve(pick, word, names_id) => {
+      Attempt { batch, id, .. } = pick_from(@model.attempts, pick) else return
+      is_allowed = @model.resolve(batch, if names_id { id } else { none }, word)
+      expect_command(
+        "resolve {batch} {if names_id { id } else { "" }} --as {word.in_command}",
+        is_allowed,
+      )
+      if is_allowed {
+        @vouch_for(trip => trip.batch == batch and (trip.id == id or not names_id))
+      }
+    }
+    :settle(pick, was_accepted) => {
+      Attempt { id, .. } = pick_from(@model.attempts, pick) else return
+      word: Word = if was_accepted { :accepted } else { :rejected }
+      is_allowed = @model.settle(id, word)
+      expect_command("settle {id} --as {word.in_command}", is_allowed)
+      if is_allowed { @vouch_for(trip => trip.id == id) }
     }
   }
 }
@@ -150,7 +194,7 @@ fn Story.check_retry(edit self) {
     // This doesn't ask the model, which could share a mistake with the program.
     for trip in @trips {
       if not due.any(line => id_in(line) == trip.id) { continue }
-      expect not trip.words.is_empty() and not trip.words.has(:accepted)
+      expect trip.is_vouched_for or (not trip.words.is_empty() and not trip.words.has(:accepted))
     }
 
     @files["outbox/{batch}.batch"] = file_of(due)
@@ -173,14 +217,18 @@ fn listed_concerns() -> List<Text> {
   concerns.sorted()
 }
 
-data Turn { step: Everyday, presence: Presence }
+data Turn { step: Step, presence: Presence }
 
 fn play(turns: [Turn]) {
   with_office(() => {
     var story = Story {}
-    for turn in [Turn { step: :submit(:both), presence: :once }][..] + turns {
+    for turn in [Turn { step: :everyday(:submit(:both)), presence: :once }][..] + turns {
       story.begin_step(turn.presence)
-      story.play_everyday(turn.step)
+      match turn.step {
+        :everyday(step) => story.play_everyday(step)
+        :review(step) => story.play_review(step)
+      }
+
       story.end_step(turn.presence)
     }
   })
@@ -191,7 +239,7 @@ type Turns = List<Turn> where it.size <= 20
 
 test "any everyday story agrees with the model, a round at a time" (steps: EverydaySteps) {
   set_time_limit(120s)
-  play(steps.map(step => Turn { step, presence: :once }))
+  play(steps.map(step => Turn { step: :everyday(step), presence: :once }))
 }
 
 test "any story agrees with the model, whether or not the watcher stays running" (turns: Turns) {

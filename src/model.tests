@@ -2,10 +2,10 @@
 // and shares no code with the program.
 
 // The first of these beats the others.
-pub table Word | in_receipt: Str {
-  accepted     | "ACCEPTED"
-  rejected     | "REJECTED"
-  deferred     | "DEFERRED"
+pub table Word | in_receipt: Str | in_command: Str {
+  accepted     | "ACCEPTED"      | "accepted"
+  rejected     | "REJECTED"      | "rejected"
+  deferred     | "DEFERRED"      | "resend"
 }
 
 // A batch file's lines, without its last.
@@ -13,9 +13,12 @@ pub type Lines = List<Text>
 
 pub fn id_in(line: Str) -> Str { line.cut(',').0 }
 
-pub data Attempt { batch: Text, id: Text, words: List<Word> = [] }
+pub data Attempt { batch: Text, id: Text, words: List<Word> = [], finding: Word? = none }
 
-pub fn Attempt.outcome(self) -> Word? { Word.all.first_where(word => @words.has(word)) }
+pub fn Attempt.outcome(self) -> Word? {
+  if @finding is some(finding) { return finding }
+  Word.all.first_where(word => @words.has(word))
+}
 
 pub data Model {
   attempts: List<Attempt> = [],  // oldest first
@@ -34,9 +37,34 @@ pub fn Model.arrive(edit self, batch: Str, lines: Lines) {
 pub fn Model.leave(edit self, batch: Str) { _ = @waiting.swap_remove(batch) }
 
 pub fn Model.hear(edit self, batch: Str, id: Str, word: Word) {
+  index = @attempts.find_where(one => one.batch == batch and one.id == id) else return
+  edit attempt = @attempts[index]
+  if attempt.words.has(word) { return }
+  if attempt.finding is some(finding) and Int(word) < Int(finding) { attempt.finding = none }
+  attempt.words.push(word)
+}
+
+// Each of a person's commands returns whether it's allowed.
+pub fn Model.resolve(edit self, batch: Str, id: Str?, finding: Word) -> Bool {
+  if @is_in_outbox(batch) { return false }
+
+  var is_allowed = id is none
   for edit attempt in @attempts {
-    if attempt.batch == batch and attempt.id == id { attempt.words.push(word) }
+    if attempt.batch != batch or (id is some(named) and named != attempt.id) { continue }
+    if attempt.outcome() is none { attempt.finding = finding }
+    if attempt.finding == finding { is_allowed = true }
   }
+
+  is_allowed
+}
+
+pub fn Model.settle(edit self, id: Str, finding: Word) -> Bool {
+  if @attempts.any(attempt => attempt.id == id and @is_in_outbox(attempt.batch)) { return false }
+  for edit attempt in @attempts {
+    if attempt.id == id { attempt.finding = finding }
+  }
+
+  true
 }
 
 fn Model.is_in_outbox(self, batch: Str) -> Bool { @waiting.has(batch) }
