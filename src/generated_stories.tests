@@ -1,5 +1,7 @@
 // Plays generated stories on the whole program, and compares it with the model after every step.
-import server/scenarios { HostProcess, move_clock, power_loss, read_file, start_command, wait }
+import server/scenarios {
+  HostProcess, move_clock, power_loss, read_file, start_command, wait, write_file,
+}
 import ./model { Attempt, Lines, Model, Word, id_in }
 import ./office {
   answer, command, output, put_in_outbox, remove, rename, waiting_batches, watch, with_office,
@@ -11,6 +13,7 @@ table Ids | text: Str {
   both    | "A B"
   a       | "A"
   b       | "B"
+  c       | "C"  // The first batch doesn't hold this one, so a receipt may be the first word of it.
 }
 
 // A number picks one of the things that the step could apply to, counting back from the latest.
@@ -22,9 +25,21 @@ type Everyday =
   | let_time_pass
   | cut_power
 
-type Review = resolve(u8, Word, names_id: Bool) | settle(u8, was_accepted: Bool)
+type Trouble =
+  | slip_through(Ids, renames: Bool)  // A batch comes and goes before it can be read.
+  | submit_damaged(Ids)
+  | mend_batch(u8)
+  | write_flawed_receipt(u8, Word)
+  | mend_receipt(u8)
 
-type Step = everyday(Everyday) | review(Review)
+type Review =
+  | resolve(u8, Word, names_id: Bool)
+  | settle(u8, was_accepted: Bool)
+  | recover(u8)
+  | dismiss(u8)
+  | dismiss_all
+
+type Step = everyday(Everyday) | trouble(Trouble) | review(Review)
 
 // Where the watcher is during a step.
 type Presence =
@@ -45,6 +60,10 @@ type Story {
   trips: List<Trip> = [],
   watcher: HostProcess? = none,
   step_number: Int = 0,
+  // What the portal last put, or meant to put, in each batch.
+  contents: Map<Text, Lines> = Map(),
+  // The batches that came and went while the watcher was stopped, and that it can't account for.
+  unwatched: Set<Text> = Set(),
   // The files that other programs have left, which have to stay as they are.
   files: Map<Text, Text> = Map(),
 }
@@ -64,6 +83,7 @@ fn Story.put(edit self, name: Str, text: Str) {
 }
 
 fn Story.hand_over(edit self, batch: Str, lines: Lines) {
+  @contents[batch] = lines
   for line in lines { @trips.push(Trip { batch, id: id_in(line) }) }
 }
 
@@ -83,15 +103,37 @@ fn Story.take_file(edit self, batch: Str, renames: Bool) {
 
 fn Story.take_batch(edit self, batch: Str, renames: Bool) {
   @take_file(batch, renames)
+  if @model.unreadable.has(batch) { @hand_over(batch, @contents[batch]) }
   @model.leave(batch)
 }
 
-fn Story.write_receipt(edit self, trip_index: Size, word: Word) {
+fn Story.slip_through(edit self, batch: Str, lines: Lines, renames: Bool) {
+  if @watcher is some(watcher) { watcher.signal(:stop) }
+  @put("{batch}.batch", file_of(lines))
+  @take_file(batch, renames)
+  if @watcher is some(watcher) { watcher.signal(:cont) }
+
+  @hand_over(batch, lines)
+  if renames {
+    @model.read(batch, lines)
+  } else if @watcher is not none {
+    @model.leave(batch)
+  } else {
+    @unwatched.add(batch)
+  }
+}
+
+fn Story.put_receipt(edit self, file: Str, lines: Str) {
+  answer(file.trim_suffix(".receipt"), lines)
+  @files["receipts/{file}"] = "{lines.replace(" ", "\n")}\n"
+}
+
+fn Story.write_receipt(edit self, trip_index: Size, word: Word, is_flawed: Bool = false) {
   Trip { batch, id, .. } = copy @trips[trip_index]
-  name = "{@step_number}-{trip_index}"
-  line = "{batch},{id},{word.in_receipt}"
-  answer(name, line)
-  @files["receipts/{name}.receipt"] = "{line}\n"
+  file = "{@step_number}-{trip_index}.receipt"
+  @put_receipt(file, "{batch},{id},{word.in_receipt}{if is_flawed { " garbage" } else { "" }}")
+  if is_flawed { @model.flawed.add(file) }
+
   edit trip = @trips[trip_index]
   if word is :accepted and not trip.words.has(word) { trip.is_vouched_for = false }
   trip.words.push(word)
@@ -119,6 +161,31 @@ fn Story.play_everyday(edit self, step: Everyday) {
   }
 }
 
+fn Story.play_trouble(edit self, step: Trouble) {
+  match step {
+    :slip_through(ids, renames) => @slip_through("day-{@step_number}", @new_lines(ids), renames)
+    :submit_damaged(ids) => {
+      batch = "day-{@step_number}"
+      @contents[batch] = @new_lines(ids)
+      @put("{batch}.batch", @contents[batch].join("\n"))
+      @model.arrive_damaged(batch)
+    }
+    :mend_batch(pick) => {
+      batch = pick_from(@model.unreadable.keys(), pick) else return
+      @submit(batch, @contents[batch])
+    }
+    :write_flawed_receipt(pick, word) => {
+      @write_receipt(@trips.size - 1 - pick % @trips.size, word, is_flawed: true)
+    }
+    :mend_receipt(pick) => {
+      file = pick_from(@model.flawed.keys(), pick) else return
+      good_line = copy @files["receipts/{file}"].cut('\n').0
+      @put_receipt(file, good_line)
+      _ = @model.flawed.swap_remove(file)
+    }
+  }
+}
+
 fn expect_command(arguments: Str, is_allowed: Bool) {
   expect command(arguments).exit_code == if is_allowed { 0 } else { 1 }
 }
@@ -127,6 +194,12 @@ fn Story.vouch_for(edit self, is_meant: fn(Trip) -> Bool) {
   for edit trip in @trips {
     if is_meant(trip) { trip.is_vouched_for = true }
   }
+}
+
+fn Story.dismiss(edit self, name: Str) {
+  is_allowed = @model.dismiss(name)
+  expect_command("dismiss {name}", is_allowed)
+  if is_allowed { @vouch_for(trip => trip.batch == name) }
 }
 
 fn Story.play_review(edit self, step: Review) {
@@ -149,6 +222,16 @@ fn Story.play_review(edit self, step: Review) {
       expect_command("settle {id} --as {word.in_command}", is_allowed)
       if is_allowed { @vouch_for(trip => trip.id == id) }
     }
+    :recover(pick) => {
+      batch = pick_from(@contents.keys() + @model.unread.keys(), pick) else return
+      write_file("copy", file_of(@contents[batch]))
+      expect_command("recover {batch} copy", @model.recover(batch, @contents[batch]))
+    }
+    :dismiss(pick) => {
+      names = @contents.keys() + @model.unread.keys() + @model.flawed.keys()
+      @dismiss(pick_from(names, pick) else return)
+    }
+    :dismiss_all => for name in @model.unread.keys() + @model.flawed.keys() { @dismiss(name) }
   }
 }
 
@@ -193,7 +276,7 @@ fn Story.check_retry(edit self) {
 
     // This doesn't ask the model, which could share a mistake with the program.
     for trip in @trips {
-      if not due.any(line => id_in(line) == trip.id) { continue }
+      if @unwatched.has(trip.batch) or not due.any(line => id_in(line) == trip.id) { continue }
       expect trip.is_vouched_for or (not trip.words.is_empty() and not trip.words.has(:accepted))
     }
 
@@ -226,6 +309,7 @@ fn play(turns: [Turn]) {
       story.begin_step(turn.presence)
       match turn.step {
         :everyday(step) => story.play_everyday(step)
+        :trouble(step) => story.play_trouble(step)
         :review(step) => story.play_review(step)
       }
 
@@ -244,5 +328,8 @@ test "any everyday story agrees with the model, a round at a time" (steps: Every
 
 test "any story agrees with the model, whether or not the watcher stays running" (turns: Turns) {
   set_time_limit(120s)
-  play(turns)
+
+  // Trouble tends to leave the retries paused, so this shows what the watcher would have sent.
+  ending: [Step] = [:everyday(:defer_all), :review(:dismiss_all), :everyday(:defer_all)]
+  play(turns + ending.map(step => Turn { step, presence: :running }))
 }

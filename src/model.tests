@@ -13,7 +13,13 @@ pub type Lines = List<Text>
 
 pub fn id_in(line: Str) -> Str { line.cut(',').0 }
 
-pub data Attempt { batch: Text, id: Text, words: List<Word> = [], finding: Word? = none }
+pub data Attempt {
+  batch: Text,
+  id: Text,
+  is_hearsay: Bool = false,  // Only a receipt has told of it.
+  words: List<Word> = [],
+  finding: Word? = none,
+}
 
 pub fn Attempt.outcome(self) -> Word? {
   if @finding is some(finding) { return finding }
@@ -23,21 +29,54 @@ pub fn Attempt.outcome(self) -> Word? {
 pub data Model {
   attempts: List<Attempt> = [],  // oldest first
   latest_lines: Map<Text, Text> = Map(),
-  waiting: Map<Text, Lines> = Map(),
+  waiting: Set<Text> = Set(),
+  unreadable: Set<Text> = Set(),
+  unread: Set<Text> = Set(),
+  flawed: Set<Text> = Set(),
+  // Every batch that's known of, and whether it has been read.
+  batches: Map<Text, Bool> = Map(),
 }
 
-pub fn Model.arrive(edit self, batch: Str, lines: Lines) {
-  @waiting[batch] = lines
+// The batch was read in the outbox, under its own name or another.
+pub fn Model.read(edit self, batch: Str, lines: Lines) {
+  @batches[batch] = true
   for line in lines {
     @attempts.push(Attempt { batch, id: id_in(line) })
     @latest_lines[id_in(line)] = line
   }
 }
 
-pub fn Model.leave(edit self, batch: Str) { _ = @waiting.swap_remove(batch) }
+pub fn Model.arrive(edit self, batch: Str, lines: Lines) {
+  _ = @unreadable.swap_remove(batch)
+  @waiting.add(batch)
+  @read(batch, lines)
+}
+
+pub fn Model.arrive_damaged(edit self, batch: Str) {
+  _ = @batches.get_or_insert(batch, false)
+  @unreadable.add(batch)
+}
+
+pub fn Model.leave(edit self, batch: Str) {
+  if @waiting.swap_remove(batch) { return }
+
+  _ = @unreadable.swap_remove(batch)
+  _ = @batches.get_or_insert(batch, false)
+  @unread.add(batch)
+}
+
+fn Model.find(self, batch: Str, id: Str) -> Size? {
+  @attempts.find_where(attempt => attempt.batch == batch and attempt.id == id)
+}
 
 pub fn Model.hear(edit self, batch: Str, id: Str, word: Word) {
-  index = @attempts.find_where(one => one.batch == batch and one.id == id) else return
+  index = @find(batch, id) else {
+    if @batches.get(batch) != false { @unread.add(batch) }
+    _ = @batches.get_or_insert(batch, false)
+    @attempts.insert(0, Attempt { batch, id, is_hearsay: true, words: [word] })
+    return
+  }
+
   edit attempt = @attempts[index]
   if attempt.words.has(word) { return }
   if attempt.finding is some(finding) and Int(word) < Int(finding) { attempt.finding = none }
@@ -67,7 +106,32 @@ pub fn Model.settle(edit self, id: Str, finding: Word) -> Bool {
   true
 }
 
-fn Model.is_in_outbox(self, batch: Str) -> Bool { @waiting.has(batch) }
+pub fn Model.recover(edit self, batch: Str, lines: Lines) -> Bool {
+  if @is_in_outbox(batch) { return false }
+  if @batches.get(batch) == true and not @unread.has(batch) { return false }
+
+  @batches[batch] = true
+  _ = @unread.swap_remove(batch)
+  for line in lines {
+    id = id_in(line)
+    _ = @latest_lines.get_or_insert(id, line)
+    if @find(batch, id) is some(index) and @attempts[index].is_hearsay {
+      @attempts[index].is_hearsay = false
+    } else {
+      @attempts.insert(0, Attempt { batch, id })
+    }
+  }
+
+  true
+}
+
+pub fn Model.dismiss(edit self, name: Str) -> Bool {
+  @flawed.swap_remove(name) or (not @is_in_outbox(name) and @unread.swap_remove(name))
+}
+
+fn Model.is_in_outbox(self, batch: Str) -> Bool { @waiting.has(batch) or @unreadable.has(batch) }
+
+fn Model.is_paused(self) -> Bool { @unread.size + @unreadable.size + @flawed.size > 0 }
 
 fn Model.ids(self) -> List<Text> {
   Set.of(@attempts.map(attempt => copy attempt.id)).keys().sorted()
@@ -87,6 +151,8 @@ fn Model.is_refused(self, attempt: Attempt) -> Bool {
 
 // Returns what the next retry should hold.
 pub fn Model.due(self) -> Lines {
+  if @is_paused() { return [] }
+
   @ids()
     .filter(id => @status(id) == "deferred")
     .filter(id => @attempts.all(attempt => attempt.id != id or @is_refused(attempt)))
@@ -96,6 +162,11 @@ pub fn Model.due(self) -> Lines {
 // Returns what a person should be asked about, as "KIND NAME" and then any ids, in sorted order.
 pub fn Model.concerns(self) -> List<Text> {
   var concerns = @waiting.keys().map(batch => "stuck {batch}")
+  for batch in @unread { concerns.push("unread {batch}") }
+  for batch in @unreadable { concerns.push("unreadable {batch}") }
+  for file in @flawed { concerns.push("flawed {file}") }
+  if @is_paused() { concerns.push("paused") }
+
   for batch, attempts in @attempts.group_by(attempt => copy attempt.batch) {
     silent = @ids().filter(id => attempts.any(one => one.id == id and one.outcome() is none))
     if silent.is_empty() or @is_in_outbox(batch) { continue }
