@@ -38,7 +38,7 @@
   answers for that batch. While it's unfinished or damaged, the batch is listed as unread.
 - A receipt that names an application that its batch didn't hold marks that batch as unread.
 - If several batches left unread under one name, a renamed file or a copy accounts for one of them.
-  `dismiss` gives up on them all.
+  The name stays on the list for the others, even if they had been dismissed before.
 - The good lines of a flawed receipt count. None of an unreadable batch's lines do.
 - A batch's time without a receipt runs from when the watcher read it. An empty batch needs none.
 - `resolve`, `settle`, `recover` and `dismiss` refuse a batch that's still in the outbox.

@@ -4,7 +4,8 @@ import server/scenarios {
 }
 import ./model { Attempt, Lines, Model, Word, id_in }
 import ./office {
-  answer, command, output, put_in_outbox, remove, rename, waiting_batches, watch, with_office,
+  answer, command, contents_of, link, output, put_in_outbox, remove, rename, waiting_batches, watch,
+  with_office,
 }
 
 with scenarios
@@ -19,15 +20,21 @@ table Ids | text: Str {
 // A number picks one of the things that the step could apply to, counting back from the latest.
 type Everyday =
   | submit(Ids)
+  | submit_kept(Ids)
   | take_batch(u8, renames: Bool)
   | defer_all                // The older system has a bad day.
   | write_receipt(u8, Word)  // It may be late or repeated, or contradict another.
   | let_time_pass
   | cut_power
 
+type Name = fresh | reused(u8)
+
 type Trouble =
-  | slip_through(Ids, renames: Bool)  // A batch comes and goes before it can be read.
-  | submit_damaged(Ids)
+  | slip_through(Name, Ids, renames: Bool)  // A batch comes and goes before it can be read.
+  | submit_damaged(Name, Ids)
+  | submit_twice_in_one
+  | reuse_name(u8, Ids)  // It may replace a file that's still waiting.
+  | bring_back(u8)       // The older system undoes a rename.
   | mend_batch(u8)
   | write_flawed_receipt(u8, Word)
   | mend_receipt(u8)
@@ -55,6 +62,8 @@ data Trip {
   is_vouched_for: Bool = false,  // A person has answered for it, and no acceptance has come since.
 }
 
+data Renamed { file: Text, batch: Text, lines: Lines }
+
 type Story {
   model: Model = Model {},
   trips: List<Trip> = [],
@@ -64,6 +73,8 @@ type Story {
   contents: Map<Text, Lines> = Map(),
   // The batches that came and went while the watcher was stopped, and that it can't account for.
   unwatched: Set<Text> = Set(),
+  reused: Set<Text> = Set(),
+  renamed: List<Renamed> = [],
   // The files that other programs have left, which have to stay as they are.
   files: Map<Text, Text> = Map(),
 }
@@ -77,6 +88,15 @@ fn file_of(lines: Lines) -> Text { "{lines.join("\n")}\nEND {lines.size}\n" }
 // Each step's lines differ, so that a retry shows which it has copied.
 fn Story.new_lines(self, ids: Ids) -> Lines { ids.text.words().map(id => "{id},{@step_number}") }
 
+fn Story.fresh_name(self) -> Text { "day-{@step_number}" }
+
+fn Story.choose(edit self, name: Name, used_names: [Text]) -> Text {
+  :reused(pick) = name else return @fresh_name()
+  batch = pick_from(used_names, pick) else return @fresh_name()
+  @reused.add(batch)
+  batch
+}
+
 fn Story.put(edit self, name: Str, text: Str) {
   put_in_outbox(name, text)
   @files["outbox/{name}"] = text
@@ -87,18 +107,28 @@ fn Story.hand_over(edit self, batch: Str, lines: Lines) {
   for line in lines { @trips.push(Trip { batch, id: id_in(line) }) }
 }
 
-fn Story.submit(edit self, batch: Str, lines: Lines) {
-  @put("{batch}.batch", file_of(lines))
+fn Story.note_arrival(edit self, batch: Str, lines: Lines) {
+  @files["outbox/{batch}.batch"] = file_of(lines)
   @hand_over(batch, lines)
   @model.arrive(batch, lines)
+}
+
+fn Story.submit(edit self, batch: Str, lines: Lines) {
+  put_in_outbox("{batch}.batch", file_of(lines))
+  @note_arrival(batch, lines)
 }
 
 fn Story.take_file(edit self, batch: Str, renames: Bool) {
   text = @files.swap_remove("outbox/{batch}.batch") else panic("only a waiting batch is taken")
   if not renames { return remove(batch) }
 
-  rename("{batch}.batch", "{batch}.batch.{@step_number}")
-  @files["outbox/{batch}.batch.{@step_number}"] = text
+  file = "{batch}.batch.{@step_number}"
+  rename("{batch}.batch", file)
+  if not @model.unreadable.has(batch) {
+    @renamed.push(Renamed { file, batch, lines: @contents[batch] })
+  }
+
+  @files["outbox/{file}"] = text
 }
 
 fn Story.take_batch(edit self, batch: Str, renames: Bool) {
@@ -108,19 +138,19 @@ fn Story.take_batch(edit self, batch: Str, renames: Bool) {
 }
 
 fn Story.slip_through(edit self, batch: Str, lines: Lines, renames: Bool) {
+  @hand_over(batch, lines)
   if @watcher is some(watcher) { watcher.signal(:stop) }
   @put("{batch}.batch", file_of(lines))
   @take_file(batch, renames)
-  if @watcher is some(watcher) { watcher.signal(:cont) }
 
-  @hand_over(batch, lines)
-  if renames {
-    @model.read(batch, lines)
-  } else if @watcher is not none {
+  if @watcher is some(watcher) {
+    watcher.signal(:cont)
     @model.leave(batch)
-  } else {
+  } else if not renames or @reused.has(batch) {
     @unwatched.add(batch)
   }
+
+  if renames { @model.read_late(batch, lines, is_copy: false) }
 }
 
 fn Story.put_receipt(edit self, file: Str, lines: Str) {
@@ -142,7 +172,13 @@ fn Story.write_receipt(edit self, trip_index: Size, word: Word, is_flawed: Bool 
 
 fn Story.play_everyday(edit self, step: Everyday) {
   match step {
-    :submit(ids) => @submit("day-{@step_number}", @new_lines(ids))
+    :submit(ids) => @submit(@fresh_name(), @new_lines(ids))
+    :submit_kept(ids) => {
+      batch = @fresh_name()
+      @put("{batch}.batch.kept", file_of(@new_lines(ids)))
+      link("{batch}.batch.kept", "{batch}.batch")
+      @note_arrival(batch, @new_lines(ids))
+    }
     :take_batch(pick, renames) => {
       if pick_from(waiting_batches(), pick) is some(batch) { @take_batch(batch, renames) }
     }
@@ -163,9 +199,26 @@ fn Story.play_everyday(edit self, step: Everyday) {
 
 fn Story.play_trouble(edit self, step: Trouble) {
   match step {
-    :slip_through(ids, renames) => @slip_through("day-{@step_number}", @new_lines(ids), renames)
-    :submit_damaged(ids) => {
-      batch = "day-{@step_number}"
+    :slip_through(name, ids, renames) => {
+      gone = @model.batches.keys().filter(batch => not @files.has("outbox/{batch}.batch"))
+      batch = @choose(name, gone)
+      @slip_through(batch, @new_lines(ids), renames)
+    }
+    :submit_twice_in_one => @submit(@fresh_name(), @new_lines(:both) + ["A,again"])
+    :reuse_name(pick, ids) => {
+      batch = @choose(:reused(pick), @model.batches.keys())
+      @submit(batch, @new_lines(ids))
+    }
+    :bring_back(pick) => {
+      Renamed { file, batch, lines } = pick_from(@renamed, pick) else return
+      @renamed.retain(other => other.file != file)
+      _ = @files.swap_remove("outbox/{file}")
+      rename(file, "{batch}.batch")
+      @reused.add(batch)
+      @note_arrival(batch, lines)
+    }
+    :submit_damaged(name, ids) => {
+      batch = @choose(name, @model.batches.keys())
       @contents[batch] = @new_lines(ids)
       @put("{batch}.batch", @contents[batch].join("\n"))
       @model.arrive_damaged(batch)
@@ -225,7 +278,11 @@ fn Story.play_review(edit self, step: Review) {
     :recover(pick) => {
       batch = pick_from(@contents.keys() + @model.unread.keys(), pick) else return
       write_file("copy", file_of(@contents[batch]))
-      expect_command("recover {batch} copy", @model.recover(batch, @contents[batch]))
+      is_allowed = @model.recover(batch, @contents[batch])
+      expect_command("recover {batch} copy", is_allowed)
+
+      // The copy may be of the wrong batch of that name, which only the person could know.
+      if is_allowed and @reused.has(batch) { @vouch_for(trip => trip.batch == batch) }
     }
     :dismiss(pick) => {
       names = @contents.keys() + @model.unread.keys() + @model.flawed.keys()
@@ -263,7 +320,7 @@ fn Story.end_step(edit self, presence: Presence) {
   @check_retry()
   expect output("status") == @model.statuses()
   expect listed_concerns() == @model.concerns()
-  for path, text in @files { expect read_file(path) == text }
+  for path, text in @files { expect contents_of(path) == text }
 }
 
 fn Story.check_retry(edit self) {
@@ -280,9 +337,7 @@ fn Story.check_retry(edit self) {
       expect trip.is_vouched_for or (not trip.words.is_empty() and not trip.words.has(:accepted))
     }
 
-    @files["outbox/{batch}.batch"] = file_of(due)
-    @hand_over(batch, due)
-    @model.arrive(batch, due)
+    @note_arrival(batch, due)
   }
 }
 
@@ -332,4 +387,36 @@ test "any story agrees with the model, whether or not the watcher stays running"
   // Trouble tends to leave the retries paused, so this shows what the watcher would have sent.
   ending: [Step] = [:everyday(:defer_all), :review(:dismiss_all), :everyday(:defer_all)]
   play(turns + ending.map(step => Turn { step, presence: :running }))
+}
+
+test "a dismissed batch's receipt doesn't answer for another of its name that leaves unread" {
+  steps: [Step] = [
+    :everyday(:take_batch(0, false)),
+    :trouble(:slip_through(:fresh, :c, false)),
+    :everyday(:write_receipt(0, :deferred)),
+    :review(:dismiss_all),
+    :trouble(:slip_through(:reused(0), :c, true)),
+  ]
+  play(steps.map(step => Turn { step, presence: :running }))
+}
+
+// These are all about C and the latest batch's name, so they meet far more often than in any story.
+const steps_on_one_name: List<Step> = [
+  :trouble(:slip_through(:reused(0), :c, false)),
+  :trouble(:slip_through(:reused(0), :c, true)),
+  :trouble(:reuse_name(0, :c)),
+  :everyday(:defer_all),
+  :review(:dismiss_all),
+  :review(:recover(0)),
+  :review(:resolve(0, :deferred, false)),
+]
+
+test "every short story about a reused name agrees with the model" {
+  set_time_limit(120s)
+  var turns: List<Turn> = [Turn { step: :everyday(:take_batch(0, false)), presence: :once }]
+  for _ in 0..4 {
+    turns.push(Turn { step: each(steps_on_one_name), presence: :running })
+  }
+
+  play(turns)
 }

@@ -21,7 +21,8 @@ pub data Batch {
   digests: List<Text> = [],
   // Applications may have been handed over under this name without being read.
   has_gap: Bool = false,
-  // How many files have left unread under this name, and haven't been read since.
+  // How many files have left unread under this name, and haven't been read since. One that was
+  // dismissed still counts, so that its receipts can't pass for those of the next.
   misses: Size = 0,
   // Why its file couldn't be read, the last time that it couldn't.
   problem: Text? = none,
@@ -146,10 +147,7 @@ pub fn Ledger.apply(edit self, event: Event, now: Moment) {
       @applications[id].resolve(batch, finding)
     }
     :settled(id, was_accepted) => @applications[id].settle(was_accepted)
-    :batch_dismissed(name) => {
-      @batches[name].has_gap = false
-      @batches[name].misses = 0
-    }
+    :batch_dismissed(name) => @batches[name].has_gap = false
     :receipt_dismissed(file) => {
       flaw = @flawed_receipts.swap_remove(file) else panic("only a flawed receipt is dismissed")
       @dismissed_flaws[file] = flaw

@@ -17,6 +17,7 @@ pub data Attempt {
   batch: Text,
   id: Text,
   is_hearsay: Bool = false,  // Only a receipt has told of it.
+  is_repeat: Bool = false,   // It isn't the application's first under this name.
   words: List<Word> = [],
   finding: Word? = none,
 }
@@ -32,27 +33,34 @@ pub data Model {
   waiting: Set<Text> = Set(),
   unreadable: Set<Text> = Set(),
   unread: Set<Text> = Set(),
+  misses: Map<Text, Int> = Map(),  // How many files of each name have left, and never been read.
   flawed: Set<Text> = Set(),
   // Every batch that's known of, and whether it has been read.
   batches: Map<Text, Bool> = Map(),
 }
 
-// The batch was read in the outbox, under its own name or another.
-pub fn Model.read(edit self, batch: Str, lines: Lines) {
-  @batches[batch] = true
-  for line in lines {
-    @attempts.push(Attempt { batch, id: id_in(line) })
-    @latest_lines[id_in(line)] = line
-  }
+fn Model.find(self, batch: Str, id: Str) -> Size? {
+  @attempts.find_where(one => one.batch == batch and one.id == id and not one.is_repeat)
+}
+
+fn Model.new_attempt(self, batch: Str, id: Str) -> Attempt {
+  Attempt { batch, id, is_repeat: @find(batch, id) is not none }
+}
+
+fn Model.add_newest(edit self, batch: Str, line: Str) {
+  @attempts.push(@new_attempt(batch, id_in(line)))
+  @latest_lines[id_in(line)] = line
 }
 
 pub fn Model.arrive(edit self, batch: Str, lines: Lines) {
   _ = @unreadable.swap_remove(batch)
   @waiting.add(batch)
-  @read(batch, lines)
+  @batches[batch] = true
+  for line in lines { @add_newest(batch, line) }
 }
 
 pub fn Model.arrive_damaged(edit self, batch: Str) {
+  _ = @waiting.swap_remove(batch)
   _ = @batches.get_or_insert(batch, false)
   @unreadable.add(batch)
 }
@@ -63,10 +71,26 @@ pub fn Model.leave(edit self, batch: Str) {
   _ = @unreadable.swap_remove(batch)
   _ = @batches.get_or_insert(batch, false)
   @unread.add(batch)
+  @misses.increment(batch)
 }
 
-fn Model.find(self, batch: Str, id: Str) -> Size? {
-  @attempts.find_where(attempt => attempt.batch == batch and attempt.id == id)
+// Reads a batch that has left, from its renamed file or a person's copy.
+pub fn Model.read_late(edit self, batch: Str, lines: Lines, is_copy: Bool) {
+  @batches[batch] = true
+  @misses[batch] = max((@misses.get(batch) else 0) - 1, 0)
+  if @misses[batch] > 0 { @unread.add(batch) } else { _ = @unread.swap_remove(batch) }
+
+  for line in lines {
+    id = id_in(line)
+    _ = @latest_lines.get_or_insert(id, line)
+    if @find(batch, id) is some(index) and @attempts[index].is_hearsay {
+      @attempts[index].is_hearsay = false
+    } else if is_copy {
+      @attempts.insert(0, @new_attempt(batch, id))
+    } else {
+      @add_newest(batch, line)
+    }
+  }
 }
 
 pub fn Model.hear(edit self, batch: Str, id: Str, word: Word) {
@@ -110,18 +134,7 @@ pub fn Model.recover(edit self, batch: Str, lines: Lines) -> Bool {
   if @is_in_outbox(batch) { return false }
   if @batches.get(batch) == true and not @unread.has(batch) { return false }
 
-  @batches[batch] = true
-  _ = @unread.swap_remove(batch)
-  for line in lines {
-    id = id_in(line)
-    _ = @latest_lines.get_or_insert(id, line)
-    if @find(batch, id) is some(index) and @attempts[index].is_hearsay {
-      @attempts[index].is_hearsay = false
-    } else {
-      @attempts.insert(0, Attempt { batch, id })
-    }
-  }
-
+  @read_late(batch, lines, is_copy: true)
   true
 }
 

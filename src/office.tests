@@ -49,12 +49,23 @@ pub fn remove(batch: Str) { on_disk(() => io.remove("outbox/{batch}.batch")) }
 pub fn rename(from: Str, to: Str) { on_disk(() => io.rename("outbox/{from}", "outbox/{to}")) }
 
 pub fn link(from: Str, to: Str) {
-  on_disk(() => file_details.make_hard_link("outbox/{from}", "outbox/{to}"))
+  on_disk(() => {
+    file_details.make_hard_link("outbox/{from}", "outbox/{to}")
+    io.sync("outbox")
+  })
 }
 
 // `lines` are separated by spaces.
 pub fn answer(receipt: Str, lines: Str) {
   on_disk(() => io.save("receipts/{receipt}.receipt", "{lines.replace(" ", "\n")}\n"))
+}
+
+// Unlike `read_file`, this finds a file by each of its hard links.
+pub fn contents_of(path: Str) -> Text {
+  var text = ""
+  (folder, some(name)) = path.cut('/') else panic("the path has a folder")
+  on_disk(() => { text = io.read_text("./{folder}/{name}") })
+  text
 }
 
 pub fn waiting_batches() -> List<Text> {

@@ -146,7 +146,8 @@ fn Outbox.note_renamed(edit self, batch: Str, entry: io.Entry, edit draft: Draft
   }
 }
 
-fn Outbox.note_waiting(self, batch: Str, entry: io.Entry, edit draft: Draft) {
+fn Outbox.note_waiting(edit self, batch: Str, entry: io.Entry, edit draft: Draft) {
+  _ = @departed.swap_remove(batch)  // The next departure will be this file's.
   known: read Batch? = draft.ledger.batches.get(batch)
 
   // Even the same file is handed over anew if it comes back after it has left.

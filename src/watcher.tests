@@ -114,3 +114,24 @@ test "a kept batch that's seen half written is still one attempt" {
     expect read_file("outbox/retry-1.batch") == batch_of("A") and output("investigate") == ""
   })
 }
+
+test "a reused name that was read isn't called unread, if it's found gone before that's reported" {
+  with_office(() => {
+    _ = start_watcher()
+    submit("mon", "A")
+    wait(1s)
+    remove("mon")
+    for batch in ["mon", "tue", "wed"] {
+      wait(1s)
+      submit(batch, "B")
+    }
+
+    // The watcher is still busy with the others when mon leaves.
+    wait(1s)
+    for batch in ["tue", "wed"] { remove(batch) }
+    wait(2ms * each(0..20))
+    remove("mon")
+    wait(1s)
+    expect output("investigate") == ""
+  })
+}
