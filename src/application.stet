@@ -72,6 +72,12 @@ pub type Application {
     }
   }
 
+  claim every method {
+    every batch: Text {
+      count_handovers(@attempts, batch) >= count_handovers(old @attempts, batch)
+    }
+  }
+
   // No receipt is ever forgotten, so a repeat is known for one however much has happened since.
   claim every method {
     every batch: Text {
@@ -275,6 +281,8 @@ pub spec fn has_no_new_finding(before: [Attempt], after: [Attempt], batch: Str) 
 // Whatever attempts have been added, nothing has been answered or dropped.
 pub spec fn only_adds_attempts(before: [Attempt], after: [Attempt]) -> Bool {
   every batch: Text {
-    has_same_answers(before, after, batch) and has_no_new_finding(before, after, batch)
+    count_handovers(after, batch) >= count_handovers(before, batch)
+      and has_same_answers(before, after, batch)
+      and has_no_new_finding(before, after, batch)
   }
 }

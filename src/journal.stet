@@ -73,6 +73,8 @@ pub fn Journal.change<E>(edit self, plan: fn(edit Draft) fails E) -> List<Event>
   }
 
   claim if succeeds { commit returned _ and commit never failed }
+  claim if succeeds and not result.is_empty() { io.Appender.add returned _ }
+  claim after io.Appender.add(_, _) returned _ { commit called }
 
   // It writes only the journal and the mark.
   claim before io.open_appender(path, _, _, _) { path == path_in(old @folder) }

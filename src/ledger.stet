@@ -104,6 +104,7 @@ pub fn Ledger.apply(edit self, event: Event, now: Moment) {
     if (old @applications).has(id) { @applications.has(id) }
   }
 
+  claim rules.keeps_attempts(old self, self)
   claim rules.keeps_outcomes(old self, self, event)
   claim rules.only_people_add_findings(old self, self, event)
   claim rules.keeps_possible_acceptances(old self, self, event)
@@ -232,6 +233,7 @@ fn Ledger.add_rebuild(edit self, rebuild: Rebuild, now: Moment) {
 }
 
 fn Ledger.hear(edit self, answer: Answer, now: Moment) {
+  claim rules.keeps_attempts(old self, self)
   claim rules.keeps_outcomes(old self, self, :answered(answer))
   claim rules.only_people_add_findings(old self, self, :answered(answer))
   claim rules.keeps_possible_acceptances(old self, self, :answered(answer))

@@ -47,6 +47,16 @@ pub spec fn is_receipt(event: Event, id: Str, batch: Str) -> Bool {
   event is :answered(answer) and answer.id == id and answer.batch == batch
 }
 
+// No attempt that was read or sent is ever dropped.
+pub spec fn keeps_attempts(before: Ledger, after: Ledger) -> Bool {
+  every id: Text {
+    every batch: Text {
+      count_handovers(attempts_at(after, id), batch)
+        >= count_handovers(attempts_at(before, id), batch)
+    }
+  }
+}
+
 // Unless a receipt or a person speaks of it, an attempt keeps its outcome or stays unanswered, and
 // a new one is unanswered.
 pub spec fn keeps_outcomes(before: Ledger, after: Ledger, event: Event) -> Bool {

@@ -101,9 +101,9 @@ pub fn Outbox.note_change(edit self, change: unix.Change, edit draft: Draft) {
 // Departures come first, so that a renamed file can fill the gap that its departure left.
 pub fn Outbox.survey(edit self, edit draft: Draft) {
   // Files are read in the order that they were written, so that the portal's latest line comes
-  // last.
+  // last. A kept link comes before its batch, which then needn't be read again.
   entries =
-    io.list(@folder).sorted_by(entry => { (entry.stat.modified, entry.name.ends_with(".batch")) })
+    io.list(@folder).sorted_by(entry => (entry.stat.modified, entry.name.ends_with(".batch")))
 
   Presence { waiting, renamed } = presence_in(entries.map(entry => copy entry.name))
   departed = draft.ledger.batches.filter_map((name, batch) => {
