@@ -44,6 +44,30 @@ test "a batch is only read once it's whole" {
   })
 }
 
+test "a renamed batch that's damaged holds up retries until it's mended" {
+  with_office(() => {
+    defer_one()
+    write_file("outbox/tue.batch.taken", "B,cut short")
+    scan()
+    expect waiting_batches().is_empty() and output("investigate").starts_with("unread tue: ")
+
+    write_file("outbox/tue.batch.taken", batch_of("B"))
+    scan()
+    expect waiting_batches() == ["retry-1"] and output("status B") == "B unanswered\n"
+  })
+}
+
+test "a batch or a receipt that isn't a file holds up retries" {
+  with_office(() => {
+    defer_one()
+    (path, heading) =
+      each(("outbox/tue.batch", "unreadable tue: "), ("receipts/r.receipt", "flawed r.receipt: "))
+    write_file("{path}/inside", "")
+    scan()
+    expect read_file("outbox/retry-1.batch") is none and output("investigate").starts_with(heading)
+  })
+}
+
 test "receipts may come in parts, and again" {
   with_office(() => {
     submit("mon", "A B C D")

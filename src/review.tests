@@ -2,7 +2,8 @@ import server/scenarios {
   check_all_or_nothing, check_concurrent, move_clock, read_file, write_file,
 }
 import ./office {
-  answer, batch_of, command, defer_one, output, remove, scan, submit, waiting_batches, with_office,
+  answer, batch_of, command, defer_one, output, remove, scan, submit, waiting_batches, watch,
+  with_office,
 }
 
 with scenarios
@@ -71,6 +72,20 @@ test "a person settles a contradiction, and the same receipts don't reopen it" {
     scan()
     expect output("investigate") == "" and output("status A") == "A rejected\n"
     expect output("history A").ends_with("    a person says rejected\n")
+  })
+}
+
+test "an acceptance that comes after the retry has gone is listed until a person settles it" {
+  with_office(() => {
+    defer_one()
+    scan()
+    remove("retry-1")
+    answer("late", "mon,A,ACCEPTED retry-1,A,DEFERRED")
+    _ = output("{watch} --once --retry-after 0s")
+    expect waiting_batches().is_empty() and output("investigate").starts_with("doubtful A: ")
+
+    _ = output("settle A --as accepted")
+    expect output("investigate") == "" and output("status") == "A accepted\n"
   })
 }
 
