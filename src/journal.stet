@@ -37,6 +37,8 @@ pub type Journal { folder: Path, pub readonly ledger: Ledger, end: Size, bookmar
 pub type Draft { pub readonly ledger: Ledger, pub readonly now: Moment, events: List<Event> }
 
 pub fn Draft.add(edit self, take event: Event) {
+  claim @events == old @events + [old event]
+
   @ledger.apply(event, @now)
   @events.push(event)
 }

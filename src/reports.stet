@@ -92,5 +92,7 @@ fn describe(concern: Concern) -> Text {
 
 // Names and reasons come from other systems, and mustn't be able to forge a line.
 fn printable(lines: [Text]) -> Text {
+  claim result.bytes == lines.flat_map(line => "{printf.replace_control_chars(line)}\n".bytes)
+
   lines.map(line => "{printf.replace_control_chars(line)}\n").join("")
 }

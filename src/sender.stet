@@ -37,7 +37,7 @@ pub fn send_due(edit saved: Journal, folder: Path, first_delay: Duration) -> Lis
   // It moves only the file that it has just made, and neither of these calls can replace another.
   claim never uses files except [files.read, io.save_new, io.rename_new, Journal.change]
   claim before io.rename_new(from, _, _) {
-    any io.save_new(made, _, _) returned _ { made == from }
+    any io.save_new(made, _, _) returned _ { made == from and from == staged_in(folder) }
   }
 
   events = saved.change((edit draft) => stage_due(edit draft, folder, first_delay))
@@ -49,6 +49,13 @@ pub fn send_due(edit saved: Journal, folder: Path, first_delay: Duration) -> Lis
 }
 
 fn stage_due(edit draft: Draft, folder: Path, first_delay: Duration) {
+  // The choice is made from the latest ledger.
+  claim before retry.due(known, now, delay) {
+    identical(known, old draft.ledger) and now == old draft.now and delay == first_delay
+  }
+
+  claim before retry.unused_name(known) { identical(known, old draft.ledger) }
+
   // What's written is just what's due, and the journal is told of each application in it.
   claim before batch_file.render(rendered) { retry.due returned rendered }
   claim before io.save_new(_, written, _) { batch_file.render returned written }
