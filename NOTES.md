@@ -10,7 +10,10 @@
 - **Does the portal ever reuse a batch's name?** We assume not, since a receipt couldn't say which
   batch it means. A reuse that the watcher sees goes to a person. It can't see one that happens
   wholly while it's stopped. If the first batch both came and went while it was stopped, and left no
-  renamed file, it may also take a second that leaves unread for the first.
+  renamed file, it may also take a second that leaves unread for the first. Nor does it notice a
+  waiting file that's replaced, if the replacement is taken before it can be read.
+- **What should happen after the journal is damaged?** It's refused, and no command repairs it,
+  since the lost change may have recorded a retry. Someone has to mend the line by hand.
 
 ## Rules that must always hold
 1. An application that may have been accepted is never sent again automatically.
@@ -43,7 +46,8 @@
 - A batch's time without a receipt runs from when the watcher read it. An empty batch needs none.
 - `resolve`, `settle`, `recover` and `dismiss` refuse a batch that's still in the outbox.
 - A journal is refused if any finished change in it is damaged or missing, even the last. The file
-  `mark` beside it says where those end. A last line past the mark that a crash cut short is dropped,
-  and that's logged. If the mark is missing or damaged, nothing is dropped, and it's made again.
+  `mark` beside it says where those end. A last line past the mark that a crash cut short is
+  dropped, and that's logged. If the mark is missing or damaged, nothing is dropped, and it's made
+  again.
 - The watcher exits with 1 if it can't list a folder, or write the journal or a retry. It's safe to
   start it again.
