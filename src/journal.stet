@@ -74,8 +74,11 @@ pub fn Journal.change<E>(edit self, plan: fn(edit Draft) fails E) -> List<Event>
     any read_mark(_) returned mark { size >= (mark else 0) }
   }
 
-  claim if succeeds { commit returned _ and commit never failed }
-  claim if succeeds and not result.is_empty() { io.Appender.add returned _ }
+  claim if succeeds {
+    commit never failed and (commit returned _ or any read_mark(_) returned mark { mark == @end })
+  }
+
+  claim if succeeds and not result.is_empty() { io.Appender.add returned _ and commit returned _ }
   claim after io.Appender.add(_, _) returned _ { commit called }
 
   // It writes only the journal and the mark.
@@ -98,12 +101,20 @@ pub fn Journal.change<E>(edit self, plan: fn(edit Draft) fails E) -> List<Event>
 
   turn.cut_to(@end)
 
-  // Without a mark, a crash during the write would leave a journal that's refused.
-  if mark is none { commit(edit turn, @folder, mark) }
-  if not change.events.is_empty() { turn.add(encode(change)) }
+  // The last writer may have been killed before its commit. If its sync had failed, its change
+  // reads back but will never reach the disk, unless it's written again.
+  if mark is some(size) and size < @end {
+    uncommitted = read_from(turn, size)
+    turn.cut_to(size)
+    turn.add(uncommitted)
+  }
 
-  // Even with nothing new, since the last writer may have been killed before its commit.
-  commit(edit turn, @folder, mark)
+  // This comes before the new change, so that a crash can't tear more than one.
+  if mark != @end { commit(edit turn, @folder) }
+  if not change.events.is_empty() {
+    turn.add(encode(change))
+    commit(edit turn, @folder)
+  }
 
   @ledger = changed
   @end = turn.size
@@ -112,16 +123,12 @@ pub fn Journal.change<E>(edit self, plan: fn(edit Draft) fails E) -> List<Event>
 }
 
 // Makes all of the journal durable, and moves the mark to its end.
-fn commit(edit turn: io.Appender, folder: Path, mark: Size?) {
+fn commit(edit turn: io.Appender, folder: Path) {
   claim before io.save_private(_, _) { io.Appender.sync returned _ }
-  claim if succeeds {
-    turn.synced_size == turn.size and (mark == turn.size or io.save_private returned _)
-  }
+  claim if succeeds { turn.synced_size == turn.size and io.save_private returned _ }
 
   turn.sync()
-  if mark != turn.size {
-    io.save_private(mark_in(folder), with_checksum("{turn.size}"))
-  }
+  io.save_private(mark_in(folder), with_checksum("{turn.size}"))
 }
 
 // Returns none if the mark is damaged, or if the ledger hasn't been given one yet.

@@ -151,3 +151,13 @@ test "two people at once act as if one came after the other" {
     )
   )
 }
+
+test "a change whose sync failed just before a crash is written again" {
+  with_partial_batch(() => {
+    check_all_or_nothing(
+      "--ledger ledger resolve mon --as resend",
+      reads: ["--ledger ledger status"],
+      replay: "error(Disk.sync_yielding, 1, failed(other)), crash(Disk.truncate_and_reopen, 1), late_power_loss(after_failed_sync, 1)",
+    )
+  })
+}
