@@ -136,9 +136,12 @@ test "retries go on once all that's unread is dismissed" {
 
 test "whatever fails, all of a batch is resolved or none" {
   with_partial_batch(() => {
-    check_all_or_nothing("--ledger ledger resolve mon --as resend", reads: [
-      "--ledger ledger status",
-    ])
+    check_all_or_nothing(
+      "--ledger ledger resolve mon --as resend",
+      reads: ["--ledger ledger status"],
+      // It holds the journal's length, which varies with the digits in a change's time.
+      ignored_files: ["ledger/mark"],
+    )
   })
 }
 
