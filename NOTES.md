@@ -1,20 +1,5 @@
 # Notes
 
-## Open questions
-- **What do the older system's files look like?** SPEC.md gives no formats, so README.md defines
-  plain ones. A batch ends with a count, since nothing else shows that it's complete.
-- **Can the portal send an application again by itself?** We assume that it can. So while any batch
-  or receipt is unread, nothing is rebuilt: it might hold, or accept, any application. A person ends
-  that pause by supplying a copy or dismissing the file. If the portal never repeats itself, this is
-  more cautious than it needs to be.
-- **Does the portal ever reuse a batch's name?** We assume not, since a receipt couldn't say which
-  batch it means. A reuse that the watcher sees goes to a person. It can't see one that happens
-  wholly while it's stopped. If the first batch both came and went while it was stopped, and left no
-  renamed file, it may also take a second that leaves unread for the first. Nor does it notice a
-  waiting file that's replaced, if the replacement is taken before it can be read.
-- **What should happen after the journal is damaged?** It's refused, and no command repairs it,
-  since the lost change may have recorded a retry. Someone has to mend the line by hand.
-
 ## Rules that must always hold
 1. An application that may have been accepted is never sent again automatically.
 2. Every application has exactly one current status, even after a crash.
@@ -25,6 +10,15 @@
 6. The watcher never changes or removes a file of the portal's or the older system's.
 
 ## Other rules
+- The files have the formats that README.md gives.
+- The portal can send an application again by itself. So while any batch or receipt is unread,
+  nothing is rebuilt: it might hold, or accept, any application. A person ends that pause by
+  supplying a copy or dismissing the file.
+- The portal never reuses a batch's name. If the watcher sees a reuse all the same, it goes to a
+  person. It's accepted that it can't see one that happens wholly while it's stopped. If the first
+  batch both came and went while it was stopped, and left no renamed file, it may also take a second
+  that leaves unread for the first. Nor does it notice a waiting file that's replaced, if the
+  replacement is taken before it can be read.
 - An application's status is the outcome of its newest attempt. An attempt that's known only from a
   receipt or from `recover` counts as older than the rest.
 - Batches that are found together count in the order of their files' modification times.
@@ -49,5 +43,7 @@
   `mark` beside it says where those end. A last line past the mark that a crash cut short is
   dropped, and that's logged. If the mark is missing or damaged, nothing is dropped, and it's made
   again.
+- A damaged journal stays refused, and no command repairs it, since the lost change may have
+  recorded a retry.
 - The watcher exits with 1 if it can't list a folder, or write the journal or a retry. It's safe to
   start it again.
