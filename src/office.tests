@@ -1,6 +1,7 @@
 // Plays the portal, the older system and a person, around the real program on a simulated machine.
 import file_details
 import io
+import system { FileTime }
 import server/scenarios {
   CommandResult, HostProcess, main_host, move_clock, run_command, start_command, wait, write_file,
 }
@@ -52,6 +53,33 @@ pub fn link(from: Str, to: Str) {
   on_disk(() => {
     file_details.make_hard_link("outbox/{from}", "outbox/{to}")
     io.sync("outbox")
+  })
+}
+
+// Sets a file's time an hour back, as a copy that keeps times may.
+pub fn touch(name: Str) {
+  on_disk(() => {
+    time = FileTime.of(io.open("outbox/{name}").stat().modified.moment() - 1h)
+    file_details.set_times("outbox/{name}", time, time)
+    io.sync("outbox/{name}")
+  })
+}
+
+// These two change a file in place, where `put_in_outbox` replaces it with another.
+pub fn append(name: Str, text: Str) {
+  on_disk(() => {
+    var file = io.open_to_write("outbox/{name}", create: false)
+    file.add(text)
+    file.sync()
+  })
+}
+
+pub fn rewrite(name: Str, text: Str) {
+  on_disk(() => {
+    var file = io.open_to_write("outbox/{name}", create: false)
+    file.write_at(0, text)
+    file.resize(text.size)
+    file.sync()
   })
 }
 
