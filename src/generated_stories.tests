@@ -4,8 +4,8 @@ import server/scenarios {
 }
 import ./model { Attempt, Lines, Model, Word, id_in }
 import ./office {
-  answer, command, contents_of, link, output, put_in_outbox, remove, rename, waiting_batches, watch,
-  with_office,
+  answer, command, contents_of, link, output, put_in_outbox, remove, rename, touch, waiting_batches,
+  watch, with_office,
 }
 
 with scenarios
@@ -21,6 +21,7 @@ table Ids | text: Str {
 type Everyday =
   | submit(Ids)
   | submit_kept(Ids)
+  | touch_batch(u8)
   | take_batch(u8, renames: Bool)
   | defer_all                // The older system has a bad day.
   | write_receipt(u8, Word)  // It may be late or repeated, or contradict another.
@@ -178,6 +179,11 @@ fn Story.play_everyday(edit self, step: Everyday) {
       @put("{batch}.batch.kept", file_of(@new_lines(ids)))
       link("{batch}.batch.kept", "{batch}.batch")
       @note_arrival(batch, @new_lines(ids))
+    }
+    :touch_batch(pick) => {
+      batch = pick_from(waiting_batches(), pick) else return
+      touch("{batch}.batch")
+      @model.touch(batch, @contents[batch], is_watched: @watcher is not none)
     }
     :take_batch(pick, renames) => {
       if pick_from(waiting_batches(), pick) is some(batch) { @take_batch(batch, renames) }

@@ -65,6 +65,11 @@ pub fn Model.arrive_damaged(edit self, batch: Str) {
   @unreadable.add(batch)
 }
 
+// Only a running watcher can be sure that a file whose time has changed is the one that was there.
+pub fn Model.touch(edit self, batch: Str, lines: Lines, is_watched: Bool) {
+  if @waiting.has(batch) and not is_watched { @arrive(batch, lines) }
+}
+
 pub fn Model.leave(edit self, batch: Str) {
   if @waiting.swap_remove(batch) { return }
 

@@ -46,7 +46,8 @@ fn on_disk(action: fn() fails io.Error) {
 pub fn put_in_outbox(name: Str, text: Str) { on_disk(() => io.save("outbox/{name}", text)) }
 pub fn submit(batch: Str, ids: Str) { put_in_outbox("{batch}.batch", batch_of(ids)) }
 
-pub fn remove(batch: Str) { on_disk(() => io.remove("outbox/{batch}.batch")) }
+pub fn remove_from_outbox(name: Str) { on_disk(() => io.remove("outbox/{name}")) }
+pub fn remove(batch: Str) { remove_from_outbox("{batch}.batch") }
 pub fn rename(from: Str, to: Str) { on_disk(() => io.rename("outbox/{from}", "outbox/{to}")) }
 
 pub fn link(from: Str, to: Str) {

@@ -1,8 +1,8 @@
 // Tries which changes to a batch's file make it a second attempt.
 import server/scenarios { HostProcess, read_file, start_command, wait }
 import ./office {
-  answer, append, link, output, put_in_outbox, remove, rename, rewrite, touch, waiting_batches,
-  watch, with_office,
+  answer, append, contents_of, link, output, put_in_outbox, remove, remove_from_outbox, rename,
+  rewrite, touch, waiting_batches, watch, with_office,
 }
 
 with scenarios
@@ -35,8 +35,8 @@ fn at_once(watcher: HostProcess, steps: fn()) {
   let_it_act()
 }
 
-fn send_receipt() {
-  answer("m", "m,A,ACCEPTED m,B,DEFERRED")
+fn send_receipt(name: Str = "m") {
+  answer(name, "{name},A,ACCEPTED {name},B,DEFERRED")
   let_it_act()
 }
 
@@ -47,17 +47,17 @@ fn take_and_answer() {
   send_receipt()
 }
 
-fn expect_one_attempt() {
+fn expect_one_attempt(name: Str = "m", retry: Str = "retry-1") {
   expect output("status") == "A accepted\nB waiting\n"
-  expect output("history A").count(" in m (") == 1
-  expect read_file("outbox/retry-1.batch") == "B,y\nEND 1\n"
-  expect output("investigate --after 0s") == "stuck retry-1: it's still in the outbox\n"
+  expect output("history A").count(" in {name} (") == 1
+  expect read_file("outbox/{retry}.batch") == "B,y\nEND 1\n"
+  expect output("investigate --after 0s") == "stuck {retry}: it's still in the outbox\n"
 }
 
-fn expect_two_attempts() {
+fn expect_two_attempts(name: Str = "m") {
   expect output("status") == "A unanswered\nB unanswered\n" and waiting_batches().is_empty()
   headings = output("investigate --after 0s").lines().map(line => copy line.cut(':').0)
-  expect headings == ["partial m", "doubtful A"]
+  expect headings == ["partial {name}", "doubtful A"]
 }
 
 test "a batch whose time is set is one attempt, even after a restart" {
@@ -142,4 +142,141 @@ test "a batch whose lines are changed in place is two attempts" {
     take_and_answer()
     expect_two_attempts()
   })
+}
+
+// None of these hands the batch over again, or changes what it asks for.
+type Harmless = touch | end_line | copy_over(is_seen_halfway: Bool) | link_kept | restart
+
+// After each of these, the watcher has to count a second attempt.
+type Disturbance = write_again | replace | come_back | change_line | change_while_stopped(Harmless)
+
+// How much the watcher can do before the next step. A few milliseconds stop it partway through.
+type Pause = nothing | partway(Milliseconds) | everything
+type Milliseconds = Int where 0 <= it <= 30
+
+type Beginning = plain | kept | retry
+
+data Life {
+  beginning: Beginning,
+  has_line_ending: Bool,
+  early_steps: Steps,
+  late_steps: Steps,
+  is_renamed: Bool,
+  last_steps: Steps,  // These are done to the renamed file or the kept link, if there is one.
+}
+
+type Steps = List<(Harmless, Pause)> where it.size <= 4
+
+// `file` is the name that the batch's file goes by for now.
+type Stage { watcher: HostProcess, name: Text, file: Text }
+
+fn Stage.pause(self, pause: Pause) {
+  @watcher.signal(if pause is :nothing { :stop } else { :cont })
+  if pause is :partway(milliseconds) { wait(1ms * milliseconds) }
+  if pause is :everything { let_it_act() }
+}
+
+fn Stage.hand_over(edit self) {
+  if @file != "{@name}.batch.kept" { return }
+  link(@file, "{@name}.batch")
+  @file = "{@name}.batch"
+}
+
+fn Stage.edit_file(self, step: Harmless) {
+  text = contents_of("outbox/{@file}")
+  if step is :end_line and not text.ends_with("\n") { return append(@file, "\n") }
+  :copy_over(is_seen_halfway) = step else return touch(@file)
+  if is_seen_halfway {
+    rewrite(@file, text[..5])
+    @pause(:everything)
+  }
+
+  rewrite(@file, text)
+}
+
+fn Stage.play(edit self, steps: Steps, has_left: Bool = false) {
+  for (step, pause) in steps {
+    if step is :restart {
+      @pause(:everything)
+      stop(@watcher)
+      @watcher = start()
+    } else if step is :link_kept and not has_left {
+      @hand_over()
+    } else {
+      @edit_file(step)
+    }
+
+    @pause(pause)
+  }
+}
+
+fn Stage.disturb(edit self, disturbance: Disturbance) {
+  text = contents_of("outbox/{@file}")
+  match disturbance {
+    :write_again => {
+      remove_from_outbox(@file)
+      put_in_outbox(@file, text)
+    }
+    :replace => put_in_outbox(@file, text)
+    :come_back => {
+      @hand_over()
+      rename(@file, "{@file}.out")
+      touch("{@file}.out")
+      rename("{@file}.out", @file)
+    }
+    :change_line => rewrite(@file, text.replace("B,y", "B,z"))
+    :change_while_stopped(step) => {
+      @pause(:everything)
+      stop(@watcher)
+      @edit_file(step)
+      @watcher = start()
+    }
+  }
+
+  // The watcher can't count what it never gets to see.
+  @pause(:everything)
+}
+
+fn live(life: Life, disturbance: Disturbance?) {
+  name = if life.beginning is :retry { "retry-1" } else { "m" }
+  file = "{name}.batch{if life.beginning is :kept { ".kept" } else { "" }}"
+  var stage = Stage { watcher: start(), name, file }
+  if life.beginning is :retry {
+    write("first.batch")
+    remove("first")
+    answer("first", "first,A,DEFERRED first,B,DEFERRED")
+    let_it_act()
+  } else {
+    write(file, if life.has_line_ending { batch } else { batch.trim_end() })
+  }
+
+  stage.play(life.early_steps)
+  if disturbance is some(how) { stage.disturb(how) }
+  stage.play(life.late_steps)
+  stage.hand_over()
+  if disturbance is not none { stage.pause(:everything) }
+
+  if life.is_renamed { rename(stage.file, "{name}.batch.done") } else { remove(name) }
+  stage.file = "{name}.batch.{if life.is_renamed { "done" } else { "kept" }}"
+  if life.is_renamed or (life.beginning is :kept and disturbance is none) {
+    stage.play(life.last_steps, has_left: true)
+  }
+
+  stage.pause(:everything)
+  send_receipt(name)
+  if disturbance is none {
+    expect_one_attempt(name, retry: if life.beginning is :retry { "retry-2" } else { "retry-1" })
+  } else {
+    expect_two_attempts(name)
+  }
+}
+
+test "a batch that stays is one attempt, whatever else is done to its file" (life: Life) {
+  set_time_limit(120s)
+  with_office(() => live(life, none))
+}
+
+test "nothing that's done to its file hides a second attempt" (life: Life, how: Disturbance) {
+  set_time_limit(120s)
+  with_office(() => live(life, how))
 }
