@@ -4,6 +4,7 @@ import io
 import system
 import unix
 import ./batch_file { Contents }
+import ./file_name { classify, is_kept_link }
 import ./journal { Draft }
 import ./ledger { Batch, Event, Ledger, Reading }
 
@@ -27,20 +28,6 @@ pub fn Outbox.new(folder: Path, known: Ledger, earlier_files: [Text]) -> Outbox 
 
   Outbox { folder, departed }
 }
-
-type FileName = waiting(batch: Text) | renamed(batch: Text) | other
-
-// A batch waits as NAME.batch, and the older system may rename it to NAME.batch.ANYTHING.
-fn classify(name: Str) -> FileName {
-  is_unfinished = name.starts_with(".") or [".tmp", ".part", "~"].any(end => name.ends_with(end))
-  if is_unfinished or name.contains("/") or name.ends_with(".receipt") { return :other }
-  if name.strip_suffix(".batch") is some(batch) { return :waiting(batch) }
-  if name.cut_text(".batch.") is (batch, some(_)) { :renamed(batch) } else { :other }
-}
-
-// The portal makes this link before it hands the batch over, so it's no sign that the batch has
-// left.
-fn is_kept_link(name: Str) -> Bool { name.ends_with(".batch.kept") }
 
 // The batches that some files show to be waiting, and those that they show to have been taken.
 data Presence { waiting: Set<Text> = Set(), renamed: Set<Text> = Set() }
