@@ -8,6 +8,9 @@
    portal wrote it.
 5. A batch that vanished without a receipt, or with only part of one, goes on the list for a person.
 6. The watcher never changes or removes a file of the portal's or the older system's.
+7. A batch that arrives once and stays until it's taken, all under a running watcher, is one attempt,
+   and its receipts count.
+8. One refusal never answers for two trips.
 
 ## Other rules
 - The files have the formats that README.md gives.
@@ -28,9 +31,15 @@
 - A retry has the portal's latest line for the application, and all that's due goes in one batch.
 - There's no limit on the number of retries. The delay runs from the receipt or from the batch's
   departure, whichever was later, and `resolve --as resend` skips it.
-- A batch that returns to the outbox, or whose file is replaced or touched there after it was read,
-  is a second attempt. So is an id's second line in one batch. No receipt answers a second attempt
-  under the same batch name, so a person has to.
+- A file that stays in the outbox under a running watcher is one attempt, even if its times or its
+  last line ending change, or it's written over in place with the same lines. That also holds for
+  NAME.batch.kept and for our own retries, and after a later rename or restart.
+- A batch that leaves and comes back, is replaced by another file, or has its applications' lines
+  changed is a second attempt. So is a changed file that the watcher can't be sure has stayed, and
+  an id's second line in one batch. No receipt answers a second attempt under the same batch name,
+  so a person has to. Attempts that a ledger has already recorded stay as they are.
+- A waiting file that's changed, and removed before it can be read again, counts as it was last
+  read. But it's unread if it was last seen damaged, or with a size that no line ending explains.
 - A renamed file shows that its batch has left. NAME.batch.kept doesn't, until a receipt or a person
   answers for that batch. While it's unfinished or damaged, the batch is listed as unread.
 - A receipt that names an application that its batch didn't hold marks that batch as unread.

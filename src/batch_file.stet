@@ -36,6 +36,16 @@ pub fn without_byte_order_mark(file: [u8]) -> [u8] { file.strip_prefix("\u{feff}
 
 pub fn digest(file: [u8]) -> Text { codec.hex(sha256.sha256(file)) }
 
+// Whether `file` is the one that had this size and digest, but for the blank space at its end.
+pub fn differs_only_at_end(file: [u8], old_size: Int, old_digest: Str) -> Bool {
+  lines = file.trim_end()
+  if old_size < lines.size { return false }
+
+  // Either it has only been added to, or it had an ordinary line ending.
+  digest(file.first_items(old_size)) == old_digest
+    or ["\r", "\n", "\r\n"].any(ending => digest(concat([lines, ending])) == old_digest)
+}
+
 pub fn parse(file: [u8]) -> Contents {
   var lines = without_byte_order_mark(file).trim_end().split('\n').list()
   stated = lines.pop()?.strip_prefix("END ")?.to_u64() else fail Damage.no_end

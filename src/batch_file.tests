@@ -27,3 +27,16 @@ test "a rendered batch reads back byte for byte" (details: List<List<u8>>) {
 
   expect parse(render(records)).records == records
 }
+
+fn is_same_batch(file: Str, before: Str) -> Bool {
+  differs_only_at_end(file, before.size, digest(before))
+}
+
+test "a file is the same batch whatever its last line ends with, but not if a line differs" {
+  ending = each("", "\r", "\n", "\r\n", " \n\n")
+  before = "A,x\nEND 1{each("", "\r", "\n", "\r\n")}"
+  expect is_same_batch("A,x\nEND 1{ending}", before)
+  for other in ["A,y\nEND 1", "A,x\r\nEND 1", "A,x\nB,y\nEND 2", "{before}B,y\nEND 2", "END 0"] {
+    expect not is_same_batch("{other}{ending}", before)
+  }
+}

@@ -17,7 +17,9 @@ pub data Batch {
   since: Moment,
   // Tells the file that was read from another that takes its name.
   stamp: Text? = none,
-  // One for each file that was read under this name.
+  // The digest of the file that has that stamp.
+  digest: Text? = none,
+  // One for each file that was read under this name, and for each new ending that one has had.
   digests: List<Text> = [],
   // Applications may have been handed over under this name without being read.
   has_gap: Bool = false,
@@ -37,6 +39,9 @@ pub data Reading { batch: Text, source: Source, stamp: Text?, contents: Contents
 
 pub data Rebuild { batch: Text, stamp: Text, digest: Text, ids: List<Text> }
 
+// A file that had been read has stayed and kept its lines, but has a new time or a new ending.
+pub data Touch { batch: Text, old_stamp: Text, stamp: Text, digest: Text }
+
 pub type Event =
   | batch_read(Reading)
   | batch_moved(batch: Text, place: Place)
@@ -50,6 +55,7 @@ pub type Event =
   | batch_dismissed(batch: Text)
   | receipt_dismissed(file: Text)
   | link_unreadable(batch: Text)  // The batch may have left, or the portal may still be writing it.
+  | batch_touched(Touch)
 
 pub type Ledger {
   pub readonly applications: Map<Text, Application> = Map(),
@@ -126,8 +132,11 @@ pub fn Ledger.apply(edit self, event: Event, now: Moment) {
     every id in rebuild.ids { rules.may_have_been_accepted(self, id) }
   }
 
+  claim if event is :batch_touched(_) { rules.keeps_fates(old self, self) }
+
   match event {
     :batch_read(reading) => @add_reading(reading, now)
+    :batch_touched(touch) => @add_touch(touch)
     :batch_moved(name, place) => @move(name, place, now)
     :batch_unreadable(name, problem) => {
       @move(name, :unreadable, now)
@@ -184,7 +193,11 @@ fn Ledger.add_reading(edit self, reading: Reading, now: Moment) {
   Reading { batch: name, source, stamp, contents } = reading
   if source is :waiting_file { @move(name, :waiting, now) }
   edit batch = @batches.get_or_insert(name, Batch { since: now })
-  if source is :waiting_file or batch.place is :unseen { batch.stamp = stamp }
+  if source is :waiting_file or batch.place is :unseen {
+    batch.stamp = stamp
+    batch.digest = contents.digest
+  }
+
   batch.digests.push_unique(contents.digest)
 
   // A file that's still waiting can't be one that left unread, and any other is only one of them.
@@ -213,6 +226,15 @@ fn Ledger.add_reading(edit self, reading: Reading, now: Moment) {
   }
 }
 
+fn Ledger.add_touch(edit self, touch: Touch) {
+  edit batch = @batches.get(touch.batch) else panic("only a batch that was read is touched")
+  batch.digests.push_unique(touch.digest)
+  if batch.stamp == touch.old_stamp {
+    batch.stamp = touch.stamp
+    batch.digest = touch.digest
+  }
+}
+
 fn Ledger.add_rebuild(edit self, rebuild: Rebuild, now: Moment) {
   claim every id: Text {
     only_adds_attempts(rules.attempts_at(old self, id), rules.attempts_at(self, id))
@@ -225,7 +247,7 @@ fn Ledger.add_rebuild(edit self, rebuild: Rebuild, now: Moment) {
   claim every id in rebuild.ids { rules.may_have_been_accepted(self, id) }
 
   Rebuild { batch, stamp, digest, ids } = rebuild
-  @batches[batch] = Batch { place: :waiting, since: now, stamp, digests: [digest] }
+  @batches[batch] = Batch { place: :waiting, since: now, stamp, digest, digests: [digest] }
   for id in ids {
     edit application = @applications.get(id) else panic("only known applications are rebuilt")
     application.send(batch, :rebuilt, now)

@@ -121,6 +121,16 @@ pub spec fn keeps_gaps(before: Ledger, after: Ledger, event: Event) -> Bool {
 
 pub spec fn has_gap(known: Ledger, name: Str) -> Bool { known.batches.get(name)?.has_gap == true }
 
+// Every application has the attempts and the answers that it had, and every batch is where it was,
+// and no more or less unread.
+pub spec fn keeps_fates(before: Ledger, after: Ledger) -> Bool {
+  identical(after.applications, before.applications) and every name: Text {
+    after.batches.get(name)?.place == before.batches.get(name)?.place
+      and after.batches.get(name)?.since == before.batches.get(name)?.since
+      and has_gap(after, name) == has_gap(before, name)
+  }
+}
+
 // A receipt changes no status but that of the application that it names, and that one only if it's
 // news of the newest attempt.
 pub spec fn only_news_counts(before: Ledger, after: Ledger, answer: Answer) -> Bool {

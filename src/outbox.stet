@@ -3,10 +3,13 @@ import file_details
 import io
 import system
 import unix
+import ./application { Source }
 import ./batch_file { Contents }
 import ./file_name { classify, is_kept_link }
 import ./journal { Draft }
-import ./ledger { Batch, Event, Ledger, Reading }
+import ./ledger { Batch, Event, Ledger, Reading, Touch }
+import ./tracker { Tracker }
+import ./trails { Version, stamp_of }
 
 pub type Outbox {
   folder: Path,
@@ -14,11 +17,17 @@ pub type Outbox {
   renamed_files: Map<Text, io.Stat> = Map(),
   // The batches whose departure has been accounted for. Another would be of a second file.
   departed: Set<Text>,
+  pub tracker: Tracker,
 }
 
 // `earlier_files` are those that were there before the watch began. The kernel won't report a batch
 // that had left by then.
-pub fn Outbox.new(folder: Path, known: Ledger, earlier_files: [Text]) -> Outbox {
+pub fn Outbox.new(
+  folder: Path,
+  known: Ledger,
+  earlier_files: [Text],
+  take tracker: Tracker,
+) -> Outbox {
   Presence { waiting, renamed } = presence_in(earlier_files)
   var departed = renamed.difference(waiting)
   for name, batch in known.batches {
@@ -26,7 +35,7 @@ pub fn Outbox.new(folder: Path, known: Ledger, earlier_files: [Text]) -> Outbox 
     if has_left { departed.add(name) }
   }
 
-  Outbox { folder, departed }
+  Outbox { folder, departed, tracker }
 }
 
 // The batches that some files show to be waiting, and those that they show to have been taken.
@@ -45,18 +54,19 @@ fn presence_in(files: [Text]) -> Presence {
   presence
 }
 
-// A rename keeps both of these. The inode alone isn't enough, since Linux soon reuses a free one.
-pub fn stamp_of(stat: io.Stat) -> Text { "{stat.inode}@{stat.modified}" }
+data Whole { bytes: List<u8>, contents: Contents, version: Version }
 
-type Look = whole(Contents, stamp: Text) | damaged(problem: Text) | failed(problem: Text) | vanished
+type Look = whole(Whole) | damaged(problem: Text) | failed(problem: Text) | vanished
 
 fn Outbox.look_at(self, entry: io.Entry) -> Look {
   if entry.stat.kind is not :file { return :damaged("it isn't a regular file") }
 
   {
     file = file_details.open_regular_file("{@folder}/{entry.name}")
-    contents = batch_file.parse(file.read_all())
-    Look.whole(contents, stamp_of(file.stat()))
+    bytes = file.read_all()
+    contents = batch_file.parse(bytes)
+    version = Version(file.stat(), bytes.size, contents.digest)
+    Look.whole(Whole { bytes, contents, version })
   } catch e {
     match e {
       batch_file.Damage(damage) => :damaged("{damage}")
@@ -121,13 +131,21 @@ fn departure(known: Ledger, name: Str) -> Event {
 }
 
 fn Outbox.note_renamed(edit self, batch: Str, entry: io.Entry, edit draft: Draft) {
+  @follow_if_recorded(batch, entry.stat, draft.ledger)
   if @renamed_files.get(entry.name) == entry.stat { return }
 
   look = @look_at(entry)
   if look is :whole(..) | :damaged(..) { @renamed_files[entry.name] = entry.stat }
-  if look is :whole(contents, stamp) {
-    if draft.ledger.batches.get(batch)?.digests.has(contents.digest) else false { return }
-    draft.add(:batch_read(Reading { batch, source: :renamed_file, stamp, contents }))
+  if look is :whole(file) {
+    if @note_touch(batch, file, edit draft) { return }
+    if not (draft.ledger.batches.get(batch)?.digests.has(file.version.digest) else false) {
+      draft.add(reading_of(batch, :renamed_file, file))
+    }
+
+    // What can't be read may be a second file, and this one mustn't come to pass for it.
+    if draft.ledger.batches[batch].place is not :unreadable {
+      @tracker.trails.follow(batch, file.version)
+    }
   } else if not draft.ledger.batches.has(batch) {
     draft.add(if is_kept_link(entry.name) { :link_unreadable(batch) } else { :batch_missed(batch) })
   }
@@ -135,22 +153,72 @@ fn Outbox.note_renamed(edit self, batch: Str, entry: io.Entry, edit draft: Draft
 
 fn Outbox.note_waiting(edit self, batch: Str, entry: io.Entry, edit draft: Draft) {
   _ = @departed.swap_remove(batch)  // The next departure will be this file's.
+  @follow_if_recorded(batch, entry.stat, draft.ledger)
   known: read Batch? = draft.ledger.batches.get(batch)
+  place = known?.place
 
   // Even the same file is handed over anew if it comes back after it has left.
-  if known?.stamp == stamp_of(entry.stat) and known?.place is some(:waiting | :unseen) {
-    if known?.place == :unseen { draft.add(:batch_moved(batch, :waiting)) }
+  if place == :gone { @tracker.trails.forget(batch) }
+
+  // A write within one tick of the clock changes only the size.
+  last: Version? = @tracker.trails.last_version(batch, entry.stat.inode)
+  growth = if last is some(version) { entry.stat.size - version.size } else { 0 }
+  if known?.stamp == stamp_of(entry.stat) and growth == 0 and place is some(:waiting | :unseen) {
+    if place == :unseen { draft.add(:batch_moved(batch, :waiting)) }
     return
   }
 
   match @look_at(entry) {
-    :whole(contents, stamp) => {
-      draft.add(:batch_read(Reading { batch, source: :waiting_file, stamp, contents }))
+    :whole(file) => {
+      is_same_attempt = @note_touch(batch, file, edit draft)
+        and draft.ledger.batches[batch].stamp == file.version.stamp
+      if not is_same_attempt {
+        draft.add(reading_of(batch, :waiting_file, file))
+        @tracker.trails.follow(batch, file.version)
+      } else if place != :waiting {
+        draft.add(:batch_moved(batch, :waiting))
+      }
     }
     :damaged(problem) | :failed(problem) => {
-      if known?.place == :unreadable and known?.problem == problem { return }
+      if place == :unreadable and known?.problem == problem { return }
       draft.add(:batch_unreadable(batch, problem))
     }
-    :vanished => draft.add(:batch_unreadable(batch, "it left before it could be opened"))
+    :vanished => {
+      // The file that was read may have been touched just before it was taken.
+      was_read = last is some(version) and known?.stamp == version.stamp
+      if was_read and growth.abs() <= "\r\n".size and @tracker.has_stayed(batch) { return }
+      draft.add(:batch_unreadable(batch, "it left before it could be opened"))
+    }
   }
+}
+
+fn reading_of(batch: Str, source: Source, file: Whole) -> Event {
+  :batch_read(Reading { batch, source, stamp: file.version.stamp, contents: file.contents })
+}
+
+// Takes up the trail of a file that's as the ledger has it, after a restart or a break.
+fn Outbox.follow_if_recorded(edit self, name: Str, stat: io.Stat, known: Ledger) {
+  batch = known.batches.get(name) else return
+  if batch.place is :waiting | :unseen
+      and @tracker.trails.last_version(name, stat.inode) is none
+      and batch.stamp == stamp_of(stat)
+      and batch.digest is some(digest) {
+    @tracker.trails.follow(name, Version(stat, stat.size, digest))
+  }
+}
+
+// Returns whether this is a file that was read before, and that has stayed and kept its lines. If
+// so, it records what has changed, so that a later run will know the file too.
+fn Outbox.note_touch(edit self, batch: Str, file: Whole, edit draft: Draft) -> Bool {
+  last: Version = @tracker.trails.last_version(batch, file.version.inode) else return false
+  if not batch_file.differs_only_at_end(file.bytes, last.size, last.digest) { return false }
+  if not @tracker.has_stayed(batch) { return false }
+
+  if file.version != last {
+    Version { stamp, digest, .. } = file.version
+    draft.add(:batch_touched(Touch { batch, old_stamp: last.stamp, stamp, digest }))
+    @tracker.trails.follow(batch, file.version)
+  }
+
+  true
 }

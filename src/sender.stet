@@ -9,8 +9,8 @@ import io
 import ./batch_file
 import ./journal { Draft, Journal }
 import ./ledger { Event, Rebuild }
-import ./outbox
 import ./retry
+import ./trails { Trails, Version }
 
 fn staged_in(folder: Path) -> Path { "{folder}/.rebuilding" }
 
@@ -23,7 +23,12 @@ pub fn discard_staged(folder: Path) {
 }
 
 // Sends one batch of all that's due, if anything is.
-pub fn send_due(edit saved: Journal, folder: Path, first_delay: Duration) -> List<Event> {
+pub fn send_due(
+  edit saved: Journal,
+  edit trails: Trails,
+  folder: Path,
+  first_delay: Duration,
+) -> List<Event> {
   // At most one batch is sent, and only once the journal has said that it's durably recorded.
   claim io.rename_new.calls.size <= 1
   claim before io.rename_new(_, _, _) {
@@ -40,7 +45,7 @@ pub fn send_due(edit saved: Journal, folder: Path, first_delay: Duration) -> Lis
     any io.save_new(made, _, _) returned _ { made == from and from == staged_in(folder) }
   }
 
-  events = saved.change((edit draft) => stage_due(edit draft, folder, first_delay))
+  events = saved.change((edit draft) => stage_due(edit draft, edit trails, folder, first_delay))
   if events is [:batch_rebuilt(rebuild)] {
     io.rename_new(staged_in(folder), "{folder}/{rebuild.batch}.batch")
   }
@@ -48,7 +53,7 @@ pub fn send_due(edit saved: Journal, folder: Path, first_delay: Duration) -> Lis
   events
 }
 
-fn stage_due(edit draft: Draft, folder: Path, first_delay: Duration) {
+fn stage_due(edit draft: Draft, edit trails: Trails, folder: Path, first_delay: Duration) {
   // The choice is made from the latest ledger.
   claim before retry.due(known, now, delay) {
     identical(known, old draft.ledger) and now == old draft.now and delay == first_delay
@@ -84,12 +89,14 @@ fn stage_due(edit draft: Draft, folder: Path, first_delay: Duration) {
   file = batch_file.render(records)
   io.save_new(staged_in(folder), file)
   stat = io.stat(staged_in(folder)) else fail error.other("a rebuilt batch was taken too soon")
+  version = Version(stat, file.size, batch_file.digest(file))
   rebuild = Rebuild {
     batch: retry.unused_name(draft.ledger),
-    stamp: outbox.stamp_of(stat),
-    digest: batch_file.digest(file),
+    stamp: version.stamp,
+    digest: version.digest,
     ids: records.map(record => copy record.id),
   }
 
+  trails.follow(rebuild.batch, version)  // It may be touched before any survey finds it.
   draft.add(:batch_rebuilt(rebuild))
 }

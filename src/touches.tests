@@ -144,6 +144,22 @@ test "a batch whose lines are changed in place is two attempts" {
   })
 }
 
+test "a batch that was last seen cut short is unread once it has left" {
+  with_office(() => {
+    watcher = start()
+    write("m.batch")
+    rewrite("m.batch", "A,x")
+    let_it_act()
+    at_once(watcher, () => {
+      rewrite("m.batch", batch)
+      remove("m")
+    })
+
+    send_receipt()
+    expect waiting_batches().is_empty() and output("investigate").starts_with("unread m: ")
+  })
+}
+
 // None of these hands the batch over again, or changes what it asks for.
 type Harmless = touch | end_line | copy_over(is_seen_halfway: Bool) | link_kept | restart
 
@@ -192,6 +208,9 @@ fn Stage.edit_file(self, step: Harmless) {
   }
 
   rewrite(@file, text)
+
+  // Until it has been seen whole again, it would leave as any unreadable batch does.
+  if is_seen_halfway { @pause(:everything) }
 }
 
 fn Stage.play(edit self, steps: Steps, has_left: Bool = false) {

@@ -1,7 +1,6 @@
 // The event loop. It follows the outbox as it changes, since a batch may be there only briefly.
 // Receipts stay put, so it reads those and sends retries in a round now and then.
 import error
-import file_watch { TreeWatch }
 import io
 import tasks
 import unix
@@ -10,6 +9,7 @@ import ./ledger { Event }
 import ./outbox { Outbox }
 import ./receipts { Receipts }
 import ./sender
+import ./tracker { Tracker }
 
 pub data Settings {
   ledger: Path,
@@ -20,7 +20,7 @@ pub data Settings {
   poll: Duration?,
 }
 
-type Watcher { journal: Journal, outbox: Outbox, receipts: Receipts, changes: TreeWatch }
+type Watcher { journal: Journal, outbox: Outbox, receipts: Receipts }
 
 // Works until the task is canceled. A cancel only takes effect between changes to the journal.
 pub fn run(settings: Settings) {
@@ -33,13 +33,12 @@ pub fn run(settings: Settings) {
 
   // The watch begins early, so that no batch can come and go unnoticed during a long replay.
   earlier_files = io.list_names(settings.outbox)
-  changes = file_watch.watch_tree(settings.outbox, [])
+  tracker = Tracker.start(settings.outbox, earlier_files)
   saved = journal.open(settings.ledger)
   var watcher = Watcher {
-    outbox: Outbox(settings.outbox, saved.ledger, earlier_files),
+    outbox: Outbox(settings.outbox, saved.ledger, earlier_files, tracker),
     journal: saved,
     receipts: Receipts(settings.receipts),
-    changes,
   }
 
   sender.discard_staged(settings.outbox)
@@ -60,13 +59,14 @@ fn lock(folder: Path) -> io.Lock {
 fn Watcher.do_round(edit self, settings: Settings) {
   @read_receipts()
   @follow_outbox(1ms)  // A batch that was missed meanwhile has to hold up the retries.
-  announce(sender.send_due(edit @journal, settings.outbox, settings.retry_after))
+  edit trails = @outbox.tracker.trails
+  announce(sender.send_due(edit @journal, edit trails, settings.outbox, settings.retry_after))
 }
 
 fn Watcher.follow_outbox(edit self, time: Duration) {
   deadline = Clock.monotonic() + time
   var time_left = time
-  while time_left > 0s and tasks.limit_waits(time_left, () => @changes.next()) is some(changes) {
+  while time_left > 0s and @outbox.tracker.next(time_left) is some(changes) {
     if changes.any(change => change.kind is :watch_ended) {
       fail error.other("the outbox was moved or removed")
     }
@@ -108,6 +108,7 @@ fn announce(events: [Event]) {
         count = reading.contents.records.size
         Log.line("batch {reading.batch}: read, with {count} application(s)")
       }
+      :batch_touched(touch) => Log.line("batch {touch.batch}: touched, with the same applications")
       :batch_moved(batch, place) => Log.line("batch {batch}: {place}")
       :batch_unreadable(batch, problem) => Log.line("batch {batch}: can't be read yet: {problem}")
       :batch_missed(batch) => Log.line("batch {batch}: left before it could be read")

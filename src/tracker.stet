@@ -1,0 +1,48 @@
+// Receives the kernel's reports on the outbox. The event loop gets each one, even if a survey had
+// to read ahead to find out whether a file has stayed.
+import file_watch { TreeWatch }
+import io
+import tasks
+import unix
+import ./trails { Trails }
+
+// A change to a file can be seen a moment before the kernel reports it.
+const report_lag = 5ms
+
+pub type Tracker { watch: TreeWatch, unhandled: List<unix.Change> = [], pub trails: Trails }
+
+pub fn Tracker.start(folder: Path, earlier_files: [Text]) -> Tracker {
+  Tracker { watch: file_watch.watch_tree(folder, []), trails: Trails(earlier_files) }
+}
+
+// Returns none if there's no report within `time`, or if the task is canceled.
+pub fn Tracker.next(edit self, time: Duration) -> List<unix.Change>? {
+  if @unhandled.is_empty() { @receive(try tasks.limit_waits(time, () => @watch.next())) }
+  @trails.start_afresh()
+  replace(edit @unhandled, [])
+}
+
+// Whether the batch's followed files had stayed when they were last looked at. A look can be ahead
+// of the reports, so this first reads all that the kernel has.
+pub fn Tracker.has_stayed(edit self, batch: Str) -> Bool {
+  if not @trails.is_unbroken(batch) { _ = @read_ahead(report_lag) }
+  while @read_ahead(0s) {}
+  @trails.is_unbroken(batch)
+}
+
+// Returns whether there were any reports. `limit_waits` wouldn't do here, since on a busy machine
+// its time can pass before it has tried to read.
+fn Tracker.read_ahead(edit self, patience: Duration) -> Bool {
+  if @trails.has_lost_reports { return false }  // The watch may have ended.
+  changes = tasks.uncanceled(forever, () => {
+    tasks.cancel_when(() => @watch.next(), () => { _ = tasks.sleep(patience) })
+  })
+
+  @receive(changes else return false)
+  true
+}
+
+fn Tracker.receive(edit self, take changes: List<unix.Change>) {
+  for change in changes { @trails.note(change) }
+  @unhandled.append(changes)
+}
