@@ -39,7 +39,8 @@
   an id's second line in one batch. No receipt answers a second attempt under the same batch name,
   so a person has to. Attempts that a ledger has already recorded stay as they are.
 - A waiting file that's changed, and removed before it can be read again, counts as it was last
-  read. But it's unread if it was last seen damaged, or with a size that no line ending explains.
+  read, unless it was seen with a size that no line ending explains. Then it's unread, and so is one
+  that leaves, even by a rename, when it was last seen damaged.
 - A renamed file shows that its batch has left. NAME.batch.kept doesn't, until a receipt or a person
   answers for that batch. While it's unfinished or damaged, the batch is listed as unread.
 - A receipt that names an application that its batch didn't hold marks that batch as unread.

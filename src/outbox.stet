@@ -18,6 +18,8 @@ pub type Outbox {
   // The batches whose departure has been accounted for. Another would be of a second file.
   departed: Set<Text>,
   pub tracker: Tracker,
+  // Whether the tracker has caught up since the latest survey listed the files.
+  has_caught_up: Bool = false,
 }
 
 // `earlier_files` are those that were there before the watch began. The kernel won't report a batch
@@ -102,6 +104,7 @@ pub fn Outbox.survey(edit self, edit draft: Draft) {
   entries =
     io.list(@folder).sorted_by(entry => (entry.stat.modified, entry.name.ends_with(".batch")))
 
+  @has_caught_up = false
   Presence { waiting, renamed } = presence_in(entries.map(entry => copy entry.name))
   departed = draft.ledger.batches.filter_map((name, batch) => {
     if batch.place.is_in_outbox and not waiting.has(name) { some(copy name) } else { none }
@@ -137,7 +140,7 @@ fn Outbox.note_renamed(edit self, batch: Str, entry: io.Entry, edit draft: Draft
   look = @look_at(entry)
   if look is :whole(..) | :damaged(..) { @renamed_files[entry.name] = entry.stat }
   if look is :whole(file) {
-    if @note_touch(batch, file, edit draft) { return }
+    if @note_touch(batch, entry.stat, file, edit draft) { return }
     if not (draft.ledger.batches.get(batch)?.digests.has(file.version.digest) else false) {
       draft.add(reading_of(batch, :renamed_file, file))
     }
@@ -170,7 +173,7 @@ fn Outbox.note_waiting(edit self, batch: Str, entry: io.Entry, edit draft: Draft
 
   match @look_at(entry) {
     :whole(file) => {
-      is_same_attempt = @note_touch(batch, file, edit draft)
+      is_same_attempt = @note_touch(batch, entry.stat, file, edit draft)
         and draft.ledger.batches[batch].stamp == file.version.stamp
       if not is_same_attempt {
         draft.add(reading_of(batch, :waiting_file, file))
@@ -186,7 +189,7 @@ fn Outbox.note_waiting(edit self, batch: Str, entry: io.Entry, edit draft: Draft
     :vanished => {
       // The file that was read may have been touched just before it was taken.
       was_read = last is some(version) and known?.stamp == version.stamp
-      if was_read and growth.abs() <= "\r\n".size and @tracker.has_stayed(batch) { return }
+      if was_read and growth.abs() <= "\r\n".size and @has_stayed(batch) { return }
       draft.add(:batch_unreadable(batch, "it left before it could be opened"))
     }
   }
@@ -209,10 +212,17 @@ fn Outbox.follow_if_recorded(edit self, name: Str, stat: io.Stat, known: Ledger)
 
 // Returns whether this is a file that was read before, and that has stayed and kept its lines. If
 // so, it records what has changed, so that a later run will know the file too.
-fn Outbox.note_touch(edit self, batch: Str, file: Whole, edit draft: Draft) -> Bool {
+fn Outbox.note_touch(
+  edit self,
+  batch: Str,
+  listed: io.Stat,
+  file: Whole,
+  edit draft: Draft,
+) -> Bool {
   last: Version = @tracker.trails.last_version(batch, file.version.inode) else return false
   if not batch_file.differs_only_at_end(file.bytes, last.size, last.digest) { return false }
-  if not @tracker.has_stayed(batch) { return false }
+  if file.version.stamp != stamp_of(listed) { @has_caught_up = false }
+  if not @has_stayed(batch) { return false }
 
   if file.version != last {
     Version { stamp, digest, .. } = file.version
@@ -221,4 +231,12 @@ fn Outbox.note_touch(edit self, batch: Str, file: Whole, edit draft: Draft) -> B
   }
 
   true
+}
+
+// A survey can see a new file before the old one's departure is reported. Catching up takes a
+// moment, so it's done just once for all the files that are still as they were listed.
+fn Outbox.has_stayed(edit self, batch: Str) -> Bool {
+  if not @has_caught_up { @tracker.catch_up() }
+  @has_caught_up = true
+  @tracker.trails.is_unbroken(batch)
 }

@@ -152,7 +152,7 @@ test "a batch that was last seen cut short is unread once it has left" {
     let_it_act()
     at_once(watcher, () => {
       rewrite("m.batch", batch)
-      remove("m")
+      if each(false, true) { rename("m.batch", "m.batch.done") } else { remove("m") }
     })
 
     send_receipt()
@@ -202,15 +202,15 @@ fn Stage.edit_file(self, step: Harmless) {
   text = contents_of("outbox/{@file}")
   if step is :end_line and not text.ends_with("\n") { return append(@file, "\n") }
   :copy_over(is_seen_halfway) = step else return touch(@file)
-  if is_seen_halfway {
-    rewrite(@file, text[..5])
+  if not is_seen_halfway { return rewrite(@file, text) }
+
+  // The watcher sees each stage, since a batch that it last saw cut short would leave unread.
+  for contents in [text[..5], text[..]] {
     @pause(:everything)
+    rewrite(@file, contents)
   }
 
-  rewrite(@file, text)
-
-  // Until it has been seen whole again, it would leave as any unreadable batch does.
-  if is_seen_halfway { @pause(:everything) }
+  @pause(:everything)
 }
 
 fn Stage.play(edit self, steps: Steps, has_left: Bool = false) {
@@ -298,4 +298,17 @@ test "a batch that stays is one attempt, whatever else is done to its file" (lif
 test "nothing that's done to its file hides a second attempt" (life: Life, how: Disturbance) {
   set_time_limit(120s)
   with_office(() => live(life, how))
+}
+
+test "a kept file that's written again while a touch is being looked into is two attempts" {
+  life = Life {
+    beginning: :kept,
+    has_line_ending: false,
+    early_steps: [(:touch, :nothing)],
+    late_steps: [],
+    is_renamed: false,
+    last_steps: [],
+  }
+
+  with_office(() => live(life, :write_again))
 }

@@ -22,12 +22,10 @@ pub fn Tracker.next(edit self, time: Duration) -> List<unix.Change>? {
   replace(edit @unhandled, [])
 }
 
-// Whether the batch's followed files had stayed when they were last looked at. A look can be ahead
-// of the reports, so this first reads all that the kernel has.
-pub fn Tracker.has_stayed(edit self, batch: Str) -> Bool {
-  if not @trails.is_unbroken(batch) { _ = @read_ahead(report_lag) }
+// Brings the trails up to date with all that has happened so far.
+pub fn Tracker.catch_up(edit self) {
+  _ = @read_ahead(report_lag)
   while @read_ahead(0s) {}
-  @trails.is_unbroken(batch)
 }
 
 // Returns whether there were any reports. `limit_waits` wouldn't do here, since on a busy machine

@@ -1,19 +1,19 @@
-import sim
 import server/scenarios { main_host }
 import ./office { with_office }
 
 with scenarios
 
 test "reports that haven't been handled yet count, and are still handed on" {
-  sim.set_max_delay(0ms)  // Like the kernel, the fake has to give what it has without a wait.
   with_office(() => main_host().run_function(() => {
     var tracker = Tracker.start("outbox", [])
     io.save("outbox/mon.batch", "END 0")
     io.rename("outbox/mon.batch", "outbox/mon.batch.taken")
-    expect tracker.has_stayed("mon")
+    tracker.catch_up()
+    expect tracker.trails.is_unbroken("mon")
 
     io.rename("outbox/mon.batch.taken", "outbox/mon.batch")
-    expect not tracker.has_stayed("mon")
+    tracker.catch_up()
+    expect not tracker.trails.is_unbroken("mon")
 
     arrivals = (tracker.next(1s) else []).filter(change => change.kind is :moved_here)
     expect arrivals.map(change => change.name.utf8_lossy())
