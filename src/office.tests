@@ -75,11 +75,13 @@ pub fn append(name: Str, text: Str) {
   })
 }
 
-pub fn rewrite(name: Str, text: Str) {
+pub fn rewrite(name: Str, text: Str, keeps_time: Bool = false) {
   on_disk(() => {
     var file = io.open_to_write("outbox/{name}", create: false)
+    time = file.stat().modified
     file.write_at(0, text)
     file.resize(text.size)
+    if keeps_time { file_details.set_times("outbox/{name}", time, time) }
     file.sync()
   })
 }

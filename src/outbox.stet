@@ -17,6 +17,9 @@ pub type Outbox {
   renamed_files: Map<Text, io.Stat> = Map(),
   // The batches whose departure has been accounted for. Another would be of a second file.
   departed: Set<Text>,
+  // The batches that have been written to since the last survey. A write can leave a file's time as
+  // it was, if it comes within one tick of the clock or the time is put back.
+  written: Set<Text> = Set(),
   pub tracker: Tracker,
   // Whether the tracker has caught up since the latest survey listed the files.
   has_caught_up: Bool = false,
@@ -86,10 +89,12 @@ pub fn may_matter(change: unix.Change) -> Bool {
 }
 
 // Records a departure that the kernel reported. That may be the only sign of a batch that was taken
-// before a survey could find it.
+// before a survey could find it. A write is left for the survey to look into.
 pub fn Outbox.note_change(edit self, change: unix.Change, edit draft: Draft) {
+  name = classify(system.decode_file_name(change.name))
+  if change.kind is :written and name is :waiting(batch) | :renamed(batch) { @written.add(batch) }
   if change.kind is not :removed | :moved_away { return }
-  :waiting(batch) = classify(system.decode_file_name(change.name)) else return
+  :waiting(batch) = name else return
 
   // A survey may have noticed the departure before its report arrived.
   was_noticed = draft.ledger.batches.get(batch)?.place == :gone and not @departed.has(batch)
@@ -119,6 +124,8 @@ pub fn Outbox.survey(edit self, edit draft: Draft) {
     }
   }
 
+  @written = Set()
+
   // A batch that was never seen waiting has left all the same, and may yet come back.
   for batch in renamed {
     if draft.ledger.batches.get(batch)?.place == :unseen { draft.add(:batch_moved(batch, :gone)) }
@@ -135,11 +142,12 @@ fn departure(known: Ledger, name: Str) -> Event {
 
 fn Outbox.note_renamed(edit self, batch: Str, entry: io.Entry, edit draft: Draft) {
   @follow_if_recorded(batch, entry.stat, draft.ledger)
-  if @renamed_files.get(entry.name) == entry.stat { return }
+  if @renamed_files.get(entry.name) == entry.stat and not @written.has(batch) { return }
 
   look = @look_at(entry)
   if look is :whole(..) | :damaged(..) { @renamed_files[entry.name] = entry.stat }
   if look is :whole(file) {
+    if @is_last_version(batch, file.version) { return }
     if @note_touch(batch, entry.stat, file, edit draft) { return }
     if not (draft.ledger.batches.get(batch)?.digests.has(file.version.digest) else false) {
       draft.add(reading_of(batch, :renamed_file, file))
@@ -163,17 +171,16 @@ fn Outbox.note_waiting(edit self, batch: Str, entry: io.Entry, edit draft: Draft
   // Even the same file is handed over anew if it comes back after it has left.
   if place == :gone { @tracker.trails.forget(batch) }
 
-  // A write within one tick of the clock changes only the size.
-  last: Version? = @tracker.trails.last_version(batch, entry.stat.inode)
-  growth = if last is some(version) { entry.stat.size - version.size } else { 0 }
-  if known?.stamp == stamp_of(entry.stat) and growth == 0 and place is some(:waiting | :unseen) {
+  is_as_recorded = known?.stamp == stamp_of(entry.stat) and place is some(:waiting | :unseen)
+  if is_as_recorded and not @written.has(batch) {
     if place == :unseen { draft.add(:batch_moved(batch, :waiting)) }
     return
   }
 
   match @look_at(entry) {
     :whole(file) => {
-      is_same_attempt = @note_touch(batch, entry.stat, file, edit draft)
+      is_unchanged = is_as_recorded and @is_last_version(batch, file.version)
+      is_same_attempt = (is_unchanged or @note_touch(batch, entry.stat, file, edit draft))
         and draft.ledger.batches[batch].stamp == file.version.stamp
       if not is_same_attempt {
         draft.add(reading_of(batch, :waiting_file, file))
@@ -188,8 +195,10 @@ fn Outbox.note_waiting(edit self, batch: Str, entry: io.Entry, edit draft: Draft
     }
     :vanished => {
       // The file that was read may have been touched just before it was taken.
-      was_read = last is some(version) and known?.stamp == version.stamp
-      if was_read and growth.abs() <= "\r\n".size and @has_stayed(batch) { return }
+      may_be_touch = @tracker.trails.last_version(batch, entry.stat.inode) is some(last)
+        and known?.stamp == last.stamp
+        and (entry.stat.size - last.size).abs() <= "\r\n".size
+      if may_be_touch and @has_stayed(batch) { return }
       draft.add(:batch_unreadable(batch, "it left before it could be opened"))
     }
   }
@@ -208,6 +217,10 @@ fn Outbox.follow_if_recorded(edit self, name: Str, stat: io.Stat, known: Ledger)
       and batch.digest is some(digest) {
     @tracker.trails.follow(name, Version(stat, stat.size, digest))
   }
+}
+
+fn Outbox.is_last_version(self, batch: Str, version: Version) -> Bool {
+  @tracker.trails.last_version(batch, version.inode) == version
 }
 
 // Returns whether this is a file that was read before, and that has stayed and kept its lines. If

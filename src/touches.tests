@@ -136,11 +136,27 @@ test "a batch that's removed and written again with the same bytes is two attemp
 
 test "a batch whose lines are changed in place is two attempts" {
   with_office(() => {
-    _ = start()
+    watcher = start()
     write("m.batch")
-    rewrite("m.batch", batch.replace("B,y", "B,z"))
+    at_once(watcher, () => {
+      rewrite("m.batch", batch.replace("B,y", "B,z"), keeps_time: each(false, true))
+    })
+
     take_and_answer()
     expect_two_attempts()
+  })
+}
+
+test "a line ending that leaves the file's time as it was is still known to a later run" {
+  with_office(() => {
+    watcher = start()
+    write("m.batch", batch.trim_end())
+    at_once(watcher, () => rewrite("m.batch", batch, keeps_time: true))
+    stop(watcher)
+    rename("m.batch", "m.batch.done")
+    _ = start()
+    send_receipt()
+    expect_one_attempt()
   })
 }
 
