@@ -4,12 +4,14 @@ import error
 import io
 import tasks
 import unix
+import ./batch_file
 import ./journal { Journal }
 import ./ledger { Event }
 import ./outbox { Outbox }
 import ./receipts { Receipts }
 import ./sender
 import ./tracker { Tracker }
+import ./trails
 
 pub data Settings {
   ledger: Path,
@@ -27,6 +29,14 @@ pub fn run(settings: Settings) {
   // The watcher never speaks for a person.
   claim before journal.Draft.add(_, event) {
     event is not :resolved(..) | :settled(..) | :batch_dismissed(_) | :receipt_dismissed(_)
+  }
+
+  // Nor does it call a changed file the same attempt, unless it has stayed and kept its lines.
+  claim before journal.Draft.add(_, event) {
+    if event is :batch_touched(touch) {
+      last trails.Trails.is_unbroken(_, touch.batch) returned true
+        and last batch_file.differs_only_at_end returned true
+    }
   }
 
   _locks = [lock(settings.ledger), lock(settings.outbox)]
@@ -59,8 +69,13 @@ fn lock(folder: Path) -> io.Lock {
 fn Watcher.do_round(edit self, settings: Settings) {
   @read_receipts()
   @follow_outbox(1ms)  // A batch that was missed meanwhile has to hold up the retries.
-  edit trails = @outbox.tracker.trails
-  announce(sender.send_due(edit @journal, edit trails, settings.outbox, settings.retry_after))
+  sent = sender.send_due(
+    edit @journal,
+    edit @outbox.tracker.trails,
+    settings.outbox,
+    settings.retry_after,
+  )
+  announce(sent)
 }
 
 fn Watcher.follow_outbox(edit self, time: Duration) {
