@@ -5,7 +5,7 @@ import system
 import unix
 import ./file_name { classify }
 
-// A rename keeps both of these, and a new file that has the same inode has a later time.
+// A rename keeps both of these. A touch changes the time, and so as a rule does a new file.
 pub fn stamp_of(stat: io.Stat) -> Text { "{stat.inode}@{stat.modified}" }
 
 // A batch's file at one moment.
