@@ -40,3 +40,37 @@ test "a batch that left unread behind many others is listed, even if the watcher
     expect output("investigate").starts_with("unread tue: ")
   })
 }
+
+// How many files come and go that have nothing to do with the unread batch.
+table Noise | files: Int {
+  quiet     | 0
+  some_work | 30
+  busy      | 300
+  swamped   | 1000
+}
+
+fn make(noise: Noise) {
+  for _ in 0..noise.files { flash(".noise") }
+}
+
+type Milliseconds = Int where 0 <= it <= 60
+
+test "a batch that left unread counts, however far behind the watcher is and whatever it does next" (
+  noise: (Noise, Noise),
+  is_told_to_stop: Bool,
+  head_start: Milliseconds,
+) {
+  set_time_limit(120s)
+  with_office(() => {
+    watcher = start_held_up()
+    make(noise.0)
+    flash("tue")
+    make(noise.1)
+    wait(10m)
+    watcher.signal(:cont)
+    wait(1ms * head_start)
+    if is_told_to_stop { watcher.signal(:term) }
+    wait(1m)
+    expect waiting_batches().is_empty() and output("investigate").starts_with("unread tue: ")
+  })
+}
