@@ -9,7 +9,12 @@ import ./trails { Trails }
 // A change to a file can be seen a moment before the kernel reports it.
 const report_lag = 5ms
 
-pub type Tracker { watch: TreeWatch, unhandled: List<unix.Change> = [], pub trails: Trails }
+pub type Tracker {
+  watch: TreeWatch,
+  has_ended: Bool = false,
+  unhandled: List<unix.Change> = [],
+  pub trails: Trails,
+}
 
 pub fn Tracker.start(folder: Path, earlier_files: [Text]) -> Tracker {
   Tracker { watch: file_watch.watch_tree(folder, []), trails: Trails(earlier_files) }
@@ -18,6 +23,16 @@ pub fn Tracker.start(folder: Path, earlier_files: [Text]) -> Tracker {
 // Returns none if there's no report within `time`, or if the task is canceled.
 pub fn Tracker.next(edit self, time: Duration) -> List<unix.Change>? {
   if @unhandled.is_empty() { @receive(try tasks.limit_waits(time, () => @watch.next())) }
+  @take_unhandled()
+}
+
+// Returns the reports of all that has happened so far, however many reads that takes.
+pub fn Tracker.drain(edit self) -> List<unix.Change> {
+  @catch_up()
+  @take_unhandled()
+}
+
+fn Tracker.take_unhandled(edit self) -> List<unix.Change> {
   @trails.start_afresh()
   replace(edit @unhandled, [])
 }
@@ -31,7 +46,7 @@ pub fn Tracker.catch_up(edit self) {
 // Returns whether there were any reports. `limit_waits` wouldn't do here, since on a busy machine
 // its time can pass before it has tried to read.
 fn Tracker.read_ahead(edit self, patience: Duration) -> Bool {
-  if @trails.has_lost_reports { return false }  // The watch may have ended.
+  if @has_ended { return false }
   changes = tasks.uncanceled(forever, () => {
     tasks.cancel_when(() => @watch.next(), () => { _ = tasks.sleep(patience) })
   })
@@ -42,5 +57,6 @@ fn Tracker.read_ahead(edit self, patience: Duration) -> Bool {
 
 fn Tracker.receive(edit self, take changes: List<unix.Change>) {
   for change in changes { @trails.note(change) }
+  if changes.any(change => change.kind is :watch_ended) { @has_ended = true }
   @unhandled.append(changes)
 }

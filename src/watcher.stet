@@ -57,6 +57,9 @@ pub fn run(settings: Settings) {
     tasks.uncanceled(forever, () => watcher.do_round(settings))
     watcher.follow_outbox(settings.poll else break)
   }
+
+  // The kernel's reports end with this process, and one may be the only sign of a batch.
+  tasks.uncanceled(forever, () => watcher.handle_backlog())
 }
 
 // The system releases the lock however this process ends, so it's never left stale.
@@ -68,7 +71,7 @@ fn lock(folder: Path) -> io.Lock {
 
 fn Watcher.do_round(edit self, settings: Settings) {
   @read_receipts()
-  @follow_outbox(1ms)  // A batch that was missed meanwhile has to hold up the retries.
+  @handle_backlog()  // A batch that was missed meanwhile has to hold up the retries.
   sent = sender.send_due(
     edit @journal,
     edit @outbox.tracker.trails,
@@ -82,17 +85,26 @@ fn Watcher.follow_outbox(edit self, time: Duration) {
   deadline = Clock.monotonic() + time
   var time_left = time
   while time_left > 0s and @outbox.tracker.next(time_left) is some(changes) {
-    if changes.any(change => change.kind is :watch_ended) {
-      fail error.other("the outbox was moved or removed")
-    }
-
-    if changes.any(change => change.kind is :events_lost) {
-      Log.line("the outbox changed too fast to follow, so a batch may have gone unnoticed")
-    }
-
-    if changes.any(outbox.may_matter) { @survey_outbox(changes) }
+    @handle(changes)
     time_left = deadline - Clock.monotonic()
   }
+}
+
+fn Watcher.handle_backlog(edit self) {
+  changes = @outbox.tracker.drain()
+  @handle(changes)
+}
+
+fn Watcher.handle(edit self, changes: [unix.Change]) {
+  if changes.any(change => change.kind is :watch_ended) {
+    fail error.other("the outbox was moved or removed")
+  }
+
+  if changes.any(change => change.kind is :events_lost) {
+    Log.line("the outbox changed too fast to follow, so a batch may have gone unnoticed")
+  }
+
+  if changes.any(outbox.may_matter) { @survey_outbox(changes) }
 }
 
 fn Watcher.survey_outbox(edit self, changes: [unix.Change]) {
