@@ -39,7 +39,7 @@ pub fn batch_of(ids: Str) -> Text {
 }
 
 // Does something to the machine's files, as another program would.
-fn on_disk(action: fn() fails io.Error) {
+pub fn on_disk(action: fn() fails io.Error) {
   main_host().run_function(() => action() catch e { panic("the test's own step failed: {e}") })
 }
 
@@ -76,12 +76,16 @@ pub fn append(name: Str, text: Str) {
 }
 
 pub fn rewrite(name: Str, text: Str, keeps_time: Bool = false) {
+  overwrite("outbox/{name}", text, keeps_time)
+}
+
+pub fn overwrite(path: Path, text: Str, keeps_time: Bool = false) {
   on_disk(() => {
-    var file = io.open_to_write("outbox/{name}", create: false)
+    var file = io.open_to_write(path, create: false)
     time = file.stat().modified
     file.write_at(0, text)
     file.resize(text.size)
-    if keeps_time { file_details.set_times("outbox/{name}", time, time) }
+    if keeps_time { file_details.set_times(path, time, time) }
     file.sync()
   })
 }
