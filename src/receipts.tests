@@ -1,5 +1,7 @@
 // Tries receipts that change after a running watcher has read them.
 import file_details
+import sim
+import tasks
 import server/scenarios { wait }
 import ./office {
   answer, on_disk, output, overwrite, remove, start_watcher, submit, waiting_batches, with_office,
@@ -42,4 +44,52 @@ test "a receipt that's a link is read again when its file grows" {
     overwrite("receipts/today", "mon,A,DEFERRED\nmon,A,ACCEPTED\n")
     expect_accepted()
   })
+}
+
+type Route = direct | symlink | hard_link
+
+// With no pause, a write comes within the same tick of the disk's clock as the last reading.
+table Pause | time: Duration {
+  same_tick | 0s
+  brief     | 1s
+  long      | 1h
+}
+
+data Write { is_in_place: Bool, keeps_time: Bool, grows: Bool, pauses: List<Pause> }
+  where pauses.size <= 3
+
+fn write(path: Path, text: Str, how: Write) {
+  time = io.open(path).stat().modified
+  if how.is_in_place { io.open_to_write(path).write_at(0, text) } else { io.save(path, text) }
+  if how.keeps_time { file_details.set_times(path, time, time) }
+}
+
+type Writes = List<Write> where it.size <= 9
+
+test "each round reports what a receipt now says, however it was changed" (
+  route: Route,
+  writes: Writes,
+) {
+  sim.set_max_delay(0ms)
+  with_office(() => on_disk(() => {
+    path: Path = if route is :direct { "receipts/r.receipt" } else { "receipts/today" }
+    io.save(path, "")
+    if route is :symlink { file_details.make_symlink("today", "receipts/r.receipt") }
+    if route is :hard_link { file_details.make_hard_link(path, "receipts/r.receipt") }
+
+    var receipts = Receipts("receipts"), reason = ""
+    for number, how in writes {
+      _ = receipts.collect(Ledger())
+      for pause in how.pauses {
+        _ = tasks.sleep(pause.time)
+        _ = receipts.collect(Ledger())
+      }
+
+      if how.grows { reason.add("x") }
+      is_in_place = how.is_in_place or route is :hard_link
+      write(path, "mon,A{number},ACCEPTED,{reason}\n", Write { ..how, is_in_place })
+      answers = receipts.collect(Ledger()).flat_map(news => copy news.answers)
+      expect answers.map(heard => copy heard.id) == ["A{number}"]
+    }
+  }))
 }
