@@ -1,15 +1,26 @@
 // Reads the folder of receipts. They're left where they are, since reading one twice is harmless.
 import file_details
 import io
+import system { FileTime }
+import unix { Metadata }
 import ./batch_file
 import ./journal { Draft }
 import ./ledger { Flaw, Ledger }
 import ./receipt_file { Answer }
 
+// A disk's clock may tick this seldom, and two writes within one tick leave the same times.
+const longest_tick = 2s
+
+// Unlike `modified`, `changed` can't be put back.
+data Fingerprint { inode: Int, size: Int, modified: FileTime, changed: FileTime }
+
+// A file's last reading. It's final if the file had had this fingerprint for over a tick by then.
+data Visit { fingerprint: Fingerprint, since: MonotonicTime, is_final: Bool = false }
+
 pub type Receipts {
   folder: Path,
   // The files that this run has read, so that it needn't read them again until they change.
-  read_files: Map<Text, io.Stat> = Map(),
+  visits: Map<Text, Visit> = Map(),
 }
 
 pub fn Receipts.new(folder: Path) -> Receipts { Receipts { folder } }
@@ -18,24 +29,37 @@ pub fn Receipts.new(folder: Path) -> Receipts { Receipts { folder } }
 pub data News { file: Text, answers: List<Answer> = [], flaw: Flaw? = none }
 
 pub fn Receipts.collect(edit self, known: Ledger) -> List<News> {
-  var collected = List<News>(), read_files = Map<Text, io.Stat>()
-  for entry in io.list(@folder) {
-    if entry.name.starts_with(".") or not entry.name.ends_with(".receipt") { continue }
-    if @read_files.get(entry.name) != entry.stat {
-      saved = file_details.open_regular_file("{@folder}/{entry.name}").read_all() catch e {
-        flaw = Flaw { problem: "{e.reason}", digest: none }
-        collected.push(News { file: entry.name, flaw })
-        continue
-      }
-
-      collected.push(news_in(entry.name, saved, known))
+  var collected = List<News>(), visits = Map<Text, Visit>()
+  for name in io.list_names(@folder) {
+    if name.starts_with(".") or not name.ends_with(".receipt") { continue }
+    last = @visits.get(name)
+    (visit, saved) = read_if_changed("{@folder}/{name}", last) catch e {
+      was_archived = e.reason is :missing and last is not none
+      flaw = Flaw { problem: "{e.reason}", digest: none }
+      if not was_archived { collected.push(News { file: name, flaw }) }
+      continue
     }
 
-    read_files[entry.name] = entry.stat
+    if saved is some(bytes) { collected.push(news_in(name, bytes, known)) }
+    visits[name] = visit
   }
 
-  @read_files = read_files
+  @visits = visits
   collected
+}
+
+// Returns the file's bytes too, unless it's sure to be as it was last read.
+fn read_if_changed(path: Path, last: Visit?) -> (Visit, List<u8>?) {
+  Metadata { inode, size, modified, changed, .. } =
+    file_details.metadata(path, follow: true) else fail io.error(path, :missing)
+  now = Clock.monotonic()
+  var visit = Visit { fingerprint: Fingerprint { inode, size, modified, changed }, since: now }
+  if last is some(same) and same.fingerprint == visit.fingerprint {
+    if same.is_final { return (same, none) }
+    visit = Visit { ..same, is_final: now - same.since > longest_tick }
+  }
+
+  (visit, file_details.open_regular_file(path).read_all())
 }
 
 fn news_in(file: Str, saved: [u8], known: Ledger) -> News {

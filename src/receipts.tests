@@ -93,3 +93,18 @@ test "each round reports what a receipt now says, however it was changed" (
     }
   }))
 }
+
+test "a receipt that stays as it is soon stops being read, and may be archived" {
+  with_office(() => on_disk(() => {
+    io.save("receipts/r.receipt", "mon,A,ACCEPTED\n")
+    var receipts = Receipts("receipts")
+    for _ in 0..2 {
+      expect receipts.collect(Ledger()).size == 1
+      _ = tasks.sleep(10s)
+    }
+
+    expect receipts.collect(Ledger()).is_empty()
+    io.remove("receipts/r.receipt")
+    expect receipts.collect(Ledger()).is_empty()
+  }))
+}
