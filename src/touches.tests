@@ -1,8 +1,8 @@
 // Tries which changes to a batch's file make it a second attempt.
 import server/scenarios { HostProcess, read_file, start_command, wait }
 import ./office {
-  answer, append, contents_of, link, output, put_in_outbox, remove, remove_from_outbox, rename,
-  rewrite, touch, waiting_batches, watch, with_office,
+  answer, append, batch_of, contents_of, defer_one, scan, submit, link, output, put_in_outbox,
+  remove, remove_from_outbox, rename, rewrite, touch, waiting_batches, watch, with_office,
 }
 
 with scenarios
@@ -144,6 +144,17 @@ test "a batch whose lines are changed in place is two attempts" {
 
     take_and_answer()
     expect_two_attempts()
+  })
+}
+
+test "an application that's added to a batch unseen, with its time put back, isn't also retried" {
+  with_office(() => {
+    defer_one()
+    submit("tue", "B")
+    _ = output("{watch} --once --retry-after 1h")
+    rewrite("tue.batch", batch_of("B A"), keeps_time: true)
+    scan()
+    expect waiting_batches() == ["tue"]
   })
 }
 
