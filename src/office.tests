@@ -136,3 +136,11 @@ pub fn flash(batch: Str, renamed_to: Str? = none) {
     }
   })
 }
+
+// Makes more reports than the kernel will queue for a watcher that's held up.
+pub fn overflow_reports() {
+  on_disk(() => {
+    files = [io.open_to_write("outbox/.one"), io.open_to_write("outbox/.two")]
+    for number in 0..17_000 { files[number % 2].write_at(0, "x") }
+  })
+}

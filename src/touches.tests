@@ -1,8 +1,10 @@
 // Tries which changes to a batch's file make it a second attempt.
+import file_details
 import server/scenarios { HostProcess, read_file, start_command, wait }
 import ./office {
-  answer, append, batch_of, contents_of, defer_one, scan, submit, link, output, put_in_outbox,
-  remove, remove_from_outbox, rename, rewrite, touch, waiting_batches, watch, with_office,
+  answer, on_disk, overflow_reports, overwrite, append, batch_of, contents_of, defer_one, scan,
+  submit, link, output, put_in_outbox, remove, remove_from_outbox, rename, rewrite, touch,
+  waiting_batches, watch, with_office,
 }
 
 with scenarios
@@ -191,7 +193,16 @@ test "a batch that was last seen cut short is unread once it has left" {
 type Harmless = touch | end_line | copy_over(is_seen_halfway: Bool) | link_kept | restart
 
 // After each of these, the watcher has to count a second attempt.
-type Disturbance = write_again | replace | come_back | change_line | change_while_stopped(Harmless)
+type Disturbance =
+  | write_again
+  | replace
+  | come_back
+  | change_line
+  | change_while_stopped(Harmless)
+  | change_line_unreported(Silence, keeps_time: Bool)
+
+// Why the watcher isn't told of a write.
+type Silence = stopped | reports_lost | outside_link
 
 // How much the watcher can do before the next step. A few milliseconds stop it partway through.
 type Pause = nothing | partway(Milliseconds) | everything
@@ -277,10 +288,34 @@ fn Stage.disturb(edit self, disturbance: Disturbance) {
       @edit_file(step)
       @watcher = start()
     }
+    :change_line_unreported(silence, keeps_time) => {
+      @pause(:everything)
+      @change_line_unreported(text, silence, keeps_time)
+    }
   }
 
   // The watcher can't count what it never gets to see.
   @pause(:everything)
+}
+
+fn Stage.change_line_unreported(edit self, text: Str, silence: Silence, keeps_time: Bool) {
+  match silence {
+    :stopped => {
+      stop(@watcher)
+      rewrite(@file, text.replace("B,y", "B,z"), keeps_time)
+      @watcher = start()
+    }
+    :reports_lost => {
+      @pause(:nothing)
+      overflow_reports()
+      rewrite(@file, text.replace("B,y", "B,z"), keeps_time)
+    }
+    // With no report at all, only a new time or a new size can show the change.
+    :outside_link => {
+      on_disk(() => file_details.make_hard_link("outbox/{@file}", "original"))
+      overwrite("original", text.replace("B,y", "B,longer"), keeps_time)
+    }
+  }
 }
 
 fn live(life: Life, disturbance: Disturbance?) {
@@ -338,4 +373,17 @@ test "a kept file that's written again while a touch is being looked into is two
   }
 
   with_office(() => live(life, :write_again))
+}
+
+test "a changed line is found without a report, wherever the batch began" {
+  life = Life {
+    beginning: each(Beginning.all),
+    has_line_ending: true,
+    early_steps: [],
+    late_steps: [],
+    is_renamed: false,
+    last_steps: [],
+  }
+
+  with_office(() => live(life, :change_line_unreported(each(Silence.all), keeps_time: true)))
 }
