@@ -17,8 +17,8 @@ pub type Outbox {
   renamed_files: Map<Text, io.Stat> = Map(),
   // The batches whose departure has been accounted for. Another would be of a second file.
   departed: Set<Text>,
-  // The batches that have been written to since the last survey. A write can leave a file's time as
-  // it was, if it comes within one tick of the clock or the time is put back.
+  // The batches that may have been written to since the last survey. A write can leave a file's
+  // time as it was, if it comes within one tick of the clock or the time is put back.
   written: Set<Text> = Set(),
   pub tracker: Tracker,
   // Whether the tracker has caught up since the latest survey listed the files.
@@ -172,7 +172,8 @@ fn Outbox.note_waiting(edit self, batch: Str, entry: io.Entry, edit draft: Draft
   if place == :gone { @tracker.trails.forget(batch) }
 
   is_as_recorded = known?.stamp == stamp_of(entry.stat) and place is some(:waiting | :unseen)
-  if is_as_recorded and not @written.has(batch) {
+  has_same_size = @tracker.trails.last_version(batch, entry.stat.inode)?.size == entry.stat.size
+  if is_as_recorded and has_same_size and not @written.has(batch) {
     if place == :unseen { draft.add(:batch_moved(batch, :waiting)) }
     return
   }
@@ -208,7 +209,8 @@ fn reading_of(batch: Str, source: Source, file: Whole) -> Event {
   :batch_read(Reading { batch, source, stamp: file.version.stamp, contents: file.contents })
 }
 
-// Takes up the trail of a file that's as the ledger has it, after a restart or a break.
+// Takes up the trail of a file that looks as the ledger has it, after a restart or a break. It may
+// have been written to meanwhile, with no report.
 fn Outbox.follow_if_recorded(edit self, name: Str, stat: io.Stat, known: Ledger) {
   batch = known.batches.get(name) else return
   if batch.place is :waiting | :unseen
@@ -216,6 +218,7 @@ fn Outbox.follow_if_recorded(edit self, name: Str, stat: io.Stat, known: Ledger)
       and batch.stamp == stamp_of(stat)
       and batch.digest is some(digest) {
     @tracker.trails.follow(name, Version(stat, stat.size, digest))
+    @written.add(name)
   }
 }
 
