@@ -108,6 +108,24 @@ test "a copy of an unread batch lets its deferred applications be sent" {
   })
 }
 
+test "a copy that lacks what its batch's receipt names doesn't let the retries go on" {
+  with_office(() => {
+    defer_one()
+    answer("second", "tue,B,ACCEPTED")
+    scan()
+    write_file("copy", batch_of("C"))
+    _ = output("recover tue copy")
+    scan()
+    expect waiting_batches().is_empty() and output("investigate").starts_with("unread tue: ")
+
+    // The right copy shows that A has gone again.
+    write_file("copy", batch_of("A B"))
+    _ = output("recover tue copy")
+    scan()
+    expect waiting_batches().is_empty() and output("investigate") == ""
+  })
+}
+
 test "retries go on once all that's unread is dismissed" {
   with_office(() => {
     defer_one()
