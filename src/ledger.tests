@@ -30,3 +30,29 @@ test "a gap is filled by a copy, but not by a new file of that name" {
   known = after([:batch_missed("mon"), found("mon", "A", source)])
   expect known.batches["mon"].has_gap == (source is :waiting_file)
 }
+
+type Id = a | b | c
+type Clue = missed | damaged | reading(List<Id>, Source) | receipt(Id)
+
+test "a batch that's been read is unread while a receipt names what no reading held, in any order" (
+  clues: List<Clue>,
+) {
+  var known = Ledger(), named = Set<Id>(), held = Set<Id>(), was_read = false
+  for clue in clues {
+    event: Event = match clue {
+      :missed => :batch_missed("mon")
+      :damaged => :batch_unreadable("mon", "denied")
+      :reading(ids, source) => found("mon", ids.map(id => id.name).join(" "), source)
+      :receipt(id) => answered("mon", id.name, :accepted)
+    }
+
+    known.apply(event, start)
+    if clue is :receipt(id) { named.add(id) }
+    if clue is :reading(ids, _) {
+      held.extend(ids)
+      was_read = true
+    }
+
+    if was_read and not held.has_all(named) { expect known.batches["mon"].has_gap }
+  }
+}
