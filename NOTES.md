@@ -43,7 +43,8 @@
   that leaves, even by a rename, when it was last seen damaged.
 - A renamed file shows that its batch has left. NAME.batch.kept doesn't, until a receipt or a person
   answers for that batch. While it's unfinished or damaged, the batch is listed as unread.
-- A receipt that names an application that its batch didn't hold marks that batch as unread.
+- A receipt that names an application that its batch didn't hold marks that batch as unread, whether
+  it comes before the batch is read or after. A copy that lacks the application doesn't end that.
 - If several batches left unread under one name, a renamed file or a copy accounts for one of them.
   The name stays on the list for the others, even if they had been dismissed before.
 - The good lines of a flawed receipt count. None of an unreadable batch's lines do.

@@ -26,6 +26,8 @@ pub data Batch {
   // How many files have left unread under this name, and haven't been read since. One that was
   // dismissed still counts, so that its receipts can't pass for those of the next.
   misses: Size = 0,
+  // The applications that receipts say it held, and that no reading has found in it.
+  unfound: Set<Text> = Set(),
   // Why its file couldn't be read, the last time that it couldn't.
   problem: Text? = none,
 }
@@ -206,6 +208,12 @@ fn Ledger.add_reading(edit self, reading: Reading, now: Moment) {
     batch.has_gap = batch.misses > 0
   }
 
+  // Nor is it the whole story, if it lacks something that a receipt names.
+  if not batch.unfound.is_empty() {
+    for record in contents.records { _ = batch.unfound.swap_remove(record.id) }
+    if not batch.unfound.is_empty() { batch.has_gap = true }
+  }
+
   for index, record in contents.records {
     // Stating these keeps the proof quick.
     invariant rules.counts_each_line(old self, self, name, contents.records[..index])
@@ -272,6 +280,7 @@ fn Ledger.hear(edit self, answer: Answer, now: Moment) {
     // has been noted already, and a person may have dismissed it.
     edit batch = @batches.get_or_insert(answer.batch, Batch { since: now, has_gap: true })
     if not batch.digests.is_empty() { batch.has_gap = true }
+    batch.unfound.add(answer.id)
   }
 
   // A status also depends on where its batch is.

@@ -57,6 +57,14 @@ pub fn Model.arrive(edit self, batch: Str, lines: Lines) {
   @waiting.add(batch)
   @batches[batch] = true
   for line in lines { @add_newest(batch, line) }
+  @check_hearsay(batch)
+}
+
+// A batch that has just been read is still unread if a receipt names something that it never held.
+fn Model.check_hearsay(edit self, batch: Str) {
+  in_batch = @attempts.filter(attempt => attempt.batch == batch)
+  held = Set.of(in_batch.filter(attempt => not attempt.is_hearsay).map(attempt => copy attempt.id))
+  if in_batch.any(attempt => not held.has(attempt.id)) { @unread.add(batch) }
 }
 
 pub fn Model.arrive_damaged(edit self, batch: Str) {
@@ -96,6 +104,8 @@ pub fn Model.read_late(edit self, batch: Str, lines: Lines, is_copy: Bool) {
       @add_newest(batch, line)
     }
   }
+
+  @check_hearsay(batch)
 }
 
 pub fn Model.hear(edit self, batch: Str, id: Str, word: Word) {
