@@ -23,7 +23,8 @@
   that leaves unread for the first. Nor does it notice a waiting file that's replaced, if the
   replacement is taken before it can be read.
 - An application's status is the outcome of its newest attempt. An attempt that's known only from a
-  receipt or from `recover` counts as older than the rest.
+  receipt or from `recover` counts as older than the rest. So does one whose renamed file turns up
+  late, if another batch has held the application since that one was found to have left.
 - Batches that are found together count in the order of their files' modification times.
 - If receipts disagree about one attempt, accepted beats rejected, and rejected beats deferred.
 - What a person says overrules earlier receipts. A later receipt overrules the person only if it's

@@ -16,6 +16,8 @@ pub data Attempt {
   batch: Text,
   origin: Origin,
   began: Moment,
+  // When its batch was found to have left unread, if it was.
+  missed_at: Moment? = none,
   // The application had been in a batch of this name before. A receipt can't say which of the two
   // it means, so none is believed of this one.
   is_repeat: Bool = false,
@@ -23,6 +25,9 @@ pub data Attempt {
   // What a person found out. It overrules the receipts that came before it.
   finding: Verdict? = none,
 }
+
+// When the watcher first knew that its batch had been handed over.
+pub fn Attempt.noticed_at(self) -> Moment { @missed_at else @began }
 
 pub fn Attempt.has_heard(self, verdict: Verdict) -> Bool {
   @heard.any(heard => heard.verdict == verdict)
@@ -118,11 +123,17 @@ pub fn Application.has_heard(self, batch: Str, verdict: Verdict) -> Bool {
 }
 
 // Notes that the application is in a batch that has just been handed over.
-pub fn Application.send(edit self, batch: Str, origin: Origin, now: Moment) {
+pub fn Application.send(
+  edit self,
+  batch: Str,
+  origin: Origin,
+  now: Moment,
+  missed_at: Moment? = none,
+) {
   claim @may_have_been_accepted() and @newest().outcome() is none
   claim only_adds_attempts(old @attempts, @attempts)
 
-  @attempts.push(Attempt { batch, origin, began: now, is_repeat: @was_in(batch) })
+  @attempts.push(Attempt { batch, origin, began: now, missed_at, is_repeat: @was_in(batch) })
 }
 
 // Notes that the application was in a batch that has now been read. A receipt may have told of that
@@ -133,6 +144,7 @@ pub fn Application.find_in_batch(
   take line: List<u8>,
   source: Source,
   now: Moment,
+  missed_at: Moment? = none,
 ) {
   claim if (old self).may_have_been_accepted() { @may_have_been_accepted() }
   claim only_adds_attempts(old @attempts, @attempts)
@@ -143,14 +155,29 @@ pub fn Application.find_in_batch(
       and @attempts[index].origin is :receipt {
     @attempts[index].origin = :recovered
     if @line is none { @line = line }
-  } else if source is :imported_copy {
-    attempt = Attempt { batch, origin: :recovered, began: now, is_repeat: @was_in(batch) }
+  } else if source is :imported_copy
+      or (missed_at is some(time) and @has_gone_since(batch, time, now)) {
+    attempt = Attempt {
+      batch,
+      origin: :recovered,
+      began: now,
+      missed_at,
+      is_repeat: @was_in(batch),
+    }
+
     @attempts.insert(0, attempt)
     if @line is none { @line = line }
   } else {
-    @send(batch, :portal, now)
+    @send(batch, :portal, now, missed_at)
     @line = line
   }
+}
+
+// Whether another batch may have come after this one. If this was only missed just now, they were
+// found together, and are being read in their own order.
+fn Application.has_gone_since(self, batch: Str, missed_at: Moment, now: Moment) -> Bool {
+  missed_at < now
+    and @attempts.any(attempt => attempt.batch != batch and attempt.noticed_at() >= missed_at)
 }
 
 // Where a batch's contents were read.
@@ -161,7 +188,7 @@ pub table Source | origin: Origin {
 }
 
 // Notes a receipt's verdict on the attempt in this batch.
-pub fn Application.hear(edit self, batch: Str, take heard: Heard) {
+pub fn Application.hear(edit self, batch: Str, take heard: Heard, missed_at: Moment? = none) {
   // A receipt is remembered, and a repeat of it changes nothing.
   claim @has_heard(batch, old heard.verdict)
   claim every other: Text {
@@ -198,7 +225,13 @@ pub fn Application.hear(edit self, batch: Str, take heard: Heard) {
   if @find_attempt(batch) is some(index) {
     @attempts[index].hear(heard)
   } else {
-    @attempts.insert(0, Attempt { batch, origin: :receipt, began: heard.at, heard: [heard] })
+    @attempts.insert(0, Attempt {
+      batch,
+      origin: :receipt,
+      began: heard.at,
+      missed_at,
+      heard: [heard],
+    })
   }
 }
 

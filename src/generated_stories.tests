@@ -69,7 +69,6 @@ type Story {
   model: Model = Model {},
   trips: List<Trip> = [],
   watcher: HostProcess? = none,
-  step_number: Int = 0,
   // What the portal last put, or meant to put, in each batch.
   contents: Map<Text, Lines> = Map(),
   // The batches that came and went while the watcher was stopped, and that it can't account for.
@@ -87,9 +86,11 @@ fn pick_from<T: Copy>(items: [T], pick: u8) -> T? {
 fn file_of(lines: Lines) -> Text { "{lines.join("\n")}\nEND {lines.size}\n" }
 
 // Each step's lines differ, so that a retry shows which it has copied.
-fn Story.new_lines(self, ids: Ids) -> Lines { ids.text.words().map(id => "{id},{@step_number}") }
+fn Story.new_lines(self, ids: Ids) -> Lines {
+  ids.text.words().map(id => "{id},{@model.step_number}")
+}
 
-fn Story.fresh_name(self) -> Text { "day-{@step_number}" }
+fn Story.fresh_name(self) -> Text { "day-{@model.step_number}" }
 
 fn Story.choose(edit self, name: Name, used_names: [Text]) -> Text {
   :reused(pick) = name else return @fresh_name()
@@ -123,7 +124,7 @@ fn Story.take_file(edit self, batch: Str, renames: Bool) {
   text = @files.swap_remove("outbox/{batch}.batch") else panic("only a waiting batch is taken")
   if not renames { return remove(batch) }
 
-  file = "{batch}.batch.{@step_number}"
+  file = "{batch}.batch.{@model.step_number}"
   rename("{batch}.batch", file)
   if not @model.unreadable.has(batch) {
     @renamed.push(Renamed { file, batch, lines: @contents[batch] })
@@ -161,7 +162,7 @@ fn Story.put_receipt(edit self, file: Str, lines: Str) {
 
 fn Story.write_receipt(edit self, trip_index: Size, word: Word, is_flawed: Bool = false) {
   Trip { batch, id, .. } = copy @trips[trip_index]
-  file = "{@step_number}-{trip_index}.receipt"
+  file = "{@model.step_number}-{trip_index}.receipt"
   @put_receipt(file, "{batch},{id},{word.in_receipt}{if is_flawed { " garbage" } else { "" }}")
   if is_flawed { @model.flawed.add(file) }
 
@@ -305,7 +306,7 @@ fn Story.start_watcher(edit self) {
 }
 
 fn Story.begin_step(edit self, presence: Presence) {
-  @step_number += 1
+  @model.step_number += 1
   if presence is :running {
     if @watcher is none { @start_watcher() }
   } else if @watcher.take() is some(watcher) {

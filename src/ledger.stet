@@ -26,6 +26,8 @@ pub data Batch {
   // How many files have left unread under this name, and haven't been read since. One that was
   // dismissed still counts, so that its receipts can't pass for those of the next.
   misses: Size = 0,
+  // When the latest of those was found to have left, or a receipt first told of something unread.
+  missed_at: Moment? = none,
   // The applications that receipts say it held, and that no reading has found in it.
   unfound: Set<Text> = Set(),
   // Why its file couldn't be read, the last time that it couldn't.
@@ -37,7 +39,15 @@ pub data Flaw { problem: Text, digest: Text? }
 
 pub type Status = waiting | unanswered | accepted | rejected | deferred
 
-pub data Reading { batch: Text, source: Source, stamp: Text?, contents: Contents }
+pub data Reading {
+  batch: Text,
+  source: Source,
+  stamp: Text?,
+  contents: Contents,
+  // When the batch was found to have left unread. Older journals don't say, and so keep their
+  // order.
+  missed_at: Moment? = none,
+}
 
 pub data Rebuild { batch: Text, stamp: Text, digest: Text, ids: List<Text> }
 
@@ -76,6 +86,8 @@ pub fn Ledger.application(self, id: Str) -> read Application {
 pub fn Ledger.is_in_outbox(self, batch: Str) -> Bool {
   @batches.get(batch) is some(known) and known.place.is_in_outbox
 }
+
+pub fn Ledger.missed_at(self, batch: Str) -> Moment? { @batches.get(batch)?.missed_at }
 
 // The status isn't stored, so there's no second copy to disagree with the attempts.
 pub fn Ledger.status_of(self, application: Application) -> Status {
@@ -148,6 +160,7 @@ pub fn Ledger.apply(edit self, event: Event, now: Moment) {
       @move(name, :gone, now)
       @batches[name].has_gap = true
       @batches[name].misses += 1
+      @batches[name].missed_at = now
     }
     :link_unreadable(name) => @batches.get_or_insert(name, Batch { since: now }).has_gap = true
     :batch_rebuilt(rebuild) => @add_rebuild(rebuild, now)
@@ -192,7 +205,7 @@ fn Ledger.add_reading(edit self, reading: Reading, now: Moment) {
   claim rules.keeps_lines(old self, self, :batch_read(reading))
   claim rules.remembers_receipts(old self, self, :batch_read(reading))
 
-  Reading { batch: name, source, stamp, contents } = reading
+  Reading { batch: name, source, stamp, contents, missed_at } = reading
   if source is :waiting_file { @move(name, :waiting, now) }
   edit batch = @batches.get_or_insert(name, Batch { since: now })
   if source is :waiting_file or batch.place is :unseen {
@@ -214,6 +227,8 @@ fn Ledger.add_reading(edit self, reading: Reading, now: Moment) {
     if not batch.unfound.is_empty() { batch.has_gap = true }
   }
 
+  if not batch.has_gap { batch.missed_at = none }
+
   for index, record in contents.records {
     // Stating these keeps the proof quick.
     invariant rules.counts_each_line(old self, self, name, contents.records[..index])
@@ -226,9 +241,9 @@ fn Ledger.add_reading(edit self, reading: Reading, now: Moment) {
     }
 
     if edit @applications.get(record.id) is some(known) {
-      known.find_in_batch(name, record.line, source, now)
+      known.find_in_batch(name, record.line, source, now, missed_at)
     } else {
-      first = Attempt { batch: name, origin: source.origin, began: now }
+      first = Attempt { batch: name, origin: source.origin, began: now, missed_at }
       @applications[record.id] = Application(first, record.line)
     }
   }
@@ -281,16 +296,18 @@ fn Ledger.hear(edit self, answer: Answer, now: Moment) {
     edit batch = @batches.get_or_insert(answer.batch, Batch { since: now, has_gap: true })
     if not batch.digests.is_empty() { batch.has_gap = true }
     batch.unfound.add(answer.id)
+    if batch.missed_at is none { batch.missed_at = now }
   }
 
   // A status also depends on where its batch is.
   prove every name: Text { @is_in_outbox(name) == (old self).is_in_outbox(name) }
 
   heard = Heard { verdict: answer.verdict, reason: answer.reason, at: now }
+  missed_at = @missed_at(answer.batch)
   if edit @applications.get(answer.id) is some(known) {
-    known.hear(answer.batch, heard)
+    known.hear(answer.batch, heard, missed_at)
   } else {
-    first = Attempt { batch: answer.batch, origin: :receipt, began: now, heard: [heard] }
+    first = Attempt { batch: answer.batch, origin: :receipt, began: now, missed_at, heard: [heard] }
     @applications[answer.id] = Application(first, none)
   }
 }

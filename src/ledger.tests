@@ -56,3 +56,10 @@ test "a batch that's been read is unread while a receipt names what no reading h
     if was_read and not held.has_all(named) { expect known.batches["mon"].has_gap }
   }
 }
+
+test "a late reading in an older journal stays where that journal put it" {
+  var known = after([:batch_missed("mon")])
+  known.apply(found("tue", "A"), start + 1m)
+  known.apply(found("mon", "A", :renamed_file), start + 2m)
+  expect known.applications["A"].newest().batch == "mon"
+}

@@ -16,8 +16,9 @@ pub fn id_in(line: Str) -> Str { line.cut(',').0 }
 pub data Attempt {
   batch: Text,
   id: Text,
+  noticed_in: Int,  // The step in which its batch was first known to have been handed over.
   is_hearsay: Bool = false,  // Only a receipt has told of it.
-  is_repeat: Bool = false,   // It isn't the application's first under this name.
+  is_repeat: Bool = false,  // It isn't the application's first under this name.
   words: List<Word> = [],
   finding: Word? = none,
 }
@@ -28,12 +29,14 @@ pub fn Attempt.outcome(self) -> Word? {
 }
 
 pub data Model {
+  step_number: Int = 0,
   attempts: List<Attempt> = [],  // oldest first
   latest_lines: Map<Text, Text> = Map(),
   waiting: Set<Text> = Set(),
   unreadable: Set<Text> = Set(),
   unread: Set<Text> = Set(),
-  misses: Map<Text, Int> = Map(),  // How many files of each name have left, and never been read.
+  misses: Map<Text, Int> = Map(),     // How many files of each name have left, and never been read.
+  missed_in: Map<Text, Int> = Map(),  // The step in which each was found to have left unread.
   flawed: Set<Text> = Set(),
   // Every batch that's known of, and whether it has been read.
   batches: Map<Text, Bool> = Map(),
@@ -43,12 +46,12 @@ fn Model.find(self, batch: Str, id: Str) -> Size? {
   @attempts.find_where(one => one.batch == batch and one.id == id and not one.is_repeat)
 }
 
-fn Model.new_attempt(self, batch: Str, id: Str) -> Attempt {
-  Attempt { batch, id, is_repeat: @find(batch, id) is not none }
+fn Model.new_attempt(self, batch: Str, id: Str, noticed_in: Int) -> Attempt {
+  Attempt { batch, id, noticed_in, is_repeat: @find(batch, id) is not none }
 }
 
-fn Model.add_newest(edit self, batch: Str, line: Str) {
-  @attempts.push(@new_attempt(batch, id_in(line)))
+fn Model.add_newest(edit self, batch: Str, line: Str, noticed_in: Int) {
+  @attempts.push(@new_attempt(batch, id_in(line), noticed_in))
   @latest_lines[id_in(line)] = line
 }
 
@@ -56,15 +59,16 @@ pub fn Model.arrive(edit self, batch: Str, lines: Lines) {
   _ = @unreadable.swap_remove(batch)
   @waiting.add(batch)
   @batches[batch] = true
-  for line in lines { @add_newest(batch, line) }
-  @check_hearsay(batch)
+  for line in lines { @add_newest(batch, line, @step_number) }
+  @end_reading(batch)
 }
 
 // A batch that has just been read is still unread if a receipt names something that it never held.
-fn Model.check_hearsay(edit self, batch: Str) {
+fn Model.end_reading(edit self, batch: Str) {
   in_batch = @attempts.filter(attempt => attempt.batch == batch)
   held = Set.of(in_batch.filter(attempt => not attempt.is_hearsay).map(attempt => copy attempt.id))
   if in_batch.any(attempt => not held.has(attempt.id)) { @unread.add(batch) }
+  if not @unread.has(batch) { _ = @missed_in.swap_remove(batch) }
 }
 
 pub fn Model.arrive_damaged(edit self, batch: Str) {
@@ -85,6 +89,7 @@ pub fn Model.leave(edit self, batch: Str) {
   _ = @batches.get_or_insert(batch, false)
   @unread.add(batch)
   @misses.increment(batch)
+  @missed_in[batch] = @step_number
 }
 
 // Reads a batch that has left, from its renamed file or a person's copy.
@@ -93,26 +98,30 @@ pub fn Model.read_late(edit self, batch: Str, lines: Lines, is_copy: Bool) {
   @misses[batch] = max((@misses.get(batch) else 0) - 1, 0)
   if @misses[batch] > 0 { @unread.add(batch) } else { _ = @unread.swap_remove(batch) }
 
+  noticed_in: Int = @missed_in.get(batch) else @step_number
   for line in lines {
     id = id_in(line)
+    is_overtaken = noticed_in < @step_number
+      and @attempts.any(one => one.id == id and one.batch != batch and one.noticed_in >= noticed_in)
     _ = @latest_lines.get_or_insert(id, line)
     if @find(batch, id) is some(index) and @attempts[index].is_hearsay {
       @attempts[index].is_hearsay = false
-    } else if is_copy {
-      @attempts.insert(0, @new_attempt(batch, id))
+    } else if is_copy or is_overtaken {
+      @attempts.insert(0, @new_attempt(batch, id, noticed_in))
     } else {
-      @add_newest(batch, line)
+      @add_newest(batch, line, noticed_in)
     }
   }
 
-  @check_hearsay(batch)
+  @end_reading(batch)
 }
 
 pub fn Model.hear(edit self, batch: Str, id: Str, word: Word) {
   index = @find(batch, id) else {
     if @batches.get(batch) != false { @unread.add(batch) }
     _ = @batches.get_or_insert(batch, false)
-    @attempts.insert(0, Attempt { batch, id, is_hearsay: true, words: [word] })
+    noticed_in: Int = @missed_in.get_or_insert(batch, @step_number)
+    @attempts.insert(0, Attempt { batch, id, noticed_in, is_hearsay: true, words: [word] })
     return
   }
 

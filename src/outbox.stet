@@ -150,7 +150,7 @@ fn Outbox.note_renamed(edit self, batch: Str, entry: io.Entry, edit draft: Draft
     if @is_last_version(batch, file.version) { return }
     if @note_touch(batch, entry.stat, file, edit draft) { return }
     if not (draft.ledger.batches.get(batch)?.digests.has(file.version.digest) else false) {
-      draft.add(reading_of(batch, :renamed_file, file))
+      draft.add(reading_of(batch, :renamed_file, file, draft.ledger.missed_at(batch)))
     }
 
     // What can't be read may be a second file, and this one mustn't come to pass for it.
@@ -205,8 +205,9 @@ fn Outbox.note_waiting(edit self, batch: Str, entry: io.Entry, edit draft: Draft
   }
 }
 
-fn reading_of(batch: Str, source: Source, file: Whole) -> Event {
-  :batch_read(Reading { batch, source, stamp: file.version.stamp, contents: file.contents })
+fn reading_of(batch: Str, source: Source, file: Whole, missed_at: Moment? = none) -> Event {
+  stamp = file.version.stamp
+  :batch_read(Reading { batch, source, stamp, contents: file.contents, missed_at })
 }
 
 // Takes up the trail of a file that looks as the ledger has it, after a restart or a break. It may

@@ -50,7 +50,9 @@ pub fn recover(edit draft: Draft, name: Str, contents: Contents) {
     }
   }
 
-  draft.add(:batch_read(Reading { batch: name, source: :imported_copy, stamp: none, contents }))
+  missed_at = draft.ledger.missed_at(name)
+  reading = Reading { batch: name, source: :imported_copy, stamp: none, contents, missed_at }
+  draft.add(:batch_read(reading))
 }
 
 // Gives up on reading a batch or a receipt, so that retries can go on without it.
