@@ -34,6 +34,12 @@ fn turn_up(batch: Str) {
   let_it_act()
 }
 
+fn recover(batch: Str) {
+  write_file("copy", file_of(batch))
+  _ = output("recover {batch} copy")
+  let_it_act()
+}
+
 fn send_receipt(batch: Str, verdict: Str) {
   answer(batch, "{batch},A,{verdict.upper_ascii()}")
   let_it_act()
@@ -53,10 +59,23 @@ test "an old batch whose renamed file turns up late doesn't undo a newer outcome
   })
 }
 
-fn recover(batch: Str) {
-  write_file("copy", file_of(batch))
-  _ = output("recover {batch} copy")
-  let_it_act()
+test "an old line isn't retried in place of a correction that had to be recovered" {
+  with_office(() => {
+    _ = start_watcher()
+    pass_slowly("mon")
+    send_receipt("mon", "deferred")
+    pass_quickly("tue")
+    send_receipt("tue", each("deferred", "rejected"))
+    recover("tue")
+    wait(20m)
+    expect waiting_batches().is_empty() and output("investigate").starts_with("doubtful A: ")
+
+    // The portal can end the doubt by sending it again.
+    pass_slowly("wed")
+    send_receipt("wed", "deferred")
+    wait(20m)
+    expect read_file("outbox/retry-1.batch") == file_of("wed") and output("investigate") == ""
+  })
 }
 
 // How the watcher gets to read a batch.
