@@ -116,12 +116,14 @@ fn check_story(trips: Trips) {
   is_owed_retry = last.verdict is :deferred and not trips.any(trip => trip.verdict is :accepted)
   with_office(() => {
     play(trips)
-    if not last.is_dated() { return }
-    expect output("status") == "A {last.verdict.name}\n"
+    if last.is_dated() { expect output("status") == "A {last.verdict.name}\n" }
 
     wait(20m)
-    expect read_file("outbox/retry-1.batch")
-      == if is_owed_retry { file_of(name_of(trips.size - 1)) } else { none }
+    if read_file("outbox/retry-1.batch") is some(retry) {
+      expect is_owed_retry and retry == file_of(name_of(trips.size - 1))
+    } else if is_owed_retry {
+      expect not last.is_dated() and output("investigate").starts_with("doubtful A: ")
+    }
   })
 }
 
