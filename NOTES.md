@@ -30,6 +30,9 @@
 - What a person says overrules earlier receipts. A later receipt overrules the person only if it's
   higher in that order.
 - A retry has the portal's latest line for the application, and all that's due goes in one batch.
+  If an attempt that only counts as older has another line or was rejected, and the portal hasn't
+  been seen to send the application since, it's `doubtful` and isn't retried. A batch that's
+  dismissed unread has no line to compare.
 - There's no limit on the number of retries. The delay runs from the receipt or from the batch's
   departure, whichever was later, and `resolve --as resend` skips it.
 - A file that stays in the outbox under a running watcher is one attempt, even if its times or its

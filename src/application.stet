@@ -21,6 +21,8 @@ pub data Attempt {
   // The application had been in a batch of this name before. A receipt can't say which of the two
   // it means, so none is believed of this one.
   is_repeat: Bool = false,
+  // It was read late, and its line isn't the one that the application then had.
+  has_other_line: Bool = false,
   heard: List<Heard> = [],
   // What a person found out. It overrules the receipts that came before it.
   finding: Verdict? = none,
@@ -150,19 +152,22 @@ pub fn Application.find_in_batch(
   claim only_adds_attempts(old @attempts, @attempts)
   claim count_handovers(@attempts, batch) == count_handovers(old @attempts, batch) + 1
 
+  has_other_line = @line is some(known) and known != line
   if source is not :waiting_file
       and @find_attempt(batch) is some(index)
       and @attempts[index].origin is :receipt {
     @attempts[index].origin = :recovered
+    @attempts[index].has_other_line = has_other_line
     if @line is none { @line = line }
   } else if source is :imported_copy
-      or (missed_at is some(time) and @has_gone_since(batch, time, now)) {
+      or (source is :renamed_file and @has_gone_since(batch, missed_at else now, now)) {
     attempt = Attempt {
       batch,
       origin: :recovered,
       began: now,
       missed_at,
       is_repeat: @was_in(batch),
+      has_other_line,
     }
 
     @attempts.insert(0, attempt)
@@ -268,6 +273,24 @@ pub fn Application.may_have_been_accepted(self) -> Bool {
   claim result == not every attempt in @attempts { was_refused(attempt) }
 
   @attempts.any(attempt => attempt.outcome() is none | some(:accepted))
+}
+
+// Whether an attempt that only counts as older could be the portal's latest, with a correction or a
+// rejection that a retry would pass over.
+pub fn Application.may_be_outdated(self) -> Bool {
+  claim if result {
+    any attempt in @attempts { not attempt.origin.is_dated }
+  }
+
+  @attempts.any(attempt => {
+    not attempt.origin.is_dated
+      and (attempt.has_other_line or attempt.outcome() == :rejected)
+      and not @has_portal_sent_since(attempt.noticed_at())
+  })
+}
+
+fn Application.has_portal_sent_since(self, time: Moment) -> Bool {
+  @attempts.any(attempt => attempt.origin is :portal and attempt.noticed_at() > time)
 }
 
 pub spec fn is_unanswered(attempt: Attempt) -> Bool {

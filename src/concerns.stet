@@ -15,6 +15,7 @@ pub table Doubt | message: Str {
   contradiction | "receipts say both that it was accepted and that it was rejected"
   sent_again    | "it was accepted, but has been handed over more than once"
   unknown_order | "it was both deferred and rejected, and which came last isn't known"
+  outdated      | "it was deferred, but was changed or rejected in a batch that may be later"
   no_copy       | "it was deferred, but there's no copy of it to send"
 }
 
@@ -145,7 +146,9 @@ pub fn doubt_about(application: Application) -> Doubt? {
   claim if result is none
       and application.newest().outcome() == :deferred
       and application.attempts.all(attempt => attempt.outcome() is not none) {
-    application.line is not none and not application.may_have_been_accepted()
+    application.line is not none
+      and not application.may_have_been_accepted()
+      and not application.may_be_outdated()
   }
 
   newest = application.newest()
@@ -160,6 +163,7 @@ pub fn doubt_about(application: Application) -> Doubt? {
   }
 
   if newest.outcome() == :rejected and older.any(is_undated_deferral) { return :unknown_order }
+  if newest.outcome() == :deferred and application.may_be_outdated() { return :outdated }
   if newest.outcome() == :deferred and application.line is none { return :no_copy }
   none
 }

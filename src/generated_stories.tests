@@ -2,7 +2,7 @@
 import server/scenarios {
   HostProcess, move_clock, power_loss, read_file, start_command, wait, write_file,
 }
-import ./model { Attempt, Lines, Model, Word, id_in }
+import ./model { Attempt, Lines, Model, Sender, Word, id_in }
 import ./office {
   answer, command, contents_of, link, output, put_in_outbox, remove, rename, touch, waiting_batches,
   watch, with_office,
@@ -109,10 +109,10 @@ fn Story.hand_over(edit self, batch: Str, lines: Lines) {
   for line in lines { @trips.push(Trip { batch, id: id_in(line) }) }
 }
 
-fn Story.note_arrival(edit self, batch: Str, lines: Lines) {
+fn Story.note_arrival(edit self, batch: Str, lines: Lines, sender: Sender = :portal) {
   @files["outbox/{batch}.batch"] = file_of(lines)
   @hand_over(batch, lines)
-  @model.arrive(batch, lines)
+  @model.arrive(batch, lines, sender)
 }
 
 fn Story.submit(edit self, batch: Str, lines: Lines) {
@@ -344,7 +344,7 @@ fn Story.check_retry(edit self) {
       expect trip.is_vouched_for or (not trip.words.is_empty() and not trip.words.has(:accepted))
     }
 
-    @note_arrival(batch, due)
+    @note_arrival(batch, due, :watcher)
   }
 }
 

@@ -205,29 +205,9 @@ fn Ledger.add_reading(edit self, reading: Reading, now: Moment) {
   claim rules.keeps_lines(old self, self, :batch_read(reading))
   claim rules.remembers_receipts(old self, self, :batch_read(reading))
 
-  Reading { batch: name, source, stamp, contents, missed_at } = reading
+  Reading { batch: name, source, contents, missed_at, .. } = reading
   if source is :waiting_file { @move(name, :waiting, now) }
-  edit batch = @batches.get_or_insert(name, Batch { since: now })
-  if source is :waiting_file or batch.place is :unseen {
-    batch.stamp = stamp
-    batch.digest = contents.digest
-  }
-
-  batch.digests.push_unique(contents.digest)
-
-  // A file that's still waiting can't be one that left unread, and any other is only one of them.
-  if source is not :waiting_file {
-    batch.misses = max(batch.misses - 1, 0)
-    batch.has_gap = batch.misses > 0
-  }
-
-  // Nor is it the whole story, if it lacks something that a receipt names.
-  if not batch.unfound.is_empty() {
-    for record in contents.records { _ = batch.unfound.swap_remove(record.id) }
-    if not batch.unfound.is_empty() { batch.has_gap = true }
-  }
-
-  if not batch.has_gap { batch.missed_at = none }
+  @batches.get_or_insert(name, Batch { since: now }).add_reading(reading)
 
   for index, record in contents.records {
     // Stating these keeps the proof quick.
@@ -247,6 +227,32 @@ fn Ledger.add_reading(edit self, reading: Reading, now: Moment) {
       @applications[record.id] = Application(first, record.line)
     }
   }
+}
+
+fn Batch.add_reading(edit self, reading: Reading) {
+  claim if reading.source == :waiting_file and old @has_gap { @has_gap }
+
+  Reading { source, stamp, contents, .. } = reading
+  if source is :waiting_file or @place is :unseen {
+    @stamp = stamp
+    @digest = contents.digest
+  }
+
+  @digests.push_unique(contents.digest)
+
+  // A file that's still waiting can't be one that left unread, and any other is only one of them.
+  if source is not :waiting_file {
+    @misses = max(@misses - 1, 0)
+    @has_gap = @misses > 0
+  }
+
+  // Nor is it the whole story, if it lacks something that a receipt names.
+  if not @unfound.is_empty() {
+    @unfound = @unfound.difference(Set.of(contents.records.map(record => copy record.id)))
+  }
+
+  if not @unfound.is_empty() { @has_gap = true }
+  if not @has_gap { @missed_at = none }
 }
 
 fn Ledger.add_touch(edit self, touch: Touch) {

@@ -13,12 +13,17 @@ pub type Lines = List<Text>
 
 pub fn id_in(line: Str) -> Str { line.cut(',').0 }
 
+// Who is known to have sent it, if its place among the attempts is known too.
+pub type Sender = portal | watcher
+
 pub data Attempt {
   batch: Text,
   id: Text,
   noticed_in: Int,  // The step in which its batch was first known to have been handed over.
+  sender: Sender? = none,
+  late_line: Text? = none,
   is_hearsay: Bool = false,  // Only a receipt has told of it.
-  is_repeat: Bool = false,  // It isn't the application's first under this name.
+  is_repeat: Bool = false,   // It isn't the application's first under this name.
   words: List<Word> = [],
   finding: Word? = none,
 }
@@ -50,16 +55,16 @@ fn Model.new_attempt(self, batch: Str, id: Str, noticed_in: Int) -> Attempt {
   Attempt { batch, id, noticed_in, is_repeat: @find(batch, id) is not none }
 }
 
-fn Model.add_newest(edit self, batch: Str, line: Str, noticed_in: Int) {
-  @attempts.push(@new_attempt(batch, id_in(line), noticed_in))
+fn Model.add_newest(edit self, batch: Str, line: Str, noticed_in: Int, sender: Sender) {
+  @attempts.push(Attempt { ..@new_attempt(batch, id_in(line), noticed_in), sender })
   @latest_lines[id_in(line)] = line
 }
 
-pub fn Model.arrive(edit self, batch: Str, lines: Lines) {
+pub fn Model.arrive(edit self, batch: Str, lines: Lines, sender: Sender = :portal) {
   _ = @unreadable.swap_remove(batch)
   @waiting.add(batch)
   @batches[batch] = true
-  for line in lines { @add_newest(batch, line, @step_number) }
+  for line in lines { @add_newest(batch, line, @step_number, sender) }
   @end_reading(batch)
 }
 
@@ -106,10 +111,11 @@ pub fn Model.read_late(edit self, batch: Str, lines: Lines, is_copy: Bool) {
     _ = @latest_lines.get_or_insert(id, line)
     if @find(batch, id) is some(index) and @attempts[index].is_hearsay {
       @attempts[index].is_hearsay = false
+      @attempts[index].late_line = line
     } else if is_copy or is_overtaken {
-      @attempts.insert(0, @new_attempt(batch, id, noticed_in))
+      @attempts.insert(0, Attempt { ..@new_attempt(batch, id, noticed_in), late_line: line })
     } else {
-      @add_newest(batch, line, noticed_in)
+      @add_newest(batch, line, noticed_in, :portal)
     }
   }
 
@@ -186,12 +192,21 @@ fn Model.is_refused(self, attempt: Attempt) -> Bool {
   attempt.outcome() is some(:rejected | :deferred) and not @is_in_outbox(attempt.batch)
 }
 
+// An attempt of unknown age may be the latest, unless the portal has been seen to send one since.
+fn Model.may_be_outdated(self, id: Str) -> Bool {
+  own = @attempts.filter(attempt => attempt.id == id)
+  last_sent = own.filter(one => one.sender == :portal).map(one => one.noticed_in).max() else 0
+  own.filter(one => one.sender is none and one.noticed_in >= last_sent).any(one => {
+    one.outcome() == :rejected or (one.late_line is some(line) and line != @latest_lines[id])
+  })
+}
+
 // Returns what the next retry should hold.
 pub fn Model.due(self) -> Lines {
   if @is_paused() { return [] }
 
   @ids()
-    .filter(id => @status(id) == "deferred")
+    .filter(id => @status(id) == "deferred" and not @may_be_outdated(id))
     .filter(id => @attempts.all(attempt => attempt.id != id or @is_refused(attempt)))
     .filter_map(id => @latest_lines.get(id).map(line => copy line))
 }

@@ -16,6 +16,7 @@ pub fn is_paused(known: Ledger) -> Bool {
 pub fn can_resend(known: Ledger, application: Application) -> Bool {
   application.newest().outcome() == :deferred
     and not application.may_have_been_accepted()
+    and not application.may_be_outdated()
     and not application.attempts.any(attempt => known.is_in_outbox(attempt.batch))
 }
 
@@ -81,8 +82,8 @@ spec fn has_read_all(known: Ledger) -> Bool {
     and every _, batch in known.batches { not batch.has_gap and batch.place != :unreadable }
 }
 
-// It's deferred, there's a copy of it, every attempt was refused and has left, and there has been
-// no news for `delay`.
+// It's deferred, there's a copy of it that isn't in doubt, every attempt was refused and has left,
+// and there has been no news for `delay`.
 spec fn is_owed_retry(
   known: Ledger,
   application: Application,
@@ -92,6 +93,7 @@ spec fn is_owed_retry(
   delay >= 0s
     and known.status_of(application) == :deferred
     and application.line is not none
+    and not application.may_be_outdated()
     and every attempt in application.attempts {
       was_refused(attempt)
         and (every heard in attempt.heard { now - heard.at >= delay })
