@@ -30,6 +30,18 @@ test "a batch that was renamed before it was seen is read under its new name" {
   })
 }
 
+test "a batch with .batch in its name is still itself once it's renamed" {
+  with_office(() => {
+    name = each("portal.batch.1", "portal.batch")
+    submit(name, "A")
+    scan()
+    rename("{name}.batch", "{name}.batch.done")
+    answer("first", "{name},A,ACCEPTED")
+    scan()
+    expect output("status") == "A accepted\n" and output("investigate --after 0s") == ""
+  })
+}
+
 test "a batch is only read once it's whole" {
   with_office(() => {
     write_file("outbox/tue.batch.tmp", batch_of("C"))
