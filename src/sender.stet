@@ -13,6 +13,7 @@ import ./retry
 import ./trails { Trails, Version }
 
 fn staged_in(folder: Path) -> Path { "{folder}/.rebuilding" }
+fn waiting_in(folder: Path, batch: Str) -> Path { "{folder}/{batch}.batch" }
 
 // Removes what an interrupted run left behind.
 pub fn discard_staged(folder: Path) {
@@ -35,19 +36,27 @@ pub fn send_due(
     any Journal.change(_, _) returned recorded { recorded is [:batch_rebuilt(_)] }
   }
 
+  // It goes into the outbox under the name that was recorded.
+  claim before io.rename_new(_, to, _) {
+    any Journal.change(_, _) returned recorded {
+      recorded is [:batch_rebuilt(rebuild)] and to == waiting_in(folder, rebuild.batch)
+    }
+  }
+
   // And one that's recorded is sent, unless that fails.
   claim if succeeds and result is [:batch_rebuilt(_)] { io.rename_new returned _ }
   claim if succeeds { stage_due returned _ }
 
   // It moves only the file that it has just made, and neither of these calls can replace another.
   claim never uses files except [files.read, io.save_new, io.rename_new, Journal.change]
+  claim before io.save_new(made, _, _) { made == staged_in(folder) }
   claim before io.rename_new(from, _, _) {
     any io.save_new(made, _, _) returned _ { made == from and from == staged_in(folder) }
   }
 
   events = saved.change((edit draft) => stage_due(edit draft, edit trails, folder, first_delay))
   if events is [:batch_rebuilt(rebuild)] {
-    io.rename_new(staged_in(folder), "{folder}/{rebuild.batch}.batch")
+    io.rename_new(staged_in(folder), waiting_in(folder, rebuild.batch))
   }
 
   events
@@ -76,7 +85,8 @@ fn stage_due(edit draft: Draft, edit trails: Trails, folder: Path, first_delay: 
     }
   }
 
-  // If anything is due, it's written and recorded.
+  // If anything is due, it's written and recorded, by one event.
+  claim Draft.add.calls.size <= 1
   claim if succeeds {
     any retry.due returned chosen {
       chosen.is_empty() or (io.save_new returned _ and Draft.add called)
