@@ -1,5 +1,20 @@
 # Notes
 
+## Open questions
+- **Should retries pause when the watcher may have missed a batch?** After a stop, or when the
+  kernel's queue overflows, they go on. If an unseen batch held a deferred application and has no
+  receipt yet, that's sent again, against rule 1. Kept links close the gap. A pause would need a
+  person after every restart, or at least after every overflow.
+- **Does the older system ever reuse a receipt's name?** We assume not. A flawed receipt that's
+  replaced by a clean one counts as mended, though its bad line may have been an acceptance. And
+  once a receipt that can't be opened is dismissed, so is a later one of that name with the same
+  fault. The alternative is that only `dismiss` ends a flaw.
+- **Can a receipt's lines end in a bare CR?** We assume not. If the first line has a reason, the
+  rest would pass for part of it, even an acceptance. The alternative is to call such a line flawed.
+- **Should a person be able to choose the line for a retry?** An application whose line may be
+  outdated can only be settled, or sent again by the portal. And an old line still passes for the
+  latest if its batch is first noticed after a newer one, or becomes a second attempt after it.
+
 ## Rules that must always hold
 1. An application that may have been accepted is never sent again automatically.
 2. Every application has exactly one current status, even after a crash.
