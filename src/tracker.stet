@@ -9,12 +9,11 @@ import ./trails { Trails }
 // A change to a file can be seen a moment before the kernel reports it.
 const report_lag = 5ms
 
-pub type Tracker {
-  watch: TreeWatch,
-  has_ended: Bool = false,
-  unhandled: List<unix.Change> = [],
-  pub trails: Trails,
-}
+// Reports come oldest first, and this many reads hold far more than the kernel queues. What's left
+// after them is a flood of new ones, which mustn't keep the watcher from its work.
+const max_reads = 250
+
+pub type Tracker { watch: TreeWatch, unhandled: List<unix.Change> = [], pub trails: Trails }
 
 pub fn Tracker.start(folder: Path, earlier_files: [Text]) -> Tracker {
   Tracker { watch: file_watch.watch_tree(folder, []), trails: Trails(earlier_files) }
@@ -26,7 +25,7 @@ pub fn Tracker.next(edit self, time: Duration) -> List<unix.Change>? {
   @take_unhandled()
 }
 
-// Returns the reports of all that has happened so far, however many reads that takes.
+// Returns the reports of all that has happened so far.
 pub fn Tracker.drain(edit self) -> List<unix.Change> {
   @catch_up()
   @take_unhandled()
@@ -40,13 +39,16 @@ fn Tracker.take_unhandled(edit self) -> List<unix.Change> {
 // Brings the trails up to date with all that has happened so far.
 pub fn Tracker.catch_up(edit self) {
   _ = @read_ahead(report_lag)
-  while @read_ahead(0s) {}
+  for _ in 0..max_reads {
+    if not @read_ahead(0s) { return }
+  }
 }
 
 // Returns whether there were any reports. `limit_waits` wouldn't do here, since on a busy machine
 // its time can pass before it has tried to read.
 fn Tracker.read_ahead(edit self, patience: Duration) -> Bool {
-  if @has_ended { return false }
+  // The watch may have ended, or may go on overflowing for as long as it's read.
+  if @trails.has_lost_reports { return false }
   changes = tasks.uncanceled(forever, () => {
     tasks.cancel_when(() => @watch.next(), () => { _ = tasks.sleep(patience) })
   })
@@ -57,6 +59,5 @@ fn Tracker.read_ahead(edit self, patience: Duration) -> Bool {
 
 fn Tracker.receive(edit self, take changes: List<unix.Change>) {
   for change in changes { @trails.note(change) }
-  if changes.any(change => change.kind is :watch_ended) { @has_ended = true }
   @unhandled.append(changes)
 }

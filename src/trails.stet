@@ -30,7 +30,7 @@ pub type Trails {
   by_batch: Map<Text, Trail> = Map(),
   // The batches where a new file may have taken an old one's place, or an old one has come back.
   broken: Set<Text> = Set(),
-  has_lost_reports: Bool = false,
+  pub readonly has_lost_reports: Bool = false,
 }
 
 // `earlier_files` are those that were there before the watch began.
