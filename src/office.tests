@@ -1,7 +1,8 @@
 // Plays the portal, the older system and a person, around the real program on a simulated machine.
 import file_details
 import io
-import system { FileTime }
+import system { Disks, FileTime }
+import unix
 import server/scenarios {
   CommandResult, HostProcess, main_host, move_clock, run_command, start_command, wait, write_file,
 }
@@ -137,10 +138,8 @@ pub fn flash(batch: Str, renamed_to: Str? = none) {
   })
 }
 
-// Makes more reports than the kernel will queue for a watcher that's held up.
+// The simulated queue has no limit, so this gives the report that a real one does when it's full.
+// The watch then throws away what's queued behind it.
 pub fn overflow_reports() {
-  on_disk(() => {
-    files = [io.open_to_write("outbox/.one"), io.open_to_write("outbox/.two")]
-    for number in 0..17_000 { files[number % 2].write_at(0, "x") }
-  })
+  on_disk(() => Disks.queue_change(unix.Change { id: -1, kind: :events_lost }))
 }
