@@ -1,0 +1,108 @@
+// Tries a watcher whose queue of reports has overflowed.
+import io
+import server/scenarios { HostProcess, power_loss, read_file, start_command, wait }
+import ./office {
+  answer, batch_of, command, defer_one, flash, on_disk, output, overflow_reports, scan, submit,
+  waiting_batches, watch, with_office,
+}
+
+with scenarios
+
+const lost = "lost: the outbox changed too fast to follow, so a batch may have gone unnoticed\n"
+const paused = "paused: nothing is sent again while a batch or a receipt is unread\n"
+
+// A is deferred, and is due five minutes after this returns.
+fn start_with_one_deferred() -> HostProcess {
+  defer_one()
+  watcher = start_command("--ledger ledger {watch} --retry-after 20m")
+  wait(1s)
+  watcher
+}
+
+// The portal sends A again, where the watcher gets no report of it.
+fn hide_batch(watcher: HostProcess) {
+  watcher.signal(:stop)
+  overflow_reports()
+  on_disk(() => {
+    io.save("outbox/tue.batch", batch_of("A"), durable: false)
+    io.remove("outbox/tue.batch", durable: false)
+  })
+}
+
+fn lose_track(watcher: HostProcess) {
+  hide_batch(watcher)
+  wait(10m)
+  watcher.signal(:cont)
+  wait(1m)
+}
+
+fn expect_held() {
+  expect waiting_batches().is_empty() and output("status") == "A deferred\n"
+  expect output("investigate --after 0s") == lost + paused
+}
+
+test "nothing is sent again after reports were lost, until a person has looked" {
+  with_office(() => {
+    watcher = start_with_one_deferred()
+    for _ in 0..2 {
+      lose_track(watcher)
+      expect_held()
+    }
+
+    if each(true, false) { power_loss() } else { watcher.signal(:term) }
+    wait(1s)
+    scan()
+    expect_held()
+
+    expect command("dismiss mon --lost").exit_code == 2 and command("dismiss").exit_code == 2
+    expect output("dismiss --lost") == ""
+    scan()
+    expect read_file("outbox/retry-1.batch") == batch_of("A")
+    expect command("dismiss --lost").exit_code == 1
+  })
+}
+
+test "a watcher that's told to stop still records that reports were lost" {
+  with_office(() => {
+    watcher = start_with_one_deferred()
+    hide_batch(watcher)
+    watcher.signal(:term)
+    watcher.signal(:cont)
+    expect watcher.wait_for_exit(1m) == 143
+    expect_held()
+  })
+}
+
+test "clues are still recorded during the pause, and a later overflow brings it back" {
+  with_office(() => {
+    watcher = start_with_one_deferred()
+    lose_track(watcher)
+    submit("wed", "B")
+    answer("second", "mon,A,ACCEPTED")
+    wait(1m)
+    expect output("status") == "A accepted\nB waiting\n" and output("investigate") == lost + paused
+
+    _ = output("dismiss --lost")
+    wait(1m)
+    expect output("investigate") == ""
+    lose_track(watcher)
+    expect output("investigate") == lost + paused
+  })
+}
+
+test "dismissing a loss ends no other pause, and no other dismissal ends that one" {
+  with_office(() => {
+    watcher = start_with_one_deferred()
+    flash("lost")
+    wait(1s)
+    lose_track(watcher)
+
+    (first, left, second) = each(("--lost", "unread lost: ", "lost"), ("lost", "lost: ", "--lost"))
+    _ = output("dismiss {first}")
+    wait(1m)
+    expect waiting_batches().is_empty() and output("investigate").starts_with(left)
+    _ = output("dismiss {second}")
+    wait(1m)
+    expect waiting_batches() == ["retry-1"] and output("investigate") == ""
+  })
+}
