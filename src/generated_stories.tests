@@ -4,8 +4,8 @@ import server/scenarios {
 }
 import ./model { Attempt, Lines, Model, Sender, Word, id_in }
 import ./office {
-  answer, command, contents_of, link, output, put_in_outbox, remove, rename, touch, waiting_batches,
-  watch, with_office,
+  answer, command, contents_of, link, output, overflow_reports, put_in_outbox, remove, rename,
+  touch, waiting_batches, watch, with_office,
 }
 
 with scenarios
@@ -32,6 +32,7 @@ type Name = fresh | reused(u8)
 
 type Trouble =
   | slip_through(Name, Ids, renames: Bool)  // A batch comes and goes before it can be read.
+  | overflow(Ids)  // A batch comes and goes, and the kernel drops its reports.
   | submit_damaged(Name, Ids)
   | submit_twice_in_one
   | reuse_name(u8, Ids)  // It may replace a file that's still waiting.
@@ -45,6 +46,7 @@ type Review =
   | settle(u8, was_accepted: Bool)
   | recover(u8)
   | dismiss(u8)
+  | dismiss_loss
   | dismiss_all
 
 type Step = everyday(Everyday) | trouble(Trouble) | review(Review)
@@ -73,6 +75,8 @@ type Story {
   contents: Map<Text, Lines> = Map(),
   // The batches that came and went while the watcher was stopped, and that it can't account for.
   unwatched: Set<Text> = Set(),
+  // Those that an overflow hid, and that no person has looked into yet.
+  hidden: Set<Text> = Set(),
   reused: Set<Text> = Set(),
   renamed: List<Renamed> = [],
   // The files that other programs have left, which have to stay as they are.
@@ -155,6 +159,16 @@ fn Story.slip_through(edit self, batch: Str, lines: Lines, renames: Bool) {
   if renames { @model.read_late(batch, lines, is_copy: false) }
 }
 
+// The batch is never put on the disk, since it would leave no trace there.
+fn Story.overflow(edit self, batch: Str, lines: Lines) {
+  @hand_over(batch, lines)
+  if @watcher is none { return @unwatched.add(batch) }
+
+  overflow_reports()
+  @hidden.add(batch)
+  @model.has_lost_track = true
+}
+
 fn Story.put_receipt(edit self, file: Str, lines: Str) {
   answer(file.trim_suffix(".receipt"), lines)
   @files["receipts/{file}"] = "{lines.replace(" ", "\n")}\n"
@@ -211,6 +225,7 @@ fn Story.play_trouble(edit self, step: Trouble) {
       batch = @choose(name, gone)
       @slip_through(batch, @new_lines(ids), renames)
     }
+    :overflow(ids) => @overflow(@fresh_name(), @new_lines(ids))
     :submit_twice_in_one => @submit(@fresh_name(), @new_lines(:both) + ["A,again"])
     :reuse_name(pick, ids) => {
       batch = @choose(:reused(pick), @model.batches.keys())
@@ -262,6 +277,11 @@ fn Story.dismiss(edit self, name: Str) {
   if is_allowed { @vouch_for(trip => trip.batch == name) }
 }
 
+fn Story.dismiss_loss(edit self) {
+  expect_command("dismiss --lost", @model.dismiss_loss())
+  @unwatched.add_all(replace(edit @hidden, Set()))
+}
+
 fn Story.play_review(edit self, step: Review) {
   match step {
     :resolve(pick, word, names_id) => {
@@ -295,7 +315,11 @@ fn Story.play_review(edit self, step: Review) {
       names = @contents.keys() + @model.unread.keys() + @model.flawed.keys()
       @dismiss(pick_from(names, pick) else return)
     }
-    :dismiss_all => for name in @model.unread.keys() + @model.flawed.keys() { @dismiss(name) }
+    :dismiss_loss => @dismiss_loss()
+    :dismiss_all => {
+      for name in @model.unread.keys() + @model.flawed.keys() { @dismiss(name) }
+      if @model.has_lost_track { @dismiss_loss() }
+    }
   }
 }
 

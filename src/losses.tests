@@ -1,9 +1,10 @@
 // Tries a watcher whose queue of reports has overflowed.
 import io
-import server/scenarios { HostProcess, power_loss, read_file, start_command, wait }
+import sim
+import server/scenarios { HostProcess, main_host, power_loss, read_file, start_command, wait }
 import ./office {
   answer, batch_of, command, defer_one, flash, on_disk, output, overflow_reports, scan, submit,
-  waiting_batches, watch, with_office,
+  touch, waiting_batches, watch, with_office,
 }
 
 with scenarios
@@ -104,5 +105,54 @@ test "dismissing a loss ends no other pause, and no other dismissal ends that on
     _ = output("dismiss {second}")
     wait(1m)
     expect waiting_batches() == ["retry-1"] and output("investigate") == ""
+  })
+}
+
+// Lets a watcher that's held up run for just this long.
+fn step(watcher: HostProcess, milliseconds: Int) {
+  watcher.signal(:cont)
+  wait(1ms * milliseconds)
+  watcher.signal(:stop)
+}
+
+// A touch makes a survey read ahead, and only a loss makes it count the file a second time. So the
+// log shows when the watcher knew, even if it hasn't said so yet.
+fn shows_loss(log: Str) -> Bool {
+  log.contains("too fast to follow") or log.contains("wed: read")
+}
+
+test "at whatever point the watcher learns of a loss, it's listed and no retry follows" {
+  set_time_limit(120s)
+  sim.set_max_delay(0ms)
+  with_office(() => {
+    submit("wed", "B")
+    watcher = start_with_one_deferred()
+    watcher.signal(:stop)
+    wait(10m)
+
+    is_told_to_stop = each(false, true)
+    if is_told_to_stop { watcher.signal(:term) }
+    step(watcher, 2 * each(0..8))
+    touch("wed.batch")
+    step(watcher, 2 * each(0..8))
+    overflow_reports()
+    step(watcher, each(10, 20, 60_000))
+    watcher.signal(:kill)
+
+    (before_retry, after_retry) = watcher.stderr().cut_text("retry-1: rebuilt")
+    expect after_retry is none or not shows_loss(before_retry)
+    if shows_loss(watcher.stderr()) { expect output("investigate").starts_with(lost) }
+  })
+}
+
+test "a watcher that can't save the pause says so, and stops" {
+  with_office(() => {
+    watcher = start_with_one_deferred()
+    hide_batch(watcher)
+    main_host().set_disk_fault(:full)
+    wait(10m)
+    watcher.signal(:cont)
+    expect watcher.wait_for_exit(1m) == 1 and waiting_batches().is_empty()
+    expect watcher.stderr().contains("the pause for that couldn't be saved")
   })
 }

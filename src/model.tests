@@ -43,6 +43,7 @@ pub data Model {
   misses: Map<Text, Int> = Map(),     // How many files of each name have left, and never been read.
   missed_in: Map<Text, Int> = Map(),  // The step in which each was found to have left unread.
   flawed: Set<Text> = Set(),
+  has_lost_track: Bool = false,
   // Every batch that's known of, and whether it has been read.
   batches: Map<Text, Bool> = Map(),
 }
@@ -172,9 +173,13 @@ pub fn Model.dismiss(edit self, name: Str) -> Bool {
   @flawed.swap_remove(name) or (not @is_in_outbox(name) and @unread.swap_remove(name))
 }
 
+pub fn Model.dismiss_loss(edit self) -> Bool { replace(edit @has_lost_track, false) }
+
 fn Model.is_in_outbox(self, batch: Str) -> Bool { @waiting.has(batch) or @unreadable.has(batch) }
 
-fn Model.is_paused(self) -> Bool { @unread.size + @unreadable.size + @flawed.size > 0 }
+fn Model.is_paused(self) -> Bool {
+  @has_lost_track or @unread.size + @unreadable.size + @flawed.size > 0
+}
 
 fn Model.ids(self) -> List<Text> {
   Set.of(@attempts.map(attempt => copy attempt.id)).keys().sorted()
@@ -217,6 +222,7 @@ pub fn Model.concerns(self) -> List<Text> {
   for batch in @unread { concerns.push("unread {batch}") }
   for batch in @unreadable { concerns.push("unreadable {batch}") }
   for file in @flawed { concerns.push("flawed {file}") }
+  if @has_lost_track { concerns.push("lost") }
   if @is_paused() { concerns.push("paused") }
 
   for batch, attempts in @attempts.group_by(attempt => copy attempt.batch) {
