@@ -1,10 +1,6 @@
 # Notes
 
 ## Open questions
-- **Should retries pause when the watcher may have missed a batch?** After a stop, or when the
-  kernel's queue overflows, they go on. If an unseen batch held a deferred application and has no
-  receipt yet, that's sent again, against rule 1. Kept links close the gap. A pause would need a
-  person after every restart, or at least after every overflow.
 - **Does the older system ever reuse a receipt's name?** We assume not. A flawed receipt that's
   replaced by a clean one counts as mended, though its bad line may have been an acceptance. And
   once a receipt that can't be opened is dismissed, so is a later one of that name with the same
@@ -16,7 +12,9 @@
   latest if its batch is first noticed after a newer one, or becomes a second attempt after it.
 
 ## Rules that must always hold
-1. An application that may have been accepted is never sent again automatically.
+1. An application that may have been accepted is never sent again automatically. Retries go on after
+   a mere stop, so this covers the time that the watcher was stopped only if the portal writes kept
+   links.
 2. Every application has exactly one current status, even after a crash.
 3. A repeated or late receipt can't undo the outcome of a newer attempt.
 4. An application that was only refused for temporary reasons is sent again, byte for byte as the
@@ -26,6 +24,7 @@
 7. A batch that arrives once and stays until it's taken, all under a running watcher, is one attempt,
    and its receipts count.
 8. One refusal never answers for two trips.
+9. Once the watcher knows that it has lost reports, nothing is sent again until a person says so.
 
 ## Other rules
 - The files have the formats that README.md gives.
@@ -76,4 +75,4 @@
 - A damaged journal stays refused, and no command repairs it, since the lost change may have
   recorded a retry.
 - The watcher exits with 1 if it can't list a folder, or write the journal or a retry. It's safe to
-  start it again.
+  start it again, unless it has logged that the pause for lost reports couldn't be saved.

@@ -10,6 +10,7 @@ pub type Concern =
   | unreadable(batch: Text, problem: Text)
   | flawed_receipt(file: Text, problem: Text)
   | doubtful(id: Text, Doubt)
+  | lost_reports
 
 pub table Doubt | message: Str {
   contradiction | "receipts say both that it was accepted and that it was rejected"
@@ -49,11 +50,15 @@ pub fn list(known: Ledger, now: Moment, patience: Duration) -> List<Concern> {
     result.has(:flawed_receipt(file, flaw.problem))
   }
 
+  claim result.count(concern => concern is :lost_reports)
+    == if known.has_lost_reports { 1 } else { 0 }
+
   claim every id, application in known.applications {
     if doubt_about(application) is some(doubt) { result.has(:doubtful(id, doubt)) }
   }
 
   var concerns = List<Concern>()
+  if known.has_lost_reports { concerns.push(:lost_reports) }
   for name, batch in known.batches {
     if batch.has_gap { concerns.push(:unread(name)) }
     if batch.place is :unreadable {

@@ -68,6 +68,8 @@ pub type Event =
   | receipt_dismissed(file: Text)
   | link_unreadable(batch: Text)  // The batch may have left, or the portal may still be writing it.
   | batch_touched(Touch)
+  | reports_lost  // The kernel dropped some, so a batch may have come and gone unnoticed.
+  | loss_dismissed
 
 pub type Ledger {
   pub readonly applications: Map<Text, Application> = Map(),
@@ -75,6 +77,8 @@ pub type Ledger {
   pub readonly flawed_receipts: Map<Text, Flaw> = Map(),
   // These are kept so that reading the same file again doesn't bring its flaw back.
   pub readonly dismissed_flaws: Map<Text, Flaw> = Map(),
+  // Reports on the outbox were lost, and no person has looked into it since.
+  pub readonly has_lost_reports: Bool = false,
 }
 
 pub fn Ledger.new() -> Ledger { Ledger {} }
@@ -129,6 +133,7 @@ pub fn Ledger.apply(edit self, event: Event, now: Moment) {
   claim rules.only_people_add_findings(old self, self, event)
   claim rules.keeps_possible_acceptances(old self, self, event)
   claim rules.keeps_gaps(old self, self, event)
+  claim rules.keeps_loss(old self, self, event)
   claim rules.keeps_lines(old self, self, event)
   claim if event is :batch_read(reading) {
     rules.counts_each_line(old self, self, reading.batch, reading.contents.records)
@@ -146,7 +151,9 @@ pub fn Ledger.apply(edit self, event: Event, now: Moment) {
     every id in rebuild.ids { rules.may_have_been_accepted(self, id) }
   }
 
-  claim if event is :batch_touched(_) { rules.keeps_fates(old self, self) }
+  claim if event is :batch_touched(_) | :reports_lost | :loss_dismissed {
+    rules.keeps_fates(old self, self)
+  }
 
   match event {
     :batch_read(reading) => @add_reading(reading, now)
@@ -177,6 +184,8 @@ pub fn Ledger.apply(edit self, event: Event, now: Moment) {
       flaw = @flawed_receipts.swap_remove(file) else panic("only a flawed receipt is dismissed")
       @dismissed_flaws[file] = flaw
     }
+    :reports_lost => @has_lost_reports = true
+    :loss_dismissed => @has_lost_reports = false
   }
 }
 

@@ -121,6 +121,17 @@ pub spec fn keeps_gaps(before: Ledger, after: Ledger, event: Event) -> Bool {
 
 pub spec fn has_gap(known: Ledger, name: Str) -> Bool { known.batches.get(name)?.has_gap == true }
 
+// A loss of reports stays on record until it's dismissed, and its dismissal mends no receipt.
+pub spec fn keeps_loss(before: Ledger, after: Ledger, event: Event) -> Bool {
+  match event {
+    :reports_lost => after.has_lost_reports
+    :loss_dismissed => {
+      not after.has_lost_reports and identical(after.flawed_receipts, before.flawed_receipts)
+    }
+    else => after.has_lost_reports == before.has_lost_reports
+  }
+}
+
 // Every application has the attempts and the answers that it had, and every batch is where it was,
 // and no more or less unread.
 pub spec fn keeps_fates(before: Ledger, after: Ledger) -> Bool {

@@ -1,7 +1,9 @@
 // Tries a watcher whose queue of reports has overflowed.
 import io
 import sim
-import server/scenarios { HostProcess, main_host, power_loss, read_file, start_command, wait }
+import server/scenarios {
+  HostProcess, main_host, power_loss, read_file, start_command, wait, write_file,
+}
 import ./office {
   answer, batch_of, command, defer_one, flash, on_disk, output, overflow_reports, scan, submit,
   touch, waiting_batches, watch, with_office,
@@ -105,6 +107,18 @@ test "dismissing a loss ends no other pause, and no other dismissal ends that on
     _ = output("dismiss {second}")
     wait(1m)
     expect waiting_batches() == ["retry-1"] and output("investigate") == ""
+  })
+}
+
+test "a hidden batch that a person recovers keeps its application from being sent again" {
+  with_office(() => {
+    lose_track(start_with_one_deferred())
+    write_file("copy", batch_of("A"))
+    _ = output("recover tue copy")
+    _ = output("dismiss --lost")
+    wait(1m)
+    expect waiting_batches().is_empty()
+    expect output("investigate --after 0s") == "vanished tue: no receipt at all, for A\n"
   })
 }
 

@@ -43,7 +43,7 @@ type Command =
   | resolve(batch: Text, ids: List<Text>, Resolve)  // answer for a batch that receipts didn't
   | settle(id: Text, Settle)  // give an application its final outcome
   | recover(batch: Text, file: cli.File)  // supply a copy of an unread batch
-  | dismiss(name: Text)  // give up on an unread batch or a flawed receipt
+  | dismiss(Dismiss)  // give up on an unread batch, a flawed receipt or lost reports
 
 data Resolve { finding: Finding }
 data Settle { outcome: Outcome }
@@ -59,6 +59,11 @@ data Investigate {
   after: Duration = 24h,  // how long a batch may go without a receipt
 }
 
+data Dismiss {
+  name: Text?,
+  lost: Bool,  // end the pause that began when the outbox changed too fast to follow
+} where lost == (name is none), "give either a NAME or --lost"
+
 data Watch {
   outbox: cli.File,             // where batches wait for the older system
   receipts: cli.File,           // where that system writes its receipts
@@ -72,6 +77,7 @@ type Interval = Duration where it > 0s, "has to be more than 0s"
 Options is cli.Cli { ledger as "--ledger FOLDER", command as "COMMAND" }
 Resolve is cli.Cli { finding as "--as" }
 Settle is cli.Cli { outcome as "--as" }
+Dismiss is cli.Cli { name as "NAME" }
 Watch is cli.Cli { outbox as "--outbox FOLDER", receipts as "--receipts FOLDER" }
 
 fn print(report: Str) { io.with_stdout(add => add(report)) }
@@ -134,7 +140,10 @@ fn run(options: Options) {
       contents = batch_file.parse(io.read(file.path()))
       _ = change(folder, (edit draft) => review.recover(edit draft, batch, contents))
     }
-    :dismiss(name) => _ = change(folder, (edit draft) => review.dismiss(edit draft, name))
+    :dismiss(Dismiss { name: some(name), .. }) => {
+      _ = change(folder, (edit draft) => review.dismiss(edit draft, name))
+    }
+    :dismiss(_) => _ = change(folder, (edit draft) => review.dismiss_loss(edit draft))
   }
 }
 

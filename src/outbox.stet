@@ -104,6 +104,8 @@ pub fn Outbox.note_change(edit self, change: unix.Change, edit draft: Draft) {
 
 // Departures come first, so that a renamed file can fill the gap that its departure left.
 pub fn Outbox.survey(edit self, edit draft: Draft) {
+  claim if succeeds { not @tracker.has_unrecorded_loss }
+
   // Files are read in the order that they were written, so that the portal's latest line comes
   // last. A kept link comes before its batch, which then needn't be read again.
   entries =
@@ -130,6 +132,8 @@ pub fn Outbox.survey(edit self, edit draft: Draft) {
   for batch in renamed {
     if draft.ledger.batches.get(batch)?.place == :unseen { draft.add(:batch_moved(batch, :gone)) }
   }
+
+  @tracker.record_loss(edit draft)  // Reading ahead may have come upon one.
 }
 
 fn departure(known: Ledger, name: Str) -> Event {

@@ -87,6 +87,8 @@ fn describe(concern: Concern) -> Text {
     :unreadable(batch, problem) => "unreadable {batch}: {problem}"
     :flawed_receipt(file, problem) => "flawed {file}: {problem}"
     :doubtful(id, doubt) => "doubtful {id}: {doubt.message}"
+    :lost_reports =>
+      "lost: the outbox changed too fast to follow, so a batch may have gone unnoticed"
   }
 }
 

@@ -6,10 +6,11 @@ import ./ledger { Ledger }
 // The delay doubles with each retry, so that a long outage doesn't fill the ledger.
 const max_doublings = 6
 
-// What's unread may hold any application, or say that it was accepted.
+// What's unread or unnoticed may hold any application, or say that it was accepted.
 pub fn is_paused(known: Ledger) -> Bool {
   known.batches.any((_, batch) => batch.has_gap or batch.place is :unreadable)
     or not known.flawed_receipts.is_empty()
+    or known.has_lost_reports
 }
 
 // A batch that's still in the outbox may yet be read again, whatever its receipts say.
@@ -36,12 +37,12 @@ fn has_waited(known: Ledger, application: Application, now: Moment, first_delay:
 pub fn due(known: Ledger, now: Moment, first_delay: Duration) -> List<Record> {
   claim every record in result { is_harmless(known, record) }
 
-  // Nothing is sent while something is unread.
+  // Nothing is sent while something is unread, or may have gone unnoticed.
   claim every _, batch in known.batches {
     if batch.has_gap or batch.place == :unreadable { result.is_empty() }
   }
 
-  claim if known.flawed_receipts.size > 0 { result.is_empty() }
+  claim if known.flawed_receipts.size > 0 or known.has_lost_reports { result.is_empty() }
 
   // Otherwise all that's owed a retry gets one, by the end of the longest delay, and gets only one.
   claim every id, application in known.applications {
@@ -79,6 +80,7 @@ pub spec fn is_harmless(known: Ledger, record: Record) -> Bool {
 
 spec fn has_read_all(known: Ledger) -> Bool {
   known.flawed_receipts.size == 0
+    and not known.has_lost_reports
     and every _, batch in known.batches { not batch.has_gap and batch.place != :unreadable }
 }
 

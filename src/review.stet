@@ -65,3 +65,9 @@ pub fn dismiss(edit draft: Draft, name: Str) {
 
   draft.add(:batch_dismissed(name))
 }
+
+// Lets retries go on, now that a person has looked into what the lost reports could have hidden.
+pub fn dismiss_loss(edit draft: Draft) {
+  if not draft.ledger.has_lost_reports { fail error.other("there's no pause for lost reports") }
+  draft.add(:loss_dismissed)
+}

@@ -309,6 +309,8 @@ fn Stage.change_line_unreported(edit self, text: Str, silence: Silence, keeps_ti
       @pause(:nothing)
       overflow_reports()
       rewrite(@file, text.replace("B,y", "B,z"), keeps_time)
+      @pause(:everything)
+      _ = output("dismiss --lost")
     }
     // With no report at all, only a new time or a new size can show the change.
     :outside_link => {

@@ -4,6 +4,7 @@ import file_watch { TreeWatch }
 import io
 import tasks
 import unix
+import ./journal { Draft }
 import ./trails { Trails }
 
 // A change to a file can be seen a moment before the kernel reports it.
@@ -13,7 +14,15 @@ const report_lag = 5ms
 // after them is a flood of new ones, which mustn't keep the watcher from its work.
 const max_reads = 250
 
-pub type Tracker { watch: TreeWatch, unhandled: List<unix.Change> = [], pub trails: Trails }
+pub type Tracker {
+  watch: TreeWatch,
+  unhandled: List<unix.Change> = [],
+  pub trails: Trails,
+  pub readonly has_unrecorded_loss: Bool = false,
+}
+  claim every method except [record_loss] {
+    if old @has_unrecorded_loss { @has_unrecorded_loss }
+  }
 
 pub fn Tracker.start(folder: Path, earlier_files: [Text]) -> Tracker {
   Tracker { watch: file_watch.watch_tree(folder, []), trails: Trails(earlier_files) }
@@ -59,5 +68,15 @@ fn Tracker.read_ahead(edit self, patience: Duration) -> Bool {
 
 fn Tracker.receive(edit self, take changes: List<unix.Change>) {
   for change in changes { @trails.note(change) }
+  if changes.any(change => change.kind is :events_lost) { @has_unrecorded_loss = true }
   @unhandled.append(changes)
+}
+
+// Tells the ledger if reports have been lost since the last call, which pauses the retries.
+pub fn Tracker.record_loss(edit self, edit draft: Draft) {
+  claim not @has_unrecorded_loss
+  claim if old @has_unrecorded_loss { draft.ledger.has_lost_reports }
+
+  if @has_unrecorded_loss and not draft.ledger.has_lost_reports { draft.add(:reports_lost) }
+  @has_unrecorded_loss = false
 }

@@ -28,7 +28,11 @@ type Watcher { journal: Journal, outbox: Outbox, receipts: Receipts }
 pub fn run(settings: Settings) {
   // The watcher never speaks for a person.
   claim before journal.Draft.add(_, event) {
-    event is not :resolved(..) | :settled(..) | :batch_dismissed(_) | :receipt_dismissed(_)
+    event is not :resolved(..)
+      | :settled(..)
+      | :batch_dismissed(_)
+      | :receipt_dismissed(_)
+      | :loss_dismissed
   }
 
   // Nor does it call a changed file the same attempt, unless it has stayed and kept its lines.
@@ -38,6 +42,8 @@ pub fn run(settings: Settings) {
         and last batch_file.differs_only_at_end returned true
     }
   }
+
+  claim never uses sender.send_due except [Watcher.send_due]
 
   _locks = [lock(settings.ledger), lock(settings.outbox)]
 
@@ -72,6 +78,13 @@ fn lock(folder: Path) -> io.Lock {
 fn Watcher.do_round(edit self, settings: Settings) {
   @read_receipts()
   @handle_backlog()  // A batch that was missed meanwhile has to hold up the retries.
+  @send_due(settings)
+}
+
+fn Watcher.send_due(edit self, settings: Settings) {
+  // The ledger decides what's due, so it has to know of every loss that the watcher does.
+  proved require not @outbox.tracker.has_unrecorded_loss
+
   sent = sender.send_due(
     edit @journal,
     edit @outbox.tracker.trails,
@@ -96,6 +109,9 @@ fn Watcher.handle_backlog(edit self) {
 }
 
 fn Watcher.handle(edit self, changes: [unix.Change]) {
+  claim if succeeds { not @outbox.tracker.has_unrecorded_loss }
+
+  if @outbox.tracker.has_unrecorded_loss { @save_loss() }
   if changes.any(change => change.kind is :watch_ended) {
     fail error.other("the outbox was moved or removed")
   }
@@ -105,6 +121,16 @@ fn Watcher.handle(edit self, changes: [unix.Change]) {
   }
 
   if changes.any(outbox.may_matter) { @survey_outbox(changes) }
+}
+
+// This doesn't wait for the survey, which may be long or may fail.
+fn Watcher.save_loss(edit self) {
+  _ = tasks.uncanceled(forever, () => {
+    @journal.change((edit draft) => @outbox.tracker.record_loss(edit draft))
+  }) catch e {
+    Log.line("the outbox changed too fast to follow, and the pause for that couldn't be saved")
+    fail e
+  }
 }
 
 fn Watcher.survey_outbox(edit self, changes: [unix.Change]) {
@@ -146,8 +172,13 @@ fn announce(events: [Event]) {
       :answered(_) => {}  // There may be very many, so they're only counted.
       :receipt_checked(file, some(flaw)) => Log.line("receipt {file}: {flaw.problem}")
       :receipt_checked(file, none) => Log.line("receipt {file}: read in full")
+      :reports_lost => {}  // Each overflow is logged as it's handled, even during a pause.
       // Only a person's commands add these.
-      :resolved(..) | :settled(..) | :batch_dismissed(_) | :receipt_dismissed(_) => {}
+      :resolved(..)
+        | :settled(..)
+        | :batch_dismissed(_)
+        | :receipt_dismissed(_)
+        | :loss_dismissed => {}
     }
   }
 

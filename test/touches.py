@@ -105,6 +105,7 @@ try:
     watcher.send_signal(signal.SIGCONT)
     settle()
     settle()  # The first may end with the survey that finds the loss, and the next starts afresh.
+    output("dismiss", "--lost")
     set_time(touched_later)
     expected.update(hidden="unanswered", later="accepted")
 
