@@ -108,3 +108,18 @@ test "a receipt that stays as it is soon stops being read, and may be archived" 
     expect receipts.collect(Ledger()).is_empty()
   }))
 }
+
+test "a receipt with bare CRs holds up the retries until it's mended" {
+  with_office(() => {
+    start_with_one_taken()
+    lines = "mon,A,DEFERRED,busy\rmon,A,ACCEPTED\r"
+    on_disk(() => io.save("receipts/1.receipt", lines))
+    wait(20m)
+    expect output("status") == "A unanswered\n" and waiting_batches().is_empty()
+    expect output("investigate").starts_with("flawed 1.receipt: ")
+
+    overwrite("receipts/1.receipt", lines.replace("\r", "\r\n"))
+    expect_accepted()
+    expect output("investigate --after 0s") == ""
+  })
+}
