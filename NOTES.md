@@ -5,8 +5,6 @@
   replaced by a clean one counts as mended, though its bad line may have been an acceptance. And
   once a receipt that can't be opened is dismissed, so is a later one of that name with the same
   fault. The alternative is that only `dismiss` ends a flaw.
-- **Can a receipt's lines end in a bare CR?** We assume not. If the first line has a reason, the
-  rest would pass for part of it, even an acceptance. The alternative is to call such a line flawed.
 - **Should a person be able to choose the line for a retry?** An application whose line may be
   outdated can only be settled, or sent again by the portal. And an old line still passes for the
   latest if its batch is first noticed after a newer one, or becomes a second attempt after it.
@@ -25,6 +23,7 @@
    and its receipts count.
 8. One refusal never answers for two trips.
 9. Once the watcher knows that it has lost reports, nothing is sent again until a person says so.
+10. No line of a receipt passes for part of another's reason.
 
 ## Other rules
 - The files have the formats that README.md gives.
@@ -66,6 +65,8 @@
 - If several batches left unread under one name, a renamed file or a copy accounts for one of them.
   The name stays on the list for the others, even if they had been dismissed before.
 - The good lines of a flawed receipt count. None of an unreadable batch's lines do.
+- A CR that's a receipt's very last byte is its last line's ending. A CR before a line's ending
+  makes the receipt flawed even if that line is otherwise blank.
 - A batch's time without a receipt runs from when the watcher read it. An empty batch needs none.
 - `resolve`, `settle`, `recover` and `dismiss` refuse a batch that's still in the outbox.
 - A journal is refused if any finished change in it is damaged or missing, even the last. The file

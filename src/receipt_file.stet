@@ -40,7 +40,10 @@ fn parse_answer(line: [u8]) -> Answer? {
 pub fn parse(file: [u8]) -> Receipt {
   var receipt = Receipt {}
   for index, line in batch_file.without_byte_order_mark(file).split('\n').list() {
-    if parse_answer(line) is some(answer) {
+    // A CR before the ending may be where another line begins, which would pass for a reason.
+    if (line.strip_suffix("\r") else line).has('\r') {
+      receipt.bad_lines.push(index + 1)
+    } else if parse_answer(line) is some(answer) {
       receipt.answers.push(answer)
     } else if not line.trim().is_empty() {
       receipt.bad_lines.push(index + 1)

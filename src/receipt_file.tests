@@ -15,7 +15,10 @@ test "a bad line is counted, and the rest are kept" {
 
 test "no line is passed over in silence" (file: List<u8>) {
   receipt = parse(concat(["x\n", file]))
-  lines = file.split('\n').filter(line => not line.trim().is_empty())
+  lines = file.split('\n').filter(line => {
+    not line.trim().is_empty() or (line.find('\r') is some(at) and at < line.size - 1)
+  })
+
   expect receipt.answers.size + receipt.bad_lines.size == 1 + lines.size
 }
 
