@@ -1,0 +1,81 @@
+// Tries a person who may supply the wrong copy of a batch, and receipts that may name a stray id.
+import server/scenarios { CommandResult, read_file, wait, write_file }
+import ./office {
+  answer, batch_of, command, flash, output, remove, scan, start_watcher, submit, watch, with_office,
+}
+
+with scenarios
+
+fn recover(ids: Str) -> CommandResult {
+  write_file("copy", batch_of(ids))
+  command("recover m copy")
+}
+
+fn expect_refusal(ids: Str, missing: Str) {
+  journal = read_file("ledger/journal")
+  stderr = "did-they-take-it: the copy lacks what receipts name for batch m: {missing}\n"
+  expect recover(ids) == CommandResult { exit_code: 1, stderr }
+  expect read_file("ledger/journal") == journal
+}
+
+fn expect_retry(ids: Str) {
+  _ = output("{watch} --once --retry-after 0s")
+  expect read_file("outbox/retry-1.batch") == batch_of(ids)
+  expect output("investigate --after 0s") == "stuck retry-1: it's still in the outbox\n"
+}
+
+fn hear(receipt: Str, lines: Str) {
+  answer(receipt, lines)
+  scan()
+}
+
+test "a wrong copy is refused, so the right one strands nothing" {
+  with_office(() => {
+    hear("first", "m,A,ACCEPTED m,B,DEFERRED m,C,DEFERRED")
+    expect_refusal("A B", missing: "C")
+    expect_refusal("B", missing: "A C")
+    expect recover("A B C") == CommandResult {}
+    expect_retry("B C")
+  })
+}
+
+test "a stray id counts against the true copy until the batch is dismissed" {
+  with_office(() => {
+    was_read = each(true, false)
+    if was_read {
+      submit("m", "A B")
+      scan()
+      remove("m")
+    }
+
+    hear("first", "m,A,ACCEPTED m,B,DEFERRED m,Z,REJECTED")
+    expect_refusal("A B", missing: "Z")
+    _ = output("dismiss m")
+    expect recover("A B").exit_code == if was_read { 1 } else { 0 }
+    expect_retry("B")
+  })
+}
+
+test "a stray id that comes after a dismissal can be dismissed too" {
+  with_office(() => {
+    hear("first", "m,A,DEFERRED")
+    _ = output("dismiss m")
+    hear("second", "m,Z,REJECTED")
+    expect_refusal("A", missing: "Z")
+    _ = output("dismiss m")
+    expect command("dismiss m").exit_code == 1 and recover("A") == CommandResult {}
+    expect_retry("A")
+  })
+}
+
+test "of several batches that left unread under one name, only the last copy can be refused" {
+  with_office(() => {
+    _ = start_watcher()
+    for _ in 0..2 { flash("m") }
+    answer("first", "m,A,ACCEPTED m,B,ACCEPTED")
+    wait(1m)
+    expect recover("A") == CommandResult {}
+    expect_refusal("C", missing: "B")
+    expect recover("B") == CommandResult {} and output("investigate --after 0s") == ""
+  })
+}
