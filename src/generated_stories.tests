@@ -40,11 +40,13 @@ type Trouble =
   | mend_batch(u8)
   | write_flawed_receipt(u8, Word)
   | mend_receipt(u8)
+  | write_stray_receipt(u8)  // It names an application that its batch never held.
 
 type Review =
   | resolve(u8, Word, names_id: Bool)
   | settle(u8, was_accepted: Bool)
   | recover(u8)
+  | recover_wrongly(u8, Ids)
   | dismiss(u8)
   | dismiss_loss
   | dismiss_all
@@ -252,6 +254,11 @@ fn Story.play_trouble(edit self, step: Trouble) {
     :write_flawed_receipt(pick, word) => {
       @write_receipt(@trips.size - 1 - pick % @trips.size, word, is_flawed: true)
     }
+    :write_stray_receipt(pick) => {
+      Trip { batch, .. } = pick_from(@trips, pick) else return
+      @put_receipt("{@model.step_number}-stray.receipt", "{batch},Z,REJECTED")
+      @model.hear(batch, "Z", :rejected)
+    }
     :mend_receipt(pick) => {
       file = pick_from(@model.flawed.keys(), pick) else return
       good_line = copy @files["receipts/{file}"].cut('\n').0
@@ -269,6 +276,18 @@ fn Story.vouch_for(edit self, is_meant: fn(Trip) -> Bool) {
   for edit trip in @trips {
     if is_meant(trip) { trip.is_vouched_for = true }
   }
+}
+
+fn Story.recover(edit self, pick: u8, wrong_lines: Lines?) {
+  batch = pick_from(@contents.keys() + @model.unread.keys(), pick) else return
+  lines = wrong_lines else @contents[batch]
+  write_file("copy", file_of(lines))
+  is_allowed = @model.recover(batch, lines)
+  expect_command("recover {batch} copy", is_allowed)
+
+  // Only the person could know that it's wrong, or of another batch of that name.
+  may_be_wrong = wrong_lines is not none or @reused.has(batch)
+  if is_allowed and may_be_wrong { @vouch_for(trip => trip.batch == batch) }
 }
 
 fn Story.dismiss(edit self, name: Str) {
@@ -302,15 +321,8 @@ fn Story.play_review(edit self, step: Review) {
       expect_command("settle {id} --as {word.in_command}", is_allowed)
       if is_allowed { @vouch_for(trip => trip.id == id) }
     }
-    :recover(pick) => {
-      batch = pick_from(@contents.keys() + @model.unread.keys(), pick) else return
-      write_file("copy", file_of(@contents[batch]))
-      is_allowed = @model.recover(batch, @contents[batch])
-      expect_command("recover {batch} copy", is_allowed)
-
-      // The copy may be of the wrong batch of that name, which only the person could know.
-      if is_allowed and @reused.has(batch) { @vouch_for(trip => trip.batch == batch) }
-    }
+    :recover(pick) => @recover(pick, none)
+    :recover_wrongly(pick, ids) => @recover(pick, @new_lines(ids))
     :dismiss(pick) => {
       names = @contents.keys() + @model.unread.keys() + @model.flawed.keys()
       @dismiss(pick_from(names, pick) else return)
@@ -447,6 +459,27 @@ test "every short story about a reused name agrees with the model" {
   var turns: List<Turn> = [Turn { step: :everyday(:take_batch(0, false)), presence: :once }]
   for _ in 0..4 {
     turns.push(Turn { step: each(steps_on_one_name), presence: :running })
+  }
+
+  play(turns)
+}
+
+const steps_on_copies: List<Step> = [
+  :everyday(:defer_all),
+  :trouble(:write_stray_receipt(0)),
+  :review(:recover(0)),
+  :review(:recover_wrongly(0, :a)),
+  :review(:dismiss(0)),
+]
+
+test "every short story about an unread batch's copies agrees with the model" {
+  set_time_limit(120s)
+  var turns: List<Turn> = [
+    Turn { step: :everyday(:take_batch(0, false)), presence: :once },
+    Turn { step: :trouble(:slip_through(:fresh, :both, false)), presence: each(:running, :once) },
+  ]
+  for _ in 0..4 {
+    turns.push(Turn { step: each(steps_on_copies), presence: :once })
   }
 
   play(turns)

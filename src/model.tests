@@ -23,6 +23,7 @@ pub data Attempt {
   sender: Sender? = none,
   late_line: Text? = none,
   is_hearsay: Bool = false,  // Only a receipt has told of it.
+  is_dismissed: Bool = false,  // A person has dismissed its batch since that receipt.
   is_repeat: Bool = false,   // It isn't the application's first under this name.
   words: List<Word> = [],
   finding: Word? = none,
@@ -69,11 +70,16 @@ pub fn Model.arrive(edit self, batch: Str, lines: Lines, sender: Sender = :porta
   @end_reading(batch)
 }
 
-// A batch that has just been read is still unread if a receipt names something that it never held.
-fn Model.end_reading(edit self, batch: Str) {
+// The ids that receipts have named for a batch since it was last dismissed, and that it never held.
+fn Model.unfound(self, batch: Str) -> List<Text> {
   in_batch = @attempts.filter(attempt => attempt.batch == batch)
   held = Set.of(in_batch.filter(attempt => not attempt.is_hearsay).map(attempt => copy attempt.id))
-  if in_batch.any(attempt => not held.has(attempt.id)) { @unread.add(batch) }
+  in_batch.filter(one => not held.has(one.id) and not one.is_dismissed).map(one => copy one.id)
+}
+
+// A batch that has just been read is still unread if it has any of those.
+fn Model.end_reading(edit self, batch: Str) {
+  if not @unfound(batch).is_empty() { @unread.add(batch) }
   if not @unread.has(batch) { _ = @missed_in.swap_remove(batch) }
 }
 
@@ -165,12 +171,23 @@ pub fn Model.recover(edit self, batch: Str, lines: Lines) -> Bool {
   if @is_in_outbox(batch) { return false }
   if @batches.get(batch) == true and not @unread.has(batch) { return false }
 
+  is_last = (@misses.get(batch) else 0) <= 1
+  if is_last and @unfound(batch).any(id => lines.all(line => id_in(line) != id)) { return false }
+
   @read_late(batch, lines, is_copy: true)
   true
 }
 
 pub fn Model.dismiss(edit self, name: Str) -> Bool {
-  @flawed.swap_remove(name) or (not @is_in_outbox(name) and @unread.swap_remove(name))
+  if @flawed.swap_remove(name) { return true }
+  if @is_in_outbox(name) or (not @unread.has(name) and @unfound(name).is_empty()) { return false }
+
+  _ = @unread.swap_remove(name)
+  for edit attempt in @attempts {
+    if attempt.batch == name { attempt.is_dismissed = true }
+  }
+
+  true
 }
 
 pub fn Model.dismiss_loss(edit self) -> Bool { replace(edit @has_lost_track, false) }

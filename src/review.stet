@@ -3,6 +3,7 @@ import error
 import ./batch_file { Contents }
 import ./journal { Draft }
 import ./ledger { Batch, Ledger, Reading }
+import ./ledger_rules as rules
 import ./receipt_file { Verdict }
 
 // What a person finds can't be final while the older system may still take the batch.
@@ -43,6 +44,15 @@ pub fn settle(edit draft: Draft, id: Str, was_accepted: Bool) {
 
 // Records a copy of a batch that left the outbox before the watcher could read it.
 pub fn recover(edit draft: Draft, name: Str, contents: Contents) {
+  // A copy that's taken accounts for its batch. Otherwise a person would have to supply another,
+  // which would count as a second attempt at all that the two share.
+  claim if succeeds and not has_several_misses(old draft.ledger, name) {
+    not rules.has_gap(draft.ledger, name)
+  }
+
+  // A copy that's refused changes nothing.
+  claim if fails { identical(draft, old draft) }
+
   if draft.ledger.batches.get(name) is some(batch) {
     check_has_left(draft.ledger, name)
     if not batch.has_gap and not batch.digests.is_empty() {
@@ -53,6 +63,10 @@ pub fn recover(edit draft: Draft, name: Str, contents: Contents) {
   missed_at = draft.ledger.missed_at(name)
   reading = Reading { batch: name, source: :imported_copy, stamp: none, contents, missed_at }
   draft.add(:batch_read(reading))
+}
+
+spec fn has_several_misses(known: Ledger, name: Str) -> Bool {
+  known.batches.get(name) is some(batch) and batch.misses > 1
 }
 
 // Gives up on reading a batch or a receipt, so that retries can go on without it.
