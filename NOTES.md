@@ -1,6 +1,10 @@
 # Notes
 
 ## Open questions
+- **Should a person be able to take back a copy?** A wrong one is only refused if the receipts so
+  far show it to be wrong. If it's taken, and a later receipt calls for the right one, what the two
+  share has a second attempt that no receipt answers. We leave that to `resolve`, since it looks
+  just like a reused name.
 - **Does the older system ever reuse a receipt's name?** We assume not. A flawed receipt that's
   replaced by a clean one counts as mended, though its bad line may have been an acceptance. And
   once a receipt that can't be opened is dismissed, so is a later one of that name with the same
@@ -24,6 +28,7 @@
 8. One refusal never answers for two trips.
 9. Once the watcher knows that it has lost reports, nothing is sent again until a person says so.
 10. No line of a receipt passes for part of another's reason.
+11. A copy that's refused changes nothing.
 
 ## Other rules
 - The files have the formats that README.md gives.
@@ -61,9 +66,14 @@
 - A renamed file shows that its batch has left. NAME.batch.kept doesn't, until a receipt or a person
   answers for that batch. While it's unfinished or damaged, the batch is listed as unread.
 - A receipt that names an application that its batch didn't hold marks that batch as unread, whether
-  it comes before the batch is read or after. A copy that lacks the application doesn't end that.
+  it comes before the batch is read or after. A renamed file that lacks the application doesn't end
+  that, and `recover` refuses such a copy. Ids that were named before a `dismiss` of the batch don't
+  count for either.
+- A batch that was dismissed, and has never been read, isn't made unread again by a later receipt.
+  But that receipt's ids count against a copy, so the batch can then be dismissed again.
 - If several batches left unread under one name, a renamed file or a copy accounts for one of them.
-  The name stays on the list for the others, even if they had been dismissed before.
+  The name stays on the list for the others, even if they had been dismissed before. Only the last
+  copy can be refused for lacking an id.
 - The good lines of a flawed receipt count. None of an unreadable batch's lines do.
 - A CR that's a receipt's very last byte is its last line's ending. A CR before a line's ending
   makes the receipt flawed even if that line is otherwise blank.

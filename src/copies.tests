@@ -70,8 +70,10 @@ test "a stray id that comes after a dismissal can be dismissed too" {
 
 test "of several batches that left unread under one name, only the last copy can be refused" {
   with_office(() => {
-    _ = start_watcher()
+    watcher = start_watcher()
+    watcher.signal(:stop)
     for _ in 0..2 { flash("m") }
+    watcher.signal(:cont)
     answer("first", "m,A,ACCEPTED m,B,ACCEPTED")
     wait(1m)
     expect recover("A") == CommandResult {}

@@ -28,7 +28,8 @@ pub data Batch {
   misses: Size = 0,
   // When the latest of those was found to have left, or a receipt first told of something unread.
   missed_at: Moment? = none,
-  // The applications that receipts say it held, and that no reading has found in it.
+  // The applications that receipts say it held, and that no reading has found in it. A
+  // dismissal empties this, since the receipts may be what's wrong.
   unfound: Set<Text> = Set(),
   // Why its file couldn't be read, the last time that it couldn't.
   problem: Text? = none,
@@ -137,6 +138,7 @@ pub fn Ledger.apply(edit self, event: Event, now: Moment) {
   claim rules.keeps_lines(old self, self, event)
   claim if event is :batch_read(reading) {
     rules.counts_each_line(old self, self, reading.batch, reading.contents.records)
+      and rules.fills_gap(old self, self, reading)
   }
 
   claim rules.remembers_receipts(old self, self, event)
@@ -179,7 +181,10 @@ pub fn Ledger.apply(edit self, event: Event, now: Moment) {
       @applications[id].resolve(batch, finding)
     }
     :settled(id, was_accepted) => @applications[id].settle(was_accepted)
-    :batch_dismissed(name) => @batches[name].has_gap = false
+    :batch_dismissed(name) => {
+      @batches[name].has_gap = false
+      @batches[name].unfound = Set()
+    }
     :receipt_dismissed(file) => {
       flaw = @flawed_receipts.swap_remove(file) else panic("only a flawed receipt is dismissed")
       @dismissed_flaws[file] = flaw
@@ -211,6 +216,7 @@ fn Ledger.add_reading(edit self, reading: Reading, now: Moment) {
   claim rules.counts_each_line(old self, self, reading.batch, reading.contents.records)
   claim rules.keeps_possible_acceptances(old self, self, :batch_read(reading))
   claim rules.keeps_gaps(old self, self, :batch_read(reading))
+  claim rules.fills_gap(old self, self, reading)
   claim rules.keeps_lines(old self, self, :batch_read(reading))
   claim rules.remembers_receipts(old self, self, :batch_read(reading))
 
@@ -238,6 +244,14 @@ fn Ledger.add_reading(edit self, reading: Reading, now: Moment) {
   }
 }
 
+// Returns the ids that would still be unfound after reading this.
+pub fn Batch.missing_from(self, contents: Contents) -> Set<Text> {
+  claim result.is_empty() == rules.holds_all(contents.records, @unfound)
+
+  if @unfound.is_empty() { return Set() }
+  @unfound.difference(Set.of(contents.records.map(record => copy record.id)))
+}
+
 fn Batch.add_reading(edit self, reading: Reading) {
   claim if reading.source == :waiting_file and old @has_gap { @has_gap }
 
@@ -256,10 +270,7 @@ fn Batch.add_reading(edit self, reading: Reading) {
   }
 
   // Nor is it the whole story, if it lacks something that a receipt names.
-  if not @unfound.is_empty() {
-    @unfound = @unfound.difference(Set.of(contents.records.map(record => copy record.id)))
-  }
-
+  @unfound = @missing_from(contents)
   if not @unfound.is_empty() { @has_gap = true }
   if not @has_gap { @missed_at = none }
 }

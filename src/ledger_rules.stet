@@ -4,7 +4,7 @@ import ./application {
   has_same_answers, is_unanswered,
 }
 import ./batch_file { Record }
-import ./ledger { Event, Ledger, Status }
+import ./ledger { Event, Ledger, Reading, Status }
 import ./receipt_file { Answer, Verdict }
 
 pub spec fn attempts_at(known: Ledger, id: Str) -> [Attempt] {
@@ -116,6 +116,19 @@ pub spec fn keeps_gaps(before: Ledger, after: Ledger, event: Event) -> Bool {
       :batch_rebuilt(rebuild) if rebuild.batch == name => true  // The sender never reuses a name.
       else => has_gap(after, name) or not has_gap(before, name)
     }
+  }
+}
+
+// The last copy that's wanted ends its batch's gap, if it has all that receipts name.
+pub spec fn fills_gap(before: Ledger, after: Ledger, reading: Reading) -> Bool {
+  is_enough = before.batches.get(reading.batch) is not some(batch)
+    or (batch.misses <= 1 and holds_all(reading.contents.records, batch.unfound))
+  reading.source == :waiting_file or not is_enough or not has_gap(after, reading.batch)
+}
+
+pub spec fn holds_all(records: [Record], ids: Set<Text>) -> Bool {
+  every id in ids {
+    any record in records { record.id == id }
   }
 }
 

@@ -22,9 +22,9 @@ pub data Attempt {
   noticed_in: Int,  // The step in which its batch was first known to have been handed over.
   sender: Sender? = none,
   late_line: Text? = none,
-  is_hearsay: Bool = false,  // Only a receipt has told of it.
+  is_hearsay: Bool = false,    // Only a receipt has told of it.
   is_dismissed: Bool = false,  // A person has dismissed its batch since that receipt.
-  is_repeat: Bool = false,   // It isn't the application's first under this name.
+  is_repeat: Bool = false,     // It isn't the application's first under this name.
   words: List<Word> = [],
   finding: Word? = none,
 }

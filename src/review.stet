@@ -1,5 +1,6 @@
 // Records what a person has found out.
 import error
+import system
 import ./batch_file { Contents }
 import ./journal { Draft }
 import ./ledger { Batch, Ledger, Reading }
@@ -58,6 +59,13 @@ pub fn recover(edit draft: Draft, name: Str, contents: Contents) {
     if not batch.has_gap and not batch.digests.is_empty() {
       fail error.other("batch {name} has already been read")
     }
+
+    // While others of its name are unread, one of those may hold what this copy lacks.
+    missing = batch.missing_from(contents)
+    if batch.misses <= 1 and not missing.is_empty() {
+      ids = system.unquoted_line(missing.keys().join(" "))
+      fail error.other("the copy lacks what receipts name for batch {name}: {ids}")
+    }
   }
 
   missed_at = draft.ledger.missed_at(name)
@@ -73,7 +81,11 @@ spec fn has_several_misses(known: Ledger, name: Str) -> Bool {
 pub fn dismiss(edit draft: Draft, name: Str) {
   if draft.ledger.flawed_receipts.has(name) { return draft.add(:receipt_dismissed(name)) }
   if draft.ledger.is_in_outbox(name) { fail error.other("batch {name} is still in the outbox") }
-  if draft.ledger.batches.get(name)?.has_gap != true {
+
+  // A receipt can name more after a dismissal, and if that's wrong, it would bar the true copy.
+  is_open = draft.ledger.batches.get(name) is some(batch)
+    and (batch.has_gap or not batch.unfound.is_empty())
+  if not is_open {
     fail error.other("there's no unread batch or flawed receipt {name}")
   }
 

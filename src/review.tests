@@ -114,7 +114,7 @@ test "a copy that lacks what its batch's receipt names doesn't let the retries g
     answer("second", "tue,B,ACCEPTED")
     scan()
     write_file("copy", batch_of("C"))
-    _ = output("recover tue copy")
+    expect command("recover tue copy").exit_code == 1
     scan()
     expect waiting_batches().is_empty() and output("investigate").starts_with("unread tue: ")
 
