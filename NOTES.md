@@ -29,6 +29,7 @@
 9. Once the watcher knows that it has lost reports, nothing is sent again until a person says so.
 10. No line of a receipt passes for part of another's reason.
 11. A copy that's refused changes nothing.
+12. A busy outbox never keeps the watcher from its work.
 
 ## Other rules
 - The files have the formats that README.md gives.
