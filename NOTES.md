@@ -5,13 +5,6 @@
   far show it to be wrong. If it's taken, and a later receipt calls for the right one, what the two
   share has a second attempt that no receipt answers. We leave that to `resolve`, since it looks
   just like a reused name.
-- **Does the older system ever reuse a receipt's name?** We assume not. A flawed receipt that's
-  replaced by a clean one counts as mended, though its bad line may have been an acceptance. And
-  once a receipt that can't be opened is dismissed, so is a later one of that name with the same
-  fault. The alternative is that only `dismiss` ends a flaw.
-- **Should a person be able to choose the line for a retry?** An application whose line may be
-  outdated can only be settled, or sent again by the portal. And an old line still passes for the
-  latest if its batch is first noticed after a newer one, or becomes a second attempt after it.
 
 ## Rules that must always hold
 1. An application that may have been accepted is never sent again automatically. Retries go on after
@@ -75,6 +68,8 @@
 - If several batches left unread under one name, a renamed file or a copy accounts for one of them.
   The name stays on the list for the others, even if they had been dismissed before. Only the last
   copy can be refused for lacking an id.
+- Once a receipt that can't be opened is dismissed, so is a later one of that name with the same
+  fault.
 - The good lines of a flawed receipt count. None of an unreadable batch's lines do.
 - A CR that's a receipt's very last byte is its last line's ending. A CR before a line's ending
   makes the receipt flawed even if that line is otherwise blank.
