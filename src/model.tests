@@ -37,6 +37,7 @@ pub fn Attempt.outcome(self) -> Word? {
 pub data Model {
   step_number: Int = 0,
   attempts: List<Attempt> = [],  // oldest first
+  known_ids: Set<Text> = Set(),  // in the order that they were first heard of
   latest_lines: Map<Text, Text> = Map(),
   waiting: Set<Text> = Set(),
   unreadable: Set<Text> = Set(),
@@ -59,6 +60,7 @@ fn Model.new_attempt(self, batch: Str, id: Str, noticed_in: Int) -> Attempt {
 
 fn Model.add_newest(edit self, batch: Str, line: Str, noticed_in: Int, sender: Sender) {
   @attempts.push(Attempt { ..@new_attempt(batch, id_in(line), noticed_in), sender })
+  @known_ids.add(id_in(line))
   @latest_lines[id_in(line)] = line
 }
 
@@ -113,6 +115,7 @@ pub fn Model.read_late(edit self, batch: Str, lines: Lines, is_copy: Bool) {
   noticed_in: Int = @missed_in.get(batch) else @step_number
   for line in lines {
     id = id_in(line)
+    @known_ids.add(id)
     is_overtaken = noticed_in < @step_number
       and @attempts.any(one => one.id == id and one.batch != batch and one.noticed_in >= noticed_in)
     _ = @latest_lines.get_or_insert(id, line)
@@ -130,6 +133,7 @@ pub fn Model.read_late(edit self, batch: Str, lines: Lines, is_copy: Bool) {
 }
 
 pub fn Model.hear(edit self, batch: Str, id: Str, word: Word) {
+  @known_ids.add(id)
   index = @find(batch, id) else {
     if @batches.get(batch) != false { @unread.add(batch) }
     _ = @batches.get_or_insert(batch, false)
@@ -198,9 +202,7 @@ fn Model.is_paused(self) -> Bool {
   @has_lost_track or @unread.size + @unreadable.size + @flawed.size > 0
 }
 
-fn Model.ids(self) -> List<Text> {
-  Set.of(@attempts.map(attempt => copy attempt.id)).keys().sorted()
-}
+fn Model.ids(self) -> List<Text> { @known_ids.keys() }
 
 fn Model.status(self, id: Str) -> Str {
   newest = @attempts.last_where(attempt => attempt.id == id) else return "lost"
