@@ -33,7 +33,7 @@ def eventually(is_done):
 def hide_batch(watcher):
     """Holds the watcher up, and passes a batch through once its queue is full."""
     watcher.send_signal(signal.SIGSTOP)
-    for number in range(int(Path("/proc/sys/fs/inotify/max_queued_events").read_text()) + 2):
+    for number in range(int(Path("/proc/sys/fs/inotify/max_queued_events").read_text()) * 2):
         (outbox / f".{number % 2}").touch()
     (outbox / "n.batch").write_text("A,x\nEND 1\n")
     (outbox / "n.batch").unlink()

@@ -64,7 +64,7 @@ def settle():
 def lose_reports():
     limit = int(Path("/proc/sys/fs/inotify/max_queued_events").read_text())
     noise = [outbox / ".one", outbox / ".two"]
-    for number in range(limit + 2):
+    for number in range(limit * 2):
         noise[number % 2].touch()
 
 
