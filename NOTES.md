@@ -1,10 +1,7 @@
 # Notes
 
 ## Open questions
-- **Should a person be able to take back a copy?** A wrong one is only refused if the receipts so
-  far show it to be wrong. If it's taken, and a later receipt calls for the right one, what the two
-  share has a second attempt that no receipt answers. We leave that to `resolve`, since it looks
-  just like a reused name.
+None.
 
 ## Rules that must always hold
 1. An application that may have been accepted is never sent again automatically. Retries go on after
@@ -13,7 +10,7 @@
 2. Every application has exactly one current status, even after a crash.
 3. A repeated or late receipt can't undo the outcome of a newer attempt.
 4. An application that was only refused for temporary reasons is sent again, byte for byte as the
-   portal wrote it.
+   portal wrote it, unless it's held or has used up its retries.
 5. A batch that vanished without a receipt, or with only part of one, goes on the list for a person.
 6. The watcher never changes or removes a file of the portal's or the older system's.
 7. A batch that arrives once and stays until it's taken, all under a running watcher, is one attempt,
@@ -23,6 +20,11 @@
 10. No line of a receipt passes for part of another's reason.
 11. A copy that's refused changes nothing.
 12. A busy outbox never keeps the watcher from its work.
+13. An application that's held, or has used up its retries, goes in no new retry, even across a
+    crash.
+14. No deferred application is stranded in silence: it's retried in time, or the list shows what
+    stops it.
+15. `retries` calls `due` exactly what a round would send at that moment.
 
 ## Other rules
 - The files have the formats that README.md gives.
@@ -45,8 +47,23 @@
   If an attempt that only counts as older has another line or was rejected, and the portal hasn't
   been seen to send the application since, it's `doubtful` and isn't retried. A batch that's
   dismissed unread has no line to compare.
-- There's no limit on the number of retries. The delay runs from the receipt or from the batch's
-  departure, whichever was later, and `resolve --as resend` skips it.
+- An application's count is its retries, answered or not, since the portal last sent it or a person
+  last released it. An attempt that only counts as older doesn't restart the count. Nor does one of
+  our own retries that becomes a second attempt, if it has the line that the application has.
+- A `deferred` application is exhausted if its count has reached the limit and it isn't held. The
+  limit is 10 until it's set, and an old ledger's retries count against it.
+- The delay doubles by the count. It runs from the receipt or from the batch's departure, whichever
+  was later, and a release doesn't start it again. `resolve --as resend` skips it, but not a hold or
+  the limit.
+- Delays go by the `--retry-after` of the watcher that was last started, even with `--once`. A
+  watcher counts as started once it has its locks and has surveyed the outbox.
+- Only a release ends a hold. One whose application is `accepted` or `rejected` isn't listed, but
+  can be released, and is listed again if the portal sends the application again.
+- A hold, a release and a new limit change no status, withdraw no file and lift no other bar to a
+  retry. If one id is refused, nothing is recorded for any.
+- The `exhausted` and `held` lines are in the order of `status`, and come before the `paused` line.
+- `retries` gives the reason from the first receipt that deferred the newest attempt, since a repeat
+  changes nothing.
 - A file that stays in the outbox under a running watcher is one attempt, even if its times or its
   last line ending change, or it's written over in place with the same lines. That also holds for
   NAME.batch.kept and for our own retries, and after a later rename or restart.
