@@ -64,6 +64,8 @@ pub type Application {
   pub readonly attempts: List<Attempt>,
   // The portal's latest line for it, or none if only receipts have named it.
   pub readonly line: List<u8>?,
+  // How often it has been retried since the portal last sent it.
+  pub readonly retries: Size = 0,
 }
   claim @attempts.size > 0
 
@@ -124,6 +126,10 @@ pub fn Application.has_heard(self, batch: Str, verdict: Verdict) -> Bool {
   @find_attempt(batch) is some(index) and @attempts[index].has_heard(verdict)
 }
 
+fn Application.was_retried_in(self, batch: Str) -> Bool {
+  @attempts.any(attempt => attempt.batch == batch and attempt.origin is :rebuilt)
+}
+
 // Notes that the application is in a batch that has just been handed over.
 pub fn Application.send(
   edit self,
@@ -136,6 +142,7 @@ pub fn Application.send(
   claim only_adds_attempts(old @attempts, @attempts)
 
   @attempts.push(Attempt { batch, origin, began: now, missed_at, is_repeat: @was_in(batch) })
+  if origin is :rebuilt { @retries += 1 }
 }
 
 // Notes that the application was in a batch that has now been read. A receipt may have told of that
@@ -173,6 +180,8 @@ pub fn Application.find_in_batch(
     @attempts.insert(0, attempt)
     if @line is none { @line = line }
   } else {
+    // A retry's own file may come back or be touched, and it isn't the portal that did that.
+    if has_other_line or not @was_retried_in(batch) { @retries = 0 }
     @send(batch, :portal, now, missed_at)
     @line = line
   }

@@ -63,3 +63,27 @@ test "an imported copy doesn't displace the newest attempt or its line" {
   application.find_in_batch("mon", copy "A,older".bytes, :imported_copy, start)
   expect application.newest().batch == "tue" and application.line == "A,first".bytes
 }
+
+test "retries are counted until the portal is seen to send the application again" {
+  var application = sent_in("mon")
+  application.send("retry-1", :rebuilt, start)
+  application.told("retry-1", :deferred)
+  application.send("retry-2", :rebuilt, start + 1m)
+  application.told("unseen", :deferred)
+  expect application.retries == 2
+
+  (batch, line, source, missed_at, retries) = each(
+    ("tue", "A,first", Source.waiting_file, start + 1h, 0),
+    ("tue", "A,first", Source.renamed_file, start + 2m, 0),
+    // These only count as older.
+    ("tue", "A,second", Source.renamed_file, start, 2),
+    ("tue", "A,second", Source.imported_copy, start + 2m, 2),
+    ("unseen", "A,second", Source.renamed_file, start + 2m, 2),
+    // The retry has come back, or else the portal has taken its name.
+    ("retry-2", "A,first", Source.waiting_file, start + 1h, 2),
+    ("retry-2", "A,first", Source.renamed_file, start + 1h, 2),
+    ("retry-2", "A,second", Source.waiting_file, start + 1h, 0),
+  )
+  application.find_in_batch(batch, copy line.bytes, source, start + 1h, missed_at)
+  expect application.retries == retries
+}

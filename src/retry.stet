@@ -27,8 +27,7 @@ fn has_waited(known: Ledger, application: Application, now: Moment, first_delay:
   newest = application.newest()
   if newest.finding is not none { return true }
 
-  retries = application.attempts.count(attempt => attempt.origin is :rebuilt)
-  delay = first_delay * (1 << min(retries, max_doublings))
+  delay = first_delay * (1 << min(application.retries, max_doublings))
   newest.heard.all(heard => now - heard.at >= delay)
     and (known.batches.get(newest.batch) is not some(batch) or now - batch.since >= delay)
 }

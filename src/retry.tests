@@ -34,6 +34,28 @@ test "the delay doubles, up to a limit" {
   }
 }
 
+// A has been deferred in mon, and then in this many retries.
+fn retried(times: Int) -> Ledger {
+  var known = deferred_and([])
+  for _ in 0..times {
+    name = unused_name(known)
+    for event in [rebuilt(name, "A"), left(name), answered(name, "A", :deferred)] {
+      known.apply(event, start)
+    }
+  }
+
+  known
+}
+
+test "the delay starts afresh when the portal sends the application again" {
+  var known = retried(3)
+  for event in [found("tue", "A"), left("tue"), answered("tue", "A", :deferred)] {
+    known.apply(event, start)
+  }
+
+  expect due_after(known, 15m - 1ms).is_empty() and due_after(known, 15m) == ["A"]
+}
+
 test "nothing is due while its batch is in the outbox" {
   expect due_after(after([found("mon", "A"), answered("mon", "A", :deferred)]), 1h).is_empty()
 }
