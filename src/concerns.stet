@@ -1,6 +1,7 @@
 // Works out what a person has to investigate.
 import ./application { Application, Attempt, is_unanswered }
 import ./ledger { Ledger }
+import ./retry
 
 pub type Concern =
   | vanished(batch: Text, ids: List<Text>)         // It left, and no receipt has mentioned it.
@@ -11,6 +12,7 @@ pub type Concern =
   | flawed_receipt(file: Text, problem: Text)
   | doubtful(id: Text, Doubt)
   | lost_reports
+  | exhausted(batch: Text, ids: List<Text>)  // These were last in that batch.
 
 pub table Doubt | message: Str {
   contradiction | "receipts say both that it was accepted and that it was rejected"
@@ -82,6 +84,8 @@ pub fn list(known: Ledger, now: Moment, patience: Duration) -> List<Concern> {
     if doubt_about(application) is some(doubt) { concerns.push(:doubtful(id, doubt)) }
   }
 
+  for batch, ids in exhausted_by_batch(known) { concerns.push(:exhausted(batch, ids)) }
+
   concerns
 }
 
@@ -142,6 +146,17 @@ fn is_overdue(known: Ledger, attempt: Attempt, now: Moment, patience: Duration) 
   attempt.outcome() is none
     and not known.is_in_outbox(attempt.batch)
     and now - attempt.began >= patience
+}
+
+fn exhausted_by_batch(known: Ledger) -> Map<Text, List<Text>> {
+  var exhausted = Map<Text, List<Text>>()
+  for id, application in known.applications {
+    if retry.is_exhausted(known, application) {
+      exhausted.get_or_insert(application.newest().batch, []).push(id)
+    }
+  }
+
+  exhausted
 }
 
 // Returns why an application's status may not be the whole story.

@@ -51,7 +51,10 @@ type Review =
   | dismiss_loss
   | dismiss_all
 
-type Step = everyday(Everyday) | trouble(Trouble) | review(Review)
+type SmallLimit = Int where 1 <= it <= 3
+type Control = set_limit(SmallLimit)
+
+type Step = everyday(Everyday) | trouble(Trouble) | review(Review) | control(Control)
 
 // Where the watcher is during a step.
 type Presence =
@@ -335,6 +338,15 @@ fn Story.play_review(edit self, step: Review) {
   }
 }
 
+fn Story.play_control(edit self, step: Control) {
+  match step {
+    :set_limit(limit) => {
+      expect output("limit {limit}") == ""
+      @model.limit = limit
+    }
+  }
+}
+
 // Steps come halfway between rounds, so that each round sees all of one step.
 fn Story.start_watcher(edit self) {
   @watcher = start_command("--ledger ledger {watch} --retry-after 0s --poll 1m")
@@ -391,7 +403,7 @@ fn listed_concerns() -> List<Text> {
     heading = line.cut(':').0
     if heading.starts_with("doubtful ") { continue }
 
-    ids = if line.contains(": no receipt") { line.cut_text(" for ").1 else "" } else { "" }
+    ids = if line.contains(": no ") { line.cut_text(" for ").1 else "" } else { "" }
     concerns.push("{heading} {ids}".trim())
   }
 
@@ -409,6 +421,7 @@ fn play(turns: [Turn]) {
         :everyday(step) => story.play_everyday(step)
         :trouble(step) => story.play_trouble(step)
         :review(step) => story.play_review(step)
+        :control(step) => story.play_control(step)
       }
 
       story.end_step(turn.presence)

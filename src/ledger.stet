@@ -40,6 +40,9 @@ pub data Flaw { problem: Text, digest: Text? }
 
 pub type Status = waiting | unanswered | accepted | rejected | deferred
 
+// How many retries each application may have.
+pub type Limit = Int where it >= 1, "has to be 1 or more"
+
 pub data Reading {
   batch: Text,
   source: Source,
@@ -71,6 +74,7 @@ pub type Event =
   | batch_touched(Touch)
   | reports_lost  // The kernel dropped some, so a batch may have come and gone unnoticed.
   | loss_dismissed
+  | limit_set(Limit)
 
 pub type Ledger {
   pub readonly applications: Map<Text, Application> = Map(),
@@ -80,6 +84,7 @@ pub type Ledger {
   pub readonly dismissed_flaws: Map<Text, Flaw> = Map(),
   // Reports on the outbox were lost, and no person has looked into it since.
   pub readonly has_lost_reports: Bool = false,
+  pub readonly limit: Limit = 10,
 }
 
 pub fn Ledger.new() -> Ledger { Ledger {} }
@@ -191,6 +196,7 @@ pub fn Ledger.apply(edit self, event: Event, now: Moment) {
     }
     :reports_lost => @has_lost_reports = true
     :loss_dismissed => @has_lost_reports = false
+    :limit_set(limit) => @limit = limit
   }
 }
 

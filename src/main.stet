@@ -44,6 +44,7 @@ type Command =
   | settle(id: Text, Settle)  // give an application its final outcome
   | recover(batch: Text, file: cli.File)  // supply a copy of an unread batch
   | dismiss(Dismiss)  // give up on an unread batch, a flawed receipt or lost reports
+  | limit(Limit)  // set or print how many retries each application may have
 
 data Resolve { finding: Finding }
 data Settle { outcome: Outcome }
@@ -64,6 +65,8 @@ data Dismiss {
   lost: Bool,  // end the pause that began when the outbox changed too fast to follow
 } where lost == (name is none), "give either a NAME or --lost"
 
+data Limit { retries: ledger.Limit? }
+
 data Watch {
   outbox: cli.File,             // where batches wait for the older system
   receipts: cli.File,           // where that system writes its receipts
@@ -78,6 +81,7 @@ Options is cli.Cli { ledger as "--ledger FOLDER", command as "COMMAND" }
 Resolve is cli.Cli { finding as "--as" }
 Settle is cli.Cli { outcome as "--as" }
 Dismiss is cli.Cli { name as "NAME" }
+Limit is cli.Cli { retries as "N" }
 Watch is cli.Cli { outbox as "--outbox FOLDER", receipts as "--receipts FOLDER" }
 
 fn print(report: Str) { io.with_stdout(add => add(report)) }
@@ -144,6 +148,10 @@ fn run(options: Options) {
       _ = change(folder, (edit draft) => review.dismiss(edit draft, name))
     }
     :dismiss(_) => _ = change(folder, (edit draft) => review.dismiss_loss(edit draft))
+    :limit(Limit { retries: some(limit) }) => {
+      _ = change(folder, (edit draft) => draft.add(:limit_set(limit)))
+    }
+    :limit(_) => print("{journal.open(folder).ledger.limit}\n")
   }
 }
 

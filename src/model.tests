@@ -46,6 +46,8 @@ pub data Model {
   missed_in: Map<Text, Int> = Map(),  // The step in which each was found to have left unread.
   flawed: Set<Text> = Set(),
   has_lost_track: Bool = false,
+  limit: Int = 10,
+  counts: Map<Text, Int> = Map(),  // Each application's retries, if it has any that count.
   // Every batch that's known of, and whether it has been read.
   batches: Map<Text, Bool> = Map(),
 }
@@ -59,9 +61,14 @@ fn Model.new_attempt(self, batch: Str, id: Str, noticed_in: Int) -> Attempt {
 }
 
 fn Model.add_newest(edit self, batch: Str, line: Str, noticed_in: Int, sender: Sender) {
-  @attempts.push(Attempt { ..@new_attempt(batch, id_in(line), noticed_in), sender })
-  @known_ids.add(id_in(line))
-  @latest_lines[id_in(line)] = line
+  id = id_in(line)
+  is_own_retry = @latest_lines.get(id) == line
+    and @attempts.any(one => one.batch == batch and one.id == id and one.sender == :watcher)
+  if sender is :watcher { @counts.increment(id) } else if not is_own_retry { @counts[id] = 0 }
+
+  @attempts.push(Attempt { ..@new_attempt(batch, id, noticed_in), sender })
+  @known_ids.add(id)
+  @latest_lines[id] = line
 }
 
 pub fn Model.arrive(edit self, batch: Str, lines: Lines, sender: Sender = :portal) {
@@ -204,8 +211,12 @@ fn Model.is_paused(self) -> Bool {
 
 fn Model.ids(self) -> List<Text> { @known_ids.keys() }
 
+fn Model.newest(self, id: Str) -> read Attempt {
+  @attempts.last_where(attempt => attempt.id == id) else panic("a known id has an attempt")
+}
+
 fn Model.status(self, id: Str) -> Str {
-  newest = @attempts.last_where(attempt => attempt.id == id) else return "lost"
+  newest = @newest(id)
   if newest.outcome() is some(word) { return word.name }
   if @is_in_outbox(newest.batch) { "waiting" } else { "unanswered" }
 }
@@ -225,12 +236,19 @@ fn Model.may_be_outdated(self, id: Str) -> Bool {
   })
 }
 
+fn Model.count(self, id: Str) -> Int { @counts.get(id) else 0 }
+
+fn Model.exhausted(self) -> List<Text> {
+  @ids().filter(id => @status(id) == "deferred" and @count(id) >= @limit)
+}
+
 // Returns what the next retry should hold.
 pub fn Model.due(self) -> Lines {
   if @is_paused() { return [] }
 
   @ids()
     .filter(id => @status(id) == "deferred" and not @may_be_outdated(id))
+    .filter(id => @count(id) < @limit)
     .filter(id => @attempts.all(attempt => attempt.id != id or @is_refused(attempt)))
     .filter_map(id => @latest_lines.get(id).map(line => copy line))
 }
@@ -250,6 +268,10 @@ pub fn Model.concerns(self) -> List<Text> {
 
     kind = if attempts.all(one => one.words.is_empty()) { "vanished" } else { "partial" }
     concerns.push("{kind} {batch} {silent.join(" ")}")
+  }
+
+  for batch, ids in @exhausted().group_by(id => copy @newest(id).batch) {
+    concerns.push("exhausted {batch} {ids.join(" ")}")
   }
 
   concerns.sorted()

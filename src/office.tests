@@ -143,3 +143,33 @@ pub fn flash(batch: Str, renamed_to: Str? = none) {
 pub fn overflow_reports() {
   on_disk(() => Disks.queue_change(unix.Change { id: -1, kind: :events_lost }))
 }
+
+pub fn round() { _ = output("{watch} --once --retry-after 0s") }
+
+pub fn list() -> Text { output("investigate --after 0s") }
+
+// The portal sends a batch, and a round reads it. `lines` are separated by spaces.
+pub fn send(batch: Str, lines: Str) {
+  put_in_outbox("{batch}.batch", "{lines.replace(" ", "\n")}\nEND {lines.words().count()}\n")
+  round()
+}
+
+// Begins with a new ledger in which batch m has been read.
+pub fn with_batch(lines: Str, scene: fn()) {
+  with_office(() => {
+    send("m", lines)
+    scene()
+  })
+}
+
+// The older system takes a batch, and says that it's too busy for any of it.
+pub fn turn_away(batch: Str) {
+  lines = contents_of("outbox/{batch}.batch").lines().filter(line => line.has(','))
+  remove(batch)
+  answer(batch, lines.map(line => "{batch},{line.cut(',').0},DEFERRED,busy").join(" "))
+}
+
+pub fn defer(batch: Str) {
+  turn_away(batch)
+  round()
+}

@@ -87,6 +87,7 @@ fn describe(concern: Concern) -> Text {
     :unreadable(batch, problem) => "unreadable {batch}: {problem}"
     :flawed_receipt(file, problem) => "flawed {file}: {problem}"
     :doubtful(id, doubt) => "doubtful {id}: {doubt.message}"
+    :exhausted(batch, ids) => "exhausted {batch}: no retries left for {ids.join(" ")}"
     :lost_reports =>
       "lost: the outbox changed too fast to follow, so a batch may have gone unnoticed"
   }

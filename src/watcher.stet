@@ -33,6 +33,7 @@ pub fn run(settings: Settings) {
       | :batch_dismissed(_)
       | :receipt_dismissed(_)
       | :loss_dismissed
+      | :limit_set(_)
   }
 
   // Nor does it call a changed file the same attempt, unless it has stayed and kept its lines.
@@ -178,7 +179,8 @@ fn announce(events: [Event]) {
         | :settled(..)
         | :batch_dismissed(_)
         | :receipt_dismissed(_)
-        | :loss_dismissed => {}
+        | :loss_dismissed
+        | :limit_set(_) => {}
     }
   }
 
