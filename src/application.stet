@@ -58,6 +58,9 @@ fn Attempt.hear(edit self, take heard: Heard) {
   @heard.push(heard)
 }
 
+// What a person has said about an application's retries.
+pub type Order = held(at: Moment, note: Text)
+
 // The attempts are oldest first. One whose age isn't known counts as older than the rest, so that
 // old news can't displace the newest attempt.
 pub type Application {
@@ -66,6 +69,7 @@ pub type Application {
   pub readonly line: List<u8>?,
   // How often it has been retried since the portal last sent it.
   pub readonly retries: Size = 0,
+  pub readonly orders: List<Order> = [],  // oldest first
 }
   claim @attempts.size > 0
 
@@ -276,6 +280,18 @@ pub fn Application.settle(edit self, was_accepted: Bool) {
   finding: Verdict = if was_accepted { :accepted } else { :rejected }
   for edit attempt in @attempts { attempt.finding = finding }
 }
+
+pub fn Application.hold(edit self, note: Str, now: Moment) { @orders.push(:held(now, note)) }
+
+// Returns none if it isn't held.
+pub fn Application.hold_note(self) -> Str? {
+  if @orders.last() is some(:held(_, note)) { note } else { none }
+}
+
+pub fn Application.is_held(self) -> Bool { @hold_note() is not none }
+
+// Whether it's accepted or rejected.
+pub fn Application.is_decided(self) -> Bool { @newest().outcome() is some(:accepted | :rejected) }
 
 // Silence isn't a refusal, so this holds until every attempt is known to have been refused.
 pub fn Application.may_have_been_accepted(self) -> Bool {

@@ -13,6 +13,7 @@ pub type Concern =
   | doubtful(id: Text, Doubt)
   | lost_reports
   | exhausted(batch: Text, ids: List<Text>)  // These were last in that batch.
+  | held(id: Text, note: Text)
 
 pub table Doubt | message: Str {
   contradiction | "receipts say both that it was accepted and that it was rejected"
@@ -85,6 +86,11 @@ pub fn list(known: Ledger, now: Moment, patience: Duration) -> List<Concern> {
   }
 
   for batch, ids in exhausted_by_batch(known) { concerns.push(:exhausted(batch, ids)) }
+  for id, application in known.applications {
+    if application.hold_note() is some(note) and not application.is_decided() {
+      concerns.push(:held(id, note))
+    }
+  }
 
   concerns
 }

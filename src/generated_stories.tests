@@ -17,6 +17,8 @@ table Ids | text: Str {
   c       | "C"  // The first batch doesn't hold this one, so a receipt may be the first word of it.
 }
 
+fn Ids.list(self) -> List<Text> { @text.words().map(id => copy id) }
+
 // A number picks one of the things that the step could apply to, counting back from the latest.
 type Everyday =
   | submit(Ids)
@@ -52,7 +54,7 @@ type Review =
   | dismiss_all
 
 type SmallLimit = Int where 1 <= it <= 3
-type Control = set_limit(SmallLimit)
+type Control = set_limit(SmallLimit) | hold(Ids)
 
 type Step = everyday(Everyday) | trouble(Trouble) | review(Review) | control(Control)
 
@@ -344,6 +346,10 @@ fn Story.play_control(edit self, step: Control) {
       expect output("limit {limit}") == ""
       @model.limit = limit
     }
+    :hold(ids) => {
+      note = "note-{@model.step_number}"
+      expect_command("hold {ids.text} --why {note}", @model.hold(ids.list(), note))
+    }
   }
 }
 
@@ -404,7 +410,9 @@ fn listed_concerns() -> List<Text> {
     if heading.starts_with("doubtful ") { continue }
 
     ids = if line.contains(": no ") { line.cut_text(" for ").1 else "" } else { "" }
-    concerns.push("{heading} {ids}".trim())
+    concerns.push(
+      if heading.starts_with("held ") { line.replace(":", "") } else { "{heading} {ids}".trim() }
+    )
   }
 
   concerns.sorted()

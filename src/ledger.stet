@@ -75,6 +75,7 @@ pub type Event =
   | reports_lost  // The kernel dropped some, so a batch may have come and gone unnoticed.
   | loss_dismissed
   | limit_set(Limit)
+  | held(id: Text, note: Text)
 
 pub type Ledger {
   pub readonly applications: Map<Text, Application> = Map(),
@@ -197,6 +198,7 @@ pub fn Ledger.apply(edit self, event: Event, now: Moment) {
     :reports_lost => @has_lost_reports = true
     :loss_dismissed => @has_lost_reports = false
     :limit_set(limit) => @limit = limit
+    :held(id, note) => @applications[id].hold(note, now)
   }
 }
 

@@ -3,6 +3,7 @@ import cli
 import io
 import sockets
 import ./batch_file
+import ./holds
 import ./journal { Draft }
 import ./ledger
 import ./receipt_file { Verdict }
@@ -45,6 +46,7 @@ type Command =
   | recover(batch: Text, file: cli.File)  // supply a copy of an unread batch
   | dismiss(Dismiss)  // give up on an unread batch, a flawed receipt or lost reports
   | limit(Limit)  // set or print how many retries each application may have
+  | hold(ids: Ids, Hold)  // keep these applications out of every new retry
 
 data Resolve { finding: Finding }
 data Settle { outcome: Outcome }
@@ -66,6 +68,8 @@ data Dismiss {
 } where lost == (name is none), "give either a NAME or --lost"
 
 data Limit { retries: ledger.Limit? }
+data Hold { why: Text }
+type Ids = List<Text> where it.size > 0
 
 data Watch {
   outbox: cli.File,             // where batches wait for the older system
@@ -82,6 +86,7 @@ Resolve is cli.Cli { finding as "--as" }
 Settle is cli.Cli { outcome as "--as" }
 Dismiss is cli.Cli { name as "NAME" }
 Limit is cli.Cli { retries as "N" }
+Hold is cli.Cli { why as "--why NOTE" }
 Watch is cli.Cli { outbox as "--outbox FOLDER", receipts as "--receipts FOLDER" }
 
 fn print(report: Str) { io.with_stdout(add => add(report)) }
@@ -152,6 +157,12 @@ fn run(options: Options) {
       _ = change(folder, (edit draft) => draft.add(:limit_set(limit)))
     }
     :limit(_) => print("{journal.open(folder).ledger.limit}\n")
+    :hold(named, Hold { why }) => {
+      ids = Set.of(named)
+      var saved = journal.open(folder)
+      _ = saved.change((edit draft) => holds.hold(edit draft, ids, why))
+      print(reports.in_outbox(saved.ledger, ids))
+    }
   }
 }
 

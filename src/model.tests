@@ -48,6 +48,7 @@ pub data Model {
   has_lost_track: Bool = false,
   limit: Int = 10,
   counts: Map<Text, Int> = Map(),  // Each application's retries, if it has any that count.
+  holds: Map<Text, Text> = Map(),
   // Every batch that's known of, and whether it has been read.
   batches: Map<Text, Bool> = Map(),
 }
@@ -203,6 +204,14 @@ pub fn Model.dismiss(edit self, name: Str) -> Bool {
 
 pub fn Model.dismiss_loss(edit self) -> Bool { replace(edit @has_lost_track, false) }
 
+pub fn Model.hold(edit self, ids: [Text], note: Str) -> Bool {
+  if ids.any(id => not @known_ids.has(id) or @is_closed(id)) { return false }
+  for id in ids { @holds[id] = note }
+  true
+}
+
+fn Model.is_closed(self, id: Str) -> Bool { @status(id) is "accepted" | "rejected" }
+
 fn Model.is_in_outbox(self, batch: Str) -> Bool { @waiting.has(batch) or @unreadable.has(batch) }
 
 fn Model.is_paused(self) -> Bool {
@@ -239,7 +248,7 @@ fn Model.may_be_outdated(self, id: Str) -> Bool {
 fn Model.count(self, id: Str) -> Int { @counts.get(id) else 0 }
 
 fn Model.exhausted(self) -> List<Text> {
-  @ids().filter(id => @status(id) == "deferred" and @count(id) >= @limit)
+  @ids().filter(id => @status(id) == "deferred" and @count(id) >= @limit and not @holds.has(id))
 }
 
 // Returns what the next retry should hold.
@@ -248,7 +257,7 @@ pub fn Model.due(self) -> Lines {
 
   @ids()
     .filter(id => @status(id) == "deferred" and not @may_be_outdated(id))
-    .filter(id => @count(id) < @limit)
+    .filter(id => @count(id) < @limit and not @holds.has(id))
     .filter(id => @attempts.all(attempt => attempt.id != id or @is_refused(attempt)))
     .filter_map(id => @latest_lines.get(id).map(line => copy line))
 }
@@ -272,6 +281,10 @@ pub fn Model.concerns(self) -> List<Text> {
 
   for batch, ids in @exhausted().group_by(id => copy @newest(id).batch) {
     concerns.push("exhausted {batch} {ids.join(" ")}")
+  }
+
+  for id, note in @holds {
+    if not @is_closed(id) { concerns.push("held {id} {note}") }
   }
 
   concerns.sorted()

@@ -36,7 +36,7 @@ pub fn statuses(known: Ledger, ids: [Text]) -> Text {
 
 spec fn status_line(id: Str, status: Status) -> [u8] { "{id} {status.name}\n".bytes }
 
-// Returns an application's status, and then its attempts, oldest first.
+// Returns an application's status, then its attempts, and then its holds, each oldest first.
 pub fn history(known: Ledger, id: Str) -> Text {
   application = known.application(id)
   var lines: List<Text> = ["{id} {known.status_of(application).name}"]
@@ -53,6 +53,24 @@ pub fn history(known: Ledger, id: Str) -> Text {
     }
 
     if attempt.finding is some(finding) { lines.push("    a person says {finding.name}") }
+  }
+
+  for order in application.orders {
+    lines.push(match order {
+      :held(at, note) => "  {at} held: {note}"
+    })
+  }
+
+  printable(lines)
+}
+
+// Returns a line for each batch that it's too late to keep these applications out of.
+pub fn in_outbox(known: Ledger, ids: Set<Text>) -> Text {
+  var lines = List<Text>()
+  for id in ids {
+    for batch in Set.of(known.application(id).attempts.map(attempt => copy attempt.batch)) {
+      if known.is_in_outbox(batch) { lines.push("{id} is already in {batch}") }
+    }
   }
 
   printable(lines)
@@ -88,12 +106,13 @@ fn describe(concern: Concern) -> Text {
     :flawed_receipt(file, problem) => "flawed {file}: {problem}"
     :doubtful(id, doubt) => "doubtful {id}: {doubt.message}"
     :exhausted(batch, ids) => "exhausted {batch}: no retries left for {ids.join(" ")}"
+    :held(id, note) => "held {id}: {note}"
     :lost_reports =>
       "lost: the outbox changed too fast to follow, so a batch may have gone unnoticed"
   }
 }
 
-// Names and reasons come from other systems, and mustn't be able to forge a line.
+// Names, reasons and notes come from outside, and mustn't be able to forge a line.
 fn printable(lines: [Text]) -> Text {
   claim result.bytes == lines.flat_map(line => "{printf.replace_control_chars(line)}\n".bytes)
 

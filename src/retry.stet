@@ -14,7 +14,9 @@ pub fn is_paused(known: Ledger) -> Bool {
 }
 
 pub fn is_exhausted(known: Ledger, application: Application) -> Bool {
-  application.retries >= known.limit and application.newest().outcome() == :deferred
+  application.retries >= known.limit
+    and application.newest().outcome() == :deferred
+    and not application.is_held()
 }
 
 // A batch that's still in the outbox may yet be read again, whatever its receipts say.
@@ -63,7 +65,7 @@ pub fn due(known: Ledger, now: Moment, first_delay: Duration) -> List<Record> {
 
   if is_paused(known) { return [] }
   known.applications.filter_map((id, application) => {
-    if is_exhausted(known, application) { return none }
+    if application.is_held() or is_exhausted(known, application) { return none }
     if not can_resend(known, application) or not has_waited(known, application, now, first_delay) {
       return none
     }
@@ -88,8 +90,8 @@ spec fn has_read_all(known: Ledger) -> Bool {
     and every _, batch in known.batches { not batch.has_gap and batch.place != :unreadable }
 }
 
-// It's deferred and has retries left, there's a copy of it that isn't in doubt, every attempt was
-// refused and has left, and there has been no news for `delay`.
+// It's deferred, isn't held and has retries left, there's a copy of it that isn't in doubt, every
+// attempt was refused and has left, and there has been no news for `delay`.
 spec fn is_owed_retry(
   known: Ledger,
   application: Application,
@@ -98,6 +100,7 @@ spec fn is_owed_retry(
 ) -> Bool {
   delay >= 0s
     and known.status_of(application) == :deferred
+    and not application.is_held()
     and application.retries < known.limit
     and application.line is not none
     and not application.may_be_outdated()

@@ -34,6 +34,7 @@ pub fn run(settings: Settings) {
       | :receipt_dismissed(_)
       | :loss_dismissed
       | :limit_set(_)
+      | :held(..)
   }
 
   // Nor does it call a changed file the same attempt, unless it has stayed and kept its lines.
@@ -180,7 +181,8 @@ fn announce(events: [Event]) {
         | :batch_dismissed(_)
         | :receipt_dismissed(_)
         | :loss_dismissed
-        | :limit_set(_) => {}
+        | :limit_set(_)
+        | :held(..) => {}
     }
   }
 
