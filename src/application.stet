@@ -59,7 +59,7 @@ fn Attempt.hear(edit self, take heard: Heard) {
 }
 
 // What a person has said about an application's retries.
-pub type Order = held(at: Moment, note: Text)
+pub type Order = held(at: Moment, note: Text) | released(at: Moment)
 
 // The attempts are oldest first. One whose age isn't known counts as older than the rest, so that
 // old news can't displace the newest attempt.
@@ -67,7 +67,7 @@ pub type Application {
   pub readonly attempts: List<Attempt>,
   // The portal's latest line for it, or none if only receipts have named it.
   pub readonly line: List<u8>?,
-  // How often it has been retried since the portal last sent it.
+  // How often it has been retried since the portal last sent it, or a person last released it.
   pub readonly retries: Size = 0,
   pub readonly orders: List<Order> = [],  // oldest first
 }
@@ -282,6 +282,11 @@ pub fn Application.settle(edit self, was_accepted: Bool) {
 }
 
 pub fn Application.hold(edit self, note: Str, now: Moment) { @orders.push(:held(now, note)) }
+
+pub fn Application.release(edit self, now: Moment) {
+  @orders.push(:released(now))
+  @retries = 0
+}
 
 // Returns none if it isn't held.
 pub fn Application.hold_note(self) -> Str? {

@@ -54,7 +54,7 @@ type Review =
   | dismiss_all
 
 type SmallLimit = Int where 1 <= it <= 3
-type Control = set_limit(SmallLimit) | hold(Ids)
+type Control = set_limit(SmallLimit) | hold(Ids) | release(Ids) | release_exhausted
 
 type Step = everyday(Everyday) | trouble(Trouble) | review(Review) | control(Control)
 
@@ -349,6 +349,12 @@ fn Story.play_control(edit self, step: Control) {
     :hold(ids) => {
       note = "note-{@model.step_number}"
       expect_command("hold {ids.text} --why {note}", @model.hold(ids.list(), note))
+    }
+    :release(ids) => expect_command("release {ids.text}", @model.release(ids.list()))
+    :release_exhausted => {
+      ids = @model.exhausted()
+      expect output("release --exhausted").starts_with("released {ids.size} application")
+      expect @model.release(ids)
     }
   }
 }

@@ -1,6 +1,7 @@
-// Records a person's holds.
+// Records a person's holds and releases.
 import error
 import ./journal { Draft }
+import ./retry
 
 // Keeps these applications out of every new retry.
 pub fn hold(edit draft: Draft, ids: Set<Text>, note: Str) {
@@ -12,4 +13,24 @@ pub fn hold(edit draft: Draft, ids: Set<Text>, note: Str) {
   }
 
   for id in ids { draft.add(:held(id, note)) }
+}
+
+// Ends these applications' holds, and restarts their counts.
+pub fn release(edit draft: Draft, ids: Set<Text>) {
+  for id in ids {
+    application = draft.ledger.application(id)
+    if not application.is_held() and not retry.is_exhausted(draft.ledger, application) {
+      fail error.other("application {id} is neither held nor exhausted")
+    }
+  }
+
+  for id in ids { draft.add(:released(id)) }
+}
+
+pub fn release_exhausted(edit draft: Draft) {
+  exhausted = draft.ledger.applications.filter_map((id, application) => {
+    if retry.is_exhausted(draft.ledger, application) { some(copy id) } else { none }
+  })
+
+  for id in exhausted { draft.add(:released(id)) }
 }

@@ -1,4 +1,4 @@
-// Tries holds on the whole program.
+// Tries holds and releases on the whole program.
 import server/scenarios { check_all_or_nothing, read_file }
 import ./office {
   answer, command, defer, list, output, remove, round, send, waiting_batches, with_batch,
@@ -6,7 +6,7 @@ import ./office {
 
 with scenarios
 
-test "a held application is left out of retries, even if the portal sends it again" {
+test "a hold lasts until its release, even if the portal sends the application again" {
   with_batch("A,x B,y", () => {
     expect output("hold A --why 'may withdraw'") == "A is already in m\n"
     expect output("status") == "A waiting\nB waiting\n" and waiting_batches() == ["m"]
@@ -17,6 +17,12 @@ test "a held application is left out of retries, even if the portal sends it aga
     send("n", "A,new")
     defer("n")
     expect waiting_batches() == ["retry-1"]
+
+    expect output("release A A") == "released 1 application\n"
+    round()
+    expect read_file("outbox/retry-2.batch") == "A,new\nEND 1\n"
+    expect orders_in_history("A") == ["held: may withdraw", "released"]
+    expect command("release A").exit_code == 1
   })
 }
 
@@ -83,6 +89,50 @@ test "a note can't forge a line" {
     _ = output("hold A --why 'ask{each("\n", "\r", "\u{85}", "\u{2028}", "\u{1b}")}held B: x'")
     expect output("investigate") == "held A: ask\u{fffd}held B: x\n"
     expect orders_in_history("A") == ["held: ask\u{fffd}held B: x"]
+  })
+}
+
+test "a release that's refused for one id is recorded for none" {
+  with_batch("A,x B,y", () => {
+    _ = output("hold B --why ask")
+    (id, message) = each(("A", "A is neither held nor exhausted"), ("Z", "no application Z"))
+    refused = command("release B {id}")
+    expect refused.exit_code == 1 and refused.stdout == "" and refused.stderr.contains(message)
+    expect command("release").exit_code == 2 and command("release B --exhausted").exit_code == 2
+    expect output("release --exhausted") == "released 0 applications\n"
+    expect output("investigate") == "held B: ask\n"
+  })
+}
+
+test "releasing all that are exhausted leaves the held alone" {
+  with_batch("A,x B,y C,z", () => {
+    _ = output("limit 1")
+    for batch in ["m", "retry-1"] { defer(batch) }
+    _ = output("hold C --why ask")
+    expect list() == "exhausted retry-1: no retries left for A B\nheld C: ask\n"
+    expect output("release --exhausted") == "released 2 applications\n"
+    round()
+    expect read_file("outbox/retry-2.batch") == "A,x\nB,y\nEND 2\n"
+
+    _ = output("settle C --as rejected")
+    expect list() == "stuck retry-2: it's still in the outbox\n"
+    expect output("release C") == "released 1 application\n"
+      and output("status C") == "C rejected\n"
+  })
+}
+
+test "a release lifts no other bar to a retry" {
+  with_batch("A,x", () => {
+    _ = output("limit 1")
+    for batch in ["m", "retry-1"] { defer(batch) }
+    answer("late", "m,A,ACCEPTED")
+    round()
+    doubt = "doubtful A: it was accepted, but has been handed over more than once\n"
+    expect list() == "{doubt}exhausted retry-1: no retries left for A\n"
+
+    _ = output("release A")
+    round()
+    expect waiting_batches().is_empty() and list() == doubt
   })
 }
 

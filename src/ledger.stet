@@ -76,6 +76,7 @@ pub type Event =
   | loss_dismissed
   | limit_set(Limit)
   | held(id: Text, note: Text)
+  | released(id: Text)
 
 pub type Ledger {
   pub readonly applications: Map<Text, Application> = Map(),
@@ -199,6 +200,7 @@ pub fn Ledger.apply(edit self, event: Event, now: Moment) {
     :loss_dismissed => @has_lost_reports = false
     :limit_set(limit) => @limit = limit
     :held(id, note) => @applications[id].hold(note, now)
+    :released(id) => @applications[id].release(now)
   }
 }
 

@@ -47,6 +47,7 @@ type Command =
   | dismiss(Dismiss)  // give up on an unread batch, a flawed receipt or lost reports
   | limit(Limit)  // set or print how many retries each application may have
   | hold(ids: Ids, Hold)  // keep these applications out of every new retry
+  | release(Release)  // end these applications' holds, and restart their counts
 
 data Resolve { finding: Finding }
 data Settle { outcome: Outcome }
@@ -71,6 +72,11 @@ data Limit { retries: ledger.Limit? }
 data Hold { why: Text }
 type Ids = List<Text> where it.size > 0
 
+data Release {
+  ids: List<Text>,
+  exhausted: Bool,  // release all that have used up their retries
+} where exhausted == ids.is_empty(), "give either IDs or --exhausted"
+
 data Watch {
   outbox: cli.File,             // where batches wait for the older system
   receipts: cli.File,           // where that system writes its receipts
@@ -87,6 +93,7 @@ Settle is cli.Cli { outcome as "--as" }
 Dismiss is cli.Cli { name as "NAME" }
 Limit is cli.Cli { retries as "N" }
 Hold is cli.Cli { why as "--why NOTE" }
+Release is cli.Cli { ids as "ID" }
 Watch is cli.Cli { outbox as "--outbox FOLDER", receipts as "--receipts FOLDER" }
 
 fn print(report: Str) { io.with_stdout(add => add(report)) }
@@ -162,6 +169,17 @@ fn run(options: Options) {
       var saved = journal.open(folder)
       _ = saved.change((edit draft) => holds.hold(edit draft, ids, why))
       print(reports.in_outbox(saved.ledger, ids))
+    }
+    :release(Release { ids, exhausted }) => {
+      count = change(folder, (edit draft) => {
+        if exhausted {
+          holds.release_exhausted(edit draft)
+        } else {
+          holds.release(edit draft, Set.of(ids))
+        }
+      })
+
+      print("released {count.with_noun("application", "applications")}\n")
     }
   }
 }

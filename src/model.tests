@@ -210,6 +210,16 @@ pub fn Model.hold(edit self, ids: [Text], note: Str) -> Bool {
   true
 }
 
+pub fn Model.release(edit self, ids: [Text]) -> Bool {
+  if ids.any(id => not @holds.has(id) and not @exhausted().has(id)) { return false }
+  for id in ids {
+    _ = @holds.swap_remove(id)
+    @counts[id] = 0
+  }
+
+  true
+}
+
 fn Model.is_closed(self, id: Str) -> Bool { @status(id) is "accepted" | "rejected" }
 
 fn Model.is_in_outbox(self, batch: Str) -> Bool { @waiting.has(batch) or @unreadable.has(batch) }
@@ -247,7 +257,7 @@ fn Model.may_be_outdated(self, id: Str) -> Bool {
 
 fn Model.count(self, id: Str) -> Int { @counts.get(id) else 0 }
 
-fn Model.exhausted(self) -> List<Text> {
+pub fn Model.exhausted(self) -> List<Text> {
   @ids().filter(id => @status(id) == "deferred" and @count(id) >= @limit and not @holds.has(id))
 }
 

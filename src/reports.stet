@@ -36,7 +36,7 @@ pub fn statuses(known: Ledger, ids: [Text]) -> Text {
 
 spec fn status_line(id: Str, status: Status) -> [u8] { "{id} {status.name}\n".bytes }
 
-// Returns an application's status, then its attempts, and then its holds, each oldest first.
+// Returns an application's status, its attempts, and then its holds and releases, oldest first.
 pub fn history(known: Ledger, id: Str) -> Text {
   application = known.application(id)
   var lines: List<Text> = ["{id} {known.status_of(application).name}"]
@@ -58,6 +58,7 @@ pub fn history(known: Ledger, id: Str) -> Text {
   for order in application.orders {
     lines.push(match order {
       :held(at, note) => "  {at} held: {note}"
+      :released(at) => "  {at} released"
     })
   }
 

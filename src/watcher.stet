@@ -35,6 +35,7 @@ pub fn run(settings: Settings) {
       | :loss_dismissed
       | :limit_set(_)
       | :held(..)
+      | :released(_)
   }
 
   // Nor does it call a changed file the same attempt, unless it has stayed and kept its lines.
@@ -182,7 +183,8 @@ fn announce(events: [Event]) {
         | :receipt_dismissed(_)
         | :loss_dismissed
         | :limit_set(_)
-        | :held(..) => {}
+        | :held(..)
+        | :released(_) => {}
     }
   }
 
