@@ -1,5 +1,6 @@
 // All that the watcher knows. It changes only by events, so replaying them restores it.
 import error
+import time
 import ./application { Application, Attempt, Heard, Source, only_adds_attempts }
 import ./batch_file { Contents }
 import ./ledger_rules as rules
@@ -77,6 +78,7 @@ pub type Event =
   | limit_set(Limit)
   | held(id: Text, note: Text)
   | released(id: Text)
+  | delay_set(time.Seconds)  // A watcher has started with another `--retry-after`.
 
 pub type Ledger {
   pub readonly applications: Map<Text, Application> = Map(),
@@ -87,6 +89,8 @@ pub type Ledger {
   // Reports on the outbox were lost, and no person has looked into it since.
   pub readonly has_lost_reports: Bool = false,
   pub readonly limit: Limit = 10,
+  // How long an application waits for its first retry.
+  pub readonly first_delay: Duration = 15m,
 }
 
 pub fn Ledger.new() -> Ledger { Ledger {} }
@@ -201,6 +205,7 @@ pub fn Ledger.apply(edit self, event: Event, now: Moment) {
     :limit_set(limit) => @limit = limit
     :held(id, note) => @applications[id].hold(note, now)
     :released(id) => @applications[id].release(now)
+    :delay_set(delay) => @first_delay = delay
   }
 }
 

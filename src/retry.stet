@@ -29,17 +29,17 @@ pub fn can_resend(known: Ledger, application: Application) -> Bool {
 
 // The wait runs from the last thing that was seen of the newest attempt. A person's word needs
 // none.
-fn has_waited(known: Ledger, application: Application, now: Moment, first_delay: Duration) -> Bool {
+fn has_waited(known: Ledger, application: Application, now: Moment) -> Bool {
   newest = application.newest()
   if newest.finding is not none { return true }
 
-  delay = first_delay * (1 << min(application.retries, max_doublings))
+  delay = known.first_delay * (1 << min(application.retries, max_doublings))
   newest.heard.all(heard => now - heard.at >= delay)
     and (known.batches.get(newest.batch) is not some(batch) or now - batch.since >= delay)
 }
 
 // Returns what the next rebuilt batch should hold.
-pub fn due(known: Ledger, now: Moment, first_delay: Duration) -> List<Record> {
+pub fn due(known: Ledger, now: Moment) -> List<Record> {
   claim every record in result { is_harmless(known, record) }
 
   // Nothing is sent while something is unread, or may have gone unnoticed.
@@ -51,7 +51,7 @@ pub fn due(known: Ledger, now: Moment, first_delay: Duration) -> List<Record> {
 
   // Otherwise all that's owed a retry gets one, by the end of the longest delay, and gets only one.
   claim every id, application in known.applications {
-    if has_read_all(known) and is_owed_retry(known, application, now, first_delay * 64) {
+    if has_read_all(known) and is_owed_retry(known, application, now, known.first_delay * 64) {
       any record in result { record.id == id }
     }
   }
@@ -66,9 +66,7 @@ pub fn due(known: Ledger, now: Moment, first_delay: Duration) -> List<Record> {
   if is_paused(known) { return [] }
   known.applications.filter_map((id, application) => {
     if application.is_held() or is_exhausted(known, application) { return none }
-    if not can_resend(known, application) or not has_waited(known, application, now, first_delay) {
-      return none
-    }
+    if not can_resend(known, application) or not has_waited(known, application, now) { return none }
 
     Record { id, line: try application.line }
   })

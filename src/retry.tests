@@ -3,7 +3,7 @@ import ./ledger { Event, Flaw }
 import ./receipt_file { Verdict }
 
 fn due_after(known: Ledger, time: Duration) -> List<Text> {
-  due(known, start + time, 15m).map(record => copy record.id)
+  due(known, start + time).map(record => copy record.id)
 }
 
 fn deferred_and(more: [Event]) -> Ledger {
@@ -54,6 +54,11 @@ test "the delay starts afresh when the portal sends the application again" {
   }
 
   expect due_after(known, 15m - 1ms).is_empty() and due_after(known, 15m) == ["A"]
+}
+
+test "the delay is the one that was last set" {
+  known = deferred_and([:delay_set(0s), :delay_set(1h)])
+  expect due_after(known, 1h - 1us).is_empty() and due_after(known, 1h) == ["A"]
 }
 
 test "nothing is due while its batch is in the outbox" {

@@ -24,12 +24,7 @@ pub fn discard_staged(folder: Path) {
 }
 
 // Sends one batch of all that's due, if anything is.
-pub fn send_due(
-  edit saved: Journal,
-  edit trails: Trails,
-  folder: Path,
-  first_delay: Duration,
-) -> List<Event> {
+pub fn send_due(edit saved: Journal, edit trails: Trails, folder: Path) -> List<Event> {
   // At most one batch is sent, and only once the journal has said that it's durably recorded.
   claim io.rename_new.calls.size <= 1
   claim before io.rename_new(_, _, _) {
@@ -54,7 +49,7 @@ pub fn send_due(
     any io.save_new(made, _, _) returned _ { made == from and from == staged_in(folder) }
   }
 
-  events = saved.change((edit draft) => stage_due(edit draft, edit trails, folder, first_delay))
+  events = saved.change((edit draft) => stage_due(edit draft, edit trails, folder))
   if events is [:batch_rebuilt(rebuild)] {
     io.rename_new(staged_in(folder), waiting_in(folder, rebuild.batch))
   }
@@ -62,12 +57,9 @@ pub fn send_due(
   events
 }
 
-fn stage_due(edit draft: Draft, edit trails: Trails, folder: Path, first_delay: Duration) {
+fn stage_due(edit draft: Draft, edit trails: Trails, folder: Path) {
   // The choice is made from the latest ledger.
-  claim before retry.due(known, now, delay) {
-    identical(known, old draft.ledger) and now == old draft.now and delay == first_delay
-  }
-
+  claim before retry.due(known, now) { identical(known, old draft.ledger) and now == old draft.now }
   claim before retry.unused_name(known) { identical(known, old draft.ledger) }
 
   // What's written is just what's due, and the journal is told of each application in it.
@@ -93,7 +85,7 @@ fn stage_due(edit draft: Draft, edit trails: Trails, folder: Path, first_delay: 
     }
   }
 
-  records = retry.due(draft.ledger, draft.now, first_delay)
+  records = retry.due(draft.ledger, draft.now)
   if records.is_empty() { return }
 
   file = batch_file.render(records)

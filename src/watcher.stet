@@ -62,6 +62,7 @@ pub fn run(settings: Settings) {
 
   sender.discard_staged(settings.outbox)
   watcher.survey_outbox([])
+  watcher.save_delay(settings.retry_after)
   while not tasks.is_canceled() {
     tasks.uncanceled(forever, () => watcher.do_round(settings))
     watcher.follow_outbox(settings.poll else break)
@@ -78,6 +79,12 @@ fn lock(folder: Path) -> io.Lock {
   }
 }
 
+// Rounds take the delay from the ledger, so that a person's commands see the same one.
+fn Watcher.save_delay(edit self, delay: Duration) {
+  if @journal.ledger.first_delay == delay { return }
+  _ = tasks.uncanceled(forever, () => @journal.change((edit draft) => draft.add(:delay_set(delay))))
+}
+
 fn Watcher.do_round(edit self, settings: Settings) {
   @read_receipts()
   @handle_backlog()  // A batch that was missed meanwhile has to hold up the retries.
@@ -88,12 +95,7 @@ fn Watcher.send_due(edit self, settings: Settings) {
   // The ledger decides what's due, so it has to know of every loss that the watcher does.
   proved require not @outbox.tracker.has_unrecorded_loss
 
-  sent = sender.send_due(
-    edit @journal,
-    edit @outbox.tracker.trails,
-    settings.outbox,
-    settings.retry_after,
-  )
+  sent = sender.send_due(edit @journal, edit @outbox.tracker.trails, settings.outbox)
   announce(sent)
 }
 
@@ -176,6 +178,7 @@ fn announce(events: [Event]) {
       :receipt_checked(file, some(flaw)) => Log.line("receipt {file}: {flaw.problem}")
       :receipt_checked(file, none) => Log.line("receipt {file}: read in full")
       :reports_lost => {}  // Each overflow is logged as it's handled, even during a pause.
+      :delay_set(_) => {}
       // Only a person's commands add these.
       :resolved(..)
         | :settled(..)

@@ -54,6 +54,16 @@ test "a second watcher refuses to start" {
   })
 }
 
+test "a watcher only adds its delay to the journal if that has changed" {
+  with_office(() => {
+    for (delay, is_new) in [("15m", false), ("1500us", true), ("1500us", false), ("15m", true)] {
+      journal = read_file("ledger/journal")
+      _ = output("{watch} --once --retry-after {delay}")
+      expect (read_file("ledger/journal") != journal) == is_new
+    }
+  })
+}
+
 test "a reused name is noticed, however the first batch left while the watcher was stopped" {
   with_office(() => {
     submit("mon", "A")
