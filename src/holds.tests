@@ -16,7 +16,7 @@ test "a hold lasts until its release, even if the portal sends the application a
 
     send("n", "A,new")
     defer("n")
-    expect waiting_batches() == ["retry-1"]
+    expect waiting_batches() == ["retry-1"] and output("retries") == "A 0/10 held: busy\n"
 
     expect output("release A A") == "released 1 application\n"
     round()
@@ -133,6 +133,7 @@ test "a release lifts no other bar to a retry" {
     _ = output("release A")
     round()
     expect waiting_batches().is_empty() and list() == doubt
+    expect output("retries") == "A 0/1 blocked: busy\n"
   })
 }
 

@@ -14,9 +14,10 @@ test "an application that has used up its retries is listed, until the limit is 
     expect waiting_batches().is_empty() and output("status") == "A deferred\n"
     expect list() == "exhausted retry-2: no retries left for A\n"
     expect output("investigate --after 1000h") == list()
+    expect output("retries") == "A 2/2 exhausted: busy\n"
 
     _ = output("limit 3")
-    expect list() == ""
+    expect list() == "" and output("retries") == "A 2/3 due: busy\n"
     round()
     expect waiting_batches() == ["retry-3"]
   })
@@ -39,6 +40,7 @@ test "the portal's next batch restarts the count, and an older one doesn't" {
     _ = output("resolve old --as resend")
     round()
     expect waiting_batches().is_empty() and list() == "exhausted retry-1: no retries left for A\n"
+    expect output("retries") == "A 1/1 exhausted: busy\n"
 
     send("n", "A,new")
     defer("n")

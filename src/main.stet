@@ -45,6 +45,7 @@ type Command =
   | settle(id: Text, Settle)  // give an application its final outcome
   | recover(batch: Text, file: cli.File)  // supply a copy of an unread batch
   | dismiss(Dismiss)  // give up on an unread batch, a flawed receipt or lost reports
+  | retries  // print where each deferred application's next retry stands
   | limit(Limit)  // set or print how many retries each application may have
   | hold(ids: Ids, Hold)  // keep these applications out of every new retry
   | release(Release)  // end these applications' holds, and restart their counts
@@ -160,6 +161,7 @@ fn run(options: Options) {
       _ = change(folder, (edit draft) => review.dismiss(edit draft, name))
     }
     :dismiss(_) => _ = change(folder, (edit draft) => review.dismiss_loss(edit draft))
+    :retries => print(reports.retries(journal.open(folder).ledger, Clock.now()))
     :limit(Limit { retries: some(limit) }) => {
       _ = change(folder, (edit draft) => draft.add(:limit_set(limit)))
     }

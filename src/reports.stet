@@ -1,9 +1,10 @@
 // What the commands print.
 import error
 import printf
+import ./application { Application }
 import ./concerns { Concern }
 import ./ledger { Ledger, Status }
-import ./retry
+import ./retry { State }
 
 // Returns a line for each of `ids`, or for every application if there are none.
 pub fn statuses(known: Ledger, ids: [Text]) -> Text {
@@ -75,6 +76,37 @@ pub fn in_outbox(known: Ledger, ids: Set<Text>) -> Text {
   }
 
   printable(lines)
+}
+
+// Returns a line for each deferred application, on where its next retry stands.
+pub fn retries(known: Ledger, now: Moment) -> Text {
+  has_pause = retry.is_paused(known)
+  printable(known.applications.filter_map((id, application) => {
+    state = try retry.state_of(known, application, now, has_pause)
+    retry_line(id, application, known.limit, state)
+  }))
+}
+
+fn retry_line(id: Str, application: Application, limit: Int, state: State) -> Text {
+  deferral = application.newest().heard.first_where(heard => heard.verdict is :deferred)
+  reason = if deferral is some(heard) and not heard.reason.is_empty() {
+    ": {heard.reason}"
+  } else {
+    ""
+  }
+
+  "{id} {application.retries}/{limit} {describe_state(state)}{reason}"
+}
+
+fn describe_state(state: State) -> Text {
+  match state {
+    :held => "held"
+    :exhausted => "exhausted"
+    :blocked => "blocked"
+    :paused => "paused"
+    :at(end) => "at {end}"
+    :due => "due"
+  }
 }
 
 pub fn investigations(known: Ledger, now: Moment, patience: Duration) -> Text {

@@ -20,22 +20,38 @@ pub fn is_exhausted(known: Ledger, application: Application) -> Bool {
 }
 
 // A batch that's still in the outbox may yet be read again, whatever its receipts say.
-pub fn can_resend(known: Ledger, application: Application) -> Bool {
-  application.newest().outcome() == :deferred
+fn can_resend(known: Ledger, application: Application) -> Bool {
+  application.line is not none
     and not application.may_have_been_accepted()
     and not application.may_be_outdated()
     and not application.attempts.any(attempt => known.is_in_outbox(attempt.batch))
 }
 
-// The wait runs from the last thing that was seen of the newest attempt. A person's word needs
-// none.
-fn has_waited(known: Ledger, application: Application, now: Moment) -> Bool {
+// Returns when the delay ends, or none if it has. It runs from the last thing that was seen of the
+// newest attempt. A person's word needs none.
+fn end_of_delay(known: Ledger, application: Application, now: Moment) -> Moment? {
   newest = application.newest()
-  if newest.finding is not none { return true }
+  if newest.finding is not none { return none }
 
+  var last_news = newest.heard.map(heard => heard.at).max() else panic("a receipt deferred it")
+  if known.batches.get(newest.batch) is some(batch) { last_news = max(last_news, batch.since) }
   delay = known.first_delay * (1 << min(application.retries, max_doublings))
-  newest.heard.all(heard => now - heard.at >= delay)
-    and (known.batches.get(newest.batch) is not some(batch) or now - batch.since >= delay)
+  if now - last_news >= delay { none } else { last_news + delay }
+}
+
+// Where a deferred application's next retry stands. The first of these that applies counts.
+pub type State = held | exhausted | blocked | paused | at(Moment) | due
+
+// Returns none unless it's deferred. The caller works out `has_pause`, just once for them all.
+pub fn state_of(known: Ledger, application: Application, now: Moment, has_pause: Bool) -> State? {
+  proved require has_pause == is_paused(known)
+
+  if application.newest().outcome() != :deferred { return none }
+  if application.is_held() { return :held }
+  if is_exhausted(known, application) { return :exhausted }
+  if not can_resend(known, application) { return :blocked }
+  if has_pause { return :paused }
+  if end_of_delay(known, application, now) is some(end) { :at(end) } else { :due }
 }
 
 // Returns what the next rebuilt batch should hold.
@@ -65,10 +81,8 @@ pub fn due(known: Ledger, now: Moment) -> List<Record> {
 
   if is_paused(known) { return [] }
   known.applications.filter_map((id, application) => {
-    if application.is_held() or is_exhausted(known, application) { return none }
-    if not can_resend(known, application) or not has_waited(known, application, now) { return none }
-
-    Record { id, line: try application.line }
+    if state_of(known, application, now, has_pause: false) != :due { return none }
+    Record { id, line: application.line else panic("what has no copy is blocked") }
   })
 }
 
