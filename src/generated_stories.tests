@@ -386,7 +386,18 @@ fn Story.end_step(edit self, presence: Presence) {
 
   @check_retry()
   expect output("status") == @model.statuses()
-  expect listed_concerns() == @model.concerns()
+  expect output("retries") == @model.retries()
+  listed = listed_concerns()
+  expect listed.filter(line => not line.starts_with("doubtful ")) == @model.concerns()
+
+  // Whatever is still deferred after a round, the list names it, one of its batches or a pause.
+  words = Set.of(listed.flat_map(line => line.words().map(word => copy word)))
+  for attempt in @model.attempts {
+    if @model.status(attempt.id) != "deferred" or words.has("paused") { continue }
+    expect words.has(attempt.id)
+      or @model.attempts.any(one => one.id == attempt.id and listed.has("stuck {one.batch}"))
+  }
+
   for path, text in @files { expect contents_of(path) == text }
 }
 
@@ -413,8 +424,6 @@ fn listed_concerns() -> List<Text> {
   var concerns = List<Text>()
   for line in output("investigate --after 0s").lines() {
     heading = line.cut(':').0
-    if heading.starts_with("doubtful ") { continue }
-
     ids = if line.contains(": no ") { line.cut_text(" for ").1 else "" } else { "" }
     concerns.push(
       if heading.starts_with("held ") { line.replace(":", "") } else { "{heading} {ids}".trim() }
@@ -438,6 +447,8 @@ fn play(turns: [Turn]) {
         :control(step) => story.play_control(step)
       }
 
+      // A person's step changes no file, so the ledger is what the next round will go by.
+      if turn.step is :review(_) | :control(_) { expect output("retries") == story.model.retries() }
       story.end_step(turn.presence)
     }
   })
@@ -510,4 +521,20 @@ test "every short story about an unread batch's copies agrees with the model" {
   }
 
   play(turns)
+}
+
+const steps_on_retries: List<Step> = [
+  :everyday(:defer_all),
+  :everyday(:submit(:a)),
+  :control(:set_limit(2)),
+  :control(:hold(:a)),
+  :control(:release(:both)),
+  :control(:release_exhausted),
+]
+
+test "every short story about holds and the limit agrees with the model" {
+  set_time_limit(120s)
+  var steps: List<Step> = [:control(:set_limit(1)), :everyday(:defer_all)]
+  for _ in 0..4 { steps.push(each(steps_on_retries)) }
+  play(steps.map(step => Turn { step, presence: :running }))
 }

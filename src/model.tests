@@ -234,7 +234,7 @@ fn Model.newest(self, id: Str) -> read Attempt {
   @attempts.last_where(attempt => attempt.id == id) else panic("a known id has an attempt")
 }
 
-fn Model.status(self, id: Str) -> Str {
+pub fn Model.status(self, id: Str) -> Str {
   newest = @newest(id)
   if newest.outcome() is some(word) { return word.name }
   if @is_in_outbox(newest.batch) { "waiting" } else { "unanswered" }
@@ -270,6 +270,21 @@ pub fn Model.due(self) -> Lines {
     .filter(id => @count(id) < @limit and not @holds.has(id))
     .filter(id => @attempts.all(attempt => attempt.id != id or @is_refused(attempt)))
     .filter_map(id => @latest_lines.get(id).map(line => copy line))
+}
+
+fn Model.retry_state(self, id: Str) -> Str {
+  if @holds.has(id) { return "held" }
+  if @count(id) >= @limit { return "exhausted" }
+  is_barred = @may_be_outdated(id)
+    or not @latest_lines.has(id)
+    or @attempts.any(attempt => attempt.id == id and not @is_refused(attempt))
+  if is_barred { "blocked" } else if @is_paused() { "paused" } else { "due" }
+}
+
+// Returns what `retries` should print, if there's no delay and no receipt gives a reason.
+pub fn Model.retries(self) -> Text {
+  deferred = @ids().filter(id => @status(id) == "deferred")
+  deferred.map(id => "{id} {@count(id)}/{@limit} {@retry_state(id)}\n").join("")
 }
 
 // Returns what a person should be asked about, as "KIND NAME" and then any ids, in sorted order.

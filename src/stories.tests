@@ -2,8 +2,8 @@
 import tasks
 import server/scenarios { move_clock, power_loss, read_file, start_command, wait }
 import ./office {
-  answer, batch_of, command, defer_one, output, remove, rename, scan, submit, waiting_batches,
-  watch, with_office,
+  answer, batch_of, command, defer_one, output, remove, rename, round, scan, submit,
+  waiting_batches, watch, with_office,
 }
 
 with scenarios
@@ -87,5 +87,59 @@ test "a signal at any moment doesn't strand a retry" {
     expect watcher.wait_for_exit(1m) == 143
     scan()
     expect waiting_batches() == ["retry-1"]
+  })
+}
+
+test "whatever fails, what's held isn't sent, and the rest has no more retries than the limit" {
+  set_time_limit(120s)
+  with_office(() => {
+    submit("mon", "A B")
+    scan()
+    _ = output("limit 1")
+    _ = output("hold B --why ask")
+    remove("mon")
+    answer("first", "mon,A,DEFERRED mon,B,DEFERRED")
+    _ = simulate(() => command("{watch} --once --retry-after 0s"))
+    var taken = take_in_silence()
+    power_loss()
+    for _ in 0..2 {
+      round()
+      taken += take_in_silence()
+      answer("second", "retry-1,A,DEFERRED")
+    }
+
+    round()
+    expect taken <= 1 and waiting_batches().is_empty()
+    expect output("retries") == "A 1/1 exhausted\nB 0/1 held\n"
+  })
+}
+
+test "a hold that races a round either keeps the application back, or says that it's too late" {
+  set_time_limit(120s)
+  with_office(() => {
+    defer_one()
+    head_start = 10ms * each(0..12)
+    commands: [Str] = ["{watch} --once", "hold A --why ask"]
+    ran = simulate(only: [], () => tasks.map_index(2, index => {
+      if index == 1 { wait(head_start) }
+      command(commands[index])
+    }))
+
+    expect ran.all(one => one.exit_code == 0)
+    scan()
+    expect ran[1].stdout == if take_in_silence() == 1 { "A is already in retry-1\n" } else { "" }
+  })
+}
+
+test "two people who release an application at once restart its count once" {
+  set_time_limit(120s)
+  with_office(() => {
+    defer_one()
+    _ = output("hold A --why ask")
+    commands: [Str] = ["release A", "{watch} --once", "release A"]
+    ran = simulate(only: [], () => tasks.map_index(3, index => command(commands[index])))
+    scan()
+    expect ran.map(one => one.exit_code).sorted() == [0, 0, 1] and take_in_silence() == 1
+    expect output("history A").count("released") == 1
   })
 }
