@@ -60,6 +60,18 @@ pub fn list(known: Ledger, now: Moment, patience: Duration) -> List<Concern> {
     if doubt_about(application) is some(doubt) { result.has(:doubtful(id, doubt)) }
   }
 
+  claim every id, application in known.applications {
+    if retry.is_exhausted(known, application) {
+      any concern in result { is_exhausted_in(concern, application.newest().batch, id) }
+    }
+  }
+
+  claim every id, application in known.applications {
+    if application.hold_note() is some(note) and not application.is_decided() {
+      result.has(:held(id, note))
+    }
+  }
+
   var concerns = List<Concern>()
   if known.has_lost_reports { concerns.push(:lost_reports) }
   for name, batch in known.batches {
@@ -85,6 +97,26 @@ pub fn list(known: Ledger, now: Moment, patience: Duration) -> List<Concern> {
     if doubt_about(application) is some(doubt) { concerns.push(:doubtful(id, doubt)) }
   }
 
+  for concern in kept_back(known) { concerns.push(concern) }
+  concerns
+}
+
+// Returns the applications that the limit keeps from their retries, and then those that are held.
+fn kept_back(known: Ledger) -> List<Concern> {
+  claim every concern in result { concern is :exhausted(..) | :held(..) }
+  claim every id, application in known.applications {
+    if retry.is_exhausted(known, application) {
+      any concern in result { is_exhausted_in(concern, application.newest().batch, id) }
+    }
+  }
+
+  claim every id, application in known.applications {
+    if application.hold_note() is some(note) and not application.is_decided() {
+      result.has(:held(id, note))
+    }
+  }
+
+  var concerns = List<Concern>()
   for batch, ids in exhausted_by_batch(known) { concerns.push(:exhausted(batch, ids)) }
   for id, application in known.applications {
     if application.hold_note() is some(note) and not application.is_decided() {
@@ -109,6 +141,68 @@ spec fn is_late_in(known: Ledger, batch: Str, id: Str, now: Moment, patience: Du
 
 spec fn asks_about(concern: Concern, batch: Str, id: Text) -> Bool {
   concern is :vanished(name, ids) | :partly_answered(name, ids) and name == batch and ids.has(id)
+}
+
+spec fn is_exhausted_in(concern: Concern, batch: Str, id: Text) -> Bool {
+  concern is :exhausted(name, ids) and name == batch and ids.has(id)
+}
+
+// No deferred application is stranded in silence. Either only its delay is left, or the list shows
+// what stops it, by the time that its batches are late.
+pub proof fn none_is_stranded(known: Ledger, id: Text, now: Moment, patience: Duration) {
+  require known.status(id) == :deferred
+  require is_time_up(known, known.applications[id], now, patience)
+
+  claim if list(known, now, patience) returns found {
+    match retry.state_of(known, known.applications[id], now, retry.is_paused(known)) {
+      none => false
+      some(:due | :at(_)) => true
+      some(:paused) => any concern in found { is_pause(concern) }
+      some(:held | :exhausted | :blocked) => {
+        any concern in found { bars_retry(concern, id, known.applications[id]) }
+      }
+    }
+  }
+
+  application = known.applications[id]
+  if list(known, now, patience) returns found {
+    is_shown = any concern in found { bars_retry(concern, id, application) }
+    prove if application.is_held() { is_shown }
+    prove if retry.is_exhausted(known, application) { is_shown }
+    prove if doubt_about(application) is not none { is_shown }
+    prove every attempt in application.attempts {
+      if known.is_in_outbox(attempt.batch) { is_shown }
+    }
+
+    prove every attempt in application.attempts {
+      if is_unanswered(attempt) { is_shown }
+    }
+  }
+}
+
+spec fn is_pause(concern: Concern) -> Bool {
+  concern is :unread(_) | :unreadable(..) | :flawed_receipt(..) | :lost_reports
+}
+
+spec fn is_time_up(
+  known: Ledger,
+  application: Application,
+  now: Moment,
+  patience: Duration,
+) -> Bool {
+  every attempt in application.attempts {
+    now - attempt.began >= patience
+      and (known.batches.get(attempt.batch) is not some(batch) or now - batch.since >= patience)
+  }
+}
+
+spec fn bars_retry(concern: Concern, id: Text, application: Application) -> Bool {
+  match concern {
+    :doubtful(listed, _) | :held(listed, _) => listed == id
+    :vanished(_, ids) | :partly_answered(_, ids) | :exhausted(_, ids) => ids.has(id)
+    :stuck(batch) | :unreadable(batch, _) => application.was_in(batch)
+    else => false
+  }
 }
 
 fn batches_with_receipts(known: Ledger) -> Set<Text> {
@@ -155,6 +249,12 @@ fn is_overdue(known: Ledger, attempt: Attempt, now: Moment, patience: Duration) 
 }
 
 fn exhausted_by_batch(known: Ledger) -> Map<Text, List<Text>> {
+  claim every id, application in known.applications {
+    if retry.is_exhausted(known, application) {
+      result.get(application.newest().batch) is some(ids) and ids.has(id)
+    }
+  }
+
   var exhausted = Map<Text, List<Text>>()
   for id, application in known.applications {
     if retry.is_exhausted(known, application) {

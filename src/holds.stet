@@ -1,10 +1,18 @@
 // Records a person's holds and releases.
 import error
 import ./journal { Draft }
+import ./ledger_rules as rules
 import ./retry
 
 // Keeps these applications out of every new retry.
 pub fn hold(edit draft: Draft, ids: Set<Text>, note: Str) {
+  claim if fails { identical(draft, old draft) }
+  claim if succeeds {
+    every id: Text {
+      rules.is_held(draft.ledger, id) == (ids.has(id) or rules.is_held(old draft.ledger, id))
+    }
+  }
+
   for id in ids {
     application = draft.ledger.application(id)
     if application.is_decided() {
@@ -17,6 +25,13 @@ pub fn hold(edit draft: Draft, ids: Set<Text>, note: Str) {
 
 // Ends these applications' holds, and restarts their counts.
 pub fn release(edit draft: Draft, ids: Set<Text>) {
+  claim if fails { identical(draft, old draft) }
+  claim if succeeds {
+    every id: Text {
+      rules.is_held(draft.ledger, id) == (rules.is_held(old draft.ledger, id) and not ids.has(id))
+    }
+  }
+
   for id in ids {
     application = draft.ledger.application(id)
     if not application.is_held() and not retry.is_exhausted(draft.ledger, application) {

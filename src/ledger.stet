@@ -147,6 +147,9 @@ pub fn Ledger.apply(edit self, event: Event, now: Moment) {
   claim rules.keeps_gaps(old self, self, event)
   claim rules.keeps_loss(old self, self, event)
   claim rules.keeps_lines(old self, self, event)
+  claim rules.keeps_holds(old self, self, event)
+  claim rules.counts_retries(old self, self, event)
+  claim rules.keeps_settings(old self, self, event)
   claim if event is :batch_read(reading) {
     rules.counts_each_line(old self, self, reading.batch, reading.contents.records)
       and rules.fills_gap(old self, self, reading)
@@ -166,6 +169,10 @@ pub fn Ledger.apply(edit self, event: Event, now: Moment) {
 
   claim if event is :batch_touched(_) | :reports_lost | :loss_dismissed {
     rules.keeps_fates(old self, self)
+  }
+
+  claim if event is :held(..) | :released(_) | :limit_set(_) | :delay_set(_) {
+    rules.keeps_clues(old self, self)
   }
 
   match event {
@@ -233,6 +240,8 @@ fn Ledger.add_reading(edit self, reading: Reading, now: Moment) {
   claim rules.keeps_gaps(old self, self, :batch_read(reading))
   claim rules.fills_gap(old self, self, reading)
   claim rules.keeps_lines(old self, self, :batch_read(reading))
+  claim rules.keeps_holds(old self, self, :batch_read(reading))
+  claim rules.counts_retries(old self, self, :batch_read(reading))
   claim rules.remembers_receipts(old self, self, :batch_read(reading))
 
   Reading { batch: name, source, contents, missed_at, .. } = reading
@@ -307,12 +316,19 @@ fn Ledger.add_rebuild(edit self, rebuild: Rebuild, now: Moment) {
   claim rules.keeps_possible_acceptances(old self, self, :batch_rebuilt(rebuild))
   claim rules.keeps_gaps(old self, self, :batch_rebuilt(rebuild))
   claim rules.keeps_lines(old self, self, :batch_rebuilt(rebuild))
+  claim rules.keeps_holds(old self, self, :batch_rebuilt(rebuild))
+  claim rules.counts_retries(old self, self, :batch_rebuilt(rebuild))
   claim rules.remembers_receipts(old self, self, :batch_rebuilt(rebuild))
   claim every id in rebuild.ids { rules.may_have_been_accepted(self, id) }
 
   Rebuild { batch, stamp, digest, ids } = rebuild
   @batches[batch] = Batch { place: :waiting, since: now, stamp, digest, digests: [digest] }
-  for id in ids {
+  for index, id in ids {
+    invariant every other: Text {
+      rules.retries_of(self, other)
+        == rules.retries_of(old self, other) + ids[..index].count(one => one == other)
+    }
+
     edit application = @applications.get(id) else panic("only known applications are rebuilt")
     application.send(batch, :rebuilt, now)
   }
@@ -325,6 +341,8 @@ fn Ledger.hear(edit self, answer: Answer, now: Moment) {
   claim rules.keeps_possible_acceptances(old self, self, :answered(answer))
   claim rules.keeps_gaps(old self, self, :answered(answer))
   claim rules.keeps_lines(old self, self, :answered(answer))
+  claim rules.keeps_holds(old self, self, :answered(answer))
+  claim rules.counts_retries(old self, self, :answered(answer))
   claim rules.remembers_receipts(old self, self, :answered(answer))
   claim rules.believes(old self, self, answer)
   claim rules.only_news_counts(old self, self, answer)

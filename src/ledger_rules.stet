@@ -224,3 +224,53 @@ pub spec fn takes_lines(
 }
 
 spec fn line_of(known: Ledger, id: Str) -> [u8]? { known.applications.get(id)?.line }
+
+// A hold begins when a person says so, and only a release ends it.
+pub spec fn keeps_holds(before: Ledger, after: Ledger, event: Event) -> Bool {
+  every id: Text {
+    match event {
+      :held(named, _) if named == id => is_held(after, id)
+      :released(named) if named == id => not is_held(after, id)
+      else => is_held(after, id) == is_held(before, id)
+    }
+  }
+}
+
+pub spec fn is_held(known: Ledger, id: Str) -> Bool {
+  known.applications.get(id) is some(application) and application.orders.last() is some(:held(..))
+}
+
+// Each retry adds to the count. Only a release restarts it, or a file in the outbox that has the
+// application.
+pub spec fn counts_retries(before: Ledger, after: Ledger, event: Event) -> Bool {
+  every id: Text {
+    match event {
+      :batch_rebuilt(rebuild) => {
+        retries_of(after, id) == retries_of(before, id) + rebuild.ids.count(one => one == id)
+      }
+      :released(named) if named == id => retries_of(after, id) == 0
+      :batch_read(reading) => {
+        retries_of(after, id) == retries_of(before, id)
+          or (retries_of(after, id) == 0
+            and reading.source != :imported_copy
+            and any record in reading.contents.records { record.id == id })
+      }
+      else => retries_of(after, id) == retries_of(before, id)
+    }
+  }
+}
+
+pub spec fn retries_of(known: Ledger, id: Str) -> Int { known.applications.get(id)?.retries else 0 }
+
+// The limit and the delay are those that were last set.
+pub spec fn keeps_settings(before: Ledger, after: Ledger, event: Event) -> Bool {
+  after.limit == (if event is :limit_set(limit) { limit } else { before.limit })
+    and after.first_delay == (if event is :delay_set(delay) { delay } else { before.first_delay })
+}
+
+// Nothing has changed that gives an application its status, or could make its retry unsafe.
+pub spec fn keeps_clues(before: Ledger, after: Ledger) -> Bool {
+  identical(after.batches, before.batches)
+    and identical(after.flawed_receipts, before.flawed_receipts)
+    and every id: Text { attempts_at(after, id) == attempts_at(before, id) }
+}

@@ -136,6 +136,13 @@ fn run(options: Options) {
     }
   }
 
+  // And `retries`.
+  claim if succeeds and options.command is :retries {
+    any journal.open(_) returned saved {
+      any Clock.now() returned now { io.printed() == reports.retries(saved.ledger, now).bytes }
+    }
+  }
+
   folder = options.ledger.path()
   match options.command {
     :init => journal.create(folder)

@@ -80,6 +80,15 @@ pub fn in_outbox(known: Ledger, ids: Set<Text>) -> Text {
 
 // Returns a line for each deferred application, on where its next retry stands.
 pub fn retries(known: Ledger, now: Moment) -> Text {
+  claim printable returned result
+  claim before printable(printed) {
+    every id, application in known.applications {
+      if retry.state_of(known, application, now, retry.is_paused(known)) is some(state) {
+        printed.has(retry_line(id, application, known.limit, state))
+      }
+    }
+  }
+
   has_pause = retry.is_paused(known)
   printable(known.applications.filter_map((id, application) => {
     state = try retry.state_of(known, application, now, has_pause)

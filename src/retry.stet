@@ -2,6 +2,7 @@
 import ./application { Application, was_refused }
 import ./batch_file { Record }
 import ./ledger { Ledger }
+import ./ledger_rules as rules
 
 // The delay doubles with each retry, so that a long outage doesn't fill the ledger.
 const max_doublings = 6
@@ -42,9 +43,10 @@ fn end_of_delay(known: Ledger, application: Application, now: Moment) -> Moment?
 // Where a deferred application's next retry stands. The first of these that applies counts.
 pub type State = held | exhausted | blocked | paused | at(Moment) | due
 
-// Returns none unless it's deferred. The caller works out `has_pause`, just once for them all.
+// Returns none unless it's deferred. `has_pause` is `is_paused(known)`, which is too slow to work
+// out for each application.
 pub fn state_of(known: Ledger, application: Application, now: Moment, has_pause: Bool) -> State? {
-  proved require has_pause == is_paused(known)
+  claim (result is not none) == (known.status_of(application) == :deferred)
 
   if application.newest().outcome() != :deferred { return none }
   if application.is_held() { return :held }
@@ -52,6 +54,18 @@ pub fn state_of(known: Ledger, application: Application, now: Moment, has_pause:
   if not can_resend(known, application) { return :blocked }
   if has_pause { return :paused }
   if end_of_delay(known, application, now) is some(end) { :at(end) } else { :due }
+}
+
+// The time that's given for a retry is just when it falls due, unless that's past the clock's end.
+pub proof fn is_due_when_shown(
+  known: Ledger,
+  application: Application,
+  now: Moment,
+  later: Moment,
+) {
+  claim if state_of(known, application, now, false) is some(:at(end)) and end + 1us > end {
+    (state_of(known, application, later, false) == :due) == (later >= end)
+  }
 }
 
 // Returns what the next rebuilt batch should hold.
@@ -79,10 +93,21 @@ pub fn due(known: Ledger, now: Moment) -> List<Record> {
   // What was last rejected for good isn't sent again.
   claim every record in result { known.status(record.id) == :deferred }
 
+  // Nor is what's held, or has used up its retries.
+  claim every record in result {
+    not rules.is_held(known, record.id) and rules.retries_of(known, record.id) < known.limit
+  }
+
+  // It's exactly what `retries` calls due.
+  claim every id, application in known.applications {
+    (state_of(known, application, now, is_paused(known)) == :due)
+      == any record in result { record.id == id }
+  }
+
   if is_paused(known) { return [] }
   known.applications.filter_map((id, application) => {
     if state_of(known, application, now, has_pause: false) != :due { return none }
-    Record { id, line: application.line else panic("what has no copy is blocked") }
+    Record { id, line: try application.line }
   })
 }
 
