@@ -8,12 +8,13 @@ from pathlib import Path
 
 TOOL = [os.environ["PROGRAM"], "--ledger", "ledger"]
 WATCH = TOOL + "watch --outbox outbox --receipts receipts --poll 5ms --retry-after 0s".split()
+LIMIT = 3
 
 rng = random.Random(1)
 outbox, receipts = Path("outbox"), Path("receipts")
 expected = {}  # Each application's status, as the older system sees it.
 written = []  # The receipts so far.
-retries = 0
+retries = {}  # How often each application has come back.
 
 
 def output(*words):
@@ -33,14 +34,14 @@ def submit(batch):
 
 
 def take_batches():
-    global retries
     for path in sorted(outbox.glob("*.batch")):
         ids = [line.split(",")[0] for line in path.read_text().splitlines()[:-1]]
         path.unlink()
         lines = []
         for id in ids:
             assert expected.get(id, "deferred") == "deferred", f"{id} was sent again"
-            retries += id in expected
+            retries[id] = retries.get(id, -1) + 1
+            assert retries[id] <= LIMIT, f"{id} had too many retries"
             expected[id] = rng.choice(["accepted", "rejected", "unanswered"] + ["deferred"] * 3)
             if expected[id] != "unanswered":
                 lines.append(f"{path.stem},{id},{expected[id].upper()}\n")
@@ -53,6 +54,7 @@ def take_batches():
 outbox.mkdir()
 receipts.mkdir()
 output("init")
+output("limit", str(LIMIT))
 for number in range(100):
     watcher = subprocess.Popen(WATCH, stderr=subprocess.DEVNULL)
     try:
@@ -74,11 +76,18 @@ while True:
 statuses = [line.split() for line in output("status").splitlines()]
 assert sorted(id for id, _ in statuses) == sorted(expected)
 listed = output("investigate", "--after", "0s")
-assert all(line.split()[0] in ("vanished", "partial") for line in listed.splitlines()), listed
+lines = [line.split() for line in listed.splitlines()]
+assert all(line[0] in ("vanished", "partial", "exhausted") for line in lines), listed
+exhausted = {id for id in expected if expected[id] == "deferred" and retries[id] == LIMIT}
+assert exhausted == {id for line in lines if line[0] == "exhausted" for id in line[6:]}, listed
 for id, status in statuses:
-    # What's still deferred was in a retry that a kill caught between its record and its rename.
+    if id in exhausted:
+        assert status == "deferred", (id, status)
+        continue
+
+    # Any other that's still deferred was in a retry that a kill caught before its rename.
     assert status == expected[id].replace("deferred", "unanswered"), (id, status, expected[id])
     assert (id in listed.split()) == (status == "unanswered"), id
 
-assert retries > 0
-print(f"{retries} retries, and {list(expected.values()).count('deferred')} left to a person")
+assert sum(retries.values()) > 0
+print(f"{sum(retries.values())} retries, and {list(expected.values()).count('deferred')} left to a person")

@@ -34,8 +34,23 @@ scan
 [ "$(tool investigate --after 0s | grep -c '^partial')" = "$batches" ]
 tool history A0-3 | grep -q 'in retry-1'
 
+# All of the retry is deferred again, which uses up a limit of 1.
+tool limit 1
+sed '$d; s/,.*/,DEFERRED,busy/; s/^/retry-1,/' outbox/retry-1.batch > receipts/retry-1.receipt
+held=$((batches * 2))
+head -n $held outbox/retry-1.batch | cut -d, -f1 > ids
+[ "$(tool hold $(cat ids) --why ask | grep -c 'already in retry-1$')" = $held ]
 rm outbox/retry-1.batch
 scan
-[ "$(tool resolve retry-1 --as accepted | tr -dc 0-9)" = $quarter ]
+[ "$(tool investigate | grep -c '^held')" = $held ]
+[ "$(tool retries | grep -c ' 1/1 exhausted: busy$')" = $((quarter - held)) ]
+tool release $(cat ids) > /dev/null
+tool release --exhausted > /dev/null
+[ "$(tool retries | grep -c ' 0/1 due: busy$')" = $quarter ]
+scan
+
+rm outbox/retry-2.batch
+scan
+[ "$(tool resolve retry-2 --as accepted | tr -dc 0-9)" = $quarter ]
 tool settle A0-0 --as accepted
 [ "$(count accepted)" = $((2 * quarter + 1)) ]
