@@ -148,16 +148,16 @@ spec fn is_exhausted_in(concern: Concern, batch: Str, id: Text) -> Bool {
 }
 
 // No deferred application is stranded in silence. Either only its delay is left, or the list shows
-// what stops it, by the time that its batches are late.
+// what stops it. If that's a batch, it's shown once it's late.
 pub proof fn none_is_stranded(known: Ledger, id: Text, now: Moment, patience: Duration) {
   require known.status(id) == :deferred
-  require is_time_up(known, known.applications[id], now, patience)
 
   claim if list(known, now, patience) returns found {
     match retry.state_of(known, known.applications[id], now, retry.is_paused(known)) {
       none => false
       some(:due | :at(_)) => true
       some(:paused) => any concern in found { is_pause(concern) }
+      some(:blocked) if not is_time_up(known, known.applications[id], now, patience) => true
       some(:held | :exhausted | :blocked) => {
         any concern in found { bars_retry(concern, id, known.applications[id]) }
       }
@@ -170,12 +170,14 @@ pub proof fn none_is_stranded(known: Ledger, id: Text, now: Moment, patience: Du
     prove if application.is_held() { is_shown }
     prove if retry.is_exhausted(known, application) { is_shown }
     prove if doubt_about(application) is not none { is_shown }
-    prove every attempt in application.attempts {
-      if known.is_in_outbox(attempt.batch) { is_shown }
-    }
+    if is_time_up(known, application, now, patience) {
+      prove every attempt in application.attempts {
+        if known.is_in_outbox(attempt.batch) { is_shown }
+      }
 
-    prove every attempt in application.attempts {
-      if is_unanswered(attempt) { is_shown }
+      prove every attempt in application.attempts {
+        if is_unanswered(attempt) { is_shown }
+      }
     }
   }
 }
