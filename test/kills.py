@@ -90,4 +90,5 @@ for id, status in statuses:
     assert (id in listed.split()) == (status == "unanswered"), id
 
 assert sum(retries.values()) > 0
-print(f"{sum(retries.values())} retries, and {list(expected.values()).count('deferred')} left to a person")
+left = list(expected.values()).count("deferred")
+print(f"{sum(retries.values())} retries, and {left} left to a person")
