@@ -103,6 +103,7 @@ test "whatever fails, what's held isn't sent, and the rest has no more retries t
     var taken = take_in_silence()
     power_loss()
     for _ in 0..2 {
+      move_clock(24h * 1000)  // A fault may have set the clock back, which puts the retry off.
       round()
       taken += take_in_silence()
       answer("second", "retry-1,A,DEFERRED")
