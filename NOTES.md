@@ -1,7 +1,12 @@
 # Notes
 
 ## Open questions
-None.
+- Is `queued` the word that you want from `retries` for an application that's left over? The ticket
+  for `--retry-size` doesn't mention `retries`, but rule 15 forbids calling it `due`, and no other
+  state fits.
+- Should one that's left over for very long go on the list? The ticket says no. But those before it
+  in `status` take its place whenever they're ready again, and though the limit ends that, the
+  portal restarts their counts each time that it sends them.
 
 ## Rules that must always hold
 1. An application that may have been accepted is never sent again automatically. Retries go on after
@@ -25,6 +30,8 @@ None.
 14. No deferred application is stranded in silence: it's retried in time, or the list shows what
     stops it.
 15. `retries` calls `due` exactly what a round would send at that moment.
+16. No retry holds more than the size that its watcher was given.
+17. Splitting what's ready among several retries loses no application, and sends none twice.
 
 ## Other rules
 - The files have the formats that README.md gives.
@@ -43,10 +50,13 @@ None.
 - If receipts disagree about one attempt, accepted beats rejected, and rejected beats deferred.
 - What a person says overrules earlier receipts. A later receipt overrules the person only if it's
   higher in that order.
-- A retry has the portal's latest line for the application, and all that's due goes in one batch.
-  If an attempt that only counts as older has another line or was rejected, and the portal hasn't
-  been seen to send the application since, it's `doubtful` and isn't retried. A batch that's
-  dismissed unread has no line to compare.
+- A retry has the portal's latest line for the application. If an attempt that only counts as older
+  has another line or was rejected, and the portal hasn't been seen to send the application since,
+  it's `doubtful` and isn't retried. A batch that's dismissed unread has no line to compare.
+- A round sends one retry at most. It has all that's ready to go, or with `--retry-size N` the first
+  N of those in the order of `status`. It doesn't wait to be filled, or for the last to be taken.
+- An application that's left over stays `deferred`, with its count and its delay as they were, and
+  isn't listed for that. `retries` calls it `queued`.
 - An application's count is its retries, answered or not, since the portal last sent it or a person
   last released it. An attempt that only counts as older doesn't restart the count. Nor does one of
   our own retries that becomes a second attempt, if it has the line that the application has.
@@ -55,8 +65,9 @@ None.
 - The delay doubles by the count. It runs from the receipt or from the batch's departure, whichever
   was later, and a release doesn't start it again. `resolve --as resend` skips it, but not a hold or
   the limit.
-- Delays go by the `--retry-after` of the watcher that was last started, even with `--once`. A
-  watcher counts as started once it has its locks and has surveyed the outbox.
+- Delays go by the `--retry-after` of the watcher that was last started, even with `--once`, and
+  `retries` goes by its `--retry-size`, or its lack of one. A watcher counts as started once it has
+  its locks and has surveyed the outbox.
 - Only a release ends a hold. One whose application is `accepted` or `rejected` isn't listed, but
   can be released, and is listed again if the portal sends the application again.
 - A hold, a release and a new limit change no status, withdraw no file and lift no other bar to a
