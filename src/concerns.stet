@@ -147,15 +147,21 @@ spec fn is_exhausted_in(concern: Concern, batch: Str, id: Text) -> Bool {
   concern is :exhausted(name, ids) and name == batch and ids.has(id)
 }
 
-// No deferred application is stranded in silence. Either only its delay is left, or the list shows
-// what stops it. If that's a batch, it's shown once it's late.
-pub proof fn none_is_stranded(known: Ledger, id: Text, now: Moment, patience: Duration) {
+// No deferred application is stranded in silence. Either it only waits for its delay or its turn,
+// or the list shows what stops it. If that's a batch, it's shown once it's late.
+pub proof fn none_is_stranded(
+  known: Ledger,
+  id: Text,
+  now: Moment,
+  patience: Duration,
+  is_left_over: Bool,
+) {
   require known.status(id) == :deferred
 
   claim if list(known, now, patience) returns found {
-    match retry.state_of(known, known.applications[id], now, retry.is_paused(known)) {
+    match retry.state_of(known, known.applications[id], now, retry.is_paused(known), is_left_over) {
       none => false
-      some(:due | :at(_)) => true
+      some(:due | :queued | :at(_)) => true
       some(:paused) => any concern in found { is_pause(concern) }
       some(:blocked) if not is_time_up(known, known.applications[id], now, patience) => true
       some(:held | :exhausted | :blocked) => {

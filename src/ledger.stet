@@ -44,6 +44,9 @@ pub type Status = waiting | unanswered | accepted | rejected | deferred
 // How many retries each application may have.
 pub type Limit = Int where it >= 1, "has to be 1 or more"
 
+// How many applications one retry may hold.
+pub type RetrySize = Int where it >= 1, "has to be 1 or more"
+
 pub data Reading {
   batch: Text,
   source: Source,
@@ -78,7 +81,8 @@ pub type Event =
   | limit_set(Limit)
   | held(id: Text, note: Text)
   | released(id: Text)
-  | delay_set(time.Seconds)  // A watcher has started with another `--retry-after`.
+  | delay_set(time.Seconds)     // A watcher has started with another `--retry-after`.
+  | size_set(size: RetrySize?)  // Or with another `--retry-size`, or none.
 
 pub type Ledger {
   pub readonly applications: Map<Text, Application> = Map(),
@@ -91,6 +95,8 @@ pub type Ledger {
   pub readonly limit: Limit = 10,
   // How long an application waits for its first retry.
   pub readonly first_delay: Duration = 15m,
+  // Without a size, one retry takes all that's ready.
+  pub readonly retry_size: RetrySize? = none,
 }
 
 pub fn Ledger.new() -> Ledger { Ledger {} }
@@ -171,7 +177,7 @@ pub fn Ledger.apply(edit self, event: Event, now: Moment) {
     rules.keeps_fates(old self, self)
   }
 
-  claim if event is :held(..) | :released(_) | :limit_set(_) | :delay_set(_) {
+  claim if event is :held(..) | :released(_) | :limit_set(_) | :delay_set(_) | :size_set(_) {
     rules.keeps_clues(old self, self)
   }
 
@@ -213,6 +219,7 @@ pub fn Ledger.apply(edit self, event: Event, now: Moment) {
     :held(id, note) => @applications[id].hold(note, now)
     :released(id) => @applications[id].release(now)
     :delay_set(delay) => @first_delay = delay
+    :size_set(size) => @retry_size = size
   }
 }
 

@@ -262,10 +262,11 @@ pub spec fn counts_retries(before: Ledger, after: Ledger, event: Event) -> Bool 
 
 pub spec fn retries_of(known: Ledger, id: Str) -> Int { known.applications.get(id)?.retries else 0 }
 
-// The limit and the delay are those that were last set.
+// The limit, the delay and the size are those that were last set.
 pub spec fn keeps_settings(before: Ledger, after: Ledger, event: Event) -> Bool {
   after.limit == (if event is :limit_set(limit) { limit } else { before.limit })
     and after.first_delay == (if event is :delay_set(delay) { delay } else { before.first_delay })
+    and after.retry_size == (if event is :size_set(size) { size } else { before.retry_size })
 }
 
 // Nothing has changed that gives an application its status, or could make its retry unsafe.

@@ -82,16 +82,20 @@ pub fn in_outbox(known: Ledger, ids: Set<Text>) -> Text {
 pub fn retries(known: Ledger, now: Moment) -> Text {
   claim printable returned result
   claim before printable(printed) {
-    every id, application in known.applications {
-      if retry.state_of(known, application, now, retry.is_paused(known)) is some(state) {
-        printed.has(retry_line(id, application, known.limit, state))
+    any retry.left_over(listed, at) returned queue {
+      identical(listed, known) and at == now and every id, application in known.applications {
+        if retry.state_of(known, application, now, retry.is_paused(known), queue.has(id))
+            is some(state) {
+          printed.has(retry_line(id, application, known.limit, state))
+        }
       }
     }
   }
 
   has_pause = retry.is_paused(known)
+  left_over = retry.left_over(known, now)
   printable(known.applications.filter_map((id, application) => {
-    state = try retry.state_of(known, application, now, has_pause)
+    state = try retry.state_of(known, application, now, has_pause, left_over.has(id))
     retry_line(id, application, known.limit, state)
   }))
 }
@@ -114,6 +118,7 @@ fn describe_state(state: State) -> Text {
     :blocked => "blocked"
     :paused => "paused"
     :at(end) => "at {end}"
+    :queued => "queued"
     :due => "due"
   }
 }

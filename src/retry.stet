@@ -41,11 +41,17 @@ fn end_of_delay(known: Ledger, application: Application, now: Moment) -> Moment?
 }
 
 // Where a deferred application's next retry stands. The first of these that applies counts.
-pub type State = held | exhausted | blocked | paused | at(Moment) | due
+pub type State = held | exhausted | blocked | paused | at(Moment) | queued | due
 
-// Returns none unless it's deferred. `has_pause` is `is_paused(known)`, which is too slow to work
-// out for each application.
-pub fn state_of(known: Ledger, application: Application, now: Moment, has_pause: Bool) -> State? {
+// Returns none unless it's deferred. `has_pause` is `is_paused(known)`, and `is_left_over` comes
+// from `left_over(known, now)`. Both are too slow to work out for each application.
+pub fn state_of(
+  known: Ledger,
+  application: Application,
+  now: Moment,
+  has_pause: Bool,
+  is_left_over: Bool,
+) -> State? {
   claim (result is not none) == (known.status_of(application) == :deferred)
 
   if application.newest().outcome() != :deferred { return none }
@@ -53,19 +59,43 @@ pub fn state_of(known: Ledger, application: Application, now: Moment, has_pause:
   if is_exhausted(known, application) { return :exhausted }
   if not can_resend(known, application) { return :blocked }
   if has_pause { return :paused }
-  if end_of_delay(known, application, now) is some(end) { :at(end) } else { :due }
+  if end_of_delay(known, application, now) is some(end) { return :at(end) }
+  if is_left_over { :queued } else { :due }
 }
 
-// The time that's given for a retry is just when it falls due, unless that's past the clock's end.
+// The time that's given for a retry is just when it falls due or is queued, unless that's past the
+// clock's end.
 pub proof fn is_due_when_shown(
   known: Ledger,
   application: Application,
   now: Moment,
   later: Moment,
 ) {
-  claim if state_of(known, application, now, false) is some(:at(end)) and end + 1us > end {
-    (state_of(known, application, later, false) == :due) == (later >= end)
+  claim if state_of(known, application, now, false, false) is some(:at(end)) and end + 1us > end {
+    (state_of(known, application, later, false, is_left_over: false) == :due) == (later >= end)
+      and (state_of(known, application, later, false, is_left_over: true) == :queued)
+        == (later >= end)
   }
+}
+
+// Returns all that could go now, in the order of `status`.
+fn ready(known: Ledger, now: Moment) -> List<Record> {
+  if is_paused(known) { return [] }
+  known.applications.filter_map((id, application) => {
+    if state_of(known, application, now, has_pause: false, is_left_over: false) != :due {
+      return none
+    }
+
+    Record { id, line: try application.line }
+  })
+}
+
+// Returns the ids that are ready, and that the next rebuilt batch has no room for.
+pub fn left_over(known: Ledger, now: Moment) -> Set<Text> {
+  size = known.retry_size else return Set()
+  records = ready(known, now)
+  if records.size <= size { return Set() }
+  Set.of(records[size..].map(record => copy record.id))
 }
 
 // Returns what the next rebuilt batch should hold.
@@ -79,10 +109,11 @@ pub fn due(known: Ledger, now: Moment) -> List<Record> {
 
   claim if known.flawed_receipts.size > 0 or known.has_lost_reports { result.is_empty() }
 
-  // Otherwise all that's owed a retry gets one, by the end of the longest delay, and gets only one.
+  // Otherwise all that's owed a retry gets one by the end of the longest delay, unless this one is
+  // full, and gets only one.
   claim every id, application in known.applications {
     if has_read_all(known) and is_owed_retry(known, application, now, known.first_delay * 64) {
-      any record in result { record.id == id }
+      known.retry_size == result.size or any record in result { record.id == id }
     }
   }
 
@@ -99,16 +130,16 @@ pub fn due(known: Ledger, now: Moment) -> List<Record> {
   }
 
   // It's exactly what `retries` calls due.
-  claim every id, application in known.applications {
-    (state_of(known, application, now, is_paused(known)) == :due)
-      == any record in result { record.id == id }
+  claim if left_over(known, now) returns queue {
+    every id, application in known.applications {
+      (state_of(known, application, now, is_paused(known), queue.has(id)) == :due)
+        == any record in result { record.id == id }
+    }
   }
 
-  if is_paused(known) { return [] }
-  known.applications.filter_map((id, application) => {
-    if state_of(known, application, now, has_pause: false) != :due { return none }
-    Record { id, line: try application.line }
-  })
+  var records = ready(known, now)
+  if known.retry_size is some(size) { records.truncate(size) }
+  records
 }
 
 // The record is the portal's own, every attempt at it was refused, and none is still in the outbox.

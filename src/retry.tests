@@ -1,6 +1,7 @@
 import ./events { after, answered, found, left, rebuilt, start }
 import ./ledger { Event, Flaw }
 import ./receipt_file { Verdict }
+import ./reports
 
 fn due_after(known: Ledger, time: Duration) -> List<Text> {
   due(known, start + time).map(record => copy record.id)
@@ -90,4 +91,39 @@ test "nothing is due while something is unread" {
     answered("tue", "B", :accepted),
   )
   expect due_after(deferred_and([unread]), 1h).is_empty()
+}
+
+// C, A, D and B are deferred in mon, which has them in that order.
+fn four_deferred_and(more: [Event]) -> Ledger {
+  answers = ["A", "B", "C", "D"].map(id => answered("mon", id, :deferred))
+  after([found("mon", "C A D B"), left("mon")] + answers + more)
+}
+
+test "the first that are ready are due, up to the size that was last set, and the rest are queued" {
+  (size, count): (Int?, Int) = each((1, 1), (3, 3), (4, 4), (5, 4), (Int.max_value(), 4), (none, 4))
+  known = four_deferred_and([:size_set(2), :size_set(size)])
+  ids: List<Text> = ["C", "A", "D", "B"]
+  expect due_after(known, 1h) == ids[..count]
+  lines = ids[..count].map(id => "{id} 0/10 due\n") + ids[count..].map(id => "{id} 0/10 queued\n")
+  expect reports.retries(known, start + 1h) == lines.join("")
+}
+
+test "one that couldn't go anyway takes up no place" {
+  retried_once = [rebuilt("r", "C"), left("r"), answered("r", "C", :deferred)]
+  bars: List<List<Event>> = [
+    [:held("C", "ask")],
+    [answered("mon", "C", :accepted)],
+    [found("tue", "C"), answered("tue", "C", :deferred)],  // Its batch is still in the outbox.
+    [Event.limit_set(1)] + retried_once,
+    copy retried_once,  // Its delay has doubled.
+  ]
+  known = four_deferred_and([Event.size_set(2)] + each(bars))
+  expect due_after(known, 15m) == ["A", "D"] and left_over(known, start + 15m).keys() == ["B"]
+}
+
+test "nothing is queued during its delay or a pause" {
+  known = four_deferred_and([:size_set(1)])
+  expect reports.retries(known, start).count(" at ") == 4
+  paused = four_deferred_and([:size_set(1), :reports_lost])
+  expect reports.retries(paused, start + 1h).count(" paused") == 4
 }

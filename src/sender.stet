@@ -23,7 +23,7 @@ pub fn discard_staged(folder: Path) {
   io.remove(staged_in(folder))
 }
 
-// Sends one batch of all that's due, if anything is.
+// Sends one batch of all that's due, if anything is. What's left over waits for a later call.
 pub fn send_due(edit saved: Journal, edit trails: Trails, folder: Path) -> List<Event> {
   // At most one batch is sent, and only once the journal has said that it's durably recorded.
   claim io.rename_new.calls.size <= 1

@@ -178,7 +178,7 @@ fn announce(events: [Event]) {
       :receipt_checked(file, some(flaw)) => Log.line("receipt {file}: {flaw.problem}")
       :receipt_checked(file, none) => Log.line("receipt {file}: read in full")
       :reports_lost => {}  // Each overflow is logged as it's handled, even during a pause.
-      :delay_set(_) => {}
+      :delay_set(_) | :size_set(_) => {}
       // Only a person's commands add these.
       :resolved(..)
         | :settled(..)
