@@ -79,11 +79,12 @@ data Release {
 } where exhausted == ids.is_empty(), "give either IDs or --exhausted"
 
 data Watch {
-  outbox: cli.File,             // where batches wait for the older system
-  receipts: cli.File,           // where that system writes its receipts
-  retry_after: Duration = 15m,  // how long to wait before an application's first retry
-  poll: Interval = 10s,         // how often to read receipts and send retries
-  once: Bool,                   // do one round of work, and exit
+  outbox: cli.File,               // where batches wait for the older system
+  receipts: cli.File,             // where that system writes its receipts
+  retry_after: Duration = 15m,    // how long to wait before an application's first retry
+  retry_size: ledger.RetrySize?,  // the most applications that one retry may hold
+  poll: Interval = 10s,           // how often to read receipts and send retries
+  once: Bool,                     // do one round of work, and exit
 }
 
 type Interval = Duration where it > 0s, "has to be more than 0s"
@@ -95,7 +96,10 @@ Dismiss is cli.Cli { name as "NAME" }
 Limit is cli.Cli { retries as "N" }
 Hold is cli.Cli { why as "--why NOTE" }
 Release is cli.Cli { ids as "ID" }
-Watch is cli.Cli { outbox as "--outbox FOLDER", receipts as "--receipts FOLDER" }
+
+Watch is cli.Cli {
+  outbox as "--outbox FOLDER", receipts as "--receipts FOLDER", retry_size as "--retry-size N"
+}
 
 fn print(report: Str) { io.with_stdout(add => add(report)) }
 
@@ -111,6 +115,7 @@ fn run_watcher(ledger: Path, watch: Watch) {
     outbox: watch.outbox.path(),
     receipts: watch.receipts.path(),
     retry_after: watch.retry_after,
+    retry_size: watch.retry_size,
     poll: if watch.once { none } else { watch.poll },
   }
 

@@ -6,7 +6,7 @@ import tasks
 import unix
 import ./batch_file
 import ./journal { Journal }
-import ./ledger { Event }
+import ./ledger { Event, RetrySize }
 import ./outbox { Outbox }
 import ./receipts { Receipts }
 import ./sender
@@ -18,6 +18,7 @@ pub data Settings {
   outbox: Path,
   receipts: Path,
   retry_after: Duration,
+  retry_size: RetrySize?,
   // The time between rounds, or none to stop after the first.
   poll: Duration?,
 }
@@ -62,7 +63,7 @@ pub fn run(settings: Settings) {
 
   sender.discard_staged(settings.outbox)
   watcher.survey_outbox([])
-  watcher.save_delay(settings.retry_after)
+  watcher.save_settings(settings)
   while not tasks.is_canceled() {
     tasks.uncanceled(forever, () => watcher.do_round(settings))
     watcher.follow_outbox(settings.poll else break)
@@ -79,10 +80,16 @@ fn lock(folder: Path) -> io.Lock {
   }
 }
 
-// Rounds take the delay from the ledger, so that a person's commands see the same one.
-fn Watcher.save_delay(edit self, delay: Duration) {
-  if @journal.ledger.first_delay == delay { return }
-  _ = tasks.uncanceled(forever, () => @journal.change((edit draft) => draft.add(:delay_set(delay))))
+// Rounds take the delay and the size from the ledger, so that `retries` goes by the same ones.
+fn Watcher.save_settings(edit self, settings: Settings) {
+  has_new_delay = @journal.ledger.first_delay != settings.retry_after
+  has_new_size = @journal.ledger.retry_size != settings.retry_size
+  if not has_new_delay and not has_new_size { return }
+
+  _ = tasks.uncanceled(forever, () => @journal.change((edit draft) => {
+    if has_new_delay { draft.add(:delay_set(settings.retry_after)) }
+    if has_new_size { draft.add(:size_set(settings.retry_size)) }
+  }))
 }
 
 fn Watcher.do_round(edit self, settings: Settings) {
