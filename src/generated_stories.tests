@@ -64,6 +64,11 @@ type Presence =
   | restarted  // It's killed before the step, and started after it.
   | once       // It's killed before the step, and does one round after it.
 
+type SmallSize = Int where 1 <= it <= 2
+
+// `size` is given to any watcher that's started during the turn.
+data Turn { step: Step, presence: Presence, size: SmallSize? = none }
+
 // One time that an application was really handed over, whatever the watcher knows of it.
 data Trip {
   batch: Text,
@@ -359,42 +364,55 @@ fn Story.play_control(edit self, step: Control) {
   }
 }
 
+fn watch_with(size: SmallSize?) -> Text {
+  "{watch} --retry-after 0s {if size is some(most) { "--retry-size {most}" } else { "" }}"
+}
+
 // Steps come halfway between rounds, so that each round sees all of one step.
-fn Story.start_watcher(edit self) {
-  @watcher = start_command("--ledger ledger {watch} --retry-after 0s --poll 1m")
+fn Story.start_watcher(edit self, size: SmallSize?) {
+  @watcher = start_command("--ledger ledger {watch_with(size)} --poll 1m")
+  @model.retry_size = size
   wait(30s)
 }
 
-fn Story.begin_step(edit self, presence: Presence) {
-  @model.step_number += 1
-  if presence is :running {
-    if @watcher is none { @start_watcher() }
+fn Story.begin_step(edit self, turn: Turn) {
+  if turn.presence is :running {
+    if @watcher is none {
+      @start_watcher(turn.size)
+      @check_retry()  // Its first round finds what was left over.
+    }
   } else if @watcher.take() is some(watcher) {
     watcher.signal(:kill)
     expect watcher.wait_for_exit(1s) == 137
   }
+
+  @model.step_number += 1
 }
 
-fn Story.end_step(edit self, presence: Presence) {
-  if presence is :once {
-    _ = output("{watch} --once --retry-after 0s")
+fn Story.end_step(edit self, turn: Turn) {
+  if turn.presence is :once {
+    _ = output("{watch_with(turn.size)} --once")
+    @model.retry_size = turn.size
   } else if @watcher is none {
-    @start_watcher()
+    @start_watcher(turn.size)
   } else {
     wait(1m)
   }
 
+  left_over = @model.ready()[@model.due().size..].map(line => copy id_in(line))
   @check_retry()
   expect output("status") == @model.statuses()
   expect output("retries") == @model.retries()
   listed = listed_concerns()
   expect listed.filter(line => not line.starts_with("doubtful ")) == @model.concerns()
 
-  // Whatever is still deferred after a round, the list names it, one of its batches or a pause.
+  // Whatever is still deferred after a round, the list names it, one of its batches or a pause,
+  // unless it's only left over.
   words = Set.of(listed.flat_map(line => line.words().map(word => copy word)))
   for attempt in @model.attempts {
     if @model.status(attempt.id) != "deferred" or words.has("paused") { continue }
-    expect words.has(attempt.id)
+    expect left_over.has(attempt.id)
+      or words.has(attempt.id)
       or @model.attempts.any(one => one.id == attempt.id and listed.has("stuck {one.batch}"))
   }
 
@@ -433,13 +451,11 @@ fn listed_concerns() -> List<Text> {
   concerns.sorted()
 }
 
-data Turn { step: Step, presence: Presence }
-
 fn play(turns: [Turn]) {
   with_office(() => {
     var story = Story {}
     for turn in [Turn { step: :everyday(:submit(:both)), presence: :once }][..] + turns {
-      story.begin_step(turn.presence)
+      story.begin_step(turn)
       match turn.step {
         :everyday(step) => story.play_everyday(step)
         :trouble(step) => story.play_trouble(step)
@@ -449,7 +465,7 @@ fn play(turns: [Turn]) {
 
       // A person's step changes no file, so the ledger is what the next round will go by.
       if turn.step is :review(_) | :control(_) { expect output("retries") == story.model.retries() }
-      story.end_step(turn.presence)
+      story.end_step(turn)
     }
   })
 }
@@ -537,4 +553,24 @@ test "every short story about holds and the limit agrees with the model" {
   var steps: List<Step> = [:control(:set_limit(1)), :everyday(:defer_all)]
   for _ in 0..4 { steps.push(each(steps_on_retries)) }
   play(steps.map(step => Turn { step, presence: :running }))
+}
+
+const steps_on_sizes: List<Step> = [
+  :everyday(:defer_all),
+  :everyday(:write_receipt(1, :accepted)),
+  :everyday(:cut_power),
+  :control(:hold(:b)),
+]
+
+test "every short story about a retry's size agrees with the model" {
+  set_time_limit(120s)
+  presence = each(Presence.running, Presence.once)
+  steps: [Step] = [:control(:set_limit(2)), :everyday(:submit(:c)), :everyday(:defer_all)]
+  var turns = steps.map(step => Turn { step, presence, size: 1 })
+  sizes: [SmallSize?] = [1, 2, 1, none]
+  for size in sizes {
+    turns.push(Turn { step: each(steps_on_sizes), presence, size })
+  }
+
+  play(turns)
 }

@@ -47,6 +47,7 @@ pub data Model {
   flawed: Set<Text> = Set(),
   has_lost_track: Bool = false,
   limit: Int = 10,
+  retry_size: Int? = none,         // That of the watcher that was last started.
   counts: Map<Text, Int> = Map(),  // Each application's retries, if it has any that count.
   holds: Map<Text, Text> = Map(),
   // Every batch that's known of, and whether it has been read.
@@ -263,6 +264,11 @@ pub fn Model.exhausted(self) -> List<Text> {
 
 // Returns what the next retry should hold.
 pub fn Model.due(self) -> Lines {
+  ready = @ready()
+  copy ready.first_items(@retry_size else ready.size)
+}
+
+pub fn Model.ready(self) -> Lines {
   if @is_paused() { return [] }
 
   @ids()
@@ -278,7 +284,9 @@ fn Model.retry_state(self, id: Str) -> Str {
   is_barred = @may_be_outdated(id)
     or not @latest_lines.has(id)
     or @attempts.any(attempt => attempt.id == id and not @is_refused(attempt))
-  if is_barred { "blocked" } else if @is_paused() { "paused" } else { "due" }
+  if is_barred { return "blocked" }
+  if @is_paused() { return "paused" }
+  if @due().any(line => id_in(line) == id) { "due" } else { "queued" }
 }
 
 // Returns what `retries` should print, if there's no delay and no receipt gives a reason.

@@ -2,8 +2,8 @@
 import tasks
 import server/scenarios { move_clock, power_loss, read_file, start_command, wait }
 import ./office {
-  answer, batch_of, command, defer_one, output, remove, rename, round, scan, submit,
-  waiting_batches, watch, with_office,
+  answer, batch_of, command, contents_of, defer_one, output, remove, rename, round, scan, submit,
+  turn_away, with_batch, waiting_batches, watch, with_office,
 }
 
 with scenarios
@@ -142,5 +142,61 @@ test "two people who release an application at once restart its count once" {
     scan()
     expect ran.map(one => one.exit_code).sorted() == [0, 0, 1] and take_in_silence() == 1
     expect output("history A").count("released") == 1
+  })
+}
+
+// The older system takes all that's waiting, and says nothing. Returns the ids in each batch.
+fn take_ids() -> List<Text> {
+  waiting_batches().map(batch => {
+    lines = contents_of("outbox/{batch}.batch").lines().filter(line => line.has(','))
+    remove(batch)
+    lines.map(line => line.cut(',').0).join(" ")
+  })
+}
+
+const sized_round = "{watch} --once --retry-after 0s --retry-size 2"
+
+test "whatever fails as retries are split, none is too large, and nothing is lost or sent twice" {
+  set_time_limit(120s)
+  with_batch("A,x B,x C,x D,x E,x", () => {
+    turn_away("m")
+    _ = simulate(() => command(sized_round))
+    var taken = take_ids()
+    for _ in 0..4 {
+      power_loss()
+      move_clock(24h * 1000)  // A fault may have set the clock back, which puts the retry off.
+      _ = output(sized_round)
+      taken += take_ids()
+    }
+
+    // The first may have been recorded and never renamed, and is listed all the same.
+    expect taken == ["A B", "C D", "E"] or taken == ["C D", "E"]
+    _ = output(sized_round)
+    expect output("investigate --after 0s") == """
+      vanished retry-1: no receipt at all, for A B
+      vanished retry-2: no receipt at all, for C D
+      vanished retry-3: no receipt at all, for E
+
+      """
+  })
+}
+
+test "two watchers that start at once each keep to their own size" {
+  set_time_limit(120s)
+  with_batch("A,x B,x C,x D,x", () => {
+    turn_away("m")
+    head_start = 20ms * each(0..12)
+    ran = simulate(only: [], () => tasks.map_index(2, index => {
+      if index == 1 { wait(head_start) }
+      command("{watch} --once --retry-after 0s --retry-size {index + 1}")
+    }))
+
+    taken = take_ids()
+    match (ran[0].exit_code, ran[1].exit_code) {
+      (0, 0) => expect taken == ["A", "B C"] or taken == ["A B", "C"]
+      (0, 1) => expect taken == ["A"]
+      (1, 0) => expect taken == ["A B"]
+      else => panic("one of them gets the locks")
+    }
   })
 }
