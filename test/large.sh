@@ -6,7 +6,7 @@ set -eu
 batches=${BATCHES:-2000}
 quarter=$((batches * 25))
 tool() { "$PROGRAM" --ledger ledger "$@"; }
-scan() { tool watch --outbox outbox --receipts receipts --retry-after 0s --once 2> log; }
+scan() { tool watch --outbox outbox --receipts receipts --retry-after 0s --once "$@" 2> log; }
 count() { tool status | grep -c " $1\$"; }
 
 mkdir outbox receipts
@@ -54,3 +54,9 @@ scan
 [ "$(tool resolve retry-2 --as accepted | tr -dc 0-9)" = $quarter ]
 tool settle A0-0 --as accepted
 [ "$(count accepted)" = $((2 * quarter + 1)) ]
+
+# The unanswered are deferred at last, and go back a few at a time.
+tool status | sed -n 's/^A\([0-9]*\)\(.*\) unanswered$/b\1,A\1\2,DEFERRED/p' > receipts/late.receipt
+scan --retry-size 10
+[ "$(tail -n 1 outbox/retry-3.batch)" = 'END 10' ]
+[ "$(tool retries | grep -c ' 0/1 queued$')" = $((quarter - 21)) ]
