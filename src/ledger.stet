@@ -173,6 +173,8 @@ pub fn Ledger.apply(edit self, event: Event, now: Moment) {
     every id in rebuild.ids { rules.may_have_been_accepted(self, id) }
   }
 
+  claim if event is :batch_rebuilt(rebuild) { rules.keeps_left_over(old self, self, rebuild) }
+
   claim if event is :batch_touched(_) | :reports_lost | :loss_dismissed {
     rules.keeps_fates(old self, self)
   }
@@ -327,6 +329,7 @@ fn Ledger.add_rebuild(edit self, rebuild: Rebuild, now: Moment) {
   claim rules.counts_retries(old self, self, :batch_rebuilt(rebuild))
   claim rules.remembers_receipts(old self, self, :batch_rebuilt(rebuild))
   claim every id in rebuild.ids { rules.may_have_been_accepted(self, id) }
+  claim rules.keeps_left_over(old self, self, rebuild)
 
   Rebuild { batch, stamp, digest, ids } = rebuild
   @batches[batch] = Batch { place: :waiting, since: now, stamp, digest, digests: [digest] }

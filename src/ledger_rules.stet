@@ -4,7 +4,7 @@ import ./application {
   has_same_answers, is_unanswered,
 }
 import ./batch_file { Record }
-import ./ledger { Event, Ledger, Reading, Status }
+import ./ledger { Event, Ledger, Reading, Rebuild, Status }
 import ./receipt_file { Answer, Verdict }
 
 pub spec fn attempts_at(known: Ledger, id: Str) -> [Attempt] {
@@ -261,6 +261,17 @@ pub spec fn counts_retries(before: Ledger, after: Ledger, event: Event) -> Bool 
 }
 
 pub spec fn retries_of(known: Ledger, id: Str) -> Int { known.applications.get(id)?.retries else 0 }
+
+// A retry changes no application that it leaves out, and no other batch. So what's left over keeps
+// its status, its count and the times that its delay runs from.
+pub spec fn keeps_left_over(before: Ledger, after: Ledger, rebuild: Rebuild) -> Bool {
+  (every id: Text {
+    rebuild.ids.has(id) or identical(after.applications.get(id), before.applications.get(id))
+  })
+    and every name: Text {
+      name == rebuild.batch or identical(after.batches.get(name), before.batches.get(name))
+    }
+}
 
 // The limit, the delay and the size are those that were last set.
 pub spec fn keeps_settings(before: Ledger, after: Ledger, event: Event) -> Bool {

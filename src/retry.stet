@@ -80,6 +80,8 @@ pub proof fn is_due_when_shown(
 
 // Returns all that could go now, in the order of `status`.
 fn ready(known: Ledger, now: Moment) -> List<Record> {
+  claim result.map(record => copy record.id) == ready_ids(known, now)
+
   if is_paused(known) { return [] }
   known.applications.filter_map((id, application) => {
     if state_of(known, application, now, has_pause: false, is_left_over: false) != :due {
@@ -92,6 +94,15 @@ fn ready(known: Ledger, now: Moment) -> List<Record> {
 
 // Returns the ids that are ready, and that the next rebuilt batch has no room for.
 pub fn left_over(known: Ledger, now: Moment) -> Set<Text> {
+  claim every place, id in ready_ids(known, now) {
+    if known.retry_size is some(size) and place >= size { result.has(id) }
+  }
+
+  claim every id in result {
+    known.retry_size is some(size)
+      and any place, other in ready_ids(known, now) { other == id and place >= size }
+  }
+
   size = known.retry_size else return Set()
   records = ready(known, now)
   if records.size <= size { return Set() }
@@ -129,6 +140,11 @@ pub fn due(known: Ledger, now: Moment) -> List<Record> {
     not rules.is_held(known, record.id) and rules.retries_of(known, record.id) < known.limit
   }
 
+  // It's never larger than the size, and takes the first that are ready, as many as fit.
+  claim if known.retry_size is some(size) { result.size <= size }
+  claim result.map(record => copy record.id)
+    == ready_ids(known, now).first_items(known.retry_size else ready_ids(known, now).size)
+
   // It's exactly what `retries` calls due.
   claim if left_over(known, now) returns queue {
     every id, application in known.applications {
@@ -140,6 +156,12 @@ pub fn due(known: Ledger, now: Moment) -> List<Record> {
   var records = ready(known, now)
   if known.retry_size is some(size) { records.truncate(size) }
   records
+}
+
+spec fn ready_ids(known: Ledger, now: Moment) -> [Text] {
+  known.applications.entry_list()
+    .filter(entry => state_of(known, entry.value, now, is_paused(known), false) == :due)
+    .map(entry => entry.key)
 }
 
 // The record is the portal's own, every attempt at it was refused, and none is still in the outbox.

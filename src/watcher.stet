@@ -82,6 +82,11 @@ fn lock(folder: Path) -> io.Lock {
 
 // Rounds take the delay and the size from the ledger, so that `retries` goes by the same ones.
 fn Watcher.save_settings(edit self, settings: Settings) {
+  // It records no size but the one that it was given.
+  claim before journal.Draft.add(_, event) {
+    if event is :size_set(size) { size == settings.retry_size }
+  }
+
   has_new_delay = @journal.ledger.first_delay != settings.retry_after
   has_new_size = @journal.ledger.retry_size != settings.retry_size
   if not has_new_delay and not has_new_size { return }
