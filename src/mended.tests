@@ -1,10 +1,11 @@
 // Tries batches that can't be read at first, and are mended after others have come.
 import file_details
-import server/scenarios { read_file, start_command, wait }
+import server/scenarios { HostProcess, read_file, start_command, wait, write_file }
 import ./office {
-  answer, link, list, on_disk, output, put_in_outbox, remove, rename, rewrite, round, send,
+  answer, flash, link, list, on_disk, output, put_in_outbox, remove, rename, rewrite, round, send,
   waiting_batches, watch, with_office,
 }
+import ./receipt_file { Verdict }
 
 with scenarios
 
@@ -14,8 +15,9 @@ const only_the_retry = "stuck retry-1: it's still in the outbox\n"
 type Fault = rewritten | replaced | denied
 
 fn put_faulty(name: Str, line: Str, fault: Fault) {
-  put_in_outbox(name, "{line}\nEND {if fault is :denied { 1 } else { 2 }}\n")
-  if fault is :denied { on_disk(() => file_details.chmod("outbox/{name}", 0)) }
+  put_in_outbox(".new", "{line}\nEND {if fault is :denied { 1 } else { 2 }}\n")
+  if fault is :denied { on_disk(() => file_details.chmod("outbox/.new", 0)) }
+  rename(".new", name)
 }
 
 fn mend(name: Str, line: Str, fault: Fault) {
@@ -97,4 +99,144 @@ test "a late rejection of a batch that was mended after its rename doesn't undo 
     round()
     expect_correction_retried()
   })
+}
+
+// How a batch is first seen. The last two leave unread, and are never faulty.
+type Way = waiting | kept_and_waiting | only_kept | only_renamed | late_file | late_copy
+
+// What's late is mended or supplied after all the trips, in the order of their `turn`s.
+data Trip {
+  way: Way,
+  fault: Fault?,
+  line: Line = :own,
+  verdict: Verdict,
+  is_renamed_early: Bool = false,
+  has_early_receipt: Bool = false,
+  is_mended_unwatched: Bool = false,
+  turn: u8 = 0,
+}
+
+type Line = own | common
+type Trips = List<Trip> where 2 <= it.size <= 4
+
+fn Trip.line_in(self, batch: Str) -> Text { "A,{if @line is :own { batch } else { "common" }}" }
+
+fn start_patient_watcher() -> HostProcess {
+  watcher = start_command("--ledger ledger {watch} --retry-after 1000h --poll 1s")
+  wait(3s)
+  watcher
+}
+
+fn stop(watcher: HostProcess) {
+  watcher.signal(:term)
+  expect watcher.wait_for_exit(1s) == 143
+}
+
+fn Trip.send_receipt(self, batch: Str) {
+  answer(batch, "{batch},A,{@verdict.name.upper_ascii()}")
+  wait(3s)
+}
+
+// Returns the names that the batch's file then has.
+fn Trip.begin(self, batch: Str) -> List<Text> {
+  files: List<Text> = match @way {
+    :waiting => ["{batch}.batch"]
+    :kept_and_waiting => ["{batch}.batch.kept", "{batch}.batch"]
+    :only_kept => ["{batch}.batch.kept"]
+    :only_renamed => ["{batch}.batch.done"]
+    :late_file | :late_copy => []
+  }
+
+  if files.is_empty() {
+    flash(batch)
+  } else if @fault is some(fault) {
+    put_faulty(files[0], @line_in(batch), fault)
+  } else {
+    put_in_outbox(files[0], "{@line_in(batch)}\nEND 1\n")
+  }
+
+  if files.size > 1 { link(files[0], files[1]) }
+  wait(3s)
+  files
+}
+
+fn Trip.finish(self, batch: Str, files: [Text]) {
+  whole = "{@line_in(batch)}\nEND 1\n"
+  if @way is :late_file { put_in_outbox("{batch}.batch.done", whole) }
+  if @way is :late_copy {
+    write_file("copy", whole)
+    _ = output("recover {batch} copy")
+  }
+
+  if @fault is some(fault) {
+    for file in files { mend(file, @line_in(batch), fault) }
+  }
+}
+
+data Ending { status: Text, retries: Text, retry: Text?, list: Text }
+
+fn play(trips: [Trip]) -> Ending {
+  var ending: Ending? = none
+  with_office(() => {
+    var watcher = start_patient_watcher(), files = List<List<Text>>()
+    for day, trip in trips { files.push(trip.begin("day-{day}")) }
+
+    // The older system acts on the latest first, so that this order says nothing of the true one.
+    for day, trip in reverse trips {
+      if trip.is_renamed_early and files[day].find("day-{day}.batch") is some(index) {
+        files[day][index] = "day-{day}.batch.done"
+        rename("day-{day}.batch", files[day][index])
+      }
+
+      if trip.has_early_receipt { trip.send_receipt("day-{day}") }
+    }
+
+    for day in List.filled_by(trips.size, day => day).sorted_by(day => trips[day].turn) {
+      wait(3s)
+      if trips[day].is_mended_unwatched { stop(watcher) }
+      trips[day].finish("day-{day}", files[day])
+      if trips[day].is_mended_unwatched { watcher = start_patient_watcher() }
+    }
+
+    wait(3s)
+    for batch in waiting_batches() { remove(batch) }
+    for day, trip in trips { trip.send_receipt("day-{day}") }
+    stop(watcher)
+    status = output("status")
+    round()
+    retry = read_file("outbox/retry-1.batch")
+    ending = Ending { status, retries: output("retries"), retry, list: list() }
+  })
+
+  ending else panic("the story has been played")
+}
+
+// The answer comes from playing the same trips with no faults.
+fn check_story(trips: [Trip]) {
+  mended = play(trips)
+  sound = play(trips.map(trip => Trip { ..trip, fault: none }))
+  expect Ending { ..mended, list: sound.list } == sound
+
+  // A file that turns up late only leaves a doubt about its order if a later one has been read.
+  if not trips.any(trip => trip.way is :late_file) { expect mended.list == sound.list }
+}
+
+test "a story ends as it would have if every batch had been readable all along" (trips: Trips) {
+  set_time_limit(120s)
+  check_story(trips)
+}
+
+test "a faulty batch keeps its place, before or after any other" {
+  set_time_limit(120s)
+  faulty = Trip {
+    way: each(Way.waiting, Way.kept_and_waiting, Way.only_kept, Way.only_renamed),
+    fault: :rewritten,
+    verdict: :deferred,
+    is_renamed_early: true,
+    has_early_receipt: each(false, true),
+    turn: each(0, 2),
+  }
+
+  other = Trip { way: each(Way.all), fault: :replaced, verdict: :deferred, turn: 1 }
+  check_story(if each(false, true) { [faulty, other] } else { [other, faulty] })
 }
