@@ -1,12 +1,9 @@
 # Notes
 
 ## Open questions
-- Is `queued` the word that you want from `retries` for an application that's left over? The ticket
-  for `--retry-size` doesn't mention `retries`, but rule 15 forbids calling it `due`, and no other
-  state fits.
-- Should one that's left over for very long go on the list? The ticket says no. But those before it
-  in `status` take its place whenever they're ready again, and though the limit ends that, the
-  portal restarts their counts each time that it sends them.
+- Does the older system ever answer a damaged batch, leave it in the outbox, and read it again once
+  it's mended? SPEC.md has it take a batch first. So such a receipt answers the mended batch, as it
+  would have answered a readable one. If that's wrong, a person should answer for it instead.
 
 ## Rules that must always hold
 1. An application that may have been accepted is never sent again automatically. Retries go on after
@@ -32,6 +29,7 @@
 15. `retries` calls `due` exactly what a round would send at that moment.
 16. No retry holds more than the size that its watcher was given.
 17. Splitting what's ready among several retries loses no application, and sends none twice.
+18. Being read late never makes a batch newer than one that was noticed after it.
 
 ## Other rules
 - The files have the formats that README.md gives.
@@ -46,6 +44,13 @@
 - An application's status is the outcome of its newest attempt. An attempt that's known only from a
   receipt or from `recover` counts as older than the rest. So does one whose renamed file turns up
   late, if another batch has held the application since that one was found to have left.
+- A batch that can't be read at first takes its place from when it or its kept link was first
+  noticed, however it's mended, and so do the attempts that its receipts told of meanwhile. It loses
+  that place if it's recovered, if it's mended out of the outbox and put back, or if a second file
+  of its name leaves unread. Its ids join the order of `status` only when they're read or named.
+- If such a batch was dismissed, and a retry went before it was mended, the retry is the newer. The
+  next one has the mended line. But if one of the two was rejected and the other deferred, the
+  application is `doubtful`.
 - Batches that are found together count in the order of their files' modification times.
 - If receipts disagree about one attempt, accepted beats rejected, and rejected beats deferred.
 - What a person says overrules earlier receipts. A later receipt overrules the person only if it's
@@ -86,7 +91,8 @@
   read, unless it was seen with a size that no line ending explains. Then it's unread, and so is one
   that leaves, even by a rename, when it was last seen damaged.
 - A renamed file shows that its batch has left. NAME.batch.kept doesn't, until a receipt or a person
-  answers for that batch. While it's unfinished or damaged, the batch is listed as unread.
+  answers for that batch. While it's unfinished or damaged, the batch is listed as unread. If
+  NAME.batch has never been readable either, that's read first, and the two are one attempt.
 - A receipt that names an application that its batch didn't hold marks that batch as unread, whether
   it comes before the batch is read or after. A renamed file that lacks the application doesn't end
   that, and `recover` refuses such a copy. Ids that were named before a `dismiss` of the batch don't

@@ -16,13 +16,15 @@ pub data Attempt {
   batch: Text,
   origin: Origin,
   began: Moment,
-  // When its batch was found to have left unread, if it was.
+  // When its batch was found to have left unread, or couldn't be read at first.
   missed_at: Moment? = none,
+  // Its batch's place in the order that batches were noticed, or 0 if that isn't known.
+  turn: Size = 0,
   // The application had been in a batch of this name before. A receipt can't say which of the two
   // it means, so none is believed of this one.
   is_repeat: Bool = false,
-  // It was read late, and its line isn't the one that the application then had.
-  has_other_line: Bool = false,
+  // Its line, if it was read late and only counts as older.
+  late_line: List<u8>? = none,
   heard: List<Heard> = [],
   // What a person found out. It overrules the receipts that came before it.
   finding: Verdict? = none,
@@ -30,6 +32,9 @@ pub data Attempt {
 
 // When the watcher first knew that its batch had been handed over.
 pub fn Attempt.noticed_at(self) -> Moment { @missed_at else @began }
+
+// Whether its batch has been read, and is known to have been noticed after that turn.
+pub fn Attempt.comes_after(self, turn: Size) -> Bool { @origin is not :receipt and @turn > turn }
 
 pub fn Attempt.has_heard(self, verdict: Verdict) -> Bool {
   @heard.any(heard => heard.verdict == verdict)
@@ -141,16 +146,17 @@ pub fn Application.send(
   origin: Origin,
   now: Moment,
   missed_at: Moment? = none,
+  turn: Size = 0,
 ) {
   claim @may_have_been_accepted() and @newest().outcome() is none
   claim only_adds_attempts(old @attempts, @attempts)
 
-  @attempts.push(Attempt { batch, origin, began: now, missed_at, is_repeat: @was_in(batch) })
+  @attempts.push(Attempt { batch, origin, began: now, missed_at, turn, is_repeat: @was_in(batch) })
   if origin is :rebuilt { @retries += 1 }
 }
 
 // Notes that the application was in a batch that has now been read. A receipt may have told of that
-// attempt already, unless the batch is still waiting to be taken.
+// attempt already, unless the batch is still waiting to be taken. `heeds_turns` is the reading's.
 pub fn Application.find_in_batch(
   edit self,
   batch: Str,
@@ -158,44 +164,97 @@ pub fn Application.find_in_batch(
   source: Source,
   now: Moment,
   missed_at: Moment? = none,
+  turn: Size = 0,
+  heeds_turns: Bool = true,
 ) {
   claim if (old self).may_have_been_accepted() { @may_have_been_accepted() }
   claim only_adds_attempts(old @attempts, @attempts)
   claim count_handovers(@attempts, batch) == count_handovers(old @attempts, batch) + 1
 
-  has_other_line = @line is some(known) and known != line
   if source is not :waiting_file
       and @find_attempt(batch) is some(index)
       and @attempts[index].origin is :receipt {
     @attempts[index].origin = :recovered
-    @attempts[index].has_other_line = has_other_line
+    @attempts[index].turn = 0
+    @attempts[index].late_line = line
     if @line is none { @line = line }
   } else if source is :imported_copy
-      or (source is :renamed_file and @has_gone_since(batch, missed_at else now, now)) {
+      or (source is :renamed_file
+        and @has_gone_since(batch, missed_at else now, now, if heeds_turns { turn } else { 0 })) {
     attempt = Attempt {
       batch,
       origin: :recovered,
       began: now,
       missed_at,
       is_repeat: @was_in(batch),
-      has_other_line,
+      late_line: line,
     }
 
     @attempts.insert(0, attempt)
     if @line is none { @line = line }
   } else {
     // A retry's own file may come back or be touched, and it isn't the portal that did that.
-    if has_other_line or not @was_retried_in(batch) { @retries = 0 }
-    @send(batch, :portal, now, missed_at)
+    if @has_other_line(line) or not @was_retried_in(batch) { @retries = 0 }
+    @send(batch, :portal, now, missed_at, turn)
     @line = line
   }
 }
 
 // Whether another batch may have come after this one. If this was only missed just now, they were
-// found together, and are being read in their own order.
-fn Application.has_gone_since(self, batch: Str, missed_at: Moment, now: Moment) -> Bool {
-  missed_at < now
-    and @attempts.any(attempt => attempt.batch != batch and attempt.noticed_at() >= missed_at)
+// found together, and are being read in their own order. A receipt may tell of a batch that was
+// noticed earlier, and has yet to be mended.
+fn Application.has_gone_since(
+  self,
+  batch: Str,
+  missed_at: Moment,
+  now: Moment,
+  turn: Size,
+) -> Bool {
+  missed_at < now and @attempts.any(attempt => {
+    is_earlier = attempt.origin is :receipt and 0 < attempt.turn < turn
+    attempt.batch != batch and attempt.noticed_at() >= missed_at and not is_earlier
+  })
+}
+
+fn Application.has_other_line(self, line: [u8]) -> Bool { @line is some(known) and known != line }
+
+// Notes that the application was in a batch that couldn't be read at first. The attempt goes where
+// it would have been, with any answer that it has had meanwhile.
+pub fn Application.find_in_mended_batch(
+  edit self,
+  batch: Str,
+  take line: List<u8>,
+  now: Moment,
+  noticed_at: Moment,
+  turn: Size,
+) {
+  claim if (old self).may_have_been_accepted() { @may_have_been_accepted() }
+  claim only_adds_attempts(old @attempts, @attempts)
+  claim count_handovers(@attempts, batch) == count_handovers(old @attempts, batch) + 1
+
+  // It doesn't displace what came after it.
+  claim if (old self).newest().comes_after(turn) {
+    @newest() == (old self).newest()
+      and (@newest().origin is :rebuilt or old @line is none or @line == old @line)
+  }
+
+  claim @retries <= old @retries
+
+  has_retry_since = @attempts.any(one => one.comes_after(turn) and one.origin is :rebuilt)
+  is_latest = not @attempts.any(one => one.comes_after(turn) and one.origin is not :rebuilt)
+  if is_latest or @line is none { @line = line }
+  @retries = min(@retries, @attempts.count(one => one.comes_after(turn) and one.origin is :rebuilt))
+
+  // A retry that went while the batch was dismissed took no account of it, which leaves a doubt.
+  origin: Origin = if is_latest and has_retry_since { :recovered } else { :portal }
+  found = if @find_attempt(batch) is some(index) and @attempts[index].origin is :receipt {
+    @attempts.remove(index)
+  } else {
+    Attempt { batch, origin, began: now, is_repeat: @was_in(batch) }
+  }
+
+  place = @attempts.find_where(one => one.comes_after(turn)) else @attempts.size
+  @attempts.insert(place, Attempt { ..found, origin, missed_at: noticed_at, turn })
 }
 
 // Where a batch's contents were read.
@@ -206,7 +265,13 @@ pub table Source | origin: Origin {
 }
 
 // Notes a receipt's verdict on the attempt in this batch.
-pub fn Application.hear(edit self, batch: Str, take heard: Heard, missed_at: Moment? = none) {
+pub fn Application.hear(
+  edit self,
+  batch: Str,
+  take heard: Heard,
+  missed_at: Moment? = none,
+  turn: Size = 0,
+) {
   // A receipt is remembered, and a repeat of it changes nothing.
   claim @has_heard(batch, old heard.verdict)
   claim every other: Text {
@@ -248,6 +313,7 @@ pub fn Application.hear(edit self, batch: Str, take heard: Heard, missed_at: Mom
       origin: :receipt,
       began: heard.at,
       missed_at,
+      turn,
       heard: [heard],
     })
   }
@@ -313,8 +379,9 @@ pub fn Application.may_be_outdated(self) -> Bool {
   }
 
   @attempts.any(attempt => {
+    is_changed = attempt.late_line is some(line) and @has_other_line(line)
     not attempt.origin.is_dated
-      and (attempt.has_other_line or attempt.outcome() == :rejected)
+      and (is_changed or attempt.outcome() == :rejected)
       and not @has_portal_sent_since(attempt.noticed_at())
   })
 }

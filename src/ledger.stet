@@ -13,6 +13,14 @@ pub table Place | is_in_outbox: Bool {
   gone          | false
 }
 
+// The place in the order that's kept for a batch whose first file couldn't be read.
+pub data Reservation {
+  noticed_at: Moment,
+  turn: Size,
+  // When that file was first known to have left. One that's waiting after that is another.
+  left_at: Moment? = none,
+}
+
 pub data Batch {
   place: Place = :unseen,
   since: Moment,
@@ -29,6 +37,11 @@ pub data Batch {
   misses: Size = 0,
   // When the latest of those was found to have left, or a receipt first told of something unread.
   missed_at: Moment? = none,
+  missed_turn: Size = 0,
+  // This lasts until a file of this name is read, or a second one leaves unread.
+  reservation: Reservation? = none,
+  // Its kept link couldn't be read, and that's a reason for its gap.
+  has_unreadable_link: Bool = false,
   // The applications that receipts say it held, and that no reading has found in it. A
   // dismissal empties this, since the receipts may be what's wrong.
   unfound: Set<Text> = Set(),
@@ -55,6 +68,8 @@ pub data Reading {
   // When the batch was found to have left unread. Older journals don't say, and so keep their
   // order.
   missed_at: Moment? = none,
+  // Whether it respects the places that are kept for mended batches. Those in older journals don't.
+  heeds_turns: Bool = false,
 }
 
 pub data Rebuild { batch: Text, stamp: Text, digest: Text, ids: List<Text> }
@@ -81,8 +96,10 @@ pub type Event =
   | limit_set(Limit)
   | held(id: Text, note: Text)
   | released(id: Text)
-  | delay_set(time.Seconds)     // A watcher has started with another `--retry-after`.
+  | delay_set(time.Seconds)  // A watcher has started with another `--retry-after`.
   | size_set(size: RetrySize?)  // Or with another `--retry-size`, or none.
+  | rename_unreadable(batch: Text)  // It left unread, and the file that it left can't be read yet.
+  | link_mended(batch: Text)  // Its kept link can be read at last, and has what was read already.
 
 pub type Ledger {
   pub readonly applications: Map<Text, Application> = Map(),
@@ -97,6 +114,8 @@ pub type Ledger {
   pub readonly first_delay: Duration = 15m,
   // Without a size, one retry takes all that's ready.
   pub readonly retry_size: RetrySize? = none,
+  // How many events there have been. Unlike the clock, this orders what's found together.
+  turn: Size = 0,
 }
 
 pub fn Ledger.new() -> Ledger { Ledger {} }
@@ -159,6 +178,7 @@ pub fn Ledger.apply(edit self, event: Event, now: Moment) {
   claim if event is :batch_read(reading) {
     rules.counts_each_line(old self, self, reading.batch, reading.contents.records)
       and rules.fills_gap(old self, self, reading)
+      and rules.keeps_later_attempts(old self, self, reading)
   }
 
   claim rules.remembers_receipts(old self, self, event)
@@ -183,21 +203,27 @@ pub fn Ledger.apply(edit self, event: Event, now: Moment) {
     rules.keeps_clues(old self, self)
   }
 
+  @turn += 1
   match event {
     :batch_read(reading) => @add_reading(reading, now)
     :batch_touched(touch) => @add_touch(touch)
     :batch_moved(name, place) => @move(name, place, now)
     :batch_unreadable(name, problem) => {
+      @reserve_if_new(name, now)
       @move(name, :unreadable, now)
       @batches[name].problem = problem
     }
     :batch_missed(name) => {
       @move(name, :gone, now)
-      @batches[name].has_gap = true
-      @batches[name].misses += 1
-      @batches[name].missed_at = now
+      @batches[name].miss(now, @turn)
     }
-    :link_unreadable(name) => @batches.get_or_insert(name, Batch { since: now }).has_gap = true
+    :link_unreadable(name) => {
+      @reserve_if_new(name, now)
+      @batches[name].has_gap = true
+      @batches[name].has_unreadable_link = true
+    }
+    :rename_unreadable(name) => @batches[name].reserve_from_miss(now, @turn)
+    :link_mended(name) => @batches[name].mend_link()
     :batch_rebuilt(rebuild) => @add_rebuild(rebuild, now)
     :answered(answer) => @hear(answer, now)
     :receipt_checked(file, some(flaw)) => @flawed_receipts[file] = flaw
@@ -209,6 +235,7 @@ pub fn Ledger.apply(edit self, event: Event, now: Moment) {
     :settled(id, was_accepted) => @applications[id].settle(was_accepted)
     :batch_dismissed(name) => {
       @batches[name].has_gap = false
+      @batches[name].has_unreadable_link = false
       @batches[name].unfound = Set()
     }
     :receipt_dismissed(file) => {
@@ -229,14 +256,59 @@ fn Ledger.move(edit self, name: Str, place: Place, now: Moment) {
   edit batch = @batches.get_or_insert(name, Batch { since: now })
   batch.place = place
   batch.since = now
+  if place is :gone { batch.note_left(now) }
+}
+
+fn Batch.note_left(edit self, now: Moment) {
+  if edit @reservation is some(kept) and kept.left_at is none { kept.left_at = now }
+}
+
+fn Ledger.reserve_if_new(edit self, name: Str, now: Moment) {
+  if @batches.has(name) { return }
+  @batches[name] = Batch { since: now, reservation: Reservation { noticed_at: now, turn: @turn } }
+}
+
+fn Batch.reserve_from_miss(edit self, now: Moment, turn: Size) {
+  noticed_at = @missed_at else panic("only a batch that left unread has an unreadable rename")
+  @reservation = Reservation { noticed_at, turn: @turn_noticed(now, turn), left_at: noticed_at }
+}
+
+// If it was only missed just now, it was found together with others, and counts in their order.
+fn Batch.turn_noticed(self, now: Moment, turn: Size) -> Size {
+  if @missed_at is some(time) and time != now { @missed_turn } else { turn }
+}
+
+// Returns the place that's kept for a file from this source. A person's copy never has one.
+pub fn Batch.reservation_for(self, source: Source) -> Reservation? {
+  kept = try @reservation
+  if source is :renamed_file or (source is :waiting_file and kept.left_at is none) {
+    kept
+  } else {
+    none
+  }
+}
+
+fn Batch.miss(edit self, now: Moment, turn: Size) {
+  @has_gap = true
+  @misses += 1
+  @missed_at = now
+  @missed_turn = turn
+  if @misses > 1 { @reservation = none }  // A renamed file could be either of them.
+}
+
+fn Batch.mend_link(edit self) {
+  @has_unreadable_link = false
+  if @misses > 0 or not @unfound.is_empty() { return }
+  @has_gap = false
+  @missed_at = none
 }
 
 // A batch that was read only through the portal's link may have been yet to arrive. An answer shows
 // that it has come and gone, so the same file in the outbox would be a second attempt.
 fn Ledger.note_answered(edit self, name: Str, now: Moment) {
-  if @batches.get(name) is some(batch) and batch.place is :unseen and batch.stamp is not none {
-    @move(name, :gone, now)
-  }
+  edit batch = @batches.get(name) else return
+  if batch.place is not :unseen { return }
+  if batch.stamp is none { batch.note_left(now) } else { @move(name, :gone, now) }
 }
 
 fn Ledger.add_reading(edit self, reading: Reading, now: Moment) {
@@ -248,20 +320,32 @@ fn Ledger.add_reading(edit self, reading: Reading, now: Moment) {
   claim rules.keeps_possible_acceptances(old self, self, :batch_read(reading))
   claim rules.keeps_gaps(old self, self, :batch_read(reading))
   claim rules.fills_gap(old self, self, reading)
+  claim rules.keeps_later_attempts(old self, self, reading)
   claim rules.keeps_lines(old self, self, :batch_read(reading))
   claim rules.keeps_holds(old self, self, :batch_read(reading))
   claim rules.counts_retries(old self, self, :batch_read(reading))
   claim rules.remembers_receipts(old self, self, :batch_read(reading))
 
-  Reading { batch: name, source, contents, missed_at, .. } = reading
+  Reading { batch: name, source, contents, missed_at, heeds_turns, .. } = reading
   if source is :waiting_file { @move(name, :waiting, now) }
-  @batches.get_or_insert(name, Batch { since: now }).add_reading(reading)
+  edit batch = @batches.get_or_insert(name, Batch { since: now })
+  reservation = if heeds_turns { batch.reservation_for(source) } else { none }
+  turn: Size = match source {
+    :waiting_file => @turn
+    :renamed_file => batch.turn_noticed(now, @turn)
+    :imported_copy => 0
+  }
 
+  batch.add_reading(reading)
+  if batch.place is :unseen and reservation?.left_at is some(time) { @move(name, :gone, time) }
+
+  prove rules.mended_turn(old self, reading) == reservation?.turn
   for index, record in contents.records {
     // Stating these keeps the proof quick.
     invariant rules.counts_each_line(old self, self, name, contents.records[..index])
+    invariant rules.keeps_later_attempts(old self, self, reading)
     invariant every id: Text {
-      rules.takes_lines(old self, self, id, source, contents.records[..index])
+      rules.takes_lines(old self, self, id, reading, contents.records[..index])
     }
 
     invariant every id: Text {
@@ -269,9 +353,21 @@ fn Ledger.add_reading(edit self, reading: Reading, now: Moment) {
     }
 
     if edit @applications.get(record.id) is some(known) {
-      known.find_in_batch(name, record.line, source, now, missed_at)
+      if reservation is some(kept) {
+        known.find_in_mended_batch(name, record.line, now, kept.noticed_at, kept.turn)
+      } else {
+        known.find_in_batch(name, record.line, source, now, missed_at, turn, heeds_turns)
+      }
     } else {
-      first = Attempt { batch: name, origin: source.origin, began: now, missed_at }
+      first = Attempt {
+        batch: name,
+        origin: source.origin,
+        began: now,
+        missed_at: reservation?.noticed_at else missed_at,
+        turn: reservation?.turn else turn,
+        late_line: if source.origin.is_dated { none } else { record.line },
+      }
+
       @applications[record.id] = Application(first, record.line)
     }
   }
@@ -295,11 +391,13 @@ fn Batch.add_reading(edit self, reading: Reading) {
   }
 
   @digests.push_unique(contents.digest)
+  @reservation = none
 
   // A file that's still waiting can't be one that left unread, and any other is only one of them.
   if source is not :waiting_file {
     @misses = max(@misses - 1, 0)
     @has_gap = @misses > 0
+    @has_unreadable_link = false
   }
 
   // Nor is it the whole story, if it lacks something that a receipt names.
@@ -340,7 +438,7 @@ fn Ledger.add_rebuild(edit self, rebuild: Rebuild, now: Moment) {
     }
 
     edit application = @applications.get(id) else panic("only known applications are rebuilt")
-    application.send(batch, :rebuilt, now)
+    application.send(batch, :rebuilt, now, turn: @turn)
   }
 }
 
@@ -365,7 +463,7 @@ fn Ledger.hear(edit self, answer: Answer, now: Moment) {
     edit batch = @batches.get_or_insert(answer.batch, Batch { since: now, has_gap: true })
     if not batch.digests.is_empty() { batch.has_gap = true }
     batch.unfound.add(answer.id)
-    if batch.missed_at is none { batch.missed_at = now }
+    if batch.missed_at is none { (batch.missed_at, batch.missed_turn) = (now, @turn) }
   }
 
   // A status also depends on where its batch is.
@@ -373,10 +471,19 @@ fn Ledger.hear(edit self, answer: Answer, now: Moment) {
 
   heard = Heard { verdict: answer.verdict, reason: answer.reason, at: now }
   missed_at = @missed_at(answer.batch)
+  turn: Size = @batches.get(answer.batch)?.reservation?.turn else 0
   if edit @applications.get(answer.id) is some(known) {
-    known.hear(answer.batch, heard, missed_at)
+    known.hear(answer.batch, heard, missed_at, turn)
   } else {
-    first = Attempt { batch: answer.batch, origin: :receipt, began: now, missed_at, heard: [heard] }
+    first = Attempt {
+      batch: answer.batch,
+      origin: :receipt,
+      began: now,
+      missed_at,
+      turn,
+      heard: [heard],
+    }
+
     @applications[answer.id] = Application(first, none)
   }
 }

@@ -63,3 +63,14 @@ test "a late reading in an older journal stays where that journal put it" {
   known.apply(found("mon", "A", :renamed_file), start + 2m)
   expect known.applications["A"].newest().batch == "mon"
 }
+
+test "a mended batch only takes its place if it wasn't read by an older version" {
+  :batch_read(reading) = found("mon", "A") else panic("that's a reading")
+  heeds_turns = each(false, true)
+  known = after([
+    :batch_unreadable("mon", "denied"),
+    found("tue", "A"),
+    :batch_read(Reading { ..reading, heeds_turns }),
+  ])
+  expect known.applications["A"].newest().batch == if heeds_turns { "tue" } else { "mon" }
+}

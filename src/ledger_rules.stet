@@ -1,7 +1,7 @@
 // What a status means, and what an event may do to the ledger. ledger.stet is proved to keep these.
 import ./application {
-  Attempt, Source, awaits_receipt, count_outcomes, count_handovers, has_no_new_finding,
-  has_same_answers, is_unanswered,
+  Attempt, awaits_receipt, count_outcomes, count_handovers, has_no_new_finding, has_same_answers,
+  is_unanswered,
 }
 import ./batch_file { Record }
 import ./ledger { Event, Ledger, Reading, Rebuild, Status }
@@ -106,15 +106,39 @@ pub spec fn may_have_been_accepted(known: Ledger, id: Str) -> Bool {
   known.applications.get(id) is some(application) and application.may_have_been_accepted()
 }
 
-// A batch that left unread stays unread until a file of that name is read, or it's dismissed.
+// A batch that left unread stays unread until a file of that name is read, or it's dismissed. If
+// only its kept link was unread, mending that is enough.
 pub spec fn keeps_gaps(before: Ledger, after: Ledger, event: Event) -> Bool {
   every name: Text {
     match event {
       :batch_missed(named) | :link_unreadable(named) if named == name => has_gap(after, name)
       :batch_read(reading) if reading.batch == name and reading.source != :waiting_file => true
       :batch_dismissed(named) if named == name => true
+      :link_mended(named) if named == name and not has_miss(before, name) => true
       :batch_rebuilt(rebuild) if rebuild.batch == name => true  // The sender never reuses a name.
       else => has_gap(after, name) or not has_gap(before, name)
+    }
+  }
+}
+
+spec fn has_miss(known: Ledger, name: Str) -> Bool {
+  known.batches.get(name) is some(batch) and (batch.misses > 0 or not batch.unfound.is_empty())
+}
+
+// The turn in which this batch was noticed, if it couldn't be read then and takes its place now.
+pub spec fn mended_turn(known: Ledger, reading: Reading) -> Size? {
+  if not reading.heeds_turns { return none }
+  (try known.batches.get(reading.batch)).reservation_for(reading.source)?.turn
+}
+
+// A mended batch doesn't displace an attempt that was noticed after it, or that attempt's line.
+pub spec fn keeps_later_attempts(before: Ledger, after: Ledger, reading: Reading) -> Bool {
+  turn = mended_turn(before, reading) else return true
+  every id, was in before.applications {
+    if was.newest().comes_after(turn) {
+      after.applications.get(id) is some(application)
+        and application.newest() == was.newest()
+        and (was.newest().origin is :rebuilt or was.line is none or application.line == was.line)
     }
   }
 }
@@ -201,26 +225,28 @@ pub spec fn keeps_acceptances(before: Ledger, after: Ledger, answer: Answer) -> 
 pub spec fn keeps_lines(before: Ledger, after: Ledger, event: Event) -> Bool {
   every id: Text {
     if event is :batch_read(reading) {
-      takes_lines(before, after, id, reading.source, reading.contents.records)
+      takes_lines(before, after, id, reading, reading.contents.records)
     } else {
       line_of(after, id) == line_of(before, id)
     }
   }
 }
 
-// A batch that's waiting is the portal's latest, so its line counts. Any other may be an older one.
+// A batch that's waiting is the portal's latest, so its line counts, unless it has been mended. Any
+// other may be an older one.
 pub spec fn takes_lines(
   before: Ledger,
   after: Ledger,
   id: Str,
-  source: Source,
+  reading: Reading,
   records: [Record],
 ) -> Bool {
   is_unchanged = line_of(after, id) == line_of(before, id)
   if every record in records { record.id != id } { return is_unchanged }
 
+  may_be_older = reading.source != :waiting_file or mended_turn(before, reading) is not none
   (any record in records { record.id == id and line_of(after, id) == record.line })
-    or (is_unchanged and source != :waiting_file and line_of(before, id) is not none)
+    or (is_unchanged and may_be_older and line_of(before, id) is not none)
 }
 
 spec fn line_of(known: Ledger, id: Str) -> [u8]? { known.applications.get(id)?.line }
@@ -241,7 +267,7 @@ pub spec fn is_held(known: Ledger, id: Str) -> Bool {
 }
 
 // Each retry adds to the count. Only a release restarts it, or a file in the outbox that has the
-// application.
+// application. A mended batch restarts it from where that batch belongs.
 pub spec fn counts_retries(before: Ledger, after: Ledger, event: Event) -> Bool {
   every id: Text {
     match event {
@@ -251,7 +277,9 @@ pub spec fn counts_retries(before: Ledger, after: Ledger, event: Event) -> Bool 
       :released(named) if named == id => retries_of(after, id) == 0
       :batch_read(reading) => {
         retries_of(after, id) == retries_of(before, id)
-          or (retries_of(after, id) == 0
+          or ((retries_of(after, id) == 0
+              or (mended_turn(before, reading) is not none
+                and retries_of(after, id) < retries_of(before, id)))
             and reading.source != :imported_copy
             and any record in reading.contents.records { record.id == id })
       }

@@ -1,9 +1,9 @@
 // Tries batches that can't be read at first, and are mended after others have come.
 import file_details
-import server/scenarios { HostProcess, read_file, start_command, wait, write_file }
+import server/scenarios { HostProcess, move_clock, read_file, start_command, wait, write_file }
 import ./office {
   answer, flash, link, list, on_disk, output, put_in_outbox, remove, rename, rewrite, round, send,
-  waiting_batches, watch, with_office,
+  turn_away, waiting_batches, watch, with_office,
 }
 import ./receipt_file { Verdict }
 
@@ -98,6 +98,72 @@ test "a late rejection of a batch that was mended after its rename doesn't undo 
     answer("2", "mon,A,REJECTED")
     round()
     expect_correction_retried()
+  })
+}
+
+test "a mended batch keeps its place among those that it was found with, whatever the clock does" {
+  with_office(() => {
+    put_faulty("mon.batch", "A,old", :rewritten)
+    if each(false, true) {
+      round()
+      move_clock(-1h)
+    }
+
+    wait(1s)
+    send("tue", "A,corrected")
+    mend("mon.batch", "A,old", :rewritten)
+    round()
+    for batch in waiting_batches() { remove(batch) }
+    answer("1", "mon,A,DEFERRED tue,A,DEFERRED")
+    round()
+    expect_correction_retried()
+  })
+}
+
+test "a damaged batch that leaves and comes back whole has been handed over again" {
+  with_office(() => {
+    put_faulty("mon.batch", "A,x", :replaced)
+    round()
+    send("tue", "A,y")
+    remove("mon")
+    round()
+    send("mon", "A,x")
+    expect batches_in_history() == ["tue", "mon"] and list().contains("unread mon: ")
+  })
+}
+
+test "an id's second line in a mended batch is no newer than its first" {
+  with_office(() => {
+    put_faulty("mon.batch", "A,x", :replaced)
+    round()
+    send("tue", "A,y")
+    send("mon", "A,x A,z")
+    expect batches_in_history() == ["mon", "mon", "tue"]
+  })
+}
+
+test "a retry that went while a correction was dismissed doesn't hide it once it's mended" {
+  with_office(() => {
+    send("mon", "A,old")
+    turn_away("mon")
+    put_faulty("tue.batch.done", "A,corrected", :rewritten)
+    round()
+    _ = output("dismiss tue")
+    round()
+    turn_away("retry-1")
+    mend("tue.batch.done", "A,corrected", :rewritten)
+    is_rejected = each(false, true)
+    answer("tue", "tue,A,{if is_rejected { "REJECTED" } else { "DEFERRED" }}")
+    _ = output("{watch} --once --retry-after 1h")
+    expect batches_in_history() == ["mon", "tue", "retry-1"]
+    expect output("retries").starts_with("A 1/10 ")
+
+    round()
+    if is_rejected {
+      expect waiting_batches().is_empty() and list().starts_with("doubtful A: ")
+    } else {
+      expect read_file("outbox/retry-2.batch") == "A,corrected\nEND 1\n"
+    }
   })
 }
 

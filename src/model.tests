@@ -25,6 +25,7 @@ pub data Attempt {
   is_hearsay: Bool = false,    // Only a receipt has told of it.
   is_dismissed: Bool = false,  // A person has dismissed its batch since that receipt.
   is_repeat: Bool = false,     // It isn't the application's first under this name.
+  is_mended: Bool = false,     // Its batch couldn't be read at first.
   words: List<Word> = [],
   finding: Word? = none,
 }
@@ -32,6 +33,10 @@ pub data Attempt {
 pub fn Attempt.outcome(self) -> Word? {
   if @finding is some(finding) { return finding }
   Word.all.first_where(word => @words.has(word))
+}
+
+fn Attempt.is_placed_after(self, step: Int) -> Bool {
+  (@sender is not none or @is_mended) and @noticed_in > step
 }
 
 pub data Model {
@@ -44,6 +49,8 @@ pub data Model {
   unread: Set<Text> = Set(),
   misses: Map<Text, Int> = Map(),     // How many files of each name have left, and never been read.
   missed_in: Map<Text, Int> = Map(),  // The step in which each was found to have left unread.
+  // The step in which each was noticed, if it couldn't be read then and still hasn't been.
+  damaged_in: Map<Text, Int> = Map(),
   flawed: Set<Text> = Set(),
   has_lost_track: Bool = false,
   limit: Int = 10,
@@ -73,11 +80,40 @@ fn Model.add_newest(edit self, batch: Str, line: Str, noticed_in: Int, sender: S
   @latest_lines[id] = line
 }
 
+// A batch that couldn't be read at first counts as if it had been, along with its receipts.
+fn Model.add_mended(edit self, batch: Str, line: Str, noticed_in: Int) {
+  id = id_in(line)
+  var attempt = @new_attempt(batch, id, noticed_in)
+  if @find(batch, id) is some(index) and @attempts[index].is_hearsay {
+    attempt = Attempt { ..@attempts.remove(index), noticed_in, is_hearsay: false }
+  }
+
+  since = @attempts.filter(one => one.id == id and one.is_placed_after(noticed_in))
+  is_latest = since.all(one => one.sender == :watcher)
+  if is_latest { @latest_lines[id] = line }
+  @counts[id] = min(@count(id), since.count(one => one.sender == :watcher))
+
+  // A retry that overtook it leaves its age in doubt.
+  attempt.sender = if is_latest and not since.is_empty() { none } else { :portal }
+  attempt.is_mended = true
+  place = @attempts.find_where(one => one.id == id and one.is_placed_after(noticed_in))
+  @attempts.insert(place else @attempts.size, attempt)
+  @known_ids.add(id)
+}
+
 pub fn Model.arrive(edit self, batch: Str, lines: Lines, sender: Sender = :portal) {
   _ = @unreadable.swap_remove(batch)
   @waiting.add(batch)
   @batches[batch] = true
-  for line in lines { @add_newest(batch, line, @step_number, sender) }
+  damaged_in = @damaged_in.swap_remove(batch)
+  for line in lines {
+    if damaged_in is some(step) and not @misses.has(batch) {
+      @add_mended(batch, line, step)
+    } else {
+      @add_newest(batch, line, @step_number, sender)
+    }
+  }
+
   @end_reading(batch)
 }
 
@@ -96,6 +132,7 @@ fn Model.end_reading(edit self, batch: Str) {
 
 pub fn Model.arrive_damaged(edit self, batch: Str) {
   _ = @waiting.swap_remove(batch)
+  if not @batches.has(batch) { @damaged_in[batch] = @step_number }
   _ = @batches.get_or_insert(batch, false)
   @unreadable.add(batch)
 }
@@ -113,6 +150,7 @@ pub fn Model.leave(edit self, batch: Str) {
   @unread.add(batch)
   @misses.increment(batch)
   @missed_in[batch] = @step_number
+  if @misses[batch] > 1 { _ = @damaged_in.swap_remove(batch) }
 }
 
 // Reads a batch that has left, from its renamed file or a person's copy.
@@ -122,7 +160,13 @@ pub fn Model.read_late(edit self, batch: Str, lines: Lines, is_copy: Bool) {
   if @misses[batch] > 0 { @unread.add(batch) } else { _ = @unread.swap_remove(batch) }
 
   noticed_in: Int = @missed_in.get(batch) else @step_number
+  damaged_in = @damaged_in.swap_remove(batch)
   for line in lines {
+    if damaged_in is some(step) and not is_copy {
+      @add_mended(batch, line, step)
+      continue
+    }
+
     id = id_in(line)
     @known_ids.add(id)
     is_overtaken = noticed_in < @step_number

@@ -151,6 +151,18 @@ fn Outbox.note_renamed(edit self, batch: Str, entry: io.Entry, edit draft: Draft
   look = @look_at(entry)
   if look is :whole(..) | :damaged(..) { @renamed_files[entry.name] = entry.stat }
   if look is :whole(file) {
+    if is_kept_link(entry.name) and draft.ledger.batches.get(batch) is some(known) {
+      // The waiting file is read first, or it would count as a second attempt.
+      if known.place is :unreadable and known.reservation_for(:waiting_file) is not none {
+        _ = @renamed_files.swap_remove(entry.name)
+        return
+      }
+
+      if known.has_unreadable_link and known.digests.has(file.version.digest) {
+        draft.add(:link_mended(batch))
+      }
+    }
+
     if @is_last_version(batch, file.version) { return }
     if @note_touch(batch, entry.stat, file, edit draft) { return }
     if not (draft.ledger.batches.get(batch)?.digests.has(file.version.digest) else false) {
@@ -161,9 +173,25 @@ fn Outbox.note_renamed(edit self, batch: Str, entry: io.Entry, edit draft: Draft
     if draft.ledger.batches[batch].place is not :unreadable {
       @tracker.trails.follow(batch, file.version)
     }
-  } else if not draft.ledger.batches.has(batch) {
-    draft.add(if is_kept_link(entry.name) { :link_unreadable(batch) } else { :batch_missed(batch) })
+  } else {
+    if not draft.ledger.batches.has(batch) {
+      draft.add(
+        if is_kept_link(entry.name) { :link_unreadable(batch) } else { :batch_missed(batch) }
+      )
+    }
+
+    if look is not :vanished and was_only_missed(draft.ledger.batches[batch]) {
+      draft.add(:rename_unreadable(batch))
+    }
   }
+}
+
+// Whether just one file of this name has left, and the ledger knows nothing of what was in it.
+fn was_only_missed(batch: Batch) -> Bool {
+  batch.misses == 1
+    and batch.digests.is_empty()
+    and batch.problem is none
+    and batch.reservation is none
 }
 
 fn Outbox.note_waiting(edit self, batch: Str, entry: io.Entry, edit draft: Draft) {
@@ -211,7 +239,14 @@ fn Outbox.note_waiting(edit self, batch: Str, entry: io.Entry, edit draft: Draft
 
 fn reading_of(batch: Str, source: Source, file: Whole, missed_at: Moment? = none) -> Event {
   stamp = file.version.stamp
-  :batch_read(Reading { batch, source, stamp, contents: file.contents, missed_at })
+  :batch_read(Reading {
+    batch,
+    source,
+    stamp,
+    contents: file.contents,
+    missed_at,
+    heeds_turns: true,
+  })
 }
 
 // Takes up the trail of a file that looks as the ledger has it, after a restart or a break. It may

@@ -183,6 +183,9 @@ fn announce(events: [Event]) {
       :batch_unreadable(batch, problem) => Log.line("batch {batch}: can't be read yet: {problem}")
       :batch_missed(batch) => Log.line("batch {batch}: left before it could be read")
       :link_unreadable(batch) => Log.line("batch {batch}: its kept link can't be read yet")
+      :rename_unreadable(batch) =>
+        Log.line("batch {batch}: the file that it left can't be read yet")
+      :link_mended(batch) => Log.line("batch {batch}: its kept link has been mended")
       :batch_rebuilt(rebuild) => {
         Log.line("batch {rebuild.batch}: rebuilt, with {rebuild.ids.size} application(s)")
       }
