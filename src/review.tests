@@ -2,8 +2,8 @@ import server/scenarios {
   check_all_or_nothing, check_concurrent, move_clock, read_file, write_file,
 }
 import ./office {
-  answer, batch_of, command, defer_one, output, remove, scan, submit, waiting_batches, watch,
-  with_office,
+  answer, batch_of, command, defer_one, output, remove, round, scan, submit, waiting_batches, watch,
+  with_batch, with_office,
 }
 
 with scenarios
@@ -180,5 +180,27 @@ test "a change whose sync failed just before a crash is written again" {
       reads: ["--ledger ledger status"],
       replay: "error(Disk.sync_yielding, 1, failed(other)), crash(Disk.truncate_and_reopen, 1), late_power_loss(after_failed_sync, 1)",
     )
+  })
+}
+
+test "a `resolve` that can't change an answer doesn't pass for one that did" {
+  with_batch("A,x", () => {
+    remove("m")
+    is_persons_word = each(true, false)
+    if not is_persons_word { answer("1", "m,A,DEFERRED") }
+    scan()
+    if is_persons_word {
+      expect output("resolve m --as resend") == "resolved 1 application\n"
+      expect output("resolve m --as resend") == "resolved 0 applications\n"
+    }
+
+    journal = read_file("ledger/journal")
+    refused = command("resolve m --as accepted")
+    expect refused.exit_code == 1 and refused.stderr.contains("`settle` changes an answer")
+    expect read_file("ledger/journal") == journal and output("status") == "A deferred\n"
+
+    _ = output("settle A --as accepted")
+    round()
+    expect waiting_batches().is_empty()
   })
 }
