@@ -574,3 +574,20 @@ test "every short story about a retry's size agrees with the model" {
 
   play(turns)
 }
+
+// These pick from the first batch's attempts, since the hold keeps any retry from going.
+const steps_on_answers: List<Step> = [
+  :review(:resolve(0, :deferred, names_id: false)),
+  :review(:resolve(0, :accepted, names_id: false)),
+  :review(:resolve(0, :deferred, names_id: true)),
+  :review(:settle(0, was_accepted: true)),
+  :everyday(:write_receipt(0, :rejected)),
+  :everyday(:write_receipt(1, :deferred)),
+]
+
+test "every short story about a person's answers agrees with the model" {
+  set_time_limit(120s)
+  var steps: List<Step> = [:control(:hold(:both)), :everyday(:take_batch(0, false))]
+  for _ in 0..4 { steps.push(each(steps_on_answers)) }
+  play(steps.map(step => Turn { step, presence: :once }))
+}

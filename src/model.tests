@@ -57,6 +57,7 @@ pub data Model {
   retry_size: Int? = none,         // That of the watcher that was last started.
   counts: Map<Text, Int> = Map(),  // Each application's retries, if it has any that count.
   holds: Map<Text, Text> = Map(),
+  said: List<(Text, Word)> = [],  // Each answer that a person has given, with its batch.
   // Every batch that's known of, and whether it has been read.
   batches: Map<Text, Bool> = Map(),
 }
@@ -205,11 +206,17 @@ pub fn Model.hear(edit self, batch: Str, id: Str, word: Word) {
 pub fn Model.resolve(edit self, batch: Str, id: Str?, finding: Word) -> Bool {
   if @is_in_outbox(batch) { return false }
 
-  var is_allowed = id is none
+  words = Set.of(@said.filter(said => said.0 == batch).map(said => said.1))
+  var is_allowed = id is none and words.keys() == [finding]
   for edit attempt in @attempts {
     if attempt.batch != batch or (id is some(named) and named != attempt.id) { continue }
-    if attempt.outcome() is none { attempt.finding = finding }
-    if attempt.finding == finding { is_allowed = true }
+    if attempt.outcome() is none {
+      attempt.finding = finding
+      @said.push((batch, finding))
+      is_allowed = true
+    }
+
+    if id is not none and attempt.finding == finding { is_allowed = true }
   }
 
   is_allowed
@@ -218,7 +225,9 @@ pub fn Model.resolve(edit self, batch: Str, id: Str?, finding: Word) -> Bool {
 pub fn Model.settle(edit self, id: Str, finding: Word) -> Bool {
   if @attempts.any(attempt => attempt.id == id and @is_in_outbox(attempt.batch)) { return false }
   for edit attempt in @attempts {
-    if attempt.id == id { attempt.finding = finding }
+    if attempt.id != id { continue }
+    attempt.finding = finding
+    @said.push((attempt.batch, finding))
   }
 
   true
