@@ -109,6 +109,9 @@
   makes the receipt flawed even if that line is otherwise blank.
 - A batch's time without a receipt runs from when the watcher read it. An empty batch needs none.
 - `resolve`, `settle`, `recover` and `dismiss` refuse a batch that's still in the outbox.
+- Without ids, `resolve` refuses a batch that has nothing unanswered, unless it's a mere repeat:
+  people have answered for something in that batch, and always as it does. A `settle` counts as an
+  answer in each of its application's batches, and an answer still counts once it's overruled.
 - A journal is refused if any finished change in it is damaged or missing, even the last. The file
   `mark` beside it says where those end. A last line past the mark that a crash cut short is
   dropped, and that's logged. If the mark is missing or damaged, nothing is dropped, and it's made

@@ -107,6 +107,8 @@ pub type Ledger {
   pub readonly flawed_receipts: Map<Text, Flaw> = Map(),
   // These are kept so that reading the same file again doesn't bring its flaw back.
   pub readonly dismissed_flaws: Map<Text, Flaw> = Map(),
+  // The answers that people have given in each batch, even those that have been overruled since.
+  pub readonly findings: Map<Text, Set<Verdict>> = Map(),
   // Reports on the outbox were lost, and no person has looked into it since.
   pub readonly has_lost_reports: Bool = false,
   pub readonly limit: Limit = 10,
@@ -231,8 +233,12 @@ pub fn Ledger.apply(edit self, event: Event, now: Moment) {
     :resolved(id, batch, finding) => {
       @note_answered(batch, now)
       @applications[id].resolve(batch, finding)
+      @findings.get_or_insert(batch, Set()).add(finding)
     }
-    :settled(id, was_accepted) => @applications[id].settle(was_accepted)
+    :settled(id, was_accepted) => {
+      @applications[id].settle(was_accepted)
+      @note_settled(id, if was_accepted { :accepted } else { :rejected })
+    }
     :batch_dismissed(name) => {
       @batches[name].has_gap = false
       @batches[name].has_unreadable_link = false
@@ -309,6 +315,12 @@ fn Ledger.note_answered(edit self, name: Str, now: Moment) {
   edit batch = @batches.get(name) else return
   if batch.place is not :unseen { return }
   if batch.stamp is none { batch.note_left(now) } else { @move(name, :gone, now) }
+}
+
+fn Ledger.note_settled(edit self, id: Str, finding: Verdict) {
+  for attempt in @applications[id].attempts {
+    @findings.get_or_insert(attempt.batch, Set()).add(finding)
+  }
 }
 
 fn Ledger.add_reading(edit self, reading: Reading, now: Moment) {

@@ -13,10 +13,18 @@ fn check_has_left(known: Ledger, batch: Str) {
   if known.is_in_outbox(batch) { fail error.other("batch {batch} is still in the outbox") }
 }
 
+// An answer that would change nothing mustn't pass for a correction, though it may be a repeat.
+fn check_is_open(known: Ledger, batch: Str, finding: Verdict) {
+  if known.applications.any((_, application) => application.is_unanswered_in(batch)) { return }
+  if known.findings.get(batch) is some(given) and given.keys() == [finding] { return }
+  fail error.other("batch {batch} has nothing unanswered; `settle` changes an answer")
+}
+
 // Answers for these applications in a batch, or for all that it has unanswered if `ids` is empty.
 // It's tied to one batch so that repeating it can't also answer for a retry that has gone since.
 pub fn resolve(edit draft: Draft, batch: Str, ids: [Text], finding: Verdict) {
   check_has_left(draft.ledger, batch)
+  if ids.is_empty() { check_is_open(draft.ledger, batch, finding) }
   for id in ids {
     application = draft.ledger.application(id)
     is_repeated =
