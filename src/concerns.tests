@@ -1,5 +1,7 @@
 import ./events { after, answered, found, left, rebuilt, start }
+import ./application { Source }
 import ./ledger { Event }
+import ./receipt_file { Verdict }
 
 fn listed(events: [Event], time: Duration = 24h) -> List<Concern> {
   list(after(events), start + time, 24h)
@@ -38,4 +40,20 @@ test "receipts that disagree are listed" {
   expect listed(retried + [answered("mon", "A", :accepted)]) == [:doubtful("A", :sent_again)]
   expect listed(retried + [answered("tue", "A", :deferred)])
     == [:unread("tue"), :doubtful("A", :unknown_order)]
+}
+
+test "a resend leaves the same doubts as a receipt that defers the same attempt" (
+  trips: List<(Source, Verdict?)>,
+) {
+  var events = List<Event>()
+  for day, (source, verdict) in trips {
+    events.extend([found("day-{day}", "A", source), left("day-{day}")])
+    if verdict is some(said) { events.push(answered("day-{day}", "A", said)) }
+  }
+
+  for day, (_, verdict) in trips {
+    if verdict is not none { continue }
+    expect listed(events + [:resolved("A", "day-{day}", :deferred)])
+      == listed(events + [answered("day-{day}", "A", :deferred)])
+  }
 }

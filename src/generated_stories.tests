@@ -311,18 +311,26 @@ fn Story.dismiss_loss(edit self) {
   @unwatched.add_all(replace(edit @hidden, Set()))
 }
 
+fn Story.resolve(edit self, batch: Str, id: Str?, word: Word) {
+  answered = @model.unanswered_in(batch).filter(other => id is none or id == other)
+  is_allowed = @model.resolve(batch, id, word)
+  ran = command("resolve {batch} {id else ""} --as {word.in_command}")
+  expect ran.exit_code == if is_allowed { 0 } else { 1 }
+  if not is_allowed { return }
+
+  // Each resend either leaves its application deferred, or is said not to.
+  dropped = answered.filter(one => word is :deferred and @model.status(one) != "deferred")
+  expect ran.stdout.starts_with("resolved {answered.size} application")
+  expect ran.stdout.lines()[1..].join("\n")
+    == dropped.map(one => "not resent: {one} is {@model.status(one)}").join("\n")
+  @vouch_for(trip => trip.batch == batch and (id is none or id == trip.id))
+}
+
 fn Story.play_review(edit self, step: Review) {
   match step {
     :resolve(pick, word, names_id) => {
       Attempt { batch, id, .. } = pick_from(@model.attempts, pick) else return
-      is_allowed = @model.resolve(batch, if names_id { id } else { none }, word)
-      expect_command(
-        "resolve {batch} {if names_id { id } else { "" }} --as {word.in_command}",
-        is_allowed,
-      )
-      if is_allowed {
-        @vouch_for(trip => trip.batch == batch and (trip.id == id or not names_id))
-      }
+      @resolve(batch, if names_id { id } else { none }, word)
     }
     :settle(pick, was_accepted) => {
       Attempt { id, .. } = pick_from(@model.attempts, pick) else return
@@ -589,5 +597,19 @@ test "every short story about a person's answers agrees with the model" {
   set_time_limit(120s)
   var steps: List<Step> = [:control(:hold(:both)), :everyday(:take_batch(0, false))]
   for _ in 0..4 { steps.push(each(steps_on_answers)) }
+  play(steps.map(step => Turn { step, presence: :once }))
+}
+
+const steps_on_resends: List<Step> = [
+  :everyday(:submit(:a)),
+  :everyday(:take_batch(0, false)),
+  :everyday(:write_receipt(0, :rejected)),
+  :review(:resolve(1, :deferred, names_id: false)),
+]
+
+test "every short story about a resend agrees with the model" {
+  set_time_limit(120s)
+  var steps: List<Step> = [:everyday(:take_batch(0, false))]
+  for _ in 0..4 { steps.push(each(steps_on_resends)) }
   play(steps.map(step => Turn { step, presence: :once }))
 }

@@ -294,6 +294,12 @@ pub fn Model.status(self, id: Str) -> Str {
   if @is_in_outbox(newest.batch) { "waiting" } else { "unanswered" }
 }
 
+pub fn Model.unanswered_in(self, batch: Str) -> List<Text> {
+  @ids().filter(
+    id => @attempts.any(one => one.batch == batch and one.id == id and one.outcome() is none)
+  )
+}
+
 pub fn Model.statuses(self) -> Text { @ids().map(id => "{id} {@status(id)}\n").join("") }
 
 fn Model.is_refused(self, attempt: Attempt) -> Bool {
@@ -358,7 +364,7 @@ pub fn Model.concerns(self) -> List<Text> {
   if @is_paused() { concerns.push("paused") }
 
   for batch, attempts in @attempts.group_by(attempt => copy attempt.batch) {
-    silent = @ids().filter(id => attempts.any(one => one.id == id and one.outcome() is none))
+    silent = @unanswered_in(batch)
     if silent.is_empty() or @is_in_outbox(batch) { continue }
 
     kind = if attempts.all(one => one.words.is_empty()) { "vanished" } else { "partial" }
