@@ -30,6 +30,7 @@
 16. No retry holds more than the size that its watcher was given.
 17. Splitting what's ready among several retries loses no application, and sends none twice.
 18. Being read late never makes a batch newer than one that was noticed after it.
+19. No resend that a person asks for is dropped in silence.
 
 ## Other rules
 - The files have the formats that README.md gives.
@@ -112,6 +113,8 @@
 - Without ids, `resolve` refuses a batch that has nothing unanswered, unless it's a mere repeat:
   people have answered for something in that batch, and always as it does. A `settle` counts as an
   answer in each of its application's batches, and an answer still counts once it's overruled.
+- A `rejected` application is `doubtful` if an attempt that only counts as older was deferred, by a
+  receipt or by a resend. A resend stops counting for that once a retry has gone.
 - A journal is refused if any finished change in it is damaged or missing, even the last. The file
   `mark` beside it says where those end. A last line past the mark that a crash cut short is
   dropped, and that's logged. If the mark is missing or damaged, nothing is dropped, and it's made

@@ -296,7 +296,11 @@ pub fn doubt_about(application: Application) -> Doubt? {
     return :sent_again
   }
 
-  if newest.outcome() == :rejected and older.any(is_undated_deferral) { return :unknown_order }
+  if newest.outcome() == :rejected
+      and older.any(attempt => is_undated_deferral(application, attempt)) {
+    return :unknown_order
+  }
+
   if newest.outcome() == :deferred and application.may_be_outdated() { return :outdated }
   if newest.outcome() == :deferred and application.line is none { return :no_copy }
   none
@@ -306,7 +310,10 @@ fn is_contradicted(attempt: Attempt) -> Bool {
   attempt.finding is none and attempt.has_heard(:accepted) and attempt.has_heard(:rejected)
 }
 
-// This may really be the newest attempt, with the portal's correction of what was rejected.
-fn is_undated_deferral(attempt: Attempt) -> Bool {
-  not attempt.origin.is_dated and attempt.finding is none and attempt.outcome() == :deferred
+// This may really be the newest attempt, with the portal's correction of what was rejected. If a
+// person asked for it to be sent again, that only counts until it has been.
+fn is_undated_deferral(application: Application, attempt: Attempt) -> Bool {
+  was_resent = attempt.finding is not none
+    and application.attempts.any(other => other.origin is :rebuilt and other.began > attempt.began)
+  not attempt.origin.is_dated and attempt.outcome() == :deferred and not was_resent
 }

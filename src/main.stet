@@ -158,9 +158,12 @@ fn run(options: Options) {
       print(reports.investigations(journal.open(folder).ledger, Clock.now(), after))
     }
     :resolve(batch, ids, Resolve { finding }) => {
-      count =
-        change(folder, (edit draft) => review.resolve(edit draft, batch, ids, finding.verdict))
-      print("resolved {count.with_noun("application", "applications")}\n")
+      var saved = journal.open(folder)
+      events = saved.change((edit draft) => review.resolve(edit draft, batch, ids, finding.verdict))
+      print("resolved {events.size.with_noun("application", "applications")}\n")
+      if finding is :resend {
+        print(reports.not_resent(saved.ledger, review.resolved_ids(events)))
+      }
     }
     :settle(id, Settle { outcome }) => {
       _ = change(folder, (edit draft) => review.settle(edit draft, id, outcome is :accepted))

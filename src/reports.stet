@@ -78,6 +78,25 @@ pub fn in_outbox(known: Ledger, ids: Set<Text>) -> Text {
   printable(lines)
 }
 
+// Returns a line for each of these that isn't deferred, in the order of `status`.
+pub fn not_resent(known: Ledger, ids: Set<Text>) -> Text {
+  claim printable returned result
+  claim before printable(printed) {
+    every id, application in known.applications {
+      status = known.status_of(application)
+      not ids.has(id) or status == :deferred or printed.has(not_resent_line(id, status))
+    }
+  }
+
+  printable(known.applications.filter_map((id, application) => {
+    if not ids.has(id) { return none }
+    status = known.status_of(application)
+    if status is :deferred { none } else { not_resent_line(id, status) }
+  }))
+}
+
+fn not_resent_line(id: Str, status: Status) -> Text { "not resent: {id} is {status.name}" }
+
 // Returns a line for each deferred application, on where its next retry stands.
 pub fn retries(known: Ledger, now: Moment) -> Text {
   claim printable returned result

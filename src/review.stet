@@ -3,7 +3,7 @@ import error
 import system
 import ./batch_file { Contents }
 import ./journal { Draft }
-import ./ledger { Batch, Ledger, Reading }
+import ./ledger { Batch, Event, Ledger, Reading }
 import ./ledger_rules as rules
 import ./receipt_file { Verdict }
 
@@ -40,6 +40,14 @@ pub fn resolve(edit draft: Draft, batch: Str, ids: [Text], finding: Verdict) {
       draft.add(:resolved(id, batch, finding))
     }
   }
+}
+
+pub fn resolved_ids(events: [Event]) -> Set<Text> {
+  Set.of(events.filter_map(event => if event is :resolved(id, _, _) {
+    some(copy id)
+  } else {
+    none
+  }))
 }
 
 // Gives an application a final outcome, whatever its receipts have said.
