@@ -3,7 +3,7 @@ import shlex
 import server/scenarios { read_file, write_file }
 import ./events { answered }
 import ./journal
-import ./office { command, list, on_disk, output, remove, round, with_batch }
+import ./office { command, list, on_disk, output, remove, round, with_batch, with_office }
 
 with scenarios
 
@@ -55,5 +55,48 @@ test "batches that a ledger already has are dismissed as they're printed, one at
     expect dismiss(printed) == 1
     round()
     expect read_file("outbox/retry-1.batch") == "A,x\nEND 1\n"
+  })
+}
+
+// This is what Linux allows.
+fn can_be_argument(text: Str) -> Bool { not text.has('\0') and text.size < 128 * 1024 }
+
+// Gives `dismiss` just what the list prints, for each batch or receipt that holds up the retries.
+fn expect_pause_can_end() {
+  round()
+  for line in list().lines() {
+    (kind, some(rest)) = line.cut(' ') else panic("a line has several words")
+    if kind is not "unread" | "flawed" { continue }
+    name = rest.cut_last_text(": ").0
+    expect can_be_argument(name) and dismiss(name) == 0
+  }
+
+  round()
+  expect not list().lines().any(line => line.starts_with("paused: "))
+}
+
+fn check_name(batch: Str, is_in_old_ledger: Bool) {
+  with_office(() => {
+    if is_in_old_ledger { record_acceptance(batch) }
+    write_file("receipts/1.receipt", "\n{batch},B,ACCEPTED\n")
+    expect_pause_can_end()
+  })
+}
+
+test "a person can end the pause, whatever a receipt names" (batch: Text, is_in_old_ledger: Bool) {
+  set_time_limit(120s)
+  check_name(batch, is_in_old_ledger)
+}
+
+test "nor does it matter how odd or long the name is" {
+  set_time_limit(120s)
+  piece = each("m", "\0", "\u{85}", "\u{feff}", "\u{202e}", "\u{fffd}", " ", "-", ": ")
+  check_name(piece.repeat(each(1, 2, 128 * 1024 - 1, 128 * 1024)), each(false, true))
+}
+
+test "nor what the receipt itself is called" {
+  with_office(() => {
+    write_file("receipts/{each("\t", "\n", "\u{202e}", "-")}.receipt", "garbage")
+    expect_pause_can_end()
   })
 }

@@ -60,3 +60,12 @@ test "a CR anywhere before a line's ending spoils that line, and no other" {
   expect parse("{line[..at]}\r{line[at..]}\r\nmon,A-2,REJECTED\r\n")
     == Receipt { answers: [Answer { batch: "mon", id: "A-2", verdict: :rejected }], bad_lines: [1] }
 }
+
+test "a batch's name can have any character but a control or a byte-order mark" {
+  char = Char.of(u32(each(0, 0x2000, 0xfe80) + each(0..0xb0))) else panic("it's a character")
+  if char is ',' | '\n' { return }
+  is_junk = char is '\0'..='\u{1f}' | '\u{7f}'..='\u{9f}' | '\u{feff}'
+  receipt = parse("\u{feff}{each("", "m")}{char}{each("", "m")},A,ACCEPTED\n")
+  expect receipt.bad_lines.size == (if is_junk { 1 } else { 0 })
+  expect receipt.answers.size == 1 - receipt.bad_lines.size
+}
