@@ -31,6 +31,7 @@
 17. Splitting what's ready among several retries loses no application, and sends none twice.
 18. Being read late never makes a batch newer than one that was noticed after it.
 19. No resend that a person asks for is dropped in silence.
+20. No receipt can cause a pause that a person can't end.
 
 ## Other rules
 - The files have the formats that README.md gives.
@@ -106,6 +107,9 @@
 - Once a receipt that can't be opened is dismissed, so is a later one of that name with the same
   fault.
 - The good lines of a flawed receipt count. None of an unreadable batch's lines do.
+- `dismiss` takes a name as it is, or else the first unread batch or flawed receipt that the list
+  prints that way. A name that's too long to be an argument (128 KiB) is listed by its first 100
+  bytes and `...`.
 - A CR that's a receipt's very last byte is its last line's ending. A CR before a line's ending
   makes the receipt flawed even if that line is otherwise blank.
 - A batch's time without a receipt runs from when the watcher read it. An empty batch needs none.

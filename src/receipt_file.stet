@@ -22,14 +22,19 @@ table parse_verdict(word: Str) -> Verdict? {
   else       => none
 }
 
+// A crash can leave zeros before a line, and joining two files can leave a byte-order mark.
+fn parse_batch(field: [u8]) -> Str? {
+  name = try field.utf8()
+  if name.is_empty() or name.has_controls() or name.contains("\u{feff}") { none } else { name }
+}
+
 fn parse_answer(line: [u8]) -> Answer? {
   (batch, some(after_batch)) = line.cut(',') else return none
   (id, some(after_id)) = after_batch.cut(',') else return none
   (verdict, reason) = after_id.cut(',')
-  if batch.is_empty() { return none }
 
   Answer {
-    batch: try batch.utf8(),
+    batch: try parse_batch(batch),
     id: try batch_file.parse_id(id.trim()),
     verdict: try parse_verdict(try verdict.trim().utf8()),
     reason: (reason else []).trim().utf8_lossy(),

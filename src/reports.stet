@@ -4,6 +4,7 @@ import printf
 import ./application { Application }
 import ./concerns { Concern }
 import ./ledger { Ledger, Status }
+import ./names
 import ./retry { State }
 
 // Returns a line for each of `ids`, or for every application if there are none.
@@ -167,7 +168,8 @@ fn describe(concern: Concern) -> Text {
     :vanished(batch, ids) => "vanished {batch}: no receipt at all, for {ids.join(" ")}"
     :partly_answered(batch, ids) => "partial {batch}: no receipt for {ids.join(" ")}"
     :stuck(batch) => "stuck {batch}: it's still in the outbox"
-    :unread(batch) => "unread {batch}: it left the outbox with contents that weren't read"
+    :unread(batch) =>
+      "unread {names.as_listed(batch)}: it left the outbox with contents that weren't read"
     :unreadable(batch, problem) => "unreadable {batch}: {problem}"
     :flawed_receipt(file, problem) => "flawed {file}: {problem}"
     :doubtful(id, doubt) => "doubtful {id}: {doubt.message}"

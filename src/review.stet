@@ -5,6 +5,7 @@ import ./batch_file { Contents }
 import ./journal { Draft }
 import ./ledger { Batch, Event, Ledger, Reading }
 import ./ledger_rules as rules
+import ./names
 import ./receipt_file { Verdict }
 
 // What a person finds can't be final while the older system may still take the batch.
@@ -94,18 +95,32 @@ spec fn has_several_misses(known: Ledger, name: Str) -> Bool {
 }
 
 // Gives up on reading a batch or a receipt, so that retries can go on without it.
-pub fn dismiss(edit draft: Draft, name: Str) {
+pub fn dismiss(edit draft: Draft, given: Str) {
+  name = meant_by(draft.ledger, given)
   if draft.ledger.flawed_receipts.has(name) { return draft.add(:receipt_dismissed(name)) }
   if draft.ledger.is_in_outbox(name) { fail error.other("batch {name} is still in the outbox") }
-
-  // A receipt can name more after a dismissal, and if that's wrong, it would bar the true copy.
-  is_open = draft.ledger.batches.get(name) is some(batch)
-    and (batch.has_gap or not batch.unfound.is_empty())
-  if not is_open {
+  if not can_dismiss_batch(draft.ledger, name) {
     fail error.other("there's no unread batch or flawed receipt {name}")
   }
 
   draft.add(:batch_dismissed(name))
+}
+
+// A receipt can name more after a dismissal, and if that's wrong, it would bar the true copy.
+fn can_dismiss_batch(known: Ledger, name: Str) -> Bool {
+  known.batches.get(name) is some(batch)
+    and not batch.place.is_in_outbox
+    and (batch.has_gap or not batch.unfound.is_empty())
+}
+
+// Returns the name itself if that can be dismissed, or else the first that's listed like it and
+// can.
+fn meant_by(known: Ledger, given: Str) -> Text {
+  if known.flawed_receipts.has(given) or can_dismiss_batch(known, given) { return given }
+  unread = known.batches.keys()
+    .filter(name => known.batches[name].has_gap and not known.is_in_outbox(name))
+  (known.flawed_receipts.keys() + unread).first_where(name => names.as_listed(name) == given)
+    else given
 }
 
 // Lets retries go on, now that a person has looked into what the lost reports could have hidden.
