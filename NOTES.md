@@ -119,6 +119,8 @@
   answer in each of its application's batches, and an answer still counts once it's overruled.
 - A `rejected` application is `doubtful` if an attempt that only counts as older was deferred, by a
   receipt or by a resend. A resend stops counting for that once a retry has gone.
+- A ledger's owner is its journal's. `init` also refuses a folder that's another user's, unless it's
+  root's. A running watcher exits with 1 at its next round if the ledger is given to another user.
 - A journal is refused if any finished change in it is damaged or missing, even the last. The file
   `mark` beside it says where those end. A last line past the mark that a crash cut short is
   dropped, and that's logged. If the mark is missing or damaged, nothing is dropped, and it's made

@@ -4,19 +4,28 @@
 // A damaged last line looks just like one that a crash cut short. So a second file, the mark, says
 // how much of the journal is known to have reached the disk, and nothing before that is dropped.
 import crc
+import file_details
 import io
 import json { Json }
+import unix { Process }
 import ./ledger { Event, Ledger }
 
 const header = "did-they-take-it journal 1\n"
 const checksum_size = 8
+const root = 0
 
 // `position` is where its line begins, which shows if an earlier line has been removed or repeated.
 data Change { at: Moment, position: Size, events: List<Event> }
 
 Change is Json { is_saved = true }
 
-pub type Unusable = missing | exists | not_a_journal | damaged(at: Size) | shrank
+pub type Unusable =
+  | missing
+  | exists
+  | not_a_journal
+  | damaged(at: Size)
+  | shrank
+  | not_owner(owner: Int)
 
 pub Unusable is Shown {
   fn text(self) -> LogLine {
@@ -26,6 +35,7 @@ pub Unusable is Shown {
       :not_a_journal => "the ledger's journal isn't one that this version can read"
       :damaged(at) => "the ledger's journal is damaged at byte {at}"
       :shrank => "the ledger's journal has lost its latest changes"
+      :not_owner(owner) => "the ledger belongs to user {owner}, so run this as its owner"
     }
   }
 }
@@ -46,8 +56,26 @@ pub fn Draft.add(edit self, take event: Event) {
 fn path_in(folder: Path) -> Path { "{folder}/journal" }
 fn mark_in(folder: Path) -> Path { "{folder}/mark" }
 
+// A ledger's files are private to whoever wrote them, so one of root's would lock its owner out.
+pub fn check_owner(folder: Path) {
+  if owner_of(folder) is some(owner) and owner != Process.user() { fail Unusable.not_owner(owner) }
+}
+
+// Goes by the folder if the journal can't be seen. But anyone may be meant to use a folder of
+// root's that has no journal yet.
+fn owner_of(folder: Path) -> Int? {
+  owner = try user_of(folder)
+  of_journal = user_of(path_in(folder)) catch io.Error { reason: :denied, .. } { return owner }
+  if of_journal is none and owner != root { owner } else { of_journal }
+}
+
+fn user_of(path: Path) -> Int? { file_details.metadata(path, follow: true)?.user }
+
 // Only this makes a ledger. A watcher that began afresh after a typo would forget what it had sent.
 pub fn create(folder: Path) {
+  claim before io.save_new_private(_, _) { check_owner(folder) returned _ }
+
+  check_owner(folder)
   io.make_private_folders(folder)
   io.save_new_private(path_in(folder), header) catch io.Error { reason: :exists, .. } {
     fail Unusable.exists
@@ -67,6 +95,12 @@ pub fn open(folder: Path) -> Journal {
   journal
 }
 
+// Another user is told so at once, and not just that access is denied.
+pub fn open_to_change(folder: Path) -> Journal {
+  check_owner(folder)
+  open(folder)
+}
+
 // Lets `plan` add events to the latest ledger, and returns them once they're durable.
 pub fn Journal.change<E>(edit self, plan: fn(edit Draft) fails E) -> List<Event> {
   // Nothing before the mark is cut off, and no change is reported until the mark is past it.
@@ -84,6 +118,17 @@ pub fn Journal.change<E>(edit self, plan: fn(edit Draft) fails E) -> List<Event>
   // It writes only the journal and the mark.
   claim before io.open_appender(path, _, _, _) { path == path_in(old @folder) }
   claim before io.save_private(path, _) { path == mark_in(old @folder) }
+
+  // And only once it has checked whose they are.
+  claim before io.open_appender(_, _, _, _) {
+    any check_owner(checked) returned _ { checked == old @folder }
+  }
+
+  claim before io.save_private(_, _) {
+    any check_owner(checked) returned _ { checked == old @folder }
+  }
+
+  check_owner(@folder)
 
   // If this fails, it leaves no bookmark, so the next change reads the whole file again.
   var turn = io.open_appender(path_in(@folder), @bookmark.take())

@@ -1,9 +1,10 @@
 import io
 import system { FakeDisk }
+import unix { FakeProcess }
 import ./events { found, left }
 import ./ledger { Event }
 
-with Fs, Disk, FileInfo, FileControl = FakeDisk.new()
+with Fs, Disk, FileInfo, FileControl = FakeDisk.new(), Process = FakeProcess.new()
 
 fn Journal.record(edit self, event: Event) { _ = @change((edit draft) => draft.add(event)) }
 

@@ -105,7 +105,7 @@ fn print(report: Str) { io.with_stdout(add => add(report)) }
 
 // Makes one change to the ledger, and returns how many events it took.
 fn change<E>(folder: Path, plan: fn(edit Draft) fails E) -> Size {
-  var saved = journal.open(folder)
+  var saved = journal.open_to_change(folder)
   saved.change(plan).size
 }
 
@@ -158,7 +158,7 @@ fn run(options: Options) {
       print(reports.investigations(journal.open(folder).ledger, Clock.now(), after))
     }
     :resolve(batch, ids, Resolve { finding }) => {
-      var saved = journal.open(folder)
+      var saved = journal.open_to_change(folder)
       events = saved.change((edit draft) => review.resolve(edit draft, batch, ids, finding.verdict))
       print("resolved {events.size.with_noun("application", "applications")}\n")
       if finding is :resend {
@@ -183,7 +183,7 @@ fn run(options: Options) {
     :limit(_) => print("{journal.open(folder).ledger.limit}\n")
     :hold(named, Hold { why }) => {
       ids = Set.of(named)
-      var saved = journal.open(folder)
+      var saved = journal.open_to_change(folder)
       _ = saved.change((edit draft) => holds.hold(edit draft, ids, why))
       print(reports.in_outbox(saved.ledger, ids))
     }

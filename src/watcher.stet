@@ -49,6 +49,7 @@ pub fn run(settings: Settings) {
 
   claim never uses sender.send_due except [Watcher.send_due]
 
+  journal.check_owner(settings.ledger)
   _locks = [lock(settings.ledger), lock(settings.outbox)]
 
   // The watch begins early, so that no batch can come and go unnoticed during a long replay.
