@@ -60,3 +60,12 @@ tool status | sed -n 's/^A\([0-9]*\)\(.*\) unanswered$/b\1,A\1\2,DEFERRED/p' > r
 scan --retry-size 10
 [ "$(tail -n 1 outbox/retry-3.batch)" = 'END 10' ]
 [ "$(tool retries | grep -c ' 0/1 queued$')" = $((quarter - 21)) ]
+
+# A large batch is mended after its correction was read, so a resend of it sends nothing.
+seq $quarter | sed "s/.*/M&,old/" > outbox/old.batch.taken
+scan --retry-size 10
+{ seq $quarter | sed "s/.*/M&,new/"; echo "END $quarter"; } > outbox/new.batch
+scan --retry-size 10
+echo "END $quarter" >> outbox/old.batch.taken
+scan --retry-size 10
+[ "$(tool resolve old --as resend | grep -c '^not resent: M[0-9]* is waiting$')" = $quarter ]
