@@ -63,7 +63,7 @@
 - A round sends one retry at most. It has all that's ready to go, or with `--retry-size N` the first
   N of those in the order of `status`. It doesn't wait to be filled, or for the last to be taken.
 - An application that's left over stays `deferred`, with its count and its delay as they were, and
-  isn't listed for that. `retries` calls it `queued`.
+  isn't listed for that, however long it waits. `retries` calls it `queued`.
 - An application's count is its retries, answered or not, since the portal last sent it or a person
   last released it. An attempt that only counts as older doesn't restart the count. Nor does one of
   our own retries that becomes a second attempt, if it has the line that the application has.
