@@ -1,10 +1,5 @@
 # Notes
 
-## Open questions
-- Does the older system ever answer a damaged batch, leave it in the outbox, and read it again once
-  it's mended? SPEC.md has it take a batch first. So such a receipt answers the mended batch, as it
-  would have answered a readable one. If that's wrong, a person should answer for it instead.
-
 ## Rules that must always hold
 1. An application that may have been accepted is never sent again automatically. Retries go on after
    a mere stop, so this covers the time that the watcher was stopped only if the portal writes kept
@@ -50,6 +45,8 @@
   noticed, however it's mended, and so do the attempts that its receipts told of meanwhile. It loses
   that place if it's recovered, if it's mended out of the outbox and put back, or if a second file
   of its name leaves unread. Its ids join the order of `status` only when they're read or named.
+- The older system doesn't read a batch again after answering it. So a receipt that comes before its
+  batch is mended answers the mended batch.
 - If such a batch was dismissed, and a retry went before it was mended, the retry is the newer. The
   next one has the mended line. But if one of the two was rejected and the other deferred, the
   application is `doubtful`.
