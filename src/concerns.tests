@@ -1,4 +1,4 @@
-import ./events { after, answered, found, left, rebuilt, start }
+import ./sample_events { after, answered, found, left, rebuilt, start }
 import ./application { Source }
 import ./ledger { Event }
 import ./receipt_file { Verdict }

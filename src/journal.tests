@@ -1,7 +1,7 @@
 import io
 import system { FakeDisk }
 import unix { FakeProcess }
-import ./events { found, left }
+import ./sample_events { found, left }
 import ./ledger { Event }
 
 with Fs, Disk, FileInfo, FileControl = FakeDisk.new(), Process = FakeProcess.new()

@@ -1,4 +1,4 @@
-import ./events { after, answered, found, left, start }
+import ./sample_events { after, answered, found, left, start }
 
 test "a status follows the batch, and then the receipts" {
   var known = after([found("mon", "A B C D")])

@@ -1,7 +1,7 @@
 // Tries receipts that name a batch in a way that a person can't type.
 import shlex
 import server/scenarios { read_file, write_file }
-import ./events { answered }
+import ./sample_events { answered }
 import ./journal
 import ./office { command, list, on_disk, output, remove, round, with_batch, with_office }
 

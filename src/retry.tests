@@ -1,4 +1,4 @@
-import ./events { after, answered, found, left, rebuilt, start }
+import ./sample_events { after, answered, found, left, rebuilt, start }
 import ./ledger { Event, Flaw }
 import ./receipt_file { Verdict }
 import ./reports
