@@ -1,12 +1,12 @@
 // Tries a watcher that has fallen behind the kernel's reports.
 import server/scenarios { HostProcess, start_command, wait }
-import ./office { defer_one, flash, output, submit, waiting_batches, watch, with_office }
+import ./office { flash, leave_one_due, output, submit, waiting_batches, watch, with_office }
 
 with scenarios
 
 // Returns a watcher that's held up, with A all but due.
 fn start_held_up() -> HostProcess {
-  defer_one()
+  leave_one_due()
   watcher = start_command("--ledger ledger {watch} --retry-after 20m")
   wait(1s)
   watcher.signal(:stop)

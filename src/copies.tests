@@ -1,7 +1,8 @@
 // Tries a person who may supply the wrong copy of a batch, and receipts that may name a stray id.
 import server/scenarios { CommandResult, read_file, wait, write_file }
 import ./office {
-  answer, batch_of, command, flash, output, remove, scan, start_watcher, submit, watch, with_office,
+  answer, batch_of, command, flash, list, output, remove, round, round_with_delay, start_watcher,
+  submit, with_office,
 }
 
 with scenarios
@@ -19,14 +20,14 @@ fn expect_refusal(ids: Str, missing: Str) {
 }
 
 fn expect_retry(ids: Str) {
-  _ = output("{watch} --once --retry-after 0s")
+  round()
   expect read_file("outbox/retry-1.batch") == batch_of(ids)
-  expect output("investigate --after 0s") == "stuck retry-1: it's still in the outbox\n"
+  expect list() == "stuck retry-1: it's still in the outbox\n"
 }
 
 fn hear(receipt: Str, lines: Str) {
   answer(receipt, lines)
-  scan()
+  round_with_delay()
 }
 
 test "a wrong copy is refused, so the right one strands nothing" {
@@ -44,7 +45,7 @@ test "a stray id counts against the true copy until the batch is dismissed" {
     was_read = each(true, false)
     if was_read {
       submit("m", "A B")
-      scan()
+      round_with_delay()
       remove("m")
     }
 
@@ -78,6 +79,6 @@ test "of several batches that left unread under one name, only the last copy can
     wait(1m)
     expect recover("A") == CommandResult {}
     expect_refusal("C", missing: "B")
-    expect recover("B") == CommandResult {} and output("investigate --after 0s") == ""
+    expect recover("B") == CommandResult {} and list() == ""
   })
 }

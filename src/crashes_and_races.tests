@@ -2,8 +2,8 @@
 import tasks
 import server/scenarios { move_clock, power_loss, read_file, start_command, wait }
 import ./office {
-  answer, batch_of, command, contents_of, defer_one, output, remove, rename, round, scan, submit,
-  turn_away, with_batch, waiting_batches, watch, with_office,
+  answer, batch_of, command, contents_of, leave_one_due, list, output, remove, rename, round,
+  round_with_delay, submit, turn_away, waiting_batches, watch, with_batch, with_office,
 }
 
 with scenarios
@@ -22,17 +22,17 @@ fn take_in_silence() -> Int {
 test "whatever fails during a retry, it's sent at most once, and is listed if it wasn't" {
   set_time_limit(120s)
   with_office(() => {
-    defer_one()
+    leave_one_due()
     _ = simulate(() => command("{watch} --once"))
     var taken = take_in_silence()
     for _ in 0..2 {
       move_clock(24h * 1000)
-      scan()
+      round_with_delay()
       taken += take_in_silence()
       power_loss()
     }
 
-    scan()
+    round_with_delay()
     move_clock(24h)
     expect taken <= 1 and waiting_batches().is_empty()
     expect output("status") == "A unanswered\n"
@@ -45,14 +45,14 @@ test "whatever fails while clues are recorded, each application ends with its on
   set_time_limit(120s)
   with_office(() => {
     submit("mon", "A B")
-    scan()
+    round_with_delay()
     rename("mon.batch", "mon.batch.taken")
     submit("tue", "C")
     answer("first", "mon,A,ACCEPTED mon,B,REJECTED")
     _ = simulate(() => command("{watch} --once"))
     expect output("status").lines().map(line => line.cut(' ').0).starts_with(["A", "B"])
 
-    scan()
+    round_with_delay()
     power_loss()
     expect output("status") == "A accepted\nB rejected\nC waiting\n"
     expect output("investigate") == ""
@@ -68,24 +68,24 @@ test "two watchers and two people at once send an application once" {
   set_time_limit(120s)
   with_office(() => {
     submit("mon", "A")
-    scan()
+    round_with_delay()
     remove("mon")
-    scan()
+    round_with_delay()
     commands: [Str] = ["resolve mon --as resend", "{watch} --once"]
     _ = simulate(only: [], () => tasks.map_index(4, index => command(commands[index % 2])))
-    scan()
+    round_with_delay()
     expect waiting_batches() == ["retry-1"] and take_in_silence() == 1
   })
 }
 
 test "a signal at any moment doesn't strand a retry" {
   with_office(() => {
-    defer_one()
+    leave_one_due()
     watcher = start_command("--ledger ledger {watch}")
     wait(2ms * each(0..40))
     watcher.signal(:term)
     expect watcher.wait_for_exit(1m) == 143
-    scan()
+    round_with_delay()
     expect waiting_batches() == ["retry-1"]
   })
 }
@@ -94,7 +94,7 @@ test "whatever fails, what's held isn't sent, and the rest has no more retries t
   set_time_limit(120s)
   with_office(() => {
     submit("mon", "A B")
-    scan()
+    round_with_delay()
     _ = output("limit 1")
     _ = output("hold B --why ask")
     remove("mon")
@@ -118,7 +118,7 @@ test "whatever fails, what's held isn't sent, and the rest has no more retries t
 test "a hold that races a round either keeps the application back, or says that it's too late" {
   set_time_limit(120s)
   with_office(() => {
-    defer_one()
+    leave_one_due()
     head_start = 10ms * each(0..12)
     commands: [Str] = ["{watch} --once", "hold A --why ask"]
     ran = simulate(only: [], () => tasks.map_index(2, index => {
@@ -127,7 +127,7 @@ test "a hold that races a round either keeps the application back, or says that 
     }))
 
     expect ran.all(one => one.exit_code == 0)
-    scan()
+    round_with_delay()
     expect ran[1].stdout == if take_in_silence() == 1 { "A is already in retry-1\n" } else { "" }
   })
 }
@@ -135,11 +135,11 @@ test "a hold that races a round either keeps the application back, or says that 
 test "two people who release an application at once restart its count once" {
   set_time_limit(120s)
   with_office(() => {
-    defer_one()
+    leave_one_due()
     _ = output("hold A --why ask")
     commands: [Str] = ["release A", "{watch} --once", "release A"]
     ran = simulate(only: [], () => tasks.map_index(3, index => command(commands[index])))
-    scan()
+    round_with_delay()
     expect ran.map(one => one.exit_code).sorted() == [0, 0, 1] and take_in_silence() == 1
     expect output("history A").count("released") == 1
   })
@@ -172,7 +172,7 @@ test "whatever fails as retries are split, none is too large, and nothing is los
     // The first may have been recorded and never renamed, and is listed all the same.
     expect taken == ["A B", "C D", "E"] or taken == ["C D", "E"]
     _ = output(sized_round)
-    expect output("investigate --after 0s") == """
+    expect list() == """
       vanished retry-1: no receipt at all, for A B
       vanished retry-2: no receipt at all, for C D
       vanished retry-3: no receipt at all, for E

@@ -4,8 +4,8 @@ import server/scenarios {
 }
 import ./model { Attempt, Lines, Model, Sender, Word, id_in }
 import ./office {
-  answer, command, contents_of, link, output, overflow_reports, put_in_outbox, remove, rename,
-  touch, waiting_batches, watch, with_office,
+  answer, command, contents_of, link, list, output, overflow_reports, put_in_outbox, remove, rename,
+  round, submit, touch, waiting_batches, watch, with_office,
 }
 
 with scenarios
@@ -372,13 +372,13 @@ fn Story.play_control(edit self, step: Control) {
   }
 }
 
-fn watch_with(size: SmallSize?) -> Text {
-  "{watch} --retry-after 0s {if size is some(most) { "--retry-size {most}" } else { "" }}"
+fn options_with(size: SmallSize?) -> Text {
+  "--retry-after 0s {if size is some(most) { "--retry-size {most}" } else { "" }}"
 }
 
 // Steps come halfway between rounds, so that each round sees all of one step.
 fn Story.start_watcher(edit self, size: SmallSize?) {
-  @watcher = start_command("--ledger ledger {watch_with(size)} --poll 1m")
+  @watcher = start_command("--ledger ledger {watch} {options_with(size)} --poll 1m")
   @model.retry_size = size
   wait(30s)
 }
@@ -399,7 +399,7 @@ fn Story.begin_step(edit self, turn: Turn) {
 
 fn Story.end_step(edit self, turn: Turn) {
   if turn.presence is :once {
-    _ = output("{watch_with(turn.size)} --once")
+    round(options_with(turn.size))
     @model.retry_size = turn.size
   } else if @watcher is none {
     @start_watcher(turn.size)
@@ -448,7 +448,7 @@ fn Story.check_retry(edit self) {
 // Returns the list in the model's form. concerns.tests covers what's doubtful.
 fn listed_concerns() -> List<Text> {
   var concerns = List<Text>()
-  for line in output("investigate --after 0s").lines() {
+  for line in list().lines() {
     heading = line.cut(':').0
     ids = if line.contains(": no ") { line.cut_text(" for ").1 else "" } else { "" }
     concerns.push(

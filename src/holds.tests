@@ -1,7 +1,8 @@
 // Tries holds and releases on the whole program.
 import server/scenarios { check_all_or_nothing, read_file }
 import ./office {
-  answer, command, defer, list, output, remove, round, send, waiting_batches, with_batch,
+  answer, command, list, output, remove, round, submit_and_round, turn_away_and_round,
+  waiting_batches, with_batch,
 }
 
 with scenarios
@@ -10,12 +11,12 @@ test "a hold lasts until its release, even if the portal sends the application a
   with_batch("A,x B,y", () => {
     expect output("hold A --why 'may withdraw'") == "A is already in m\n"
     expect output("status") == "A waiting\nB waiting\n" and waiting_batches() == ["m"]
-    defer("m")
+    turn_away_and_round("m")
     expect read_file("outbox/retry-1.batch") == "B,y\nEND 1\n"
     expect list() == "stuck retry-1: it's still in the outbox\nheld A: may withdraw\n"
 
-    send("n", "A,new")
-    defer("n")
+    submit_and_round("n", "A,new")
+    turn_away_and_round("n")
     expect waiting_batches() == ["retry-1"] and output("retries") == "A 0/10 held: busy\n"
 
     expect output("release A A") == "released 1 application\n"
@@ -41,7 +42,7 @@ test "a hold that's refused for one id is recorded for none" {
 
 test "a hold names each batch in the outbox once, and a second hold replaces the note" {
   with_batch("A,x A,y B,z", () => {
-    send("n", "A,new")
+    submit_and_round("n", "A,new")
     expect output("hold B A B --why first")
       == "B is already in m\nA is already in m\nA is already in n\n"
     remove("m")
@@ -67,8 +68,8 @@ test "a hold isn't listed while its application is decided, but goes on" {
     round()
     expect output("status") == "A rejected\n" and list() == ""
 
-    send("n", "A,new")
-    defer("n")
+    submit_and_round("n", "A,new")
+    turn_away_and_round("n")
     expect waiting_batches().is_empty() and list() == "held A: ask\n"
   })
 }
@@ -107,7 +108,7 @@ test "a release that's refused for one id is recorded for none" {
 test "releasing all that are exhausted leaves the held alone" {
   with_batch("A,x B,y C,z", () => {
     _ = output("limit 1")
-    for batch in ["m", "retry-1"] { defer(batch) }
+    for batch in ["m", "retry-1"] { turn_away_and_round(batch) }
     _ = output("hold C --why ask")
     expect list() == "exhausted retry-1: no retries left for A B\nheld C: ask\n"
     expect output("release --exhausted") == "released 2 applications\n"
@@ -124,7 +125,7 @@ test "releasing all that are exhausted leaves the held alone" {
 test "a release lifts no other bar to a retry" {
   with_batch("A,x", () => {
     _ = output("limit 1")
-    for batch in ["m", "retry-1"] { defer(batch) }
+    for batch in ["m", "retry-1"] { turn_away_and_round(batch) }
     answer("late", "m,A,ACCEPTED")
     round()
     doubt = "doubtful A: it was accepted, but has been handed over more than once\n"

@@ -1,7 +1,8 @@
 // Tries the limit on retries, on the whole program.
-import server/scenarios { read_file, wait, write_file }
+import server/scenarios { read_file, write_file }
 import ./office {
-  command, defer, list, output, remove, round, send, touch, turn_away, waiting_batches, with_batch,
+  command, list, output, round, submit_and_round, touch, turn_away_and_round, waiting_batches,
+  with_batch,
 }
 
 with scenarios
@@ -10,7 +11,7 @@ test "an application that has used up its retries is listed, until the limit is 
   with_batch("A,x", () => {
     expect output("limit") == "10\n"
     expect output("limit 2") == "" and output("limit") == "2\n"
-    for batch in ["m", "retry-1", "retry-2"] { defer(batch) }
+    for batch in ["m", "retry-1", "retry-2"] { turn_away_and_round(batch) }
     expect waiting_batches().is_empty() and output("status") == "A deferred\n"
     expect list() == "exhausted retry-2: no retries left for A\n"
     expect output("investigate --after 1000h") == list()
@@ -25,8 +26,8 @@ test "an application that has used up its retries is listed, until the limit is 
 
 test "an application has ten retries until a limit is set" {
   with_batch("A,x", () => {
-    defer("m")
-    for number in 1..=10 { defer("retry-{number}") }
+    turn_away_and_round("m")
+    for number in 1..=10 { turn_away_and_round("retry-{number}") }
     expect waiting_batches().is_empty() and list() == "exhausted retry-10: no retries left for A\n"
   })
 }
@@ -34,7 +35,7 @@ test "an application has ten retries until a limit is set" {
 test "the portal's next batch restarts the count, and an older one doesn't" {
   with_batch("A,x", () => {
     _ = output("limit 1")
-    for batch in ["m", "retry-1"] { defer(batch) }
+    for batch in ["m", "retry-1"] { turn_away_and_round(batch) }
     write_file("copy", "A,x\nEND 1\n")
     _ = output("recover old copy")
     _ = output("resolve old --as resend")
@@ -42,8 +43,8 @@ test "the portal's next batch restarts the count, and an older one doesn't" {
     expect waiting_batches().is_empty() and list() == "exhausted retry-1: no retries left for A\n"
     expect output("retries") == "A 1/1 exhausted: busy\n"
 
-    send("n", "A,new")
-    defer("n")
+    submit_and_round("n", "A,new")
+    turn_away_and_round("n")
     expect read_file("outbox/retry-2.batch") == "A,new\nEND 1\n"
   })
 }
@@ -51,10 +52,10 @@ test "the portal's next batch restarts the count, and an older one doesn't" {
 test "a retry that's touched while the watcher is stopped doesn't restart the count" {
   with_batch("A,x", () => {
     _ = output("limit 1")
-    defer("m")
+    turn_away_and_round("m")
     touch("retry-1.batch")
     round()
-    defer("retry-1")
+    turn_away_and_round("retry-1")
     expect output("resolve retry-1 --as resend") == "resolved 1 application\n"
     round()
     expect waiting_batches().is_empty() and list() == "exhausted retry-1: no retries left for A\n"
@@ -64,9 +65,9 @@ test "a retry that's touched while the watcher is stopped doesn't restart the co
 test "the exhausted are grouped by their newest batch, and hold up no other retry" {
   with_batch("A,x B,y", () => {
     _ = output("limit 1")
-    for batch in ["m", "retry-1"] { defer(batch) }
-    send("n", "C,z")
-    for batch in ["n", "retry-2"] { defer(batch) }
+    for batch in ["m", "retry-1"] { turn_away_and_round(batch) }
+    submit_and_round("n", "C,z")
+    for batch in ["n", "retry-2"] { turn_away_and_round(batch) }
     expect list() == """
       exhausted retry-1: no retries left for A B
       exhausted retry-2: no retries left for C

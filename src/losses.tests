@@ -5,8 +5,8 @@ import server/scenarios {
   HostProcess, main_host, power_loss, read_file, start_command, wait, write_file,
 }
 import ./office {
-  answer, batch_of, command, defer_one, flash, on_disk, output, overflow_reports, scan, submit,
-  touch, waiting_batches, watch, with_office,
+  answer, batch_of, command, flash, leave_one_due, list, on_disk, output, overflow_reports,
+  round_with_delay, submit, touch, waiting_batches, watch, with_office,
 }
 
 with scenarios
@@ -16,7 +16,7 @@ const paused = "paused: nothing is sent again while a batch or a receipt is unre
 
 // A is deferred, and is due five minutes after this returns.
 fn start_with_one_deferred() -> HostProcess {
-  defer_one()
+  leave_one_due()
   watcher = start_command("--ledger ledger {watch} --retry-after 20m")
   wait(1s)
   watcher
@@ -41,7 +41,7 @@ fn lose_track(watcher: HostProcess) {
 
 fn expect_held() {
   expect waiting_batches().is_empty() and output("status") == "A deferred\n"
-  expect output("investigate --after 0s") == lost + paused
+  expect list() == lost + paused
 }
 
 test "nothing is sent again after reports were lost, until a person has looked" {
@@ -54,12 +54,12 @@ test "nothing is sent again after reports were lost, until a person has looked" 
 
     if each(true, false) { power_loss() } else { watcher.signal(:term) }
     wait(1s)
-    scan()
+    round_with_delay()
     expect_held()
 
     expect command("dismiss mon --lost").exit_code == 2 and command("dismiss").exit_code == 2
     expect output("dismiss --lost") == ""
-    scan()
+    round_with_delay()
     expect read_file("outbox/retry-1.batch") == batch_of("A")
     expect command("dismiss --lost").exit_code == 1
   })
@@ -118,7 +118,7 @@ test "a hidden batch that a person recovers keeps its application from being sen
     _ = output("dismiss --lost")
     wait(1m)
     expect waiting_batches().is_empty()
-    expect output("investigate --after 0s") == "vanished tue: no receipt at all, for A\n"
+    expect list() == "vanished tue: no receipt at all, for A\n"
   })
 }
 

@@ -1,8 +1,8 @@
 // These tests run the real main on a simulated machine.
 import server/scenarios { CommandResult, move_clock, read_file, run_command, wait, write_file }
 import ./office {
-  answer, batch_of, command, defer_one, waiting_batches, link, output, remove, rename, scan, submit,
-  watch, with_office,
+  answer, batch_of, command, leave_one_due, link, list, output, remove, rename, round,
+  round_with_delay, submit, waiting_batches, watch, with_office,
 }
 
 with scenarios
@@ -11,12 +11,12 @@ test "a batch waits, and is unanswered once it's removed or renamed" {
   with_office(() => {
     submit("mon", "A B")
     submit("tue", "C")
-    scan()
+    round_with_delay()
     expect output("status") == "A waiting\nB waiting\nC waiting\n"
 
     remove("mon")
     rename("tue.batch", "tue.batch.taken")
-    scan()
+    round_with_delay()
     expect output("status C A") == "C unanswered\nA unanswered\n"
   })
 }
@@ -25,7 +25,7 @@ test "a batch that was renamed before it was seen is read under its new name" {
   with_office(() => {
     submit("mon", "A")
     rename("mon.batch", "mon.batch.0417")
-    scan()
+    round_with_delay()
     expect output("status") == "A unanswered\n"
   })
 }
@@ -34,11 +34,11 @@ test "a batch with .batch in its name is still itself once it's renamed" {
   with_office(() => {
     name = each("portal.batch.1", "portal.batch")
     submit(name, "A")
-    scan()
+    round_with_delay()
     rename("{name}.batch", "{name}.batch.done")
     answer("first", "{name},A,ACCEPTED")
-    scan()
-    expect output("status") == "A accepted\n" and output("investigate --after 0s") == ""
+    round_with_delay()
+    expect output("status") == "A accepted\n" and list() == ""
   })
 }
 
@@ -51,31 +51,31 @@ test "a batch is only read once it's whole" {
     expect output("status") == ""
 
     write_file("outbox/mon.batch", batch_of("A B"))
-    scan()
+    round_with_delay()
     expect output("status") == "A waiting\nB waiting\n"
   })
 }
 
 test "a renamed batch that's damaged holds up retries until it's mended" {
   with_office(() => {
-    defer_one()
+    leave_one_due()
     write_file("outbox/tue.batch.taken", "B,cut short")
-    scan()
+    round_with_delay()
     expect waiting_batches().is_empty() and output("investigate").starts_with("unread tue: ")
 
     write_file("outbox/tue.batch.taken", batch_of("B"))
-    scan()
+    round_with_delay()
     expect waiting_batches() == ["retry-1"] and output("status B") == "B unanswered\n"
   })
 }
 
 test "a batch or a receipt that isn't a file holds up retries" {
   with_office(() => {
-    defer_one()
+    leave_one_due()
     (path, heading) =
       each(("outbox/tue.batch", "unreadable tue: "), ("receipts/r.receipt", "flawed r.receipt: "))
     write_file("{path}/inside", "")
-    scan()
+    round_with_delay()
     expect read_file("outbox/retry-1.batch") is none and output("investigate").starts_with(heading)
   })
 }
@@ -83,14 +83,14 @@ test "a batch or a receipt that isn't a file holds up retries" {
 test "receipts may come in parts, and again" {
   with_office(() => {
     submit("mon", "A B C D")
-    scan()
+    round_with_delay()
     remove("mon")
     answer("first", "mon,A,ACCEPTED mon,B,DEFERRED")
-    scan()
+    round_with_delay()
     expect output("status") == "A accepted\nB deferred\nC unanswered\nD unanswered\n"
 
     answer("second", "mon,C,REJECTED mon,A,DEFERRED")
-    scan()
+    round_with_delay()
     answer("again", "mon,A,ACCEPTED mon,B,DEFERRED")
     expect command("{watch} --once") == CommandResult {}
     expect output("status") == "A accepted\nB deferred\nC rejected\nD unanswered\n"
@@ -114,24 +114,24 @@ test "deferred applications are rebuilt into a batch, once" {
   with_office(() => {
     submit("mon", "A B C")
     submit("tue", "D")
-    scan()
+    round_with_delay()
     remove("mon")
     rename("tue.batch", "tue.batch.taken")
     answer("first", "mon,A,ACCEPTED mon,B,DEFERRED tue,D,DEFERRED")
-    scan()
+    round_with_delay()
     expect waiting_batches().is_empty()
 
     move_clock(15m)
-    scan()
+    round_with_delay()
     expect read_file("outbox/retry-1.batch") == batch_of("B D")
     expect output("status") == "A accepted\nB waiting\nC unanswered\nD waiting\n"
 
     rename("retry-1.batch", "retry-1.batch.taken")
     answer("second", "retry-1,B,ACCEPTED")
     answer("late", "mon,B,REJECTED tue,D,DEFERRED")
-    scan()
+    round_with_delay()
     move_clock(1000h)
-    scan()
+    round_with_delay()
     expect waiting_batches().is_empty()
     expect output("status B D") == "B accepted\nD unanswered\n"
   })
@@ -139,9 +139,9 @@ test "deferred applications are rebuilt into a batch, once" {
 
 test "a retry doesn't take the place of the portal's own batch of that name" {
   with_office(() => {
-    defer_one()
+    leave_one_due()
     submit("retry-1", "B")
-    scan()
+    round_with_delay()
     expect read_file("outbox/retry-1.batch") == batch_of("B")
     expect read_file("outbox/retry-2.batch") == batch_of("A")
   })
@@ -149,22 +149,22 @@ test "a retry doesn't take the place of the portal's own batch of that name" {
 
 test "an acceptance that comes just before the retry stops it" {
   with_office(() => {
-    defer_one()
+    leave_one_due()
     answer("second", "mon,A,ACCEPTED")
-    scan()
+    round_with_delay()
     expect waiting_batches().is_empty()
   })
 }
 
 test "a batch that comes back under the same name isn't answered by the old receipt" {
   with_office(() => {
-    defer_one()
+    leave_one_due()
     submit("mon", "A")
-    scan()
+    round_with_delay()
     remove("mon")
-    scan()
+    round_with_delay()
     move_clock(1000h)
-    scan()
+    round_with_delay()
     expect waiting_batches().is_empty() and output("status") == "A unanswered\n"
   })
 }
@@ -173,12 +173,12 @@ test "a batch that was first read after its rename is a second attempt if it com
   with_office(() => {
     submit("mon", "A")
     rename("mon.batch", "mon.batch.taken")
-    scan()
+    round_with_delay()
     rename("mon.batch.taken", "mon.batch")
-    scan()
+    round_with_delay()
     remove("mon")
     answer("first", "mon,A,DEFERRED")
-    _ = output("{watch} --once --retry-after 0s")
+    round()
     expect waiting_batches().is_empty() and output("status") == "A unanswered\n"
   })
 }
@@ -186,19 +186,19 @@ test "a batch that was first read after its rename is a second attempt if it com
 test "a kept batch is one attempt when it arrives, unless it has been answered already" {
   with_office(() => {
     write_file("outbox/mon.batch.kept", batch_of("A"))
-    scan()
+    round_with_delay()
     answerer = each("nobody", "a receipt", "a person")
     if answerer == "a receipt" {
       answer("first", "mon,A,DEFERRED")
-      scan()
+      round_with_delay()
     }
 
     if answerer == "a person" { _ = output("resolve mon --as resend") }
     link("mon.batch.kept", "mon.batch")
-    scan()
+    round_with_delay()
     remove("mon")
     answer("first", "mon,A,DEFERRED")
-    _ = output("{watch} --once --retry-after 0s")
+    round()
     expect waiting_batches().size == if answerer == "nobody" { 1 } else { 0 }
   })
 }
@@ -208,18 +208,18 @@ test "batches that are found together count in the order that the portal wrote t
     write_file("outbox/mon.batch{each("", ".taken")}", "A,first\nEND 1\n")
     wait(1s)
     write_file("outbox/fri.batch{each("", ".taken")}", "A,corrected\nEND 1\n")
-    scan()
+    round_with_delay()
     for batch in waiting_batches() { remove(batch) }
     answer("first", "fri,A,DEFERRED mon,A,REJECTED")
-    _ = output("{watch} --once --retry-after 0s")
+    round()
     expect read_file("outbox/retry-1.batch") == "A,corrected\nEND 1\n"
   })
 }
 
 test "damage to the record of a retry doesn't get it sent again" {
   with_office(() => {
-    defer_one()
-    scan()
+    leave_one_due()
+    round_with_delay()
     remove("retry-1")
     journal = read_file("ledger/journal") else panic("init makes the journal")
     write_file("ledger/journal", journal.replace("retry-1", "retry-0"))
@@ -234,11 +234,11 @@ test "batches without their receipts are listed for a person" {
   with_office(() => {
     submit("mon", "A B")
     submit("tue", "C D")
-    scan()
+    round_with_delay()
     remove("mon")
     remove("tue")
     answer("first", "tue,C,REJECTED,no\u{1b}address")
-    scan()
+    round_with_delay()
     expect output("investigate") == ""
 
     move_clock(24h)

@@ -2,8 +2,8 @@
 import file_details
 import server/scenarios { HostProcess, move_clock, read_file, start_command, wait, write_file }
 import ./office {
-  answer, flash, link, list, on_disk, output, put_in_outbox, remove, rename, rewrite, round, send,
-  turn_away, waiting_batches, watch, with_office,
+  answer, flash, link, list, on_disk, output, put_in_outbox, remove, rename, rewrite, round,
+  submit_and_round, turn_away, waiting_batches, watch, with_office,
 }
 import ./receipt_file { Verdict }
 
@@ -72,7 +72,7 @@ test "a mended batch doesn't displace the correction that came after it" {
 
 test "a mended correction is still the latest" {
   with_office(() => {
-    send("mon", "A,old")
+    submit_and_round("mon", "A,old")
     put_faulty("tue.batch", "A,corrected", :rewritten)
     round()
     mend("tue.batch", "A,corrected", :rewritten)
@@ -88,7 +88,7 @@ test "a late rejection of a batch that was mended after its rename doesn't undo 
   with_office(() => {
     put_faulty("mon.batch", "A,old", :rewritten)
     round()
-    send("tue", "A,corrected")
+    submit_and_round("tue", "A,corrected")
     rename("mon.batch", "mon.batch.done")
     round()
     remove("tue")
@@ -110,7 +110,7 @@ test "a mended batch keeps its place among those that it was found with, whateve
     }
 
     wait(1s)
-    send("tue", "A,corrected")
+    submit_and_round("tue", "A,corrected")
     mend("mon.batch", "A,old", :rewritten)
     round()
     for batch in waiting_batches() { remove(batch) }
@@ -124,10 +124,10 @@ test "a damaged batch that leaves and comes back whole has been handed over agai
   with_office(() => {
     put_faulty("mon.batch", "A,x", :replaced)
     round()
-    send("tue", "A,y")
+    submit_and_round("tue", "A,y")
     remove("mon")
     round()
-    send("mon", "A,x")
+    submit_and_round("mon", "A,x")
     expect batches_in_history() == ["tue", "mon"] and list().contains("unread mon: ")
   })
 }
@@ -136,15 +136,15 @@ test "an id's second line in a mended batch is no newer than its first" {
   with_office(() => {
     put_faulty("mon.batch", "A,x", :replaced)
     round()
-    send("tue", "A,y")
-    send("mon", "A,x A,z")
+    submit_and_round("tue", "A,y")
+    submit_and_round("mon", "A,x A,z")
     expect batches_in_history() == ["mon", "mon", "tue"]
   })
 }
 
 test "a retry that went while a correction was dismissed doesn't hide it once it's mended" {
   with_office(() => {
-    send("mon", "A,old")
+    submit_and_round("mon", "A,old")
     turn_away("mon")
     put_faulty("tue.batch.done", "A,corrected", :rewritten)
     round()
@@ -154,7 +154,7 @@ test "a retry that went while a correction was dismissed doesn't hide it once it
     mend("tue.batch.done", "A,corrected", :rewritten)
     is_rejected = each(false, true)
     answer("tue", "tue,A,{if is_rejected { "REJECTED" } else { "DEFERRED" }}")
-    _ = output("{watch} --once --retry-after 1h")
+    round("--retry-after 1h")
     expect batches_in_history() == ["mon", "tue", "retry-1"]
     expect output("retries").starts_with("A 1/10 ")
 

@@ -4,7 +4,7 @@ import io
 import system { Disks, FileTime }
 import unix
 import server/scenarios {
-  CommandResult, HostProcess, main_host, move_clock, run_command, start_command, wait, write_file,
+  CommandResult, HostProcess, main_host, move_clock, run_command, start_command, wait,
 }
 import ./main
 
@@ -31,12 +31,20 @@ pub fn output(arguments: Str) -> Text {
   ran.stdout
 }
 
-pub fn scan() { _ = output("{watch} --once") }
+// Runs a watcher for one round. With no `options`, it retries what's deferred at once.
+pub fn round(options: Str = "--retry-after 0s") { _ = output("{watch} --once {options}") }
 
-// `ids` are separated by spaces.
-pub fn batch_of(ids: Str) -> Text {
-  lines = ids.words().map(id => "{id},details of {id}\n")
-  "{lines.join("")}END {lines.size}\n"
+// This has the program's own delay, so what has just been deferred stays so.
+pub fn round_with_delay() { round(options: "") }
+
+// Returns the list for a person, with every batch counted as late.
+pub fn list() -> Text { output("investigate --after 0s") }
+
+// `lines` are separated by spaces. A bare id, such as A, stands for "A,details of A".
+pub fn batch_of(lines: Str) -> Text {
+  whole =
+    lines.words().map(line => if line.has(',') { "{line}\n" } else { "{line},details of {line}\n" })
+  "{whole.join("")}END {whole.size}\n"
 }
 
 // Does something to the machine's files, as another program would.
@@ -45,7 +53,12 @@ pub fn on_disk(action: fn() fails io.Error) {
 }
 
 pub fn put_in_outbox(name: Str, text: Str) { on_disk(() => io.save("outbox/{name}", text)) }
-pub fn submit(batch: Str, ids: Str) { put_in_outbox("{batch}.batch", batch_of(ids)) }
+pub fn submit(batch: Str, lines: Str) { put_in_outbox("{batch}.batch", batch_of(lines)) }
+
+pub fn submit_and_round(batch: Str, lines: Str) {
+  submit(batch, lines)
+  round()
+}
 
 pub fn remove_from_outbox(name: Str) { on_disk(() => io.remove("outbox/{name}")) }
 pub fn remove(batch: Str) { remove_from_outbox("{batch}.batch") }
@@ -110,13 +123,13 @@ pub fn waiting_batches() -> List<Text> {
   names.filter_map(name => name.strip_suffix(".batch").map(batch => copy batch))
 }
 
-// Leaves application A deferred in batch mon, and due at the next scan.
-pub fn defer_one() {
+// Leaves application A deferred in batch mon, and due at the next round, even one with a delay.
+pub fn leave_one_due() {
   submit("mon", "A")
-  scan()
+  round_with_delay()
   remove("mon")
   answer("first", "mon,A,DEFERRED")
-  scan()
+  round_with_delay()
   move_clock(15m)
 }
 
@@ -144,20 +157,10 @@ pub fn overflow_reports() {
   on_disk(() => Disks.queue_change(unix.Change { id: -1, kind: :events_lost }))
 }
 
-pub fn round() { _ = output("{watch} --once --retry-after 0s") }
-
-pub fn list() -> Text { output("investigate --after 0s") }
-
-// The portal sends a batch, and a round reads it. `lines` are separated by spaces.
-pub fn send(batch: Str, lines: Str) {
-  put_in_outbox("{batch}.batch", "{lines.replace(" ", "\n")}\nEND {lines.words().count()}\n")
-  round()
-}
-
 // Begins with a new ledger in which batch m has been read.
 pub fn with_batch(lines: Str, scene: fn()) {
   with_office(() => {
-    send("m", lines)
+    submit_and_round("m", lines)
     scene()
   })
 }
@@ -169,7 +172,7 @@ pub fn turn_away(batch: Str) {
   answer(batch, lines.map(line => "{batch},{line.cut(',').0},DEFERRED,busy").join(" "))
 }
 
-pub fn defer(batch: Str) {
+pub fn turn_away_and_round(batch: Str) {
   turn_away(batch)
   round()
 }

@@ -4,7 +4,8 @@ import sim
 import tasks
 import server/scenarios { wait }
 import ./office {
-  answer, on_disk, output, overwrite, remove, start_watcher, submit, waiting_batches, with_office,
+  answer, list, on_disk, output, overwrite, remove, start_watcher, submit, waiting_batches,
+  with_office,
 }
 
 with scenarios
@@ -120,6 +121,6 @@ test "a receipt with bare CRs holds up the retries until it's mended" {
 
     overwrite("receipts/1.receipt", lines.replace("\r", "\r\n"))
     expect_accepted()
-    expect output("investigate --after 0s") == ""
+    expect list() == ""
   })
 }

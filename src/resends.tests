@@ -1,8 +1,8 @@
 // Tries `resolve --as resend` on applications that have other attempts.
 import server/scenarios { read_file, wait, write_file }
 import ./office {
-  answer, flash, list, output, remove, round, send, start_watcher, waiting_batches, with_batch,
-  with_office,
+  answer, flash, list, output, remove, round, start_watcher, submit_and_round, waiting_batches,
+  with_batch, with_office,
 }
 
 with scenarios
@@ -37,7 +37,7 @@ test "a recovered correction that can't be resent is doubtful" {
 
 test "a resend names what a newer batch has decided" {
   with_batch("A,wrong B,y", () => {
-    send("tue", "A,corrected")
+    submit_and_round("tue", "A,corrected")
     for batch in ["m", "tue"] { remove(batch) }
     answer("1", "tue,A,REJECTED")
     round()
@@ -50,8 +50,8 @@ test "a resend names what a newer batch has decided" {
 
 test "a resend names them once each, in the order of `status`" {
   with_batch("C,x A,x D,x B,x", () => {
-    send("tue", "A,y B,y")
-    send("wed", "C,y")
+    submit_and_round("tue", "A,y B,y")
+    submit_and_round("wed", "C,y")
     for batch in ["m", "tue"] { remove(batch) }
     answer("1", "tue,A,ACCEPTED")
     round()

@@ -1,9 +1,9 @@
 // Tries what `retries` prints, and compares it with what the watcher then does.
 import time
-import server/scenarios { move_clock, read_file, start_command, wait, write_file }
+import server/scenarios { move_clock, read_file, start_command, wait }
 import ./office {
-  answer, command, defer, output, remove, round, scan, send, start_watcher, turn_away,
-  waiting_batches, watch, with_batch, with_office,
+  answer, command, output, remove, round, round_with_delay, start_watcher, turn_away,
+  turn_away_and_round, waiting_batches, watch, with_batch, with_office,
 }
 
 with scenarios
@@ -19,7 +19,7 @@ test "only the deferred are printed, in the order of `status`, with any reason" 
 test "an unanswered retry counts, and a release doesn't end a pause" {
   with_batch("A,x", () => {
     _ = output("limit 1")
-    defer("m")
+    turn_away_and_round("m")
     remove("retry-1")
     answer("odd", "garbage")
     round()
@@ -58,17 +58,17 @@ test "the delay runs from the departure or the receipt, and doubles by the count
     is_receipt_first = each(true, false)
     for (batch, count, delay) in [("m", 0, 15m), ("retry-1", 1, 30m)] {
       if is_receipt_first { answer(batch, "{batch},A,DEFERRED") } else { remove(batch) }
-      scan()
+      round_with_delay()
       move_clock(1h)
       if is_receipt_first { remove(batch) } else { answer(batch, "{batch},A,DEFERRED") }
-      scan()
+      round_with_delay()
 
       move_clock(delay - 5s)
-      scan()
+      round_with_delay()
       expect output("retries") == "A {count}/10 at {last_news() + delay}\n"
       move_clock(5s)
       expect output("retries") == "A {count}/10 due\n"
-      scan()
+      round_with_delay()
       expect waiting_batches() == ["retry-{count + 1}"]
     }
   })
@@ -77,9 +77,9 @@ test "the delay runs from the departure or the receipt, and doubles by the count
 test "a release shortens the delay, and doesn't skip it" {
   with_batch("A,x", () => {
     _ = output("limit 1")
-    defer("m")
+    turn_away_and_round("m")
     turn_away("retry-1")
-    scan()
+    round_with_delay()
     end = last_news() + 15m
     _ = output("release A")
     expect output("retries") == "A 0/1 at {end}: busy\n"
@@ -89,7 +89,7 @@ test "a release shortens the delay, and doesn't skip it" {
 test "the delay is that of the last watcher to start, and not of one that was refused" {
   with_batch("A,x", () => {
     turn_away("m")
-    _ = output("{watch} --once --retry-after 1h")
+    round("--retry-after 1h")
     expect output("retries") == "A 0/10 at {last_news() + 1h}: busy\n"
 
     _ = start_watcher()

@@ -1,8 +1,8 @@
 // Tries `--retry-size` on the whole program.
 import server/scenarios { read_file, start_command, wait }
 import ./office {
-  answer, command, contents_of, list, output, remove, submit, turn_away, waiting_batches, watch,
-  with_batch,
+  answer, command, contents_of, list, output, remove, round, submit, turn_away, waiting_batches,
+  watch, with_batch,
 }
 
 with scenarios
@@ -10,7 +10,7 @@ with scenarios
 // Does a round, and returns the name and the contents of each batch that it sends.
 fn sent_by_round(options: Str = "--retry-size 2") -> Text {
   earlier = waiting_batches()
-  _ = output("{watch} --once --retry-after 0s {options}")
+  round("--retry-after 0s {options}")
   sent = waiting_batches().filter(batch => not earlier.has(batch))
   sent.map(batch => "{batch}: {contents_of("outbox/{batch}.batch")}").join("")
 }

@@ -2,8 +2,8 @@ import server/scenarios {
   check_all_or_nothing, check_concurrent, move_clock, read_file, write_file,
 }
 import ./office {
-  answer, batch_of, command, defer_one, output, remove, round, scan, submit, waiting_batches, watch,
-  with_batch, with_office,
+  answer, batch_of, command, leave_one_due, output, remove, round, round_with_delay, submit,
+  waiting_batches, with_batch, with_office,
 }
 
 with scenarios
@@ -12,10 +12,10 @@ with scenarios
 fn with_partial_batch(scene: fn()) {
   with_office(() => {
     submit("mon", "A B C")
-    scan()
+    round_with_delay()
     remove("mon")
     answer("first", "mon,A,ACCEPTED")
-    scan()
+    round_with_delay()
     move_clock(24h)
     scene()
   })
@@ -27,14 +27,14 @@ test "a person answers for what the receipts left out, and can have it sent agai
     expect output("resolve mon --as resend") == "resolved 1 application\n"
     expect output("status") == "A accepted\nB accepted\nC deferred\n"
     expect output("investigate") == ""
-    scan()
+    round_with_delay()
     expect read_file("outbox/retry-1.batch") == batch_of("C")
 
     // Saying it again doesn't answer for the retry.
     remove("retry-1")
-    scan()
+    round_with_delay()
     expect output("resolve mon C --as resend") == "resolved 0 applications\n"
-    scan()
+    round_with_delay()
     expect waiting_batches().is_empty()
   })
 }
@@ -44,9 +44,9 @@ test "a late acceptance overrules a person, and a late deferral doesn't" {
     _ = output("resolve mon B --as resend")
     _ = output("resolve mon C --as accepted")
     answer("late", "mon,B,ACCEPTED mon,C,DEFERRED")
-    scan()
+    round_with_delay()
     move_clock(24h)
-    scan()
+    round_with_delay()
     expect output("status B C") == "B accepted\nC accepted\n" and waiting_batches().is_empty()
   })
 }
@@ -54,7 +54,7 @@ test "a late acceptance overrules a person, and a late deferral doesn't" {
 test "a person can't have what's accepted or still waiting sent again" {
   with_partial_batch(() => {
     submit("tue", "D")
-    scan()
+    round_with_delay()
     expect command("resolve mon B A --as resend").stderr.contains("no unanswered application A")
     expect command("resolve tue --as resend").stderr.contains("still in the outbox")
     expect command("settle D --as rejected").stderr.contains("still in the outbox")
@@ -66,10 +66,10 @@ test "a person can't have what's accepted or still waiting sent again" {
 test "a person settles a contradiction, and the same receipts don't reopen it" {
   with_partial_batch(() => {
     answer("second", "mon,A,REJECTED mon,B,REJECTED mon,C,REJECTED")
-    scan()
+    round_with_delay()
     expect output("investigate").starts_with("doubtful A: ")
     _ = output("settle A --as rejected")
-    scan()
+    round_with_delay()
     expect output("investigate") == "" and output("status A") == "A rejected\n"
     expect output("history A").ends_with("    a person says rejected\n")
   })
@@ -77,11 +77,11 @@ test "a person settles a contradiction, and the same receipts don't reopen it" {
 
 test "an acceptance that comes after the retry has gone is listed until a person settles it" {
   with_office(() => {
-    defer_one()
-    scan()
+    leave_one_due()
+    round_with_delay()
     remove("retry-1")
     answer("late", "mon,A,ACCEPTED retry-1,A,DEFERRED")
-    _ = output("{watch} --once --retry-after 0s")
+    round()
     expect waiting_batches().is_empty() and output("investigate").starts_with("doubtful A: ")
 
     _ = output("settle A --as accepted")
@@ -92,9 +92,9 @@ test "an acceptance that comes after the retry has gone is listed until a person
 test "a copy of an unread batch lets its deferred applications be sent" {
   with_office(() => {
     answer("first", "mon,A,DEFERRED")
-    scan()
+    round_with_delay()
     move_clock(24h)
-    scan()
+    round_with_delay()
     expect waiting_batches().is_empty() and output("investigate").starts_with("unread mon: ")
 
     write_file("copy", "A,cut short")
@@ -102,7 +102,7 @@ test "a copy of an unread batch lets its deferred applications be sent" {
     write_file("copy", batch_of("A B"))
     _ = output("recover mon copy")
     expect command("recover mon copy").stderr.contains("has already been read")
-    scan()
+    round_with_delay()
     expect read_file("outbox/retry-1.batch") == batch_of("A")
     expect output("status B") == "B unanswered\n"
   })
@@ -110,28 +110,28 @@ test "a copy of an unread batch lets its deferred applications be sent" {
 
 test "a copy that lacks what its batch's receipt names doesn't let the retries go on" {
   with_office(() => {
-    defer_one()
+    leave_one_due()
     answer("second", "tue,B,ACCEPTED")
-    scan()
+    round_with_delay()
     write_file("copy", batch_of("C"))
     expect command("recover tue copy").exit_code == 1
-    scan()
+    round_with_delay()
     expect waiting_batches().is_empty() and output("investigate").starts_with("unread tue: ")
 
     // The right copy shows that A has gone again.
     write_file("copy", batch_of("A B"))
     _ = output("recover tue copy")
-    scan()
+    round_with_delay()
     expect waiting_batches().is_empty() and output("investigate") == ""
   })
 }
 
 test "retries go on once all that's unread is dismissed" {
   with_office(() => {
-    defer_one()
+    leave_one_due()
     write_file("outbox/tue.batch", "garbage")
     answer("odd", "garbage")
-    scan()
+    round_with_delay()
     expect output("investigate") == """
       unreadable tue: its last line isn't END and a count
       flawed odd.receipt: 1 line can't be understood, from line 1
@@ -143,11 +143,11 @@ test "retries go on once all that's unread is dismissed" {
 
     remove("tue")
     _ = output("dismiss odd.receipt")
-    scan()
+    round_with_delay()
     expect waiting_batches().is_empty()
     _ = output("dismiss tue")
     answer("late", "tue,B,ACCEPTED")
-    scan()
+    round_with_delay()
     expect waiting_batches() == ["retry-1"] and output("investigate") == ""
   })
 }
@@ -188,7 +188,7 @@ test "a `resolve` that can't change an answer doesn't pass for one that did" {
     remove("m")
     is_persons_word = each(true, false)
     if not is_persons_word { answer("1", "m,A,DEFERRED") }
-    scan()
+    round_with_delay()
     if is_persons_word {
       expect output("resolve m --as resend") == "resolved 1 application\n"
       expect output("resolve m --as resend") == "resolved 0 applications\n"

@@ -2,9 +2,9 @@
 import file_details
 import server/scenarios { HostProcess, read_file, start_command, wait }
 import ./office {
-  answer, on_disk, overflow_reports, overwrite, append, batch_of, contents_of, defer_one, scan,
-  submit, link, output, put_in_outbox, remove, remove_from_outbox, rename, rewrite, touch,
-  waiting_batches, watch, with_office,
+  answer, append, batch_of, contents_of, leave_one_due, link, list, on_disk, output,
+  overflow_reports, overwrite, put_in_outbox, remove, remove_from_outbox, rename, rewrite, round,
+  round_with_delay, submit, touch, waiting_batches, watch, with_office,
 }
 
 with scenarios
@@ -53,12 +53,12 @@ fn expect_one_attempt(name: Str = "m", retry: Str = "retry-1") {
   expect output("status") == "A accepted\nB waiting\n"
   expect output("history A").count(" in {name} (") == 1
   expect read_file("outbox/{retry}.batch") == "B,y\nEND 1\n"
-  expect output("investigate --after 0s") == "stuck {retry}: it's still in the outbox\n"
+  expect list() == "stuck {retry}: it's still in the outbox\n"
 }
 
 fn expect_two_attempts(name: Str = "m") {
   expect output("status") == "A unanswered\nB unanswered\n" and waiting_batches().is_empty()
-  headings = output("investigate --after 0s").lines().map(line => copy line.cut(':').0)
+  headings = list().lines().map(line => copy line.cut(':').0)
   expect headings == ["partial {name}", "doubtful A"]
 }
 
@@ -117,7 +117,7 @@ test "a retry that's touched is one attempt" {
     let_it_act()
     answer("retry", "retry-1,B,ACCEPTED")
     let_it_act()
-    expect output("status") == "A accepted\nB accepted\n" and output("investigate --after 0s") == ""
+    expect output("status") == "A accepted\nB accepted\n" and list() == ""
   })
 }
 
@@ -151,11 +151,11 @@ test "a batch whose lines are changed in place is two attempts" {
 
 test "an application that's added to a batch unseen, with its time put back, isn't also retried" {
   with_office(() => {
-    defer_one()
+    leave_one_due()
     submit("tue", "B")
-    _ = output("{watch} --once --retry-after 1h")
+    round("--retry-after 1h")
     rewrite("tue.batch", batch_of("B A"), keeps_time: true)
-    scan()
+    round_with_delay()
     expect waiting_batches() == ["tue"]
   })
 }

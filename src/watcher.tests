@@ -1,8 +1,8 @@
 // These tests leave the watcher running.
-import server/scenarios { becomes_true, consistently, read_file, wait, write_file }
+import server/scenarios { read_file, wait, write_file }
 import ./office {
-  answer, batch_of, command, defer_one, flash, link, output, remove, rename, scan, start_watcher,
-  submit, waiting_batches, watch, with_office,
+  answer, batch_of, command, flash, leave_one_due, link, output, remove, rename, round,
+  round_with_delay, start_watcher, submit, waiting_batches, watch, with_office,
 }
 
 with scenarios
@@ -58,7 +58,7 @@ test "a watcher only adds its delay to the journal if that has changed" {
   with_office(() => {
     for (delay, is_new) in [("15m", false), ("1500us", true), ("1500us", false), ("15m", true)] {
       journal = read_file("ledger/journal")
-      _ = output("{watch} --once --retry-after {delay}")
+      round("--retry-after {delay}")
       expect (read_file("ledger/journal") != journal) == is_new
     }
   })
@@ -68,7 +68,7 @@ test "a reused name is noticed, however the first batch left while the watcher w
   with_office(() => {
     submit("mon", "A")
     way = each("removed", "renamed", "renamed unread", "removed unread")
-    if not way.ends_with("unread") { scan() }
+    if not way.ends_with("unread") { round_with_delay() }
     if way.starts_with("removed") { remove("mon") } else { rename("mon.batch", "mon.batch.taken") }
     answer("first", "mon,A,DEFERRED")
     _ = start_watcher()
@@ -85,9 +85,9 @@ test "a reused name is noticed, however the first batch left while the watcher w
 
 test "one renamed file doesn't account for two batches that left unread" {
   with_office(() => {
-    defer_one()
+    leave_one_due()
     write_file("outbox/tue.batch", "A,cut short")
-    scan()
+    round_with_delay()
     watcher = start_watcher()
     remove("tue")
     wait(1s)
