@@ -1,14 +1,15 @@
 // Tries a watcher that has fallen behind the kernel's reports.
-import server/scenarios { HostProcess, start_command, wait }
-import ./office { flash, leave_one_due, output, submit, waiting_batches, watch, with_office }
+import server/scenarios { HostProcess, wait }
+import ./office {
+  flash, leave_one_due, output, start_watcher, submit, waiting_batches, with_office,
+}
 
 with scenarios
 
 // Returns a watcher that's held up, with A all but due.
 fn start_held_up() -> HostProcess {
   leave_one_due()
-  watcher = start_command("--ledger ledger {watch} --retry-after 20m")
-  wait(1s)
+  watcher = start_watcher("--retry-after 20m")
   watcher.signal(:stop)
   watcher
 }

@@ -1,21 +1,16 @@
 // Tries a person who may supply the wrong copy of a batch, and receipts that may name a stray id.
-import server/scenarios { CommandResult, read_file, wait, write_file }
+import server/scenarios { CommandResult, read_file, wait }
 import ./office {
-  answer, batch_of, command, flash, list, output, remove, round, round_with_delay, start_watcher,
-  submit, with_office,
+  answer, batch_of, command, flash, list, output, recover_copy, remove, round, round_with_delay,
+  start_watcher, submit, with_office,
 }
 
 with scenarios
 
-fn recover(ids: Str) -> CommandResult {
-  write_file("copy", batch_of(ids))
-  command("recover m copy")
-}
-
 fn expect_refusal(ids: Str, missing: Str) {
   journal = read_file("ledger/journal")
   stderr = "did-they-take-it: the copy lacks what receipts name for batch m: {missing}\n"
-  expect recover(ids) == CommandResult { exit_code: 1, stderr }
+  expect recover_copy("m", ids) == CommandResult { exit_code: 1, stderr }
   expect read_file("ledger/journal") == journal
 }
 
@@ -35,7 +30,7 @@ test "a wrong copy is refused, so the right one strands nothing" {
     hear("first", "m,A,ACCEPTED m,B,DEFERRED m,C,DEFERRED")
     expect_refusal("A B", missing: "C")
     expect_refusal("B", missing: "A C")
-    expect recover("A B C") == CommandResult {}
+    expect recover_copy("m", "A B C") == CommandResult {}
     expect_retry("B C")
   })
 }
@@ -52,7 +47,7 @@ test "a stray id counts against the true copy until the batch is dismissed" {
     hear("first", "m,A,ACCEPTED m,B,DEFERRED m,Z,REJECTED")
     expect_refusal("A B", missing: "Z")
     _ = output("dismiss m")
-    expect recover("A B").exit_code == if was_read { 1 } else { 0 }
+    expect recover_copy("m", "A B").exit_code == if was_read { 1 } else { 0 }
     expect_retry("B")
   })
 }
@@ -64,7 +59,7 @@ test "a stray id that comes after a dismissal can be dismissed too" {
     hear("second", "m,Z,REJECTED")
     expect_refusal("A", missing: "Z")
     _ = output("dismiss m")
-    expect command("dismiss m").exit_code == 1 and recover("A") == CommandResult {}
+    expect command("dismiss m").exit_code == 1 and recover_copy("m", "A") == CommandResult {}
     expect_retry("A")
   })
 }
@@ -77,8 +72,8 @@ test "of several batches that left unread under one name, only the last copy can
     watcher.signal(:cont)
     answer("first", "m,A,ACCEPTED m,B,ACCEPTED")
     wait(1m)
-    expect recover("A") == CommandResult {}
+    expect recover_copy("m", "A") == CommandResult {}
     expect_refusal("C", missing: "B")
-    expect recover("B") == CommandResult {} and list() == ""
+    expect recover_copy("m", "B") == CommandResult {} and list() == ""
   })
 }

@@ -1,11 +1,9 @@
 // Plays generated stories on the whole program, and compares it with the model after every step.
-import server/scenarios {
-  HostProcess, move_clock, power_loss, read_file, start_command, wait, write_file,
-}
+import server/scenarios { HostProcess, move_clock, power_loss, read_file, wait, write_file }
 import ./model { Attempt, Lines, Model, Sender, Word, id_in }
 import ./office {
-  answer, command, contents_of, link, list, output, overflow_reports, put_in_outbox, remove, rename,
-  round, submit, touch, waiting_batches, watch, with_office,
+  answer, command, contents_of, kill, link, list, output, overflow_reports, put_in_outbox, remove,
+  rename, round, start_watcher, submit, touch, waiting_batches, with_office,
 }
 
 with scenarios
@@ -378,9 +376,9 @@ fn options_with(size: SmallSize?) -> Text {
 
 // Steps come halfway between rounds, so that each round sees all of one step.
 fn Story.start_watcher(edit self, size: SmallSize?) {
-  @watcher = start_command("--ledger ledger {watch} {options_with(size)} --poll 1m")
+  @watcher = start_watcher("{options_with(size)} --poll 1m")
   @model.retry_size = size
-  wait(30s)
+  wait(29s)
 }
 
 fn Story.begin_step(edit self, turn: Turn) {
@@ -390,8 +388,7 @@ fn Story.begin_step(edit self, turn: Turn) {
       @check_retry()  // Its first round finds what was left over.
     }
   } else if @watcher.take() is some(watcher) {
-    watcher.signal(:kill)
-    expect watcher.wait_for_exit(1s) == 137
+    kill(watcher)
   }
 
   @model.step_number += 1

@@ -1,8 +1,8 @@
 // Tries the limit on retries, on the whole program.
-import server/scenarios { read_file, write_file }
+import server/scenarios { read_file }
 import ./office {
-  command, list, output, round, submit_and_round, touch, turn_away_and_round, waiting_batches,
-  with_batch,
+  command, list, output, recover_copy, round, submit_and_round, touch, turn_away_and_round,
+  waiting_batches, with_batch,
 }
 
 with scenarios
@@ -36,8 +36,7 @@ test "the portal's next batch restarts the count, and an older one doesn't" {
   with_batch("A,x", () => {
     _ = output("limit 1")
     for batch in ["m", "retry-1"] { turn_away_and_round(batch) }
-    write_file("copy", "A,x\nEND 1\n")
-    _ = output("recover old copy")
+    expect recover_copy("old", "A,x").exit_code == 0
     _ = output("resolve old --as resend")
     round()
     expect waiting_batches().is_empty() and list() == "exhausted retry-1: no retries left for A\n"

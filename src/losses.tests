@@ -1,12 +1,9 @@
 // Tries a watcher whose queue of reports has overflowed.
-import io
 import sim
-import server/scenarios {
-  HostProcess, main_host, power_loss, read_file, start_command, wait, write_file,
-}
+import server/scenarios { HostProcess, main_host, power_loss, read_file, wait }
 import ./office {
-  answer, batch_of, command, flash, leave_one_due, list, on_disk, output, overflow_reports,
-  round_with_delay, submit, touch, waiting_batches, watch, with_office,
+  answer, batch_of, command, flash, leave_one_due, list, output, overflow_reports, recover_copy,
+  round_with_delay, start_watcher, submit, touch, waiting_batches, with_office,
 }
 
 with scenarios
@@ -17,19 +14,14 @@ const paused = "paused: nothing is sent again while a batch or a receipt is unre
 // A is deferred, and is due five minutes after this returns.
 fn start_with_one_deferred() -> HostProcess {
   leave_one_due()
-  watcher = start_command("--ledger ledger {watch} --retry-after 20m")
-  wait(1s)
-  watcher
+  start_watcher("--retry-after 20m")
 }
 
 // The portal sends A again, where the watcher gets no report of it.
 fn hide_batch(watcher: HostProcess) {
   watcher.signal(:stop)
   overflow_reports()
-  on_disk(() => {
-    io.save("outbox/tue.batch", batch_of("A"), durable: false)
-    io.remove("outbox/tue.batch", durable: false)
-  })
+  flash("tue", "A")
 }
 
 fn lose_track(watcher: HostProcess) {
@@ -113,8 +105,7 @@ test "dismissing a loss ends no other pause, and no other dismissal ends that on
 test "a hidden batch that a person recovers keeps its application from being sent again" {
   with_office(() => {
     lose_track(start_with_one_deferred())
-    write_file("copy", batch_of("A"))
-    _ = output("recover tue copy")
+    expect recover_copy("tue", "A").exit_code == 0
     _ = output("dismiss --lost")
     wait(1m)
     expect waiting_batches().is_empty()

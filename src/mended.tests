@@ -1,9 +1,10 @@
 // Tries batches that can't be read at first, and are mended after others have come.
 import file_details
-import server/scenarios { HostProcess, move_clock, read_file, start_command, wait, write_file }
+import server/scenarios { move_clock, read_file, wait }
 import ./office {
-  answer, flash, link, list, on_disk, output, put_in_outbox, remove, rename, rewrite, round,
-  submit_and_round, turn_away, waiting_batches, watch, with_office,
+  answer, batch_of, flash, let_it_act, link, list, on_disk, output, put_in_outbox, recover_copy,
+  remove, rename, rewrite, round, send_receipt, start_quick_watcher, stop, submit, submit_and_round,
+  turn_away, waiting_batches, with_office,
 }
 import ./receipt_file { Verdict }
 
@@ -22,21 +23,15 @@ fn put_faulty(name: Str, line: Str, fault: Fault) {
 
 fn mend(name: Str, line: Str, fault: Fault) {
   match fault {
-    :rewritten => rewrite(name, "{line}\nEND 1\n")
-    :replaced => put_in_outbox(name, "{line}\nEND 1\n")
+    :rewritten => rewrite(name, batch_of(line))
+    :replaced => put_in_outbox(name, batch_of(line))
     :denied => on_disk(() => file_details.chmod("outbox/{name}", 0o644))
   }
 }
 
 // Lets a running watcher act, or else does a round.
 fn act(is_watched: Bool) {
-  if is_watched { wait(3s) } else { round() }
-}
-
-fn start_if(is_watched: Bool) {
-  if not is_watched { return }
-  _ = start_command("--ledger ledger {watch} --retry-after 0s --poll 1s")
-  wait(3s)
+  if is_watched { let_it_act() } else { round() }
 }
 
 fn batches_in_history() -> List<Text> {
@@ -51,12 +46,12 @@ fn expect_correction_retried() {
 test "a mended batch doesn't displace the correction that came after it" {
   with_office(() => {
     (fault, is_watched) = (each(Fault.all), each(false, true))
-    start_if(is_watched)
+    if is_watched { _ = start_quick_watcher() }
     files: List<Str> = each(["mon.batch"], ["mon.batch.kept"], ["mon.batch.kept", "mon.batch"])
     put_faulty(files[0], "A,old", fault)
     if files.size > 1 { link(files[0], files[1]) }
     act(is_watched)
-    put_in_outbox("tue.batch", "A,corrected\nEND 1\n")
+    submit("tue", "A,corrected")
     act(is_watched)
     for file in files { mend(file, "A,old", fault) }
     act(is_watched)
@@ -187,22 +182,6 @@ type Trips = List<Trip> where 2 <= it.size <= 4
 
 fn Trip.line_in(self, batch: Str) -> Text { "A,{if @line is :own { batch } else { "common" }}" }
 
-fn start_patient_watcher() -> HostProcess {
-  watcher = start_command("--ledger ledger {watch} --retry-after 1000h --poll 1s")
-  wait(3s)
-  watcher
-}
-
-fn stop(watcher: HostProcess) {
-  watcher.signal(:term)
-  expect watcher.wait_for_exit(1s) == 143
-}
-
-fn Trip.send_receipt(self, batch: Str) {
-  answer(batch, "{batch},A,{@verdict.name.upper_ascii()}")
-  wait(3s)
-}
-
 // Returns the names that the batch's file then has.
 fn Trip.begin(self, batch: Str) -> List<Text> {
   files: List<Text> = match @way {
@@ -218,22 +197,20 @@ fn Trip.begin(self, batch: Str) -> List<Text> {
   } else if @fault is some(fault) {
     put_faulty(files[0], @line_in(batch), fault)
   } else {
-    put_in_outbox(files[0], "{@line_in(batch)}\nEND 1\n")
+    put_in_outbox(files[0], batch_of(@line_in(batch)))
   }
 
   if files.size > 1 { link(files[0], files[1]) }
-  wait(3s)
+  let_it_act()
   files
 }
 
 fn Trip.finish(self, batch: Str, files: [Text]) {
-  whole = "{@line_in(batch)}\nEND 1\n"
-  if @way is :late_file { put_in_outbox("{batch}.batch.done", whole) }
-  if @way is :late_copy {
-    write_file("copy", whole)
-    _ = output("recover {batch} copy")
+  if @way is :late_file {
+    put_in_outbox("{batch}.batch.done", batch_of(@line_in(batch)))
   }
 
+  if @way is :late_copy { expect recover_copy(batch, @line_in(batch)).exit_code == 0 }
   if @fault is some(fault) {
     for file in files { mend(file, @line_in(batch), fault) }
   }
@@ -244,7 +221,7 @@ data Ending { status: Text, retries: Text, retry: Text?, list: Text }
 fn play(trips: [Trip]) -> Ending {
   var ending: Ending? = none
   with_office(() => {
-    var watcher = start_patient_watcher(), files = List<List<Text>>()
+    var watcher = start_quick_watcher(retry_after: 1000h), files = List<List<Text>>()
     for day, trip in trips { files.push(trip.begin("day-{day}")) }
 
     // The older system acts on the latest first, so that this order says nothing of the true one.
@@ -254,19 +231,19 @@ fn play(trips: [Trip]) -> Ending {
         rename("day-{day}.batch", files[day][index])
       }
 
-      if trip.has_early_receipt { trip.send_receipt("day-{day}") }
+      if trip.has_early_receipt { send_receipt("day-{day}", [("A", trip.verdict)]) }
     }
 
     for day in List.filled_by(trips.size, day => day).sorted_by(day => trips[day].turn) {
-      wait(3s)
+      let_it_act()
       if trips[day].is_mended_unwatched { stop(watcher) }
       trips[day].finish("day-{day}", files[day])
-      if trips[day].is_mended_unwatched { watcher = start_patient_watcher() }
+      if trips[day].is_mended_unwatched { watcher = start_quick_watcher(retry_after: 1000h) }
     }
 
-    wait(3s)
+    let_it_act()
     for batch in waiting_batches() { remove(batch) }
-    for day, trip in trips { trip.send_receipt("day-{day}") }
+    for day, trip in trips { send_receipt("day-{day}", [("A", trip.verdict)]) }
     stop(watcher)
     status = output("status")
     round()

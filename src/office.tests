@@ -4,9 +4,10 @@ import io
 import system { Disks, FileTime }
 import unix
 import server/scenarios {
-  CommandResult, HostProcess, main_host, move_clock, run_command, start_command, wait,
+  CommandResult, HostProcess, main_host, move_clock, run_command, start_command, wait, write_file,
 }
 import ./main
+import ./receipt_file { Verdict }
 
 pub const watch = "watch --outbox outbox --receipts receipts"
 
@@ -133,22 +134,22 @@ pub fn leave_one_due() {
   move_clock(15m)
 }
 
-pub fn start_watcher() -> HostProcess {
-  process = start_command("--ledger ledger {watch}")
-  wait(1s)
-  process
-}
-
 // A batch comes and goes too quickly to be read.
-pub fn flash(batch: Str, renamed_to: Str? = none) {
+pub fn flash(batch: Str, lines: Str = "Z", renamed_to: Str? = none) {
   on_disk(() => {
-    io.save("outbox/{batch}.batch", batch_of("Z"), durable: false)
+    io.save("outbox/{batch}.batch", batch_of(lines), durable: false)
     if renamed_to is some(name) {
       io.rename("outbox/{batch}.batch", "outbox/{name}", durable: false)
     } else {
       io.remove("outbox/{batch}.batch", durable: false)
     }
   })
+}
+
+// A person supplies a copy of a batch.
+pub fn recover_copy(batch: Str, lines: Str) -> CommandResult {
+  write_file("copy", batch_of(lines))
+  command("recover {batch} copy")
 }
 
 // The simulated queue has no limit, so this gives the report that a real one does when it's full.
@@ -175,4 +176,38 @@ pub fn turn_away(batch: Str) {
 pub fn turn_away_and_round(batch: Str) {
   turn_away(batch)
   round()
+}
+
+// Returns once the watcher has done its first round.
+pub fn start_watcher(options: Str = "") -> HostProcess {
+  watcher = start_command("--ledger ledger {watch} {options}")
+  wait(1s)
+  watcher
+}
+
+pub fn stop(watcher: HostProcess) {
+  watcher.signal(:term)
+  expect watcher.wait_for_exit(1s) == 143
+}
+
+pub fn kill(watcher: HostProcess) {
+  watcher.signal(:kill)
+  expect watcher.wait_for_exit(1s) == 137
+}
+
+// This one does a round every second.
+pub fn start_quick_watcher(retry_after: Duration = 0s) -> HostProcess {
+  watcher = start_command("--ledger ledger {watch} --retry-after {retry_after} --poll 1s")
+  let_it_act()
+  watcher
+}
+
+// Waits until a quick watcher has done a whole round.
+pub fn let_it_act() { wait(3s) }
+
+// The older system answers for these ids, and a quick watcher reads that.
+pub fn send_receipt(batch: Str, verdicts: [(Str, Verdict)]) {
+  lines = verdicts.map(((id, verdict)) => "{batch},{id},{verdict.name.upper_ascii()}")
+  answer(batch, lines.join(" "))
+  let_it_act()
 }

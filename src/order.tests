@@ -1,80 +1,69 @@
 // Tries an application that the portal sends several times, in batches that are read out of order.
-import io
-import server/scenarios { read_file, wait, write_file }
+import server/scenarios { read_file, wait }
 import ./receipt_file { Verdict }
 import ./office {
-  answer, on_disk, output, put_in_outbox, remove, start_watcher, waiting_batches, with_office,
+  batch_of, flash, let_it_act, output, put_in_outbox, recover_copy, remove, send_receipt,
+  start_quick_watcher, submit, waiting_batches, with_office,
 }
 
 with scenarios
 
-fn let_it_act() { wait(11s) }
-
-fn file_of(batch: Str) -> Text { "A,as in {batch}\nEND 1\n" }
+fn line_in(batch: Str) -> Text { "A,as-in-{batch}" }
 
 fn pass_slowly(batch: Str) {
-  put_in_outbox("{batch}.batch", file_of(batch))
+  submit(batch, line_in(batch))
   let_it_act()
   remove(batch)
   let_it_act()
 }
 
-// The older system moves the batch away before it can be read.
-fn pass_quickly(batch: Str) {
-  on_disk(() => {
-    io.save("outbox/{batch}.batch", file_of(batch), durable: false)
-    io.remove("outbox/{batch}.batch", durable: false)
-  })
-
+fn pass_unread(batch: Str) {
+  flash(batch, line_in(batch))
   let_it_act()
 }
 
 fn turn_up(batch: Str) {
-  put_in_outbox("{batch}.batch.done", file_of(batch))
+  put_in_outbox("{batch}.batch.done", batch_of(line_in(batch)))
   let_it_act()
 }
 
-fn recover(batch: Str) {
-  write_file("copy", file_of(batch))
-  _ = output("recover {batch} copy")
-  let_it_act()
-}
-
-fn send_receipt(batch: Str, verdict: Str) {
-  answer(batch, "{batch},A,{verdict.upper_ascii()}")
+fn recover_late(batch: Str) {
+  expect recover_copy(batch, line_in(batch)).exit_code == 0
   let_it_act()
 }
 
 test "an old batch whose renamed file turns up late doesn't undo a newer outcome" {
   with_office(() => {
-    _ = start_watcher()
-    pass_quickly("mon")
+    _ = start_quick_watcher(retry_after: 15m)
+    pass_unread("mon")
     pass_slowly("tue")
-    (outcome, late) = each(("accepted", "rejected"), ("rejected", "deferred"))
-    send_receipt("tue", outcome)
+    (outcome, late) =
+      each((Verdict.accepted, Verdict.rejected), (Verdict.rejected, Verdict.deferred))
+    send_receipt("tue", [("A", outcome)])
     turn_up("mon")
-    send_receipt("mon", late)
+    send_receipt("mon", [("A", late)])
     wait(20m)
-    expect output("status") == "A {outcome}\n" and waiting_batches().is_empty()
+    expect output("status") == "A {outcome.name}\n" and waiting_batches().is_empty()
   })
 }
 
 test "an old line isn't retried in place of a correction that had to be recovered" {
   with_office(() => {
-    _ = start_watcher()
+    _ = start_quick_watcher(retry_after: 15m)
     pass_slowly("mon")
-    send_receipt("mon", "deferred")
-    pass_quickly("tue")
-    send_receipt("tue", each("deferred", "rejected"))
-    recover("tue")
+    send_receipt("mon", [("A", :deferred)])
+    pass_unread("tue")
+    send_receipt("tue", [("A", each(:deferred, :rejected))])
+    recover_late("tue")
     wait(20m)
     expect waiting_batches().is_empty() and output("investigate").starts_with("doubtful A: ")
 
     // The portal can end the doubt by sending it again.
     pass_slowly("wed")
-    send_receipt("wed", "deferred")
+    send_receipt("wed", [("A", :deferred)])
     wait(20m)
-    expect read_file("outbox/retry-1.batch") == file_of("wed") and output("investigate") == ""
+    expect read_file("outbox/retry-1.batch") == batch_of(line_in("wed"))
+      and output("investigate") == ""
   })
 }
 
@@ -90,19 +79,19 @@ type Trips = List<Trip> where 2 <= it.size <= 4
 fn name_of(index: Int) -> Text { "day-{index}" }
 
 fn play(trips: Trips) {
-  _ = start_watcher()
+  _ = start_quick_watcher(retry_after: 15m)
   for index, trip in trips {
-    if trip.way is :in_time { pass_slowly(name_of(index)) } else { pass_quickly(name_of(index)) }
-    if trip.has_early_receipt { send_receipt(name_of(index), trip.verdict.name) }
+    if trip.way is :in_time { pass_slowly(name_of(index)) } else { pass_unread(name_of(index)) }
+    if trip.has_early_receipt { send_receipt(name_of(index), [("A", trip.verdict)]) }
   }
 
   turns = List.filled_by(trips.size, index => index).sorted_by(index => trips[index].turn)
   for index in turns {
     if trips[index].way is :late_file { turn_up(name_of(index)) }
-    if trips[index].way is :late_copy { recover(name_of(index)) }
+    if trips[index].way is :late_copy { recover_late(name_of(index)) }
   }
 
-  for index in turns { send_receipt(name_of(index), trips[index].verdict.name) }
+  for index in turns { send_receipt(name_of(index), [("A", trips[index].verdict)]) }
 }
 
 // NOTES.md lets a trip that's first known from a receipt or a copy count as older than it is.
@@ -120,7 +109,7 @@ fn check_story(trips: Trips) {
 
     wait(20m)
     if read_file("outbox/retry-1.batch") is some(retry) {
-      expect is_owed_retry and retry == file_of(name_of(trips.size - 1))
+      expect is_owed_retry and retry == batch_of(line_in(name_of(trips.size - 1)))
     } else if is_owed_retry {
       expect not last.is_dated() and output("investigate").starts_with("doubtful A: ")
     }

@@ -1,8 +1,8 @@
 // Tries `resolve --as resend` on applications that have other attempts.
-import server/scenarios { read_file, wait, write_file }
+import server/scenarios { read_file, wait }
 import ./office {
-  answer, flash, list, output, remove, round, start_watcher, submit_and_round, waiting_batches,
-  with_batch, with_office,
+  answer, flash, list, output, recover_copy, remove, round, start_watcher, stop, submit_and_round,
+  waiting_batches, with_batch, with_office,
 }
 
 with scenarios
@@ -12,10 +12,8 @@ fn recover_correction() {
   watcher = start_watcher()
   flash("tue")
   wait(1s)
-  watcher.signal(:term)
-  expect watcher.wait_for_exit(1s) == 143
-  write_file("copy", "A,corrected\nEND 1\n")
-  _ = output("recover tue copy")
+  stop(watcher)
+  expect recover_copy("tue", "A,corrected").exit_code == 0
 }
 
 test "a recovered correction that can't be resent is doubtful" {

@@ -2,7 +2,7 @@
 import time
 import server/scenarios { move_clock, read_file, start_command, wait }
 import ./office {
-  answer, command, output, remove, round, round_with_delay, start_watcher, turn_away,
+  answer, command, kill, output, remove, round, round_with_delay, start_watcher, turn_away,
   turn_away_and_round, waiting_batches, watch, with_batch, with_office,
 }
 
@@ -109,8 +109,7 @@ test "a hold and a release take effect under a running watcher, and outlast a ki
     _ = output("hold A --why ask")
     wait(3s)
     expect waiting_batches().is_empty()
-    watcher.signal(:kill)
-    expect watcher.wait_for_exit(1s) == 137
+    kill(watcher)
     _ = start_command(arguments)
     wait(3s)
     expect waiting_batches().is_empty()

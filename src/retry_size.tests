@@ -1,8 +1,8 @@
 // Tries `--retry-size` on the whole program.
-import server/scenarios { read_file, start_command, wait }
+import server/scenarios { read_file, wait }
 import ./office {
-  answer, command, contents_of, list, output, remove, round, submit, turn_away, waiting_batches,
-  watch, with_batch,
+  answer, command, contents_of, list, output, remove, round, start_watcher, submit, turn_away,
+  waiting_batches, watch, with_batch,
 }
 
 with scenarios
@@ -89,8 +89,8 @@ test "a size has to be a whole number from 1 up" {
 test "the poll sets the pace, and being left over doesn't start the delay again" {
   with_batch("A,x B,x C,x", () => {
     turn_away("m")
-    _ = start_command("--ledger ledger {watch} --retry-after 150s --poll 1m --retry-size 1")
-    wait(30s)
+    _ = start_watcher("--retry-after 150s --poll 1m --retry-size 1")
+    wait(29s)  // Each check then comes halfway between two rounds.
     for minute, count in [0, 0, 1, 2, 3, 3] {
       submit("day-{minute}", "X{minute} Y{minute}")  // This wakes the watcher between rounds.
       wait(1m)
@@ -102,8 +102,7 @@ test "the poll sets the pace, and being left over doesn't start the delay again"
 test "`retries` goes by the size of the last watcher to start, and not of one that was refused" {
   with_batch("A,x B,x C,x D,x", () => {
     turn_away("m")
-    _ = start_command("--ledger ledger {watch} --retry-after 0s --poll 1h --retry-size 1")
-    wait(1s)
+    _ = start_watcher("--retry-after 0s --poll 1h --retry-size 1")
     expect command("{watch} --once --retry-size 3").exit_code == 1
     expect output("retries") == "B 0/10 due: busy\nC 0/10 queued: busy\nD 0/10 queued: busy\n"
 

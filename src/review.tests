@@ -2,8 +2,8 @@ import server/scenarios {
   check_all_or_nothing, check_concurrent, move_clock, read_file, write_file,
 }
 import ./office {
-  answer, batch_of, command, leave_one_due, output, remove, round, round_with_delay, submit,
-  waiting_batches, with_batch, with_office,
+  answer, batch_of, command, leave_one_due, output, recover_copy, remove, round, round_with_delay,
+  submit, waiting_batches, with_batch, with_office,
 }
 
 with scenarios
@@ -99,8 +99,7 @@ test "a copy of an unread batch lets its deferred applications be sent" {
 
     write_file("copy", "A,cut short")
     expect command("recover mon copy").stderr.contains("its last line isn't END and a count")
-    write_file("copy", batch_of("A B"))
-    _ = output("recover mon copy")
+    expect recover_copy("mon", "A B").exit_code == 0
     expect command("recover mon copy").stderr.contains("has already been read")
     round_with_delay()
     expect read_file("outbox/retry-1.batch") == batch_of("A")
@@ -113,14 +112,12 @@ test "a copy that lacks what its batch's receipt names doesn't let the retries g
     leave_one_due()
     answer("second", "tue,B,ACCEPTED")
     round_with_delay()
-    write_file("copy", batch_of("C"))
-    expect command("recover tue copy").exit_code == 1
+    expect recover_copy("tue", "C").exit_code == 1
     round_with_delay()
     expect waiting_batches().is_empty() and output("investigate").starts_with("unread tue: ")
 
     // The right copy shows that A has gone again.
-    write_file("copy", batch_of("A B"))
-    _ = output("recover tue copy")
+    expect recover_copy("tue", "A B").exit_code == 0
     round_with_delay()
     expect waiting_batches().is_empty() and output("investigate") == ""
   })

@@ -1,28 +1,18 @@
 // Tries which changes to a batch's file make it a second attempt.
 import file_details
-import server/scenarios { HostProcess, read_file, start_command, wait }
+import server/scenarios { HostProcess, read_file, wait }
 import ./office {
-  answer, append, batch_of, contents_of, leave_one_due, link, list, on_disk, output,
+  append, batch_of, contents_of, leave_one_due, let_it_act, link, list, on_disk, output,
   overflow_reports, overwrite, put_in_outbox, remove, remove_from_outbox, rename, rewrite, round,
-  round_with_delay, submit, touch, waiting_batches, watch, with_office,
+  round_with_delay, send_receipt, start_quick_watcher, stop, submit, touch, waiting_batches,
+  with_office,
 }
+import ./receipt_file { Verdict }
 
 with scenarios
 
 const batch = "A,x\nB,y\nEND 2\n"
-
-fn let_it_act() { wait(3s) }
-
-fn start() -> HostProcess {
-  watcher = start_command("--ledger ledger {watch} --retry-after 0s --poll 1s")
-  let_it_act()
-  watcher
-}
-
-fn stop(watcher: HostProcess) {
-  watcher.signal(:term)
-  expect watcher.wait_for_exit(1s) == 143
-}
+const verdicts: [(Str, Verdict)] = [("A", :accepted), ("B", :deferred)]
 
 fn write(name: Str, text: Str = batch) {
   put_in_outbox(name, text)
@@ -37,16 +27,11 @@ fn at_once(watcher: HostProcess, steps: fn()) {
   let_it_act()
 }
 
-fn send_receipt(name: Str = "m") {
-  answer(name, "{name},A,ACCEPTED {name},B,DEFERRED")
-  let_it_act()
-}
-
 fn take_and_answer() {
   let_it_act()
   remove("m")
   let_it_act()
-  send_receipt()
+  send_receipt("m", verdicts)
 }
 
 fn expect_one_attempt(name: Str = "m", retry: Str = "retry-1") {
@@ -64,13 +49,13 @@ fn expect_two_attempts(name: Str = "m") {
 
 test "a batch whose time is set is one attempt, even after a restart" {
   with_office(() => {
-    watcher = start()
+    watcher = start_quick_watcher()
     write("m.batch")
     touch("m.batch")
     let_it_act()
     if each(false, true) {
       stop(watcher)
-      _ = start()
+      _ = start_quick_watcher()
     }
 
     take_and_answer()
@@ -80,23 +65,23 @@ test "a batch whose time is set is one attempt, even after a restart" {
 
 test "a batch that gains its last line ending and is renamed at once is one attempt" {
   with_office(() => {
-    watcher = start()
+    watcher = start_quick_watcher()
     write("m.batch", batch.trim_end())
     at_once(watcher, () => {
       append("m.batch", each("\n", "\r\n"))
       rename("m.batch", "m.batch.done")
     })
 
-    send_receipt()
+    send_receipt("m", verdicts)
     stop(watcher)
-    _ = start()
+    _ = start_quick_watcher()
     expect_one_attempt()
   })
 }
 
 test "a kept batch whose time is set is one attempt" {
   with_office(() => {
-    _ = start()
+    _ = start_quick_watcher()
     write("m.batch.kept")
     touch("m.batch.kept")
     let_it_act()
@@ -108,29 +93,28 @@ test "a kept batch whose time is set is one attempt" {
 
 test "a retry that's touched is one attempt" {
   with_office(() => {
-    _ = start()
+    _ = start_quick_watcher()
     write("m.batch")
     take_and_answer()
     touch("retry-1.batch")
     let_it_act()
     remove("retry-1")
     let_it_act()
-    answer("retry", "retry-1,B,ACCEPTED")
-    let_it_act()
+    send_receipt("retry-1", [("B", :accepted)])
     expect output("status") == "A accepted\nB accepted\n" and list() == ""
   })
 }
 
 test "a batch that's removed and written again with the same bytes is two attempts" {
   with_office(() => {
-    watcher = start()
+    watcher = start_quick_watcher()
     write("m.batch")
     is_stopped = each(false, true)
     watcher.signal(if is_stopped { :term } else { :stop })
     let_it_act()
     remove("m")
     put_in_outbox("m.batch", batch)
-    if is_stopped { _ = start() } else { watcher.signal(:cont) }
+    if is_stopped { _ = start_quick_watcher() } else { watcher.signal(:cont) }
     take_and_answer()
     expect_two_attempts()
   })
@@ -138,7 +122,7 @@ test "a batch that's removed and written again with the same bytes is two attemp
 
 test "a batch whose lines are changed in place is two attempts" {
   with_office(() => {
-    watcher = start()
+    watcher = start_quick_watcher()
     write("m.batch")
     at_once(watcher, () => {
       rewrite("m.batch", batch.replace("B,y", "B,z"), keeps_time: each(false, true))
@@ -162,20 +146,20 @@ test "an application that's added to a batch unseen, with its time put back, isn
 
 test "a line ending that leaves the file's time as it was is still known to a later run" {
   with_office(() => {
-    watcher = start()
+    watcher = start_quick_watcher()
     write("m.batch", batch.trim_end())
     at_once(watcher, () => rewrite("m.batch", batch, keeps_time: true))
     stop(watcher)
     rename("m.batch", "m.batch.done")
-    _ = start()
-    send_receipt()
+    _ = start_quick_watcher()
+    send_receipt("m", verdicts)
     expect_one_attempt()
   })
 }
 
 test "a batch that was last seen cut short is unread once it has left" {
   with_office(() => {
-    watcher = start()
+    watcher = start_quick_watcher()
     write("m.batch")
     rewrite("m.batch", "A,x")
     let_it_act()
@@ -184,7 +168,7 @@ test "a batch that was last seen cut short is unread once it has left" {
       if each(false, true) { rename("m.batch", "m.batch.done") } else { remove("m") }
     })
 
-    send_receipt()
+    send_receipt("m", verdicts)
     expect waiting_batches().is_empty() and output("investigate").starts_with("unread m: ")
   })
 }
@@ -256,7 +240,7 @@ fn Stage.play(edit self, steps: Steps, has_left: Bool = false) {
     if step is :restart {
       @pause(:everything)
       stop(@watcher)
-      @watcher = start()
+      @watcher = start_quick_watcher()
     } else if step is :link_kept and not has_left {
       @hand_over()
     } else {
@@ -286,7 +270,7 @@ fn Stage.disturb(edit self, disturbance: Disturbance) {
       @pause(:everything)
       stop(@watcher)
       @edit_file(step)
-      @watcher = start()
+      @watcher = start_quick_watcher()
     }
     :change_line_unreported(silence, keeps_time) => {
       @pause(:everything)
@@ -303,7 +287,7 @@ fn Stage.change_line_unreported(edit self, text: Str, silence: Silence, keeps_ti
     :stopped => {
       stop(@watcher)
       rewrite(@file, text.replace("B,y", "B,z"), keeps_time)
-      @watcher = start()
+      @watcher = start_quick_watcher()
     }
     :reports_lost => {
       @pause(:nothing)
@@ -323,12 +307,11 @@ fn Stage.change_line_unreported(edit self, text: Str, silence: Silence, keeps_ti
 fn live(life: Life, disturbance: Disturbance?) {
   name = if life.beginning is :retry { "retry-1" } else { "m" }
   file = "{name}.batch{if life.beginning is :kept { ".kept" } else { "" }}"
-  var stage = Stage { watcher: start(), name, file }
+  var stage = Stage { watcher: start_quick_watcher(), name, file }
   if life.beginning is :retry {
     write("first.batch")
     remove("first")
-    answer("first", "first,A,DEFERRED first,B,DEFERRED")
-    let_it_act()
+    send_receipt("first", [("A", :deferred), ("B", :deferred)])
   } else {
     write(file, if life.has_line_ending { batch } else { batch.trim_end() })
   }
@@ -346,7 +329,7 @@ fn live(life: Life, disturbance: Disturbance?) {
   }
 
   stage.pause(:everything)
-  send_receipt(name)
+  send_receipt(name, verdicts)
   if disturbance is none {
     expect_one_attempt(name, retry: if life.beginning is :retry { "retry-2" } else { "retry-1" })
   } else {

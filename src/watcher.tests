@@ -1,8 +1,8 @@
 // These tests leave the watcher running.
 import server/scenarios { read_file, wait, write_file }
 import ./office {
-  answer, batch_of, command, flash, leave_one_due, link, output, remove, rename, round,
-  round_with_delay, start_watcher, submit, waiting_batches, watch, with_office,
+  answer, batch_of, command, flash, leave_one_due, link, output, recover_copy, remove, rename,
+  round, round_with_delay, start_watcher, stop, submit, waiting_batches, watch, with_office,
 }
 
 with scenarios
@@ -25,8 +25,7 @@ test "the watcher reads a batch at once, and retries in its own time" {
     expect output("status") == "A accepted\nB accepted\n"
     expect not watcher.stderr().contains("before it could be read")
 
-    watcher.signal(:term)
-    expect watcher.wait_for_exit(1s) == 143
+    stop(watcher)
   })
 }
 
@@ -72,10 +71,7 @@ test "a reused name is noticed, however the first batch left while the watcher w
     if way.starts_with("removed") { remove("mon") } else { rename("mon.batch", "mon.batch.taken") }
     answer("first", "mon,A,DEFERRED")
     _ = start_watcher()
-    if way == "removed unread" {
-      write_file("copy", batch_of("A"))
-      _ = output("recover mon copy")
-    }
+    if way == "removed unread" { expect recover_copy("mon", "A").exit_code == 0 }
 
     flash("mon")
     wait(20m)
