@@ -1,31 +1,10 @@
 #!/bin/sh
 # Holds and releases an application under the built watcher, $PROGRAM, which is killed in between.
-set -eu
+. "$(dirname "$0")/helpers.sh"
 
-tool() { "$PROGRAM" --ledger ledger "$@"; }
-prints() { text=$1; shift; tool "$@" | grep -q -- "$text"; }
-
-start() {
-  "$PROGRAM" --ledger ledger watch --outbox outbox --receipts receipts --poll 100ms \
-    --retry-after 2s 2>> log &
-  watcher=$!
-}
-
-eventually() {
-  for _ in $(seq 300); do
-    if "$@"; then return; fi
-    sleep 0.1
-  done
-  echo "gave up waiting for: $*"
-  cat log
-  exit 1
-}
-
-mkdir outbox receipts
-tool init
+set_up
 printf 'A,x\nEND 1\n' > outbox/m.batch
-start
-trap 'kill -9 $watcher 2> /dev/null || true' EXIT
+start_watcher --retry-after 2s
 eventually prints 'A waiting' status
 
 # The hold comes before the receipt, so that a slow machine can't lose a race with the delay.
@@ -38,7 +17,7 @@ sleep 3
 
 kill -9 $watcher
 wait $watcher || true
-start
+start_watcher --retry-after 2s
 sleep 1
 [ ! -e outbox/retry-1.batch ]
 

@@ -2,23 +2,17 @@
 """Plays a portal and an unreliable older system while the built watcher is killed over and over."""
 import os
 import random
-import subprocess
 import time
 from pathlib import Path
 
-TOOL = [os.environ["PROGRAM"], "--ledger", "ledger"]
-WATCH = TOOL + "watch --outbox outbox --receipts receipts --poll 5ms --retry-after 0s".split()
+from helpers import do_round, outbox, output, receipts, running_watcher, set_up, the_list
+
 LIMIT = 3
 
 rng = random.Random(1)
-outbox, receipts = Path("outbox"), Path("receipts")
 expected = {}  # Each application's status, as the older system sees it.
 written = []  # The receipts so far.
 retries = {}  # How often each application has come back.
-
-
-def output(*words):
-    return subprocess.run(TOOL + list(words), check=True, capture_output=True, text=True).stdout
 
 
 def put(path, text):
@@ -51,31 +45,25 @@ def take_batches():
             put(receipts / f"{len(written)}.receipt", text)
 
 
-outbox.mkdir()
-receipts.mkdir()
-output("init")
+set_up()
 output("limit", str(LIMIT))
 for number in range(100):
-    watcher = subprocess.Popen(WATCH, stderr=subprocess.DEVNULL)
-    try:
+    with running_watcher("--poll 5ms --retry-after 0s") as watcher:
         submit(f"day{number}")
         for _ in range(rng.randrange(1, 6)):
             time.sleep(rng.random() / 30)
             take_batches()
         assert watcher.poll() is None, "the watcher stopped by itself"
-    finally:
-        watcher.kill()
-        watcher.wait()
 
 while True:
     take_batches()
-    subprocess.run(WATCH + ["--once"], check=True, stderr=subprocess.DEVNULL)
+    do_round()
     if not any(outbox.glob("*.batch")):
         break
 
 statuses = [line.split() for line in output("status").splitlines()]
 assert sorted(id for id, _ in statuses) == sorted(expected)
-listed = output("investigate", "--after", "0s")
+listed = the_list()
 lines = [line.split() for line in listed.splitlines()]
 assert all(line[0] in ("vanished", "partial", "exhausted") for line in lines), listed
 exhausted = {id for id in expected if expected[id] == "deferred" and retries[id] == LIMIT}

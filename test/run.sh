@@ -1,27 +1,10 @@
 #!/bin/sh
 # Runs the built program, $PROGRAM, as a daemon with real inotify, locks and signals.
-set -eu
+. "$(dirname "$0")/helpers.sh"
 
-tool() { "$PROGRAM" --ledger ledger "$@"; }
-prints() { text=$1; shift; tool "$@" 2> /dev/null | grep -qF -- "$text"; }
-
-eventually() {
-  for _ in $(seq 300); do
-    if "$@"; then return; fi
-    sleep 0.1
-  done
-  echo "gave up waiting for: $*"
-  cat log
-  exit 1
-}
-
-mkdir outbox receipts
-tool init
+set_up
 [ "$(stat -c %a ledger/journal)" = 600 ]
-"$PROGRAM" --ledger ledger watch --outbox outbox --receipts receipts --poll 100ms --retry-after 0s \
-  2> log &
-watcher=$!
-trap 'kill -9 $watcher 2> /dev/null || true' EXIT
+start_watcher --retry-after 0s
 
 # This batch is written in place, in two parts, and isn't UTF-8.
 printf 'A,Ada\nB,Zo\353\n' > outbox/mon.batch
@@ -54,9 +37,6 @@ prints 'vanished tue' investigate --after 0s
 # Named pipes don't hang it.
 mkfifo outbox/pipe.batch receipts/pipe.receipt
 eventually prints 'unreadable pipe' investigate
-eventually prints 'flawed pipe.receipt' investigate
+eventually prints 'flawed pipe\.receipt' investigate
 
-kill -TERM $watcher
-code=0
-wait $watcher || code=$?
-[ $code = 143 ]
+stop_watcher

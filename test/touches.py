@@ -2,29 +2,18 @@
 """Races the built watcher on a real disk, which reuses inodes and has a coarse clock."""
 import os
 import signal
-import subprocess
 import time
 from pathlib import Path
 
-TOOL = [os.environ["PROGRAM"], "--ledger", "ledger"]
-WATCH = TOOL + "watch --outbox outbox --receipts receipts --poll 20ms --retry-after 1h".split()
-outbox = Path("outbox")
+from helpers import (
+    do_round, eventually, outbox, output, overflow_queue, running_watcher, set_up, the_list,
+)
+
 expected = {}  # The status that each application has to end with.
-
-
-def output(*words):
-    return subprocess.run(TOOL + list(words), check=True, capture_output=True, text=True).stdout
 
 
 def statuses():
     return dict(line.split() for line in output("status").splitlines())
-
-
-def eventually(is_done):
-    deadline = time.monotonic() + 30
-    while not is_done():
-        assert time.monotonic() < deadline, output("investigate", "--after", "0s")
-        time.sleep(0.01)
 
 
 def write(name):
@@ -61,18 +50,8 @@ def settle():
     eventually(lambda: name in statuses())
 
 
-def lose_reports():
-    limit = int(Path("/proc/sys/fs/inotify/max_queued_events").read_text())
-    noise = [outbox / ".one", outbox / ".two"]
-    for number in range(limit * 2):
-        noise[number % 2].touch()
-
-
-outbox.mkdir()
-Path("receipts").mkdir()
-output("init")
-watcher = subprocess.Popen(WATCH, stderr=subprocess.DEVNULL)
-try:
+set_up()
+with running_watcher("--poll 20ms --retry-after 1h") as watcher:
     settle()
 
     # Each change comes 0 to 5 ms after the file, so it finds the watcher at any point of its work.
@@ -100,7 +79,7 @@ try:
     hidden, touched_later = write("hidden"), write("later")
     settle()
     watcher.send_signal(signal.SIGSTOP)
-    lose_reports()
+    overflow_queue()
     write_again(hidden)
     watcher.send_signal(signal.SIGCONT)
     settle()
@@ -115,14 +94,11 @@ try:
     Path("answers").write_text("".join(f"{name},{name},ACCEPTED\n" for name in expected))
     Path("answers").rename("receipts/all.receipt")
     eventually(lambda: statuses()["later"] != "waiting" and "accepted" in statuses().values())
-finally:
-    watcher.kill()
-    watcher.wait()
 
-subprocess.run(WATCH + ["--once"], check=True, stderr=subprocess.DEVNULL)
+do_round("--retry-after 1h")
 wrong = {name: status for name, status in statuses().items() if status != expected[name]}
 assert not wrong and len(statuses()) == len(expected), wrong
-listed = [line.split(":")[0].split() for line in output("investigate", "--after", "0s").splitlines()]
+listed = [line.split(":")[0].split() for line in the_list().splitlines()]
 twice = {name for name, status in expected.items() if status == "unanswered"}
 assert {name for kind, *names in listed if kind != "unread" for name in names} == twice, listed
 
