@@ -2,14 +2,13 @@
 import sim
 import server/scenarios { HostProcess, main_host, power_loss, read_file, wait }
 import ./office {
-  answer, batch_of, command, flash, leave_one_due, list, output, overflow_reports, recover_copy,
-  round_with_delay, start_watcher, submit, touch, waiting_batches, with_office,
+  answer, batch_of, command, flash, leave_one_due, list, output, overflow_reports, paused,
+  recover_copy, round_with_delay, start_watcher, submit, touch, waiting_batches, with_office,
 }
 
 with scenarios
 
 const lost = "lost: the outbox changed too fast to follow, so a batch may have gone unnoticed\n"
-const paused = "paused: nothing is sent again while a batch or a receipt is unread\n"
 
 // A is deferred, and is due five minutes after this returns.
 fn start_with_one_deferred() -> HostProcess {

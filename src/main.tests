@@ -1,8 +1,9 @@
 // These tests run the real main on a simulated machine.
 import server/scenarios { CommandResult, move_clock, read_file, run_command, wait, write_file }
 import ./office {
-  answer, batch_of, command, leave_one_due, link, list, output, remove, rename, round,
-  round_with_delay, submit, waiting_batches, watch, with_office,
+  answer, attempts_in_history, batch_of, command, leave_one_due, link, list, output, put_in_outbox,
+  recover_copy, remove, rename, round, round_with_delay, submit, submit_and_round, waiting_batches,
+  watch, with_batch, with_office,
 }
 
 with scenarios
@@ -39,6 +40,23 @@ test "a batch with .batch in its name is still itself once it's renamed" {
     answer("first", "{name},A,ACCEPTED")
     round_with_delay()
     expect output("status") == "A accepted\n" and list() == ""
+  })
+}
+
+test "files with other names are ignored, and an empty batch needs no receipt" {
+  with_office(() => {
+    for name in [".a.batch", "b.batch.tmp", "c.batch.part", "d.batch~"] {
+      put_in_outbox(name, batch_of("A,x"))
+    }
+
+    put_in_outbox("e.batch", "END 0\n")
+    for name in [".1.receipt", "2.txt"] { write_file("receipts/{name}", "junk\n") }
+    round()
+    expect output("status") == "" and list() == "stuck e: it's still in the outbox\n"
+
+    remove("e")
+    round()
+    expect list() == ""
   })
 }
 
@@ -250,6 +268,29 @@ test "batches without their receipts are listed for a person" {
     expect history.starts_with("C rejected\n") and history.contains(" in tue (portal)\n")
     expect history.contains(" the batch was found gone\n")
     expect history.ends_with(" a receipt says rejected: no\u{fffd}address\n")
+  })
+}
+
+test "a history says how each attempt came to be known" {
+  with_office(() => {
+    answer("1", "u,A,DEFERRED")
+    round()
+    expect attempts_in_history("A") == ["u (receipt)"]
+
+    expect recover_copy("u", "A,x") == CommandResult {}
+    round()
+    remove("retry-1")
+    submit_and_round("m", "A,y A,z")
+    expect attempts_in_history("A")
+      == ["u (recovered)", "retry-1 (rebuilt)", "m (portal)", "m (portal, again under that name)"]
+  })
+}
+
+test "a wrong command line leaves the ledger as it was" {
+  with_batch("A,x", () => {
+    saved = (read_file("ledger/journal"), read_file("ledger/mark"))
+    expect command(each("resolve m", "settle A --as resend", "{watch} --poll 0s")).exit_code == 2
+    expect (read_file("ledger/journal"), read_file("ledger/mark")) == saved
   })
 }
 

@@ -2,9 +2,9 @@
 import file_details
 import server/scenarios { move_clock, read_file, wait }
 import ./office {
-  answer, batch_of, flash, let_it_act, link, list, on_disk, output, put_in_outbox, recover_copy,
-  remove, rename, rewrite, round, send_receipt, start_quick_watcher, stop, submit, submit_and_round,
-  turn_away, waiting_batches, with_office,
+  answer, batch_of, batches_in_history, command, flash, let_it_act, link, list, on_disk, output,
+  put_in_outbox, recover_copy, remove, rename, rewrite, round, send_receipt, start_quick_watcher,
+  stop, submit, submit_and_round, turn_away, waiting_batches, watch, with_office,
 }
 import ./receipt_file { Verdict }
 
@@ -34,13 +34,9 @@ fn act(is_watched: Bool) {
   if is_watched { let_it_act() } else { round() }
 }
 
-fn batches_in_history() -> List<Text> {
-  output("history A").lines().filter_map(line => copy (try line.cut_text(" in ").1).cut(' ').0)
-}
-
 fn expect_correction_retried() {
   expect read_file("outbox/retry-1.batch") == "A,corrected\nEND 1\n" and list() == only_the_retry
-  expect batches_in_history() == ["mon", "tue", "retry-1"]
+  expect batches_in_history("A") == ["mon", "tue", "retry-1"]
 }
 
 test "a mended batch doesn't displace the correction that came after it" {
@@ -123,7 +119,7 @@ test "a damaged batch that leaves and comes back whole has been handed over agai
     remove("mon")
     round()
     submit_and_round("mon", "A,x")
-    expect batches_in_history() == ["tue", "mon"] and list().contains("unread mon: ")
+    expect batches_in_history("A") == ["tue", "mon"] and list().contains("unread mon: ")
   })
 }
 
@@ -133,7 +129,7 @@ test "an id's second line in a mended batch is no newer than its first" {
     round()
     submit_and_round("tue", "A,y")
     submit_and_round("mon", "A,x A,z")
-    expect batches_in_history() == ["mon", "mon", "tue"]
+    expect batches_in_history("A") == ["mon", "mon", "tue"]
   })
 }
 
@@ -150,7 +146,7 @@ test "a retry that went while a correction was dismissed doesn't hide it once it
     is_rejected = each(false, true)
     answer("tue", "tue,A,{if is_rejected { "REJECTED" } else { "DEFERRED" }}")
     round("--retry-after 1h")
-    expect batches_in_history() == ["mon", "tue", "retry-1"]
+    expect batches_in_history("A") == ["mon", "tue", "retry-1"]
     expect output("retries").starts_with("A 1/10 ")
 
     round()
@@ -159,6 +155,27 @@ test "a retry that went while a correction was dismissed doesn't hide it once it
     } else {
       expect read_file("outbox/retry-2.batch") == "A,corrected\nEND 1\n"
     }
+  })
+}
+
+test "the log follows a renamed batch that's mended, from its departure to its retry" {
+  with_office(() => {
+    a_round = "{watch} --once --retry-after 0s"
+    put_faulty("m.batch.done", "A,x", :rewritten)
+    expect command(a_round).stderr == """
+      batch m: left before it could be read
+      batch m: the file that it left can't be read yet
+
+      """
+
+    mend("m.batch.done", "A,x", :rewritten)
+    answer("1", "m,A,DEFERRED")
+    expect command(a_round).stderr == """
+      batch m: read, with 1 application(s)
+      receipts: 1 new answer(s)
+      batch retry-1: rebuilt, with 1 application(s)
+
+      """
   })
 }
 

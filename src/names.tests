@@ -3,7 +3,7 @@ import shlex
 import server/scenarios { read_file, write_file }
 import ./sample_events { answered }
 import ./journal
-import ./office { command, list, on_disk, output, remove, round, with_batch, with_office }
+import ./office { command, list, on_disk, output, paused, remove, round, with_batch, with_office }
 
 with scenarios
 

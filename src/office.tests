@@ -10,6 +10,7 @@ import ./main
 import ./receipt_file { Verdict }
 
 pub const watch = "watch --outbox outbox --receipts receipts"
+pub const paused = "paused: nothing is sent again while a batch or a receipt is unread\n"
 
 pub fn with_office(scene: fn()) {
   scenarios.run(
@@ -40,6 +41,15 @@ pub fn round_with_delay() { round(options: "") }
 
 // Returns the list for a person, with every batch counted as late.
 pub fn list() -> Text { output("investigate --after 0s") }
+
+// Returns each attempt in an application's history, in the form "mon (portal)".
+pub fn attempts_in_history(id: Str) -> List<Text> {
+  output("history {id}").lines().filter_map(line => copy try line.cut_text(" in ").1)
+}
+
+pub fn batches_in_history(id: Str) -> List<Text> {
+  attempts_in_history(id).map(attempt => copy attempt.cut(' ').0)
+}
 
 // `lines` are separated by spaces. A bare id, such as A, stands for "A,details of A".
 pub fn batch_of(lines: Str) -> Text {

@@ -2,8 +2,8 @@ import server/scenarios {
   check_all_or_nothing, check_concurrent, move_clock, read_file, write_file,
 }
 import ./office {
-  answer, batch_of, command, leave_one_due, output, recover_copy, remove, round, round_with_delay,
-  submit, waiting_batches, with_batch, with_office,
+  answer, batch_of, command, leave_one_due, list, output, overwrite, paused, recover_copy, remove,
+  round, round_with_delay, submit, waiting_batches, with_batch, with_office,
 }
 
 with scenarios
@@ -199,5 +199,36 @@ test "a `resolve` that can't change an answer doesn't pass for one that did" {
     _ = output("settle A --as accepted")
     round()
     expect waiting_batches().is_empty()
+  })
+}
+
+test "the list says why each application is doubtful, and none of them is sent" {
+  with_batch("A,x B,y", () => {
+    remove("m")
+    answer("1", "m,A,ACCEPTED m,A,REJECTED m,B,DEFERRED u,B,REJECTED u,C,DEFERRED")
+    round()
+    _ = output("dismiss u")
+    round()
+    expect waiting_batches().is_empty() and output("retries") == "B 0/10 blocked\nC 0/10 blocked\n"
+    expect list() == """
+      doubtful A: receipts say both that it was accepted and that it was rejected
+      doubtful B: it was deferred, but was changed or rejected in a batch that may be later
+      doubtful C: it was deferred, but there's no copy of it to send
+
+      """
+  })
+}
+
+test "a dismissed receipt is listed again once it changes" {
+  with_office(() => {
+    answer("1", "junk")
+    round()
+    _ = output("dismiss 1.receipt")
+    round()
+    expect list() == ""
+
+    overwrite("receipts/1.receipt", "junk\nmore\n")
+    round()
+    expect list() == "flawed 1.receipt: 2 lines can't be understood, from line 1\n{paused}"
   })
 }

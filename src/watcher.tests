@@ -1,8 +1,10 @@
 // These tests leave the watcher running.
-import server/scenarios { read_file, wait, write_file }
+import io
+import unix { SignalKind }
+import server/scenarios { read_file, run_command, wait, write_file }
 import ./office {
-  answer, batch_of, command, flash, leave_one_due, link, output, recover_copy, remove, rename,
-  round, round_with_delay, start_watcher, stop, submit, waiting_batches, watch, with_office,
+  answer, batch_of, command, flash, leave_one_due, link, on_disk, output, recover_copy, remove,
+  rename, round, round_with_delay, start_watcher, stop, submit, waiting_batches, watch, with_office,
 }
 
 with scenarios
@@ -50,6 +52,33 @@ test "a second watcher refuses to start" {
     _ = start_watcher()
     second = command("{watch} --once")
     expect second.exit_code == 1 and second.stderr.contains("another watcher is using")
+  })
+}
+
+test "so does one with another ledger, on the same outbox" {
+  with_office(() => {
+    _ = start_watcher()
+    expect run_command("--ledger other init").exit_code == 0
+    second = run_command("--ledger other {watch} --once --retry-after 0s")
+    expect second.exit_code == 1 and second.stderr.contains("another watcher is using outbox")
+  })
+}
+
+test "a watcher stops if its outbox is moved" {
+  with_office(() => {
+    watcher = start_watcher()
+    on_disk(() => io.rename("outbox", "elsewhere"))
+    expect watcher.wait_for_exit(1s) == 1
+    expect watcher.stderr().contains("the outbox was moved or removed")
+  })
+}
+
+test "a watcher ends by the signal that it's sent" {
+  with_office(() => {
+    watcher = start_watcher()
+    (signal, number) = each((SignalKind.hup, 1), (SignalKind.int, 2), (SignalKind.term, 15))
+    watcher.signal(signal)
+    expect watcher.wait_for_exit(1s) == 128 + number
   })
 }
 
