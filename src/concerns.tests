@@ -1,7 +1,7 @@
-import ./sample_events { after, answered, found, left, rebuilt, start }
 import ./application { Source }
-import ./ledger { Event }
+import ./event { Event }
 import ./receipt_file { Verdict }
+import ./sample_events { after, answered, found, left, rebuilt, start }
 
 fn listed(events: [Event], time: Duration = 24h) -> List<Concern> {
   list(after(events), start + time, 24h)

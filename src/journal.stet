@@ -8,7 +8,8 @@ import file_details
 import io
 import json { Json }
 import unix { Process }
-import ./ledger { Event, Ledger }
+import ./event { Event }
+import ./ledger { Ledger }
 
 const header = "did-they-take-it journal 1\n"
 const checksum_size = 8

@@ -1,8 +1,8 @@
 import io
 import system { FakeDisk }
 import unix { FakeProcess }
+import ./event { Event }
 import ./sample_events { found, left }
-import ./ledger { Event }
 
 with Fs, Disk, FileInfo, FileControl = FakeDisk.new(), Process = FakeProcess.new()
 

@@ -1,3 +1,4 @@
+import ./event { Event, Reading }
 import ./sample_events { after, answered, found, left, start }
 
 test "a status follows the batch, and then the receipts" {

@@ -4,7 +4,8 @@ import ./application {
   is_unanswered,
 }
 import ./batch_file { Record }
-import ./ledger { Event, Ledger, Reading, Rebuild, Status }
+import ./event { Event, Reading, Rebuild }
+import ./ledger { Ledger, Status }
 import ./receipt_file { Answer, Verdict }
 
 pub spec fn attempts_at(known: Ledger, id: Str) -> [Attempt] {

@@ -3,6 +3,7 @@ import cli
 import io
 import sockets
 import ./batch_file
+import ./event
 import ./holds
 import ./journal { Draft }
 import ./ledger
@@ -69,7 +70,7 @@ data Dismiss {
   lost: Bool,  // end the pause that began when the outbox changed too fast to follow
 } where lost == (name is none), "give either a NAME or --lost"
 
-data Limit { retries: ledger.Limit? }
+data Limit { retries: event.Limit? }
 data Hold { why: Text }
 type Ids = List<Text> where it.size > 0
 
@@ -79,12 +80,12 @@ data Release {
 } where exhausted == ids.is_empty(), "give either IDs or --exhausted"
 
 data Watch {
-  outbox: cli.File,               // where batches wait for the older system
-  receipts: cli.File,             // where that system writes its receipts
-  retry_after: Duration = 15m,    // how long to wait before an application's first retry
-  retry_size: ledger.RetrySize?,  // the most applications that one retry may hold
-  poll: Interval = 10s,           // how often to read receipts and send retries
-  once: Bool,                     // do one round of work, and exit
+  outbox: cli.File,              // where batches wait for the older system
+  receipts: cli.File,            // where that system writes its receipts
+  retry_after: Duration = 15m,   // how long to wait before an application's first retry
+  retry_size: event.RetrySize?,  // the most applications that one retry may hold
+  poll: Interval = 10s,          // how often to read receipts and send retries
+  once: Bool,                    // do one round of work, and exit
 }
 
 type Interval = Duration where it > 0s, "has to be more than 0s"

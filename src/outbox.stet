@@ -4,10 +4,12 @@ import io
 import system
 import unix
 import ./application { Source }
-import ./batch_file { Contents }
+import ./batch { Batch }
+import ./batch_file { Contents, Damage }
+import ./event { Event, Reading, Touch }
 import ./file_name { classify, is_kept_link }
 import ./journal { Draft }
-import ./ledger { Batch, Event, Ledger, Reading, Touch }
+import ./ledger { Ledger }
 import ./tracker { Tracker }
 import ./trails { Version, stamp_of }
 
@@ -74,7 +76,7 @@ fn Outbox.look_at(self, entry: io.Entry) -> Look {
     Look.whole(Whole { bytes, contents, version })
   } catch e {
     match e {
-      batch_file.Damage(damage) => :damaged("{damage}")
+      Damage(damage) => :damaged("{damage}")
       io.Error(failure) => if failure.reason is :missing {
         :vanished
       } else {

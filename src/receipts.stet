@@ -4,8 +4,9 @@ import io
 import system { FileTime }
 import unix { Metadata }
 import ./batch_file
+import ./event { Flaw }
 import ./journal { Draft }
-import ./ledger { Flaw, Ledger }
+import ./ledger { Ledger }
 import ./receipt_file { Answer }
 
 // A disk's clock may tick this seldom, and two writes within one tick leave the same times.

@@ -1,7 +1,8 @@
-import ./sample_events { after, answered, found, left, rebuilt, start }
-import ./ledger { Event, Flaw }
+import ./event { Event, Flaw }
+import ./ledger
 import ./receipt_file { Verdict }
 import ./reports
+import ./sample_events { after, answered, found, left, rebuilt, start }
 
 fn due_after(known: Ledger, time: Duration) -> List<Text> {
   due(known, start + time).map(record => copy record.id)

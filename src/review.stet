@@ -2,8 +2,9 @@
 import error
 import system
 import ./batch_file { Contents }
+import ./event { Event, Reading }
 import ./journal { Draft }
-import ./ledger { Batch, Event, Ledger, Reading }
+import ./ledger { Ledger }
 import ./ledger_rules as rules
 import ./names
 import ./receipt_file { Verdict }

@@ -1,7 +1,8 @@
 // Short ways for tests to write events.
 import ./application { Source }
 import ./batch_file { Contents, Record }
-import ./ledger { Event, Ledger, Reading, Rebuild }
+import ./event { Event, Reading, Rebuild }
+import ./ledger { Ledger }
 import ./receipt_file { Answer, Verdict }
 
 pub const start = Moment.epoch()

@@ -7,8 +7,8 @@
 import error
 import io
 import ./batch_file
+import ./event { Event, Rebuild }
 import ./journal { Draft, Journal }
-import ./ledger { Event, Rebuild }
 import ./retry
 import ./trails { Trails, Version }
 

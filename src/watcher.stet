@@ -5,8 +5,8 @@ import io
 import tasks
 import unix
 import ./batch_file
+import ./event { Event, RetrySize }
 import ./journal { Journal }
-import ./ledger { Event, RetrySize }
 import ./outbox { Outbox }
 import ./receipts { Receipts }
 import ./sender
