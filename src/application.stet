@@ -1,4 +1,5 @@
 // One application, and what's known of each time that it was handed over.
+import ./attempt_order { Notice, Sighting, comes_after }
 import ./receipt_file { Verdict }
 
 // How the watcher came to know of an attempt.
@@ -15,11 +16,8 @@ pub data Heard { verdict: Verdict, reason: Text, at: Moment }
 pub data Attempt {
   batch: Text,
   origin: Origin,
-  began: Moment,
-  // When its batch was found to have left unread, or couldn't be read at first.
-  missed_at: Moment? = none,
-  // Its batch's place in the order that batches were noticed, or 0 if that isn't known.
-  turn: Size = 0,
+  began: Moment,  // when it was recorded
+  noticed: Notice,
   // The application had been in a batch of this name before. A receipt can't say which of the two
   // it means, so none is believed of this one.
   is_repeat: Bool = false,
@@ -30,11 +28,9 @@ pub data Attempt {
   finding: Verdict? = none,
 }
 
-// When the watcher first knew that its batch had been handed over.
-pub fn Attempt.noticed_at(self) -> Moment { @missed_at else @began }
-
-// Whether its batch has been read, and is known to have been noticed after that turn.
-pub fn Attempt.comes_after(self, turn: Size) -> Bool { @origin is not :receipt and @turn > turn }
+fn Attempt.told_by(batch: Str, take heard: Heard, noticed: Notice) -> Attempt {
+  Attempt { batch, origin: :receipt, began: heard.at, noticed, heard: [heard] }
+}
 
 pub fn Attempt.has_heard(self, verdict: Verdict) -> Bool {
   @heard.any(heard => heard.verdict == verdict)
@@ -66,8 +62,7 @@ fn Attempt.hear(edit self, take heard: Heard) {
 // What a person has said about an application's retries.
 pub type Order = held(at: Moment, note: Text) | released(at: Moment)
 
-// The attempts are oldest first. One whose age isn't known counts as older than the rest, so that
-// old news can't displace the newest attempt.
+// The attempts are oldest first, by the rule in attempt_order.stet.
 pub type Application {
   pub readonly attempts: List<Attempt>,
   // The portal's latest line for it, or none if only receipts have named it.
@@ -114,10 +109,27 @@ pub type Application {
     }
   }
 
-pub fn Application.new(take first: Attempt, take line: List<u8>?) -> Application {
+fn Application.new(take first: Attempt, take line: List<u8>?) -> Application {
   proved require not first.is_repeat
 
   Application { attempts: [first], line }
+}
+
+// An application that's first found in a batch.
+pub fn Application.first_read(sighting: Sighting, line: [u8]) -> Application {
+  Sighting { batch, way, noticed, read_at } = sighting
+  first = if way is :copied {
+    Attempt { batch, origin: :recovered, began: read_at, noticed, late_line: line }
+  } else {
+    Attempt { batch, origin: :portal, began: read_at, noticed }
+  }
+
+  Application(first, line)
+}
+
+// One that a receipt is the first to name.
+pub fn Application.first_heard(batch: Str, take heard: Heard, noticed: Notice) -> Application {
+  Application(Attempt.told_by(batch, heard, noticed), none)
 }
 
 pub fn Application.newest(self) -> read Attempt { @attempts[@attempts.size - 1] }
@@ -131,6 +143,12 @@ fn Application.find_attempt(self, batch: Str) -> Size? {
   @attempts.find_where(attempt => attempt.batch == batch and not attempt.is_repeat)
 }
 
+// Returns the position of the attempt in this batch, if only a receipt has told of it so far.
+pub fn Application.find_told_of(self, batch: Str) -> Size? {
+  index = try @find_attempt(batch)
+  if @attempts[index].origin is :receipt { index } else { none }
+}
+
 pub fn Application.has_heard(self, batch: Str, verdict: Verdict) -> Bool {
   @find_attempt(batch) is some(index) and @attempts[index].has_heard(verdict)
 }
@@ -140,138 +158,97 @@ fn Application.was_retried_in(self, batch: Str) -> Bool {
 }
 
 // Notes that the application is in a batch that has just been handed over.
-pub fn Application.send(
-  edit self,
-  batch: Str,
-  origin: Origin,
-  now: Moment,
-  missed_at: Moment? = none,
-  turn: Size = 0,
-) {
+pub fn Application.send(edit self, batch: Str, origin: Origin, now: Moment, noticed: Notice) {
   claim @may_have_been_accepted() and @newest().outcome() is none
   claim only_adds_attempts(old @attempts, @attempts)
 
-  @attempts.push(Attempt { batch, origin, began: now, missed_at, turn, is_repeat: @was_in(batch) })
+  @attempts.push(Attempt { batch, origin, began: now, noticed, is_repeat: @was_in(batch) })
   if origin is :rebuilt { @retries += 1 }
 }
 
-// Notes that the application was in a batch that has now been read. A receipt may have told of that
-// attempt already, unless the batch is still waiting to be taken. `heeds_turns` is the reading's.
-pub fn Application.find_in_batch(
-  edit self,
-  batch: Str,
-  take line: List<u8>,
-  source: Source,
-  now: Moment,
-  missed_at: Moment? = none,
-  turn: Size = 0,
-  heeds_turns: Bool = true,
-) {
+// Notes that the application was in a batch that has now been read.
+pub fn Application.find_in_batch(edit self, sighting: Sighting, take line: List<u8>) {
   claim if (old self).may_have_been_accepted() { @may_have_been_accepted() }
   claim only_adds_attempts(old @attempts, @attempts)
-  claim count_handovers(@attempts, batch) == count_handovers(old @attempts, batch) + 1
+  claim count_handovers(@attempts, sighting.batch)
+    == count_handovers(old @attempts, sighting.batch) + 1
 
-  if source is not :waiting_file
-      and @find_attempt(batch) is some(index)
-      and @attempts[index].origin is :receipt {
-    @attempts[index].origin = :recovered
-    @attempts[index].turn = 0
-    @attempts[index].late_line = line
-    if @line is none { @line = line }
-  } else if source is :imported_copy
-      or (source is :renamed_file
-        and @has_gone_since(batch, missed_at else now, now, if heeds_turns { turn } else { 0 })) {
-    attempt = Attempt {
-      batch,
-      origin: :recovered,
-      began: now,
-      missed_at,
-      is_repeat: @was_in(batch),
-      late_line: line,
-    }
-
-    @attempts.insert(0, attempt)
-    if @line is none { @line = line }
-  } else {
-    // A retry's own file may come back or be touched, and it isn't the portal that did that.
-    if @has_other_line(line) or not @was_retried_in(batch) { @retries = 0 }
-    @send(batch, :portal, now, missed_at, turn)
-    @line = line
+  match attempt_order.position_of(sighting, self) {
+    :newest => @add_as_newest(sighting, line)
+    :kept_place => @add_in_kept_place(sighting, line)
+    :told_of(index) => @add_to_receipt(index, line)
+    :oldest => @add_as_oldest(sighting, line)
   }
 }
 
-// Whether another batch may have come after this one. If this was only missed just now, they were
-// found together, and are being read in their own order. A receipt may tell of a batch that was
-// noticed earlier, and has yet to be mended.
-fn Application.has_gone_since(
-  self,
-  batch: Str,
-  missed_at: Moment,
-  now: Moment,
-  turn: Size,
-) -> Bool {
-  missed_at < now and @attempts.any(attempt => {
-    is_earlier = attempt.origin is :receipt and 0 < attempt.turn < turn
-    attempt.batch != batch and attempt.noticed_at() >= missed_at and not is_earlier
-  })
+fn Application.add_as_newest(edit self, sighting: Sighting, take line: List<u8>) {
+  Sighting { batch, noticed, read_at, .. } = sighting
+
+  // A retry's own file may come back or be touched, and it isn't the portal that did that.
+  if @has_other_line(line) or not @was_retried_in(batch) { @retries = 0 }
+  @send(batch, :portal, read_at, noticed)
+  @line = line
 }
 
-fn Application.has_other_line(self, line: [u8]) -> Bool { @line is some(known) and known != line }
-
-// Notes that the application was in a batch that couldn't be read at first. The attempt goes where
-// it would have been, with any answer that it has had meanwhile.
-pub fn Application.find_in_mended_batch(
-  edit self,
-  batch: Str,
-  take line: List<u8>,
-  now: Moment,
-  noticed_at: Moment,
-  turn: Size,
-) {
+// The attempt goes where it would have been, with any answer that it has had meanwhile.
+fn Application.add_in_kept_place(edit self, sighting: Sighting, take line: List<u8>) {
   claim if (old self).may_have_been_accepted() { @may_have_been_accepted() }
   claim only_adds_attempts(old @attempts, @attempts)
-  claim count_handovers(@attempts, batch) == count_handovers(old @attempts, batch) + 1
+  claim count_handovers(@attempts, sighting.batch)
+    == count_handovers(old @attempts, sighting.batch) + 1
 
   // It doesn't displace what came after it.
-  claim if (old self).newest().comes_after(turn) {
+  claim if comes_after((old self).newest(), sighting.noticed) {
     @newest() == (old self).newest()
       and (@newest().origin is :rebuilt or old @line is none or @line == old @line)
   }
 
   claim @retries <= old @retries
 
-  has_retry_since = @attempts.any(one => one.comes_after(turn) and one.origin is :rebuilt)
-  is_latest = not @attempts.any(one => one.comes_after(turn) and one.origin is not :rebuilt)
+  Sighting { batch, noticed, read_at, .. } = sighting
+  retries_since = @attempts.count(one => comes_after(one, noticed) and one.origin is :rebuilt)
+  is_latest = not @attempts.any(one => comes_after(one, noticed) and one.origin is not :rebuilt)
   if is_latest or @line is none { @line = line }
-  @retries = min(@retries, @attempts.count(one => one.comes_after(turn) and one.origin is :rebuilt))
+  @retries = min(@retries, retries_since)
 
   // A retry that went while the batch was dismissed took no account of it, which leaves a doubt.
-  origin: Origin = if is_latest and has_retry_since { :recovered } else { :portal }
-  found = if @find_attempt(batch) is some(index) and @attempts[index].origin is :receipt {
+  origin: Origin = if is_latest and retries_since > 0 { :recovered } else { :portal }
+  found = if @find_told_of(batch) is some(index) {
     @attempts.remove(index)
   } else {
-    Attempt { batch, origin, began: now, is_repeat: @was_in(batch) }
+    Attempt { batch, origin, began: read_at, noticed, is_repeat: @was_in(batch) }
   }
 
-  place = @attempts.find_where(one => one.comes_after(turn)) else @attempts.size
-  @attempts.insert(place, Attempt { ..found, origin, missed_at: noticed_at, turn })
+  @attempts.insert(attempt_order.index_of(noticed, @attempts), Attempt { ..found, origin, noticed })
 }
 
-// Where a batch's contents were read.
-pub table Source | origin: Origin {
-  waiting_file   | :portal
-  renamed_file   | :portal
-  imported_copy  | :recovered
+fn Application.add_to_receipt(edit self, index: Size, take line: List<u8>) {
+  edit attempt = @attempts[index]
+  attempt.origin = :recovered
+  attempt.noticed.turn = none
+  attempt.late_line = line
+  if @line is none { @line = line }
 }
 
-// Notes a receipt's verdict on the attempt in this batch.
-pub fn Application.hear(
-  edit self,
-  batch: Str,
-  take heard: Heard,
-  missed_at: Moment? = none,
-  turn: Size = 0,
-) {
+fn Application.add_as_oldest(edit self, sighting: Sighting, take line: List<u8>) {
+  attempt = Attempt {
+    batch: sighting.batch,
+    origin: :recovered,
+    began: sighting.read_at,
+    noticed: Notice { at: sighting.noticed.at, turn: none },
+    is_repeat: @was_in(sighting.batch),
+    late_line: line,
+  }
+
+  @attempts.insert(0, attempt)
+  if @line is none { @line = line }
+}
+
+fn Application.has_other_line(self, line: [u8]) -> Bool { @line is some(known) and known != line }
+
+// Notes a receipt's verdict on the attempt in this batch. If there's none, it adds one as the
+// oldest, and `noticed` is for that.
+pub fn Application.hear(edit self, batch: Str, take heard: Heard, noticed: Notice) {
   // A receipt is remembered, and a repeat of it changes nothing.
   claim @has_heard(batch, old heard.verdict)
   claim every other: Text {
@@ -308,14 +285,7 @@ pub fn Application.hear(
   if @find_attempt(batch) is some(index) {
     @attempts[index].hear(heard)
   } else {
-    @attempts.insert(0, Attempt {
-      batch,
-      origin: :receipt,
-      began: heard.at,
-      missed_at,
-      turn,
-      heard: [heard],
-    })
+    @attempts.insert(0, Attempt.told_by(batch, heard, noticed))
   }
 }
 
@@ -382,12 +352,12 @@ pub fn Application.may_be_outdated(self) -> Bool {
     is_changed = attempt.late_line is some(line) and @has_other_line(line)
     not attempt.origin.is_dated
       and (is_changed or attempt.outcome() == :rejected)
-      and not @has_portal_sent_since(attempt.noticed_at())
+      and not @has_portal_sent_since(attempt.noticed.at)
   })
 }
 
 fn Application.has_portal_sent_since(self, time: Moment) -> Bool {
-  @attempts.any(attempt => attempt.origin is :portal and attempt.noticed_at() > time)
+  @attempts.any(attempt => attempt.origin is :portal and attempt.noticed.at > time)
 }
 
 pub spec fn is_unanswered(attempt: Attempt) -> Bool {

@@ -1,13 +1,36 @@
+import ./batch { Batch }
+import ./batch_file { Contents }
+import ./event { Reading, Source }
 import ./receipt_file { Verdict }
 
 const start = Moment.epoch()
 
+fn by_clock(at: Moment) -> Notice { Notice { at, turn: none } }
+
 fn sent_in(batch: Str) -> Application {
-  Application(Attempt { batch, origin: :portal, began: start }, copy "A,first".bytes)
+  first = Attempt { batch, origin: :portal, began: start, noticed: by_clock(start) }
+  Application(first, copy "A,first".bytes)
 }
 
 fn Application.told(edit self, batch: Str, verdict: Verdict) {
-  @hear(batch, Heard { verdict, reason: "", at: start })
+  @hear(batch, Heard { verdict, reason: "", at: start }, by_clock(start))
+}
+
+fn Application.retried(edit self, batch: Str, now: Moment = start) {
+  @send(batch, :rebuilt, now, by_clock(now))
+}
+
+fn Application.found(
+  edit self,
+  batch: Str,
+  line: Str,
+  source: Source,
+  now: Moment = start,
+  missed_at: Moment? = none,
+) {
+  reading = Reading(batch, source, none, Contents { digest: "", records: [] }, missed_at)
+  sighting = attempt_order.sighting_of(reading, Batch { since: now }, by_clock(now))
+  @find_in_batch(sighting, copy line.bytes)
 }
 
 test "an attempt may have been accepted until a receipt refuses it" {
@@ -28,7 +51,7 @@ test "the order of an attempt's receipts doesn't matter" (verdicts: List<Verdict
 test "a late receipt leaves a newer attempt alone, even if its batch was never seen" {
   var application = sent_in("mon")
   application.told("mon", :deferred)
-  application.send("retry", :rebuilt, start)
+  application.retried("retry")
   outcome = each(Verdict.all)
   application.told("retry", outcome)
 
@@ -40,7 +63,7 @@ test "a late receipt leaves a newer attempt alone, even if its batch was never s
 
 test "one refusal doesn't answer for two batches of the same name" {
   var application = sent_in("daily")
-  application.find_in_batch("daily", copy "A,second".bytes, each(Source.all), start)
+  application.found("daily", "A,second", each(Source.all))
   application.told("daily", :deferred)
   application.told("daily", :deferred)
   expect application.may_have_been_accepted()
@@ -51,7 +74,7 @@ test "a batch that's read after its receipt is the attempt that the receipt answ
   application.told("mon", :deferred)
   application.told("unseen", :deferred)
   source = each(Source.all)
-  application.find_in_batch("unseen", copy "A,second".bytes, source, start)
+  application.found("unseen", "A,second", source)
 
   // One that's still waiting can't be, so it's a new attempt.
   expect application.may_have_been_accepted() == (source is :waiting_file)
@@ -60,15 +83,15 @@ test "a batch that's read after its receipt is the attempt that the receipt answ
 
 test "an imported copy doesn't displace the newest attempt or its line" {
   var application = sent_in("tue")
-  application.find_in_batch("mon", copy "A,older".bytes, :imported_copy, start)
+  application.found("mon", "A,older", :imported_copy)
   expect application.newest().batch == "tue" and application.line == "A,first".bytes
 }
 
 test "retries are counted until the portal is seen to send the application again" {
   var application = sent_in("mon")
-  application.send("retry-1", :rebuilt, start)
+  application.retried("retry-1")
   application.told("retry-1", :deferred)
-  application.send("retry-2", :rebuilt, start + 1m)
+  application.retried("retry-2", start + 1m)
   application.told("unseen", :deferred)
   expect application.retries == 2
 
@@ -84,6 +107,6 @@ test "retries are counted until the portal is seen to send the application again
     ("retry-2", "A,first", Source.renamed_file, start + 1h, 2),
     ("retry-2", "A,second", Source.waiting_file, start + 1h, 0),
   )
-  application.find_in_batch(batch, copy line.bytes, source, start + 1h, missed_at)
+  application.found(batch, line, source, start + 1h, missed_at)
   expect application.retries == retries
 }

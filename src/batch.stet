@@ -1,5 +1,5 @@
 // What's known under one batch's name.
-import ./application { Source }
+import ./attempt_order { Notice, Reservation }
 import ./batch_file { Contents }
 import ./event { Reading }
 import ./ledger_rules as rules
@@ -9,14 +9,6 @@ pub table Place | is_in_outbox: Bool {
   waiting       | true
   unreadable    | true
   gone          | false
-}
-
-// The place in the order that's kept for a batch whose first file couldn't be read.
-pub data Reservation {
-  noticed_at: Moment,
-  turn: Size,
-  // When that file was first known to have left. One that's waiting after that is another.
-  left_at: Moment? = none,
 }
 
 pub data Batch {
@@ -34,8 +26,7 @@ pub data Batch {
   // dismissed still counts, so that its receipts can't pass for those of the next.
   misses: Size = 0,
   // When the latest of those was found to have left, or a receipt first told of something unread.
-  missed_at: Moment? = none,
-  missed_turn: Size = 0,
+  noticed_unread: Notice? = none,
   // This lasts until a file of this name is read, or a second one leaves unread.
   reservation: Reservation? = none,
   // Its kept link couldn't be read, and that's a reason for its gap.
@@ -51,31 +42,15 @@ pub fn Batch.note_left(edit self, now: Moment) {
   if edit @reservation is some(kept) and kept.left_at is none { kept.left_at = now }
 }
 
-pub fn Batch.reserve_from_miss(edit self, now: Moment, turn: Size) {
-  noticed_at = @missed_at else panic("only a batch that left unread has an unreadable rename")
-  @reservation = Reservation { noticed_at, turn: @turn_noticed(now, turn), left_at: noticed_at }
+pub fn Batch.reserve_from_miss(edit self, now: Notice) {
+  left_at = @noticed_unread?.at else panic("only a batch that left unread has an unreadable rename")
+  @reservation = Reservation { noticed: attempt_order.notice_of_departed(self, now), left_at }
 }
 
-// If it was only missed just now, it was found together with others, and counts in their order.
-pub fn Batch.turn_noticed(self, now: Moment, turn: Size) -> Size {
-  if @missed_at is some(time) and time != now { @missed_turn } else { turn }
-}
-
-// Returns the place that's kept for a file from this source. A person's copy never has one.
-pub fn Batch.reservation_for(self, source: Source) -> Reservation? {
-  kept = try @reservation
-  if source is :renamed_file or (source is :waiting_file and kept.left_at is none) {
-    kept
-  } else {
-    none
-  }
-}
-
-pub fn Batch.miss(edit self, now: Moment, turn: Size) {
+pub fn Batch.miss(edit self, now: Notice) {
   @has_gap = true
   @misses += 1
-  @missed_at = now
-  @missed_turn = turn
+  @noticed_unread = now
   if @misses > 1 { @reservation = none }  // A renamed file could be either of them.
 }
 
@@ -83,7 +58,7 @@ pub fn Batch.mend_link(edit self) {
   @has_unreadable_link = false
   if @misses > 0 or not @unfound.is_empty() { return }
   @has_gap = false
-  @missed_at = none
+  @noticed_unread = none
 }
 
 // Returns the ids that would still be unfound after reading this.
@@ -116,5 +91,5 @@ pub fn Batch.add_reading(edit self, reading: Reading) {
   // Nor is it the whole story, if it lacks something that a receipt names.
   @unfound = @missing_from(contents)
   if not @unfound.is_empty() { @has_gap = true }
-  if not @has_gap { @missed_at = none }
+  if not @has_gap { @noticed_unread = none }
 }

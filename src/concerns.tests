@@ -1,5 +1,4 @@
-import ./application { Source }
-import ./event { Event }
+import ./event { Event, Source }
 import ./receipt_file { Verdict }
 import ./sample_events { after, answered, found, left, rebuilt, start }
 

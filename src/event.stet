@@ -1,6 +1,5 @@
 // What the journal records. Every change to the ledger is one of these events.
 import time
-import ./application { Source }
 import ./batch { Place }
 import ./batch_file { Contents }
 import ./receipt_file { Answer, Verdict }
@@ -14,16 +13,30 @@ pub type Limit = Int where it >= 1, "has to be 1 or more"
 // How many applications one retry may hold.
 pub type RetrySize = Int where it >= 1, "has to be 1 or more"
 
+// Where a batch's contents were read.
+pub type Source = waiting_file | renamed_file | imported_copy
+
+// The two defaults are for reading older journals, whose order has to stay as it was. Everything
+// else goes through `Reading.new`.
 pub data Reading {
   batch: Text,
   source: Source,
   stamp: Text?,
   contents: Contents,
-  // When the batch was found to have left unread. Older journals don't say, and so keep their
-  // order.
+  // When the batch was found to have left unread, if it was.
   missed_at: Moment? = none,
-  // Whether it respects the places that are kept for mended batches. Those in older journals don't.
+  // Whether the version that recorded this kept places for mended batches.
   heeds_turns: Bool = false,
+}
+
+pub fn Reading.new(
+  batch: Str,
+  source: Source,
+  take stamp: Text?,
+  take contents: Contents,
+  missed_at: Moment?,
+) -> Reading {
+  Reading { batch, source, stamp, contents, missed_at, heeds_turns: true }
 }
 
 pub data Rebuild { batch: Text, stamp: Text, digest: Text, ids: List<Text> }

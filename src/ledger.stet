@@ -1,7 +1,8 @@
 // All that the watcher knows. It changes only by events, so replaying them restores it.
 import error
-import ./application { Application, Attempt, Heard, Source, only_adds_attempts }
-import ./batch { Batch, Place, Reservation }
+import ./application { Application, Heard, only_adds_attempts }
+import ./attempt_order { Notice, Reservation }
+import ./batch { Batch, Place }
 import ./event { Event, Flaw, Limit, Reading, Rebuild, RetrySize, Touch }
 import ./ledger_rules as rules
 import ./receipt_file { Answer, Verdict }
@@ -23,8 +24,7 @@ pub type Ledger {
   pub readonly first_delay: Duration = 15m,
   // Without a size, one retry takes all that's ready.
   pub readonly retry_size: RetrySize? = none,
-  // How many events there have been. Unlike the clock, this orders what's found together.
-  turn: Size = 0,
+  turn: Size = 0,  // how many events there have been
 }
 
 pub fn Ledger.new() -> Ledger { Ledger {} }
@@ -37,7 +37,7 @@ pub fn Ledger.is_in_outbox(self, batch: Str) -> Bool {
   @batches.get(batch) is some(known) and known.place.is_in_outbox
 }
 
-pub fn Ledger.missed_at(self, batch: Str) -> Moment? { @batches.get(batch)?.missed_at }
+pub fn Ledger.missed_at(self, batch: Str) -> Moment? { @batches.get(batch)?.noticed_unread?.at }
 
 // The status isn't stored, so there's no second copy to disagree with the attempts.
 pub fn Ledger.status_of(self, application: Application) -> Status {
@@ -113,28 +113,29 @@ pub fn Ledger.apply(edit self, event: Event, now: Moment) {
   }
 
   @turn += 1
+  this_turn = Notice { at: now, turn: @turn }
   match event {
-    :batch_read(reading) => @add_reading(reading, now)
+    :batch_read(reading) => @add_reading(reading, this_turn)
     :batch_touched(touch) => @add_touch(touch)
     :batch_moved(name, place) => @move(name, place, now)
     :batch_unreadable(name, problem) => {
-      @reserve_if_new(name, now)
+      @reserve_if_new(name, this_turn)
       @move(name, :unreadable, now)
       @batches[name].problem = problem
     }
     :batch_missed(name) => {
       @move(name, :gone, now)
-      @batches[name].miss(now, @turn)
+      @batches[name].miss(this_turn)
     }
     :link_unreadable(name) => {
-      @reserve_if_new(name, now)
+      @reserve_if_new(name, this_turn)
       @batches[name].has_gap = true
       @batches[name].has_unreadable_link = true
     }
-    :rename_unreadable(name) => @batches[name].reserve_from_miss(now, @turn)
+    :rename_unreadable(name) => @batches[name].reserve_from_miss(this_turn)
     :link_mended(name) => @batches[name].mend_link()
-    :batch_rebuilt(rebuild) => @add_rebuild(rebuild, now)
-    :answered(answer) => @hear(answer, now)
+    :batch_rebuilt(rebuild) => @add_rebuild(rebuild, this_turn)
+    :answered(answer) => @hear(answer, this_turn)
     :receipt_checked(file, some(flaw)) => @flawed_receipts[file] = flaw
     :receipt_checked(file, none) => _ = @flawed_receipts.swap_remove(file)
     :resolved(id, batch, finding) => {
@@ -172,9 +173,9 @@ fn Ledger.move(edit self, name: Str, place: Place, now: Moment) {
   if place is :gone { batch.note_left(now) }
 }
 
-fn Ledger.reserve_if_new(edit self, name: Str, now: Moment) {
+fn Ledger.reserve_if_new(edit self, name: Str, now: Notice) {
   if @batches.has(name) { return }
-  @batches[name] = Batch { since: now, reservation: Reservation { noticed_at: now, turn: @turn } }
+  @batches[name] = Batch { since: now.at, reservation: Reservation { noticed: now } }
 }
 
 // A batch that was read only through the portal's link may have been yet to arrive. An answer shows
@@ -191,7 +192,7 @@ fn Ledger.note_settled(edit self, id: Str, finding: Verdict) {
   }
 }
 
-fn Ledger.add_reading(edit self, reading: Reading, now: Moment) {
+fn Ledger.add_reading(edit self, reading: Reading, now: Notice) {
   claim every id: Text {
     only_adds_attempts(rules.attempts_at(old self, id), rules.attempts_at(self, id))
   }
@@ -206,20 +207,15 @@ fn Ledger.add_reading(edit self, reading: Reading, now: Moment) {
   claim rules.counts_retries(old self, self, :batch_read(reading))
   claim rules.remembers_receipts(old self, self, :batch_read(reading))
 
-  Reading { batch: name, source, contents, missed_at, heeds_turns, .. } = reading
-  if source is :waiting_file { @move(name, :waiting, now) }
-  edit batch = @batches.get_or_insert(name, Batch { since: now })
-  reservation = if heeds_turns { batch.reservation_for(source) } else { none }
-  turn: Size = match source {
-    :waiting_file => @turn
-    :renamed_file => batch.turn_noticed(now, @turn)
-    :imported_copy => 0
-  }
-
+  Reading { batch: name, source, contents, .. } = reading
+  if source is :waiting_file { @move(name, :waiting, now.at) }
+  edit batch = @batches.get_or_insert(name, Batch { since: now.at })
+  reservation = attempt_order.reservation_for(reading, batch)
+  sighting = attempt_order.sighting_of(reading, batch, now)
   batch.add_reading(reading)
   if batch.place is :unseen and reservation?.left_at is some(time) { @move(name, :gone, time) }
 
-  prove rules.mended_turn(old self, reading) == reservation?.turn
+  prove rules.kept_place(old self, reading) == reservation?.noticed
   for index, record in contents.records {
     // Stating these keeps the proof quick.
     invariant rules.counts_each_line(old self, self, name, contents.records[..index])
@@ -233,22 +229,9 @@ fn Ledger.add_reading(edit self, reading: Reading, now: Moment) {
     }
 
     if edit @applications.get(record.id) is some(known) {
-      if reservation is some(kept) {
-        known.find_in_mended_batch(name, record.line, now, kept.noticed_at, kept.turn)
-      } else {
-        known.find_in_batch(name, record.line, source, now, missed_at, turn, heeds_turns)
-      }
+      known.find_in_batch(sighting, record.line)
     } else {
-      first = Attempt {
-        batch: name,
-        origin: source.origin,
-        began: now,
-        missed_at: reservation?.noticed_at else missed_at,
-        turn: reservation?.turn else turn,
-        late_line: if source.origin.is_dated { none } else { record.line },
-      }
-
-      @applications[record.id] = Application(first, record.line)
+      @applications[record.id] = Application.first_read(sighting, record.line)
     }
   }
 }
@@ -262,7 +245,7 @@ fn Ledger.add_touch(edit self, touch: Touch) {
   }
 }
 
-fn Ledger.add_rebuild(edit self, rebuild: Rebuild, now: Moment) {
+fn Ledger.add_rebuild(edit self, rebuild: Rebuild, now: Notice) {
   claim every id: Text {
     only_adds_attempts(rules.attempts_at(old self, id), rules.attempts_at(self, id))
   }
@@ -277,7 +260,7 @@ fn Ledger.add_rebuild(edit self, rebuild: Rebuild, now: Moment) {
   claim rules.keeps_left_over(old self, self, rebuild)
 
   Rebuild { batch, stamp, digest, ids } = rebuild
-  @batches[batch] = Batch { place: :waiting, since: now, stamp, digest, digests: [digest] }
+  @batches[batch] = Batch { place: :waiting, since: now.at, stamp, digest, digests: [digest] }
   for index, id in ids {
     invariant every other: Text {
       rules.retries_of(self, other)
@@ -285,11 +268,11 @@ fn Ledger.add_rebuild(edit self, rebuild: Rebuild, now: Moment) {
     }
 
     edit application = @applications.get(id) else panic("only known applications are rebuilt")
-    application.send(batch, :rebuilt, now, turn: @turn)
+    application.send(batch, :rebuilt, now.at, now)
   }
 }
 
-fn Ledger.hear(edit self, answer: Answer, now: Moment) {
+fn Ledger.hear(edit self, answer: Answer, now: Notice) {
   claim rules.keeps_attempts(old self, self)
   claim rules.keeps_outcomes(old self, self, :answered(answer))
   claim rules.only_people_add_findings(old self, self, :answered(answer))
@@ -303,34 +286,24 @@ fn Ledger.hear(edit self, answer: Answer, now: Moment) {
   claim rules.only_news_counts(old self, self, answer)
   claim rules.keeps_acceptances(old self, self, answer)
 
-  @note_answered(answer.batch, now)
+  @note_answered(answer.batch, now.at)
   if not (@applications.get(answer.id)?.was_in(answer.batch) else false) {
     // The receipt is about something that wasn't read. If nothing ever was under that name, the gap
     // has been noted already, and a person may have dismissed it.
-    edit batch = @batches.get_or_insert(answer.batch, Batch { since: now, has_gap: true })
+    edit batch = @batches.get_or_insert(answer.batch, Batch { since: now.at, has_gap: true })
     if not batch.digests.is_empty() { batch.has_gap = true }
     batch.unfound.add(answer.id)
-    if batch.missed_at is none { (batch.missed_at, batch.missed_turn) = (now, @turn) }
+    if batch.noticed_unread is none { batch.noticed_unread = now }
   }
 
   // A status also depends on where its batch is.
   prove every name: Text { @is_in_outbox(name) == (old self).is_in_outbox(name) }
 
-  heard = Heard { verdict: answer.verdict, reason: answer.reason, at: now }
-  missed_at = @missed_at(answer.batch)
-  turn: Size = @batches.get(answer.batch)?.reservation?.turn else 0
+  heard = Heard { verdict: answer.verdict, reason: answer.reason, at: now.at }
+  noticed = attempt_order.notice_by_receipt(@batches[answer.batch], now.at)
   if edit @applications.get(answer.id) is some(known) {
-    known.hear(answer.batch, heard, missed_at, turn)
+    known.hear(answer.batch, heard, noticed)
   } else {
-    first = Attempt {
-      batch: answer.batch,
-      origin: :receipt,
-      began: now,
-      missed_at,
-      turn,
-      heard: [heard],
-    }
-
-    @applications[answer.id] = Application(first, none)
+    @applications[answer.id] = Application.first_heard(answer.batch, heard, noticed)
   }
 }

@@ -1,5 +1,5 @@
-import ./event { Event, Reading }
-import ./sample_events { after, answered, found, left, start }
+import ./event { Source }
+import ./sample_events { after, answered, found, found_by_older_version, left, start }
 
 test "a status follows the batch, and then the receipts" {
   var known = after([found("mon", "A B C D")])
@@ -37,13 +37,21 @@ type Clue = missed | damaged | reading(List<Id>, Source) | receipt(Id)
 
 test "a batch that's been read is unread while a receipt names what no reading held, in any order" (
   clues: List<Clue>,
+  is_older_journal: Bool,
 ) {
   var known = Ledger(), named = Set<Id>(), held = Set<Id>(), was_read = false
   for clue in clues {
     event: Event = match clue {
       :missed => :batch_missed("mon")
       :damaged => :batch_unreadable("mon", "denied")
-      :reading(ids, source) => found("mon", ids.map(id => id.name).join(" "), source)
+      :reading(ids, source) => {
+        names = ids.map(id => id.name).join(" ")
+        if is_older_journal {
+          found_by_older_version("mon", names, source)
+        } else {
+          found("mon", names, source)
+        }
+      }
       :receipt(id) => answered("mon", id.name, :accepted)
     }
 
@@ -61,17 +69,21 @@ test "a batch that's been read is unread while a receipt names what no reading h
 test "a late reading in an older journal stays where that journal put it" {
   var known = after([:batch_missed("mon")])
   known.apply(found("tue", "A"), start + 1m)
-  known.apply(found("mon", "A", :renamed_file), start + 2m)
+  known.apply(found_by_older_version("mon", "A", :renamed_file), start + 2m)
   expect known.applications["A"].newest().batch == "mon"
 }
 
 test "a mended batch only takes its place if it wasn't read by an older version" {
-  :batch_read(reading) = found("mon", "A") else panic("that's a reading")
+  (reading, newest) = each((found("mon", "A"), "tue"), (found_by_older_version("mon", "A"), "mon"))
+  known = after([:batch_unreadable("mon", "denied"), found("tue", "A"), reading])
+  expect known.applications["A"].newest().batch == newest
+}
+
+test "a renamed batch comes after one that's yet to be mended, unless an older version read it" {
+  var known = after([:batch_unreadable("mon", "denied"), :batch_missed("tue")])
+  known.apply(answered("mon", "A", :deferred), start + 1m)
+  :batch_read(reading) = found("tue", "A", :renamed_file) else panic("that's a reading")
   heeds_turns = each(false, true)
-  known = after([
-    :batch_unreadable("mon", "denied"),
-    found("tue", "A"),
-    :batch_read(Reading { ..reading, heeds_turns }),
-  ])
+  known.apply(:batch_read(Reading { ..reading, missed_at: start, heeds_turns }), start + 2m)
   expect known.applications["A"].newest().batch == if heeds_turns { "tue" } else { "mon" }
 }

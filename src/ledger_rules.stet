@@ -3,6 +3,7 @@ import ./application {
   Attempt, awaits_receipt, count_outcomes, count_handovers, has_no_new_finding, has_same_answers,
   is_unanswered,
 }
+import ./attempt_order { Notice, comes_after }
 import ./batch_file { Record }
 import ./event { Event, Reading, Rebuild }
 import ./ledger { Ledger, Status }
@@ -126,17 +127,17 @@ spec fn has_miss(known: Ledger, name: Str) -> Bool {
   known.batches.get(name) is some(batch) and (batch.misses > 0 or not batch.unfound.is_empty())
 }
 
-// The turn in which this batch was noticed, if it couldn't be read then and takes its place now.
-pub spec fn mended_turn(known: Ledger, reading: Reading) -> Size? {
-  if not reading.heeds_turns { return none }
-  (try known.batches.get(reading.batch)).reservation_for(reading.source)?.turn
+// When this batch was noticed, if it couldn't be read then and takes its place now.
+pub spec fn kept_place(known: Ledger, reading: Reading) -> Notice? {
+  kept = try known.batches.get(reading.batch)?.reservation
+  if reading.heeds_turns and kept.is_for(reading.source) { kept.noticed } else { none }
 }
 
 // A mended batch doesn't displace an attempt that was noticed after it, or that attempt's line.
 pub spec fn keeps_later_attempts(before: Ledger, after: Ledger, reading: Reading) -> Bool {
-  turn = mended_turn(before, reading) else return true
+  noticed = kept_place(before, reading) else return true
   every id, was in before.applications {
-    if was.newest().comes_after(turn) {
+    if comes_after(was.newest(), noticed) {
       after.applications.get(id) is some(application)
         and application.newest() == was.newest()
         and (was.newest().origin is :rebuilt or was.line is none or application.line == was.line)
@@ -245,7 +246,7 @@ pub spec fn takes_lines(
   is_unchanged = line_of(after, id) == line_of(before, id)
   if every record in records { record.id != id } { return is_unchanged }
 
-  may_be_older = reading.source != :waiting_file or mended_turn(before, reading) is not none
+  may_be_older = reading.source != :waiting_file or kept_place(before, reading) is not none
   (any record in records { record.id == id and line_of(after, id) == record.line })
     or (is_unchanged and may_be_older and line_of(before, id) is not none)
 }
@@ -279,7 +280,7 @@ pub spec fn counts_retries(before: Ledger, after: Ledger, event: Event) -> Bool 
       :batch_read(reading) => {
         retries_of(after, id) == retries_of(before, id)
           or ((retries_of(after, id) == 0
-              or (mended_turn(before, reading) is not none
+              or (kept_place(before, reading) is not none
                 and retries_of(after, id) < retries_of(before, id)))
             and reading.source != :imported_copy
             and any record in reading.contents.records { record.id == id })

@@ -3,10 +3,9 @@ import file_details
 import io
 import system
 import unix
-import ./application { Source }
 import ./batch { Batch }
 import ./batch_file { Contents, Damage }
-import ./event { Event, Reading, Touch }
+import ./event { Event, Reading, Source, Touch }
 import ./file_name { classify, is_kept_link }
 import ./journal { Draft }
 import ./ledger { Ledger }
@@ -155,7 +154,7 @@ fn Outbox.note_renamed(edit self, batch: Str, entry: io.Entry, edit draft: Draft
   if look is :whole(file) {
     if is_kept_link(entry.name) and draft.ledger.batches.get(batch) is some(known) {
       // The waiting file is read first, or it would count as a second attempt.
-      if known.place is :unreadable and known.reservation_for(:waiting_file) is not none {
+      if known.place is :unreadable and known.reservation?.is_for(:waiting_file) == true {
         _ = @renamed_files.swap_remove(entry.name)
         return
       }
@@ -240,15 +239,7 @@ fn Outbox.note_waiting(edit self, batch: Str, entry: io.Entry, edit draft: Draft
 }
 
 fn reading_of(batch: Str, source: Source, file: Whole, missed_at: Moment? = none) -> Event {
-  stamp = file.version.stamp
-  :batch_read(Reading {
-    batch,
-    source,
-    stamp,
-    contents: file.contents,
-    missed_at,
-    heeds_turns: true,
-  })
+  :batch_read(Reading(batch, source, file.version.stamp, file.contents, missed_at))
 }
 
 // Takes up the trail of a file that looks as the ledger has it, after a restart or a break. It may

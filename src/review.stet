@@ -87,8 +87,7 @@ pub fn recover(edit draft: Draft, name: Str, contents: Contents) {
   }
 
   missed_at = draft.ledger.missed_at(name)
-  reading = Reading { batch: name, source: :imported_copy, stamp: none, contents, missed_at }
-  draft.add(:batch_read(reading))
+  draft.add(:batch_read(Reading(name, :imported_copy, none, contents, missed_at)))
 }
 
 spec fn has_several_misses(known: Ledger, name: Str) -> Bool {

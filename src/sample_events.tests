@@ -1,16 +1,24 @@
 // Short ways for tests to write events.
-import ./application { Source }
 import ./batch_file { Contents, Record }
-import ./event { Event, Reading, Rebuild }
+import ./event { Event, Reading, Rebuild, Source }
 import ./ledger { Ledger }
 import ./receipt_file { Answer, Verdict }
 
 pub const start = Moment.epoch()
 
 // `ids` are separated by spaces.
-pub fn found(batch: Str, ids: Str, source: Source = :waiting_file) -> Event {
+fn contents_of(batch: Str, ids: Str) -> Contents {
   records = ids.words().map(id => Record { id, line: concat(["{id},from {batch}"]) })
-  :batch_read(Reading { batch, source, stamp: none, contents: Contents { digest: ids, records } })
+  Contents { digest: ids, records }
+}
+
+pub fn found(batch: Str, ids: Str, source: Source = :waiting_file) -> Event {
+  :batch_read(Reading(batch, source, none, contents_of(batch, ids), missed_at: none))
+}
+
+// The same reading, as it comes from a journal that says nothing of its batch's age.
+pub fn found_by_older_version(batch: Str, ids: Str, source: Source = :waiting_file) -> Event {
+  :batch_read(Reading { batch, source, stamp: none, contents: contents_of(batch, ids) })
 }
 
 pub fn rebuilt(batch: Str, ids: Str) -> Event {
