@@ -53,12 +53,12 @@ pub fn reservation_for(reading: Reading, batch: Batch) -> Reservation? {
 // When a batch that has left was noticed. If that was only just now, it was found together with
 // others, and counts in the order that they're read.
 pub fn notice_of_departed(batch: Batch, now: Notice) -> Notice {
-  if batch.noticed_unread is some(earlier) and earlier.at != now.at { earlier } else { now }
+  if batch.unread.noticed is some(earlier) and earlier.at != now.at { earlier } else { now }
 }
 
 // For an attempt that only a receipt tells of. It has a turn only if its batch has a place kept.
 pub fn notice_by_receipt(batch: Batch, now: Moment) -> Notice {
-  Notice { at: batch.noticed_unread?.at else now, turn: batch.reservation?.noticed.turn }
+  Notice { at: batch.unread.noticed?.at else now, turn: batch.reservation?.noticed.turn }
 }
 
 // How a batch came to be read.

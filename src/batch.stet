@@ -1,8 +1,7 @@
 // What's known under one batch's name.
 import ./attempt_order { Notice, Reservation }
-import ./batch_file { Contents }
-import ./event { Reading }
-import ./ledger_rules as rules
+import ./event { Reading, Touch }
+import ./unread { Unread }
 
 pub table Place | is_in_outbox: Bool {
   unseen        | false  // It's known only from a receipt, the portal's link or a copy.
@@ -20,58 +19,55 @@ pub data Batch {
   digest: Text? = none,
   // One for each file that was read under this name, and for each new ending that one has had.
   digests: List<Text> = [],
-  // Applications may have been handed over under this name without being read.
-  has_gap: Bool = false,
-  // How many files have left unread under this name, and haven't been read since. One that was
-  // dismissed still counts, so that its receipts can't pass for those of the next.
-  misses: Size = 0,
-  // When the latest of those was found to have left, or a receipt first told of something unread.
-  noticed_unread: Notice? = none,
+  unread: Unread = Unread(),
   // This lasts until a file of this name is read, or a second one leaves unread.
   reservation: Reservation? = none,
-  // Its kept link couldn't be read, and that's a reason for its gap.
-  has_unreadable_link: Bool = false,
-  // The applications that receipts say it held, and that no reading has found in it. A
-  // dismissal empties this, since the receipts may be what's wrong.
-  unfound: Set<Text> = Set(),
   // Why its file couldn't be read, the last time that it couldn't.
   problem: Text? = none,
+}
+
+pub fn Batch.is_unread(self) -> Bool { @unread.is_listed }
+
+// Whether any file of this name has been read, even if another is unread.
+pub fn Batch.has_been_read(self) -> Bool { not @digests.is_empty() }
+
+// Even a dismissed batch takes a copy, if nothing of it has been read.
+pub fn Batch.takes_copy(self) -> Bool { @is_unread() or not @has_been_read() }
+
+pub fn Batch.can_be_dismissed(self) -> Bool {
+  not @place.is_in_outbox and @unread.can_be_dismissed()
+}
+
+// Whether its first file is still in the outbox, and has never been readable.
+pub fn Batch.is_waiting_to_be_mended(self) -> Bool {
+  @place is :unreadable and @reservation is some(kept) and kept.is_for(:waiting_file)
+}
+
+// Whether its kept link couldn't be read, and with this digest has what was read already.
+pub fn Batch.is_link_mended_by(self, digest: Str) -> Bool {
+  @unread.has_unreadable_link and @digests.has(digest)
+}
+
+// Whether just one file of this name has left, and the ledger knows nothing of what was in it.
+pub fn Batch.was_only_missed(self) -> Bool {
+  @unread.misses == 1 and not @has_been_read() and @problem is none and @reservation is none
 }
 
 pub fn Batch.note_left(edit self, now: Moment) {
   if edit @reservation is some(kept) and kept.left_at is none { kept.left_at = now }
 }
 
+pub fn Batch.note_miss(edit self, now: Notice) {
+  @unread.note_miss(now)
+  if @unread.has_several_misses() { @reservation = none }  // A renamed file could be either.
+}
+
 pub fn Batch.reserve_from_miss(edit self, now: Notice) {
-  left_at = @noticed_unread?.at else panic("only a batch that left unread has an unreadable rename")
+  left_at = @unread.noticed?.at else panic("only a batch that left unread has an unreadable rename")
   @reservation = Reservation { noticed: attempt_order.notice_of_departed(self, now), left_at }
 }
 
-pub fn Batch.miss(edit self, now: Notice) {
-  @has_gap = true
-  @misses += 1
-  @noticed_unread = now
-  if @misses > 1 { @reservation = none }  // A renamed file could be either of them.
-}
-
-pub fn Batch.mend_link(edit self) {
-  @has_unreadable_link = false
-  if @misses > 0 or not @unfound.is_empty() { return }
-  @has_gap = false
-  @noticed_unread = none
-}
-
-// Returns the ids that would still be unfound after reading this.
-pub fn Batch.missing_from(self, contents: Contents) -> Set<Text> {
-  claim result.is_empty() == rules.holds_all(contents.records, @unfound)
-
-  if @unfound.is_empty() { return Set() }
-  @unfound.difference(Set.of(contents.records.map(record => copy record.id)))
-}
-
 pub fn Batch.add_reading(edit self, reading: Reading) {
-  claim if reading.source == :waiting_file and old @has_gap { @has_gap }
-
   Reading { source, stamp, contents, .. } = reading
   if source is :waiting_file or @place is :unseen {
     @stamp = stamp
@@ -80,16 +76,13 @@ pub fn Batch.add_reading(edit self, reading: Reading) {
 
   @digests.push_unique(contents.digest)
   @reservation = none
+  @unread.note_reading(source, contents)
+}
 
-  // A file that's still waiting can't be one that left unread, and any other is only one of them.
-  if source is not :waiting_file {
-    @misses = max(@misses - 1, 0)
-    @has_gap = @misses > 0
-    @has_unreadable_link = false
+pub fn Batch.add_touch(edit self, touch: Touch) {
+  @digests.push_unique(touch.digest)
+  if @stamp == touch.old_stamp {
+    @stamp = touch.stamp
+    @digest = touch.digest
   }
-
-  // Nor is it the whole story, if it lacks something that a receipt names.
-  @unfound = @missing_from(contents)
-  if not @unfound.is_empty() { @has_gap = true }
-  if not @has_gap { @noticed_unread = none }
 }

@@ -43,7 +43,7 @@ pub fn list(known: Ledger, now: Moment, patience: Duration) -> List<Concern> {
 
   // So is a batch that's stuck, and all that holds up the retries.
   claim every name, batch in known.batches {
-    (not batch.has_gap or result.has(:unread(name)))
+    (not batch.unread.is_listed or result.has(:unread(name)))
       and (batch.place != :waiting or now - batch.since < patience or result.has(:stuck(name)))
       and (batch.place != :unreadable
         or any concern in result { concern is :unreadable(listed, _) and listed == name })
@@ -75,7 +75,7 @@ pub fn list(known: Ledger, now: Moment, patience: Duration) -> List<Concern> {
   var concerns = List<Concern>()
   if known.has_lost_reports { concerns.push(:lost_reports) }
   for name, batch in known.batches {
-    if batch.has_gap { concerns.push(:unread(name)) }
+    if batch.is_unread() { concerns.push(:unread(name)) }
     if batch.place is :unreadable {
       problem = batch.problem else panic("an unreadable batch has a problem")
       concerns.push(:unreadable(name, problem))

@@ -48,7 +48,7 @@ pub type Event =
   | batch_read(Reading)
   | batch_moved(batch: Text, place: Place)
   | batch_unreadable(batch: Text, problem: Text)
-  | batch_missed(batch: Text)  // It left the outbox unread.
+  | batch_missed(batch: Text)  // A file left the outbox before it could be read.
   | batch_rebuilt(Rebuild)     // This is recorded before the batch goes in the outbox.
   | answered(Answer)
   | receipt_checked(file: Text, flaw: Flaw?)

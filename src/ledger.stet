@@ -3,7 +3,7 @@ import error
 import ./application { Application, Heard, only_adds_attempts }
 import ./attempt_order { Notice, Reservation }
 import ./batch { Batch, Place }
-import ./event { Event, Flaw, Limit, Reading, Rebuild, RetrySize, Touch }
+import ./event { Event, Flaw, Limit, Reading, Rebuild, RetrySize }
 import ./ledger_rules as rules
 import ./receipt_file { Answer, Verdict }
 
@@ -37,7 +37,8 @@ pub fn Ledger.is_in_outbox(self, batch: Str) -> Bool {
   @batches.get(batch) is some(known) and known.place.is_in_outbox
 }
 
-pub fn Ledger.missed_at(self, batch: Str) -> Moment? { @batches.get(batch)?.noticed_unread?.at }
+// Returns what a late reading of this batch records as its `missed_at`.
+pub fn Ledger.missed_at(self, batch: Str) -> Moment? { @batches.get(batch)?.unread.noticed?.at }
 
 // The status isn't stored, so there's no second copy to disagree with the attempts.
 pub fn Ledger.status_of(self, application: Application) -> Status {
@@ -78,7 +79,7 @@ pub fn Ledger.apply(edit self, event: Event, now: Moment) {
   claim rules.keeps_outcomes(old self, self, event)
   claim rules.only_people_add_findings(old self, self, event)
   claim rules.keeps_possible_acceptances(old self, self, event)
-  claim rules.keeps_gaps(old self, self, event)
+  claim rules.keeps_unread(old self, self, event)
   claim rules.keeps_loss(old self, self, event)
   claim rules.keeps_lines(old self, self, event)
   claim rules.keeps_holds(old self, self, event)
@@ -86,7 +87,7 @@ pub fn Ledger.apply(edit self, event: Event, now: Moment) {
   claim rules.keeps_settings(old self, self, event)
   claim if event is :batch_read(reading) {
     rules.counts_each_line(old self, self, reading.batch, reading.contents.records)
-      and rules.fills_gap(old self, self, reading)
+      and rules.accounts_for_batch(old self, self, reading)
       and rules.keeps_later_attempts(old self, self, reading)
   }
 
@@ -116,7 +117,7 @@ pub fn Ledger.apply(edit self, event: Event, now: Moment) {
   this_turn = Notice { at: now, turn: @turn }
   match event {
     :batch_read(reading) => @add_reading(reading, this_turn)
-    :batch_touched(touch) => @add_touch(touch)
+    :batch_touched(touch) => @batches[touch.batch].add_touch(touch)
     :batch_moved(name, place) => @move(name, place, now)
     :batch_unreadable(name, problem) => {
       @reserve_if_new(name, this_turn)
@@ -125,15 +126,14 @@ pub fn Ledger.apply(edit self, event: Event, now: Moment) {
     }
     :batch_missed(name) => {
       @move(name, :gone, now)
-      @batches[name].miss(this_turn)
+      @batches[name].note_miss(this_turn)
     }
     :link_unreadable(name) => {
       @reserve_if_new(name, this_turn)
-      @batches[name].has_gap = true
-      @batches[name].has_unreadable_link = true
+      @batches[name].unread.note_unreadable_link()
     }
     :rename_unreadable(name) => @batches[name].reserve_from_miss(this_turn)
-    :link_mended(name) => @batches[name].mend_link()
+    :link_mended(name) => @batches[name].unread.note_mended_link()
     :batch_rebuilt(rebuild) => @add_rebuild(rebuild, this_turn)
     :answered(answer) => @hear(answer, this_turn)
     :receipt_checked(file, some(flaw)) => @flawed_receipts[file] = flaw
@@ -147,11 +147,7 @@ pub fn Ledger.apply(edit self, event: Event, now: Moment) {
       @applications[id].settle(was_accepted)
       @note_settled(id, if was_accepted { :accepted } else { :rejected })
     }
-    :batch_dismissed(name) => {
-      @batches[name].has_gap = false
-      @batches[name].has_unreadable_link = false
-      @batches[name].unfound = Set()
-    }
+    :batch_dismissed(name) => @batches[name].unread.dismiss()
     :receipt_dismissed(file) => {
       flaw = @flawed_receipts.swap_remove(file) else panic("only a flawed receipt is dismissed")
       @dismissed_flaws[file] = flaw
@@ -199,8 +195,8 @@ fn Ledger.add_reading(edit self, reading: Reading, now: Notice) {
 
   claim rules.counts_each_line(old self, self, reading.batch, reading.contents.records)
   claim rules.keeps_possible_acceptances(old self, self, :batch_read(reading))
-  claim rules.keeps_gaps(old self, self, :batch_read(reading))
-  claim rules.fills_gap(old self, self, reading)
+  claim rules.keeps_unread(old self, self, :batch_read(reading))
+  claim rules.accounts_for_batch(old self, self, reading)
   claim rules.keeps_later_attempts(old self, self, reading)
   claim rules.keeps_lines(old self, self, :batch_read(reading))
   claim rules.keeps_holds(old self, self, :batch_read(reading))
@@ -236,22 +232,13 @@ fn Ledger.add_reading(edit self, reading: Reading, now: Notice) {
   }
 }
 
-fn Ledger.add_touch(edit self, touch: Touch) {
-  edit batch = @batches.get(touch.batch) else panic("only a batch that was read is touched")
-  batch.digests.push_unique(touch.digest)
-  if batch.stamp == touch.old_stamp {
-    batch.stamp = touch.stamp
-    batch.digest = touch.digest
-  }
-}
-
 fn Ledger.add_rebuild(edit self, rebuild: Rebuild, now: Notice) {
   claim every id: Text {
     only_adds_attempts(rules.attempts_at(old self, id), rules.attempts_at(self, id))
   }
 
   claim rules.keeps_possible_acceptances(old self, self, :batch_rebuilt(rebuild))
-  claim rules.keeps_gaps(old self, self, :batch_rebuilt(rebuild))
+  claim rules.keeps_unread(old self, self, :batch_rebuilt(rebuild))
   claim rules.keeps_lines(old self, self, :batch_rebuilt(rebuild))
   claim rules.keeps_holds(old self, self, :batch_rebuilt(rebuild))
   claim rules.counts_retries(old self, self, :batch_rebuilt(rebuild))
@@ -277,7 +264,7 @@ fn Ledger.hear(edit self, answer: Answer, now: Notice) {
   claim rules.keeps_outcomes(old self, self, :answered(answer))
   claim rules.only_people_add_findings(old self, self, :answered(answer))
   claim rules.keeps_possible_acceptances(old self, self, :answered(answer))
-  claim rules.keeps_gaps(old self, self, :answered(answer))
+  claim rules.keeps_unread(old self, self, :answered(answer))
   claim rules.keeps_lines(old self, self, :answered(answer))
   claim rules.keeps_holds(old self, self, :answered(answer))
   claim rules.counts_retries(old self, self, :answered(answer))
@@ -288,12 +275,10 @@ fn Ledger.hear(edit self, answer: Answer, now: Notice) {
 
   @note_answered(answer.batch, now.at)
   if not (@applications.get(answer.id)?.was_in(answer.batch) else false) {
-    // The receipt is about something that wasn't read. If nothing ever was under that name, the gap
-    // has been noted already, and a person may have dismissed it.
-    edit batch = @batches.get_or_insert(answer.batch, Batch { since: now.at, has_gap: true })
-    if not batch.digests.is_empty() { batch.has_gap = true }
-    batch.unfound.add(answer.id)
-    if batch.noticed_unread is none { batch.noticed_unread = now }
+    // The receipt is about something that wasn't read.
+    is_news = @batches.get(answer.batch)?.has_been_read() else true
+    edit batch = @batches.get_or_insert(answer.batch, Batch { since: now.at })
+    batch.unread.note_unfound(answer.id, now, is_news)
   }
 
   // A status also depends on where its batch is.

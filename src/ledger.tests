@@ -11,7 +11,7 @@ test "a status follows the batch, and then the receipts" {
   known.apply(answered("mon", "C", :deferred), start)
   statuses = ["A", "B", "C", "D"].filter_map(id => known.status(id))
   expect statuses == [:accepted, :rejected, :deferred, :unanswered]
-  expect not known.batches["mon"].has_gap
+  expect not known.batches["mon"].is_unread()
 }
 
 test "the portal's corrected application is a new attempt" {
@@ -20,16 +20,16 @@ test "the portal's corrected application is a new attempt" {
   expect known.status("A") == :waiting and known.applications["A"].line == "A,from tue".bytes
 }
 
-test "a receipt for something unread is believed, and shows a gap" {
+test "a receipt for something unread is believed, and makes its batch unread" {
   batch = each("mon", "unseen")
   known = after([found("mon", "A"), answered(batch, "B", :accepted)])
-  expect known.status("B") == :accepted and known.batches[batch].has_gap
+  expect known.status("B") == :accepted and known.batches[batch].is_unread()
 }
 
-test "a gap is filled by a copy, but not by a new file of that name" {
+test "a batch that left unread is accounted for by a copy, but not by a new file of that name" {
   source = each(Source.all)
   known = after([:batch_missed("mon"), found("mon", "A", source)])
-  expect known.batches["mon"].has_gap == (source is :waiting_file)
+  expect known.batches["mon"].is_unread() == (source is :waiting_file)
 }
 
 type Id = a | b | c
@@ -62,7 +62,7 @@ test "a batch that's been read is unread while a receipt names what no reading h
       was_read = true
     }
 
-    if was_read and not held.has_all(named) { expect known.batches["mon"].has_gap }
+    if was_read and not held.has_all(named) { expect known.batches["mon"].is_unread() }
   }
 }
 

@@ -110,21 +110,22 @@ pub spec fn may_have_been_accepted(known: Ledger, id: Str) -> Bool {
 
 // A batch that left unread stays unread until a file of that name is read, or it's dismissed. If
 // only its kept link was unread, mending that is enough.
-pub spec fn keeps_gaps(before: Ledger, after: Ledger, event: Event) -> Bool {
+pub spec fn keeps_unread(before: Ledger, after: Ledger, event: Event) -> Bool {
   every name: Text {
     match event {
-      :batch_missed(named) | :link_unreadable(named) if named == name => has_gap(after, name)
+      :batch_missed(named) | :link_unreadable(named) if named == name => is_unread(after, name)
       :batch_read(reading) if reading.batch == name and reading.source != :waiting_file => true
       :batch_dismissed(named) if named == name => true
-      :link_mended(named) if named == name and not has_miss(before, name) => true
+      :link_mended(named) if named == name and not has_other_cause(before, name) => true
       :batch_rebuilt(rebuild) if rebuild.batch == name => true  // The sender never reuses a name.
-      else => has_gap(after, name) or not has_gap(before, name)
+      else => is_unread(after, name) or not is_unread(before, name)
     }
   }
 }
 
-spec fn has_miss(known: Ledger, name: Str) -> Bool {
-  known.batches.get(name) is some(batch) and (batch.misses > 0 or not batch.unfound.is_empty())
+spec fn has_other_cause(known: Ledger, name: Str) -> Bool {
+  known.batches.get(name) is some(batch)
+    and (batch.unread.misses > 0 or not batch.unread.unfound.is_empty())
 }
 
 // When this batch was noticed, if it couldn't be read then and takes its place now.
@@ -145,11 +146,11 @@ pub spec fn keeps_later_attempts(before: Ledger, after: Ledger, reading: Reading
   }
 }
 
-// The last copy that's wanted ends its batch's gap, if it has all that receipts name.
-pub spec fn fills_gap(before: Ledger, after: Ledger, reading: Reading) -> Bool {
+// The last copy that's wanted leaves its batch no longer unread, if it has all that receipts name.
+pub spec fn accounts_for_batch(before: Ledger, after: Ledger, reading: Reading) -> Bool {
   is_enough = before.batches.get(reading.batch) is not some(batch)
-    or (batch.misses <= 1 and holds_all(reading.contents.records, batch.unfound))
-  reading.source == :waiting_file or not is_enough or not has_gap(after, reading.batch)
+    or (batch.unread.misses <= 1 and holds_all(reading.contents.records, batch.unread.unfound))
+  reading.source == :waiting_file or not is_enough or not is_unread(after, reading.batch)
 }
 
 pub spec fn holds_all(records: [Record], ids: Set<Text>) -> Bool {
@@ -158,7 +159,9 @@ pub spec fn holds_all(records: [Record], ids: Set<Text>) -> Bool {
   }
 }
 
-pub spec fn has_gap(known: Ledger, name: Str) -> Bool { known.batches.get(name)?.has_gap == true }
+pub spec fn is_unread(known: Ledger, name: Str) -> Bool {
+  known.batches.get(name)?.unread.is_listed == true
+}
 
 // A loss of reports stays on record until it's dismissed, and its dismissal mends no receipt.
 pub spec fn keeps_loss(before: Ledger, after: Ledger, event: Event) -> Bool {
@@ -177,7 +180,7 @@ pub spec fn keeps_fates(before: Ledger, after: Ledger) -> Bool {
   identical(after.applications, before.applications) and every name: Text {
     after.batches.get(name)?.place == before.batches.get(name)?.place
       and after.batches.get(name)?.since == before.batches.get(name)?.since
-      and has_gap(after, name) == has_gap(before, name)
+      and is_unread(after, name) == is_unread(before, name)
   }
 }
 

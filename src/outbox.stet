@@ -103,7 +103,7 @@ pub fn Outbox.note_change(edit self, change: unix.Change, edit draft: Draft) {
   @departed.add(batch)
 }
 
-// Departures come first, so that a renamed file can fill the gap that its departure left.
+// Departures come first, so that a renamed file can account for its own.
 pub fn Outbox.survey(edit self, edit draft: Draft) {
   claim if succeeds { not @tracker.has_unrecorded_loss }
 
@@ -154,14 +154,12 @@ fn Outbox.note_renamed(edit self, batch: Str, entry: io.Entry, edit draft: Draft
   if look is :whole(file) {
     if is_kept_link(entry.name) and draft.ledger.batches.get(batch) is some(known) {
       // The waiting file is read first, or it would count as a second attempt.
-      if known.place is :unreadable and known.reservation?.is_for(:waiting_file) == true {
+      if known.is_waiting_to_be_mended() {
         _ = @renamed_files.swap_remove(entry.name)
         return
       }
 
-      if known.has_unreadable_link and known.digests.has(file.version.digest) {
-        draft.add(:link_mended(batch))
-      }
+      if known.is_link_mended_by(file.version.digest) { draft.add(:link_mended(batch)) }
     }
 
     if @is_last_version(batch, file.version) { return }
@@ -181,18 +179,10 @@ fn Outbox.note_renamed(edit self, batch: Str, entry: io.Entry, edit draft: Draft
       )
     }
 
-    if look is not :vanished and was_only_missed(draft.ledger.batches[batch]) {
+    if look is not :vanished and draft.ledger.batches[batch].was_only_missed() {
       draft.add(:rename_unreadable(batch))
     }
   }
-}
-
-// Whether just one file of this name has left, and the ledger knows nothing of what was in it.
-fn was_only_missed(batch: Batch) -> Bool {
-  batch.misses == 1
-    and batch.digests.is_empty()
-    and batch.problem is none
-    and batch.reservation is none
 }
 
 fn Outbox.note_waiting(edit self, batch: Str, entry: io.Entry, edit draft: Draft) {

@@ -9,7 +9,7 @@ const max_doublings = 6
 
 // What's unread or unnoticed may hold any application, or say that it was accepted.
 pub fn is_paused(known: Ledger) -> Bool {
-  known.batches.any((_, batch) => batch.has_gap or batch.place is :unreadable)
+  known.batches.any((_, batch) => batch.is_unread() or batch.place is :unreadable)
     or not known.flawed_receipts.is_empty()
     or known.has_lost_reports
 }
@@ -115,7 +115,7 @@ pub fn due(known: Ledger, now: Moment) -> List<Record> {
 
   // Nothing is sent while something is unread, or may have gone unnoticed.
   claim every _, batch in known.batches {
-    if batch.has_gap or batch.place == :unreadable { result.is_empty() }
+    if batch.unread.is_listed or batch.place == :unreadable { result.is_empty() }
   }
 
   claim if known.flawed_receipts.size > 0 or known.has_lost_reports { result.is_empty() }
@@ -177,7 +177,9 @@ pub spec fn is_harmless(known: Ledger, record: Record) -> Bool {
 spec fn has_read_all(known: Ledger) -> Bool {
   known.flawed_receipts.size == 0
     and not known.has_lost_reports
-    and every _, batch in known.batches { not batch.has_gap and batch.place != :unreadable }
+    and every _, batch in known.batches {
+      not batch.unread.is_listed and batch.place != :unreadable
+    }
 }
 
 // It's deferred, isn't held and has retries left, there's a copy of it that isn't in doubt, every

@@ -66,7 +66,7 @@ pub fn recover(edit draft: Draft, name: Str, contents: Contents) {
   // A copy that's taken accounts for its batch. Otherwise a person would have to supply another,
   // which would count as a second attempt at all that the two share.
   claim if succeeds and not has_several_misses(old draft.ledger, name) {
-    not rules.has_gap(draft.ledger, name)
+    not rules.is_unread(draft.ledger, name)
   }
 
   // A copy that's refused changes nothing.
@@ -74,13 +74,10 @@ pub fn recover(edit draft: Draft, name: Str, contents: Contents) {
 
   if draft.ledger.batches.get(name) is some(batch) {
     check_has_left(draft.ledger, name)
-    if not batch.has_gap and not batch.digests.is_empty() {
-      fail error.other("batch {name} has already been read")
-    }
+    if not batch.takes_copy() { fail error.other("batch {name} has already been read") }
 
-    // While others of its name are unread, one of those may hold what this copy lacks.
-    missing = batch.missing_from(contents)
-    if batch.misses <= 1 and not missing.is_empty() {
+    missing = batch.unread.ids_against(contents)
+    if not missing.is_empty() {
       ids = system.unquoted_line(missing.keys().join(" "))
       fail error.other("the copy lacks what receipts name for batch {name}: {ids}")
     }
@@ -91,7 +88,7 @@ pub fn recover(edit draft: Draft, name: Str, contents: Contents) {
 }
 
 spec fn has_several_misses(known: Ledger, name: Str) -> Bool {
-  known.batches.get(name) is some(batch) and batch.misses > 1
+  known.batches.get(name) is some(batch) and batch.unread.misses > 1
 }
 
 // Gives up on reading a batch or a receipt, so that retries can go on without it.
@@ -106,11 +103,8 @@ pub fn dismiss(edit draft: Draft, given: Str) {
   draft.add(:batch_dismissed(name))
 }
 
-// A receipt can name more after a dismissal, and if that's wrong, it would bar the true copy.
 fn can_dismiss_batch(known: Ledger, name: Str) -> Bool {
-  known.batches.get(name) is some(batch)
-    and not batch.place.is_in_outbox
-    and (batch.has_gap or not batch.unfound.is_empty())
+  known.batches.get(name) is some(batch) and batch.can_be_dismissed()
 }
 
 // Returns the name itself if that can be dismissed, or else the first that's listed like it and
@@ -118,7 +112,7 @@ fn can_dismiss_batch(known: Ledger, name: Str) -> Bool {
 fn meant_by(known: Ledger, given: Str) -> Text {
   if known.flawed_receipts.has(given) or can_dismiss_batch(known, given) { return given }
   unread = known.batches.keys()
-    .filter(name => known.batches[name].has_gap and not known.is_in_outbox(name))
+    .filter(name => known.batches[name].is_unread() and not known.is_in_outbox(name))
   (known.flawed_receipts.keys() + unread).first_where(name => names.as_listed(name) == given)
     else given
 }
