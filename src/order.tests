@@ -1,5 +1,5 @@
 // Tries an application that the portal sends several times, in batches that are read out of order.
-import server/scenarios { read_file, wait }
+import server/scenarios { move_clock, read_file }
 import ./receipt_file { Verdict }
 import ./office {
   batch_of, flash, let_it_act, output, put_in_outbox, recover_copy, remove, send_receipt,
@@ -32,6 +32,12 @@ fn recover_late(batch: Str) {
   let_it_act()
 }
 
+// Sitting this out would take a quick watcher through hundreds of idle rounds.
+fn let_delay_end() {
+  move_clock(20m)
+  let_it_act()
+}
+
 test "an old batch whose renamed file turns up late doesn't undo a newer outcome" {
   with_office(() => {
     _ = start_quick_watcher(retry_after: 15m)
@@ -42,7 +48,7 @@ test "an old batch whose renamed file turns up late doesn't undo a newer outcome
     send_receipt("tue", [("A", outcome)])
     turn_up("mon")
     send_receipt("mon", [("A", late)])
-    wait(20m)
+    let_delay_end()
     expect output("status") == "A {outcome.name}\n" and waiting_batches().is_empty()
   })
 }
@@ -55,13 +61,13 @@ test "an old line isn't retried in place of a correction that had to be recovere
     pass_unread("tue")
     send_receipt("tue", [("A", each(:deferred, :rejected))])
     recover_late("tue")
-    wait(20m)
+    let_delay_end()
     expect waiting_batches().is_empty() and output("investigate").starts_with("doubtful A: ")
 
     // The portal can end the doubt by sending it again.
     pass_slowly("wed")
     send_receipt("wed", [("A", :deferred)])
-    wait(20m)
+    let_delay_end()
     expect read_file("outbox/retry-1.batch") == batch_of(line_in("wed"))
       and output("investigate") == ""
   })
@@ -107,7 +113,7 @@ fn check_story(trips: Trips) {
     play(trips)
     if last.is_dated() { expect output("status") == "A {last.verdict.name}\n" }
 
-    wait(20m)
+    let_delay_end()
     if read_file("outbox/retry-1.batch") is some(retry) {
       expect is_owed_retry and retry == batch_of(line_in(name_of(trips.size - 1)))
     } else if is_owed_retry {
