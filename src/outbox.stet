@@ -6,7 +6,7 @@ import unix
 import ./batch { Batch }
 import ./batch_file { Contents, Damage }
 import ./event { Event, Reading, Source, Touch }
-import ./file_name { classify, is_kept_link }
+import ./file_name { classify }
 import ./journal { Draft }
 import ./ledger { Ledger }
 import ./tracker { Tracker }
@@ -14,8 +14,8 @@ import ./trails { Version, stamp_of }
 
 pub type Outbox {
   folder: Path,
-  // The renamed files that this run has read, so that it needn't read them again.
-  renamed_files: Map<Text, io.Stat> = Map(),
+  // The renamed files and kept links that this run is done with, for as long as they stay the same.
+  finished_files: Map<Text, io.Stat> = Map(),
   // The batches whose departure has been accounted for. Another would be of a second file.
   departed: Set<Text>,
   // The batches that may have been written to since the last survey. A write can leave a file's
@@ -52,8 +52,8 @@ fn presence_in(files: [Text]) -> Presence {
   for name in files {
     match classify(name) {
       :waiting(batch) => presence.waiting.add(batch)
-      :renamed(batch) => if not is_kept_link(name) { presence.renamed.add(batch) }
-      :other => {}
+      :renamed(batch) => presence.renamed.add(batch)
+      :kept_link(_) | :other => {}
     }
   }
 
@@ -93,7 +93,10 @@ pub fn may_matter(change: unix.Change) -> Bool {
 // before a survey could find it. A write is left for the survey to look into.
 pub fn Outbox.note_change(edit self, change: unix.Change, edit draft: Draft) {
   name = classify(system.decode_file_name(change.name))
-  if change.kind is :written and name is :waiting(batch) | :renamed(batch) { @written.add(batch) }
+  if change.kind is :written and name is :waiting(batch) | :renamed(batch) | :kept_link(batch) {
+    @written.add(batch)
+  }
+
   if change.kind is not :removed | :moved_away { return }
   :waiting(batch) = name else return
 
@@ -123,6 +126,7 @@ pub fn Outbox.survey(edit self, edit draft: Draft) {
     match classify(entry.name) {
       :waiting(batch) => @note_waiting(batch, entry, edit draft)
       :renamed(batch) => @note_renamed(batch, entry, edit draft)
+      :kept_link(batch) => @note_kept_link(batch, entry, edit draft)
       :other => {}
     }
   }
@@ -146,42 +150,70 @@ fn departure(known: Ledger, name: Str) -> Event {
 }
 
 fn Outbox.note_renamed(edit self, batch: Str, entry: io.Entry, edit draft: Draft) {
-  @follow_if_recorded(batch, entry.stat, draft.ledger)
-  if @renamed_files.get(entry.name) == entry.stat and not @written.has(batch) { return }
-
-  look = @look_at(entry)
-  if look is :whole(..) | :damaged(..) { @renamed_files[entry.name] = entry.stat }
+  look = @look_unless_finished(batch, entry, draft.ledger) else return
+  @finish_if_read(entry, look)
   if look is :whole(file) {
-    if is_kept_link(entry.name) and draft.ledger.batches.get(batch) is some(known) {
-      // The waiting file is read first, or it would count as a second attempt.
-      if known.is_waiting_to_be_mended() {
-        _ = @renamed_files.swap_remove(entry.name)
-        return
-      }
-
-      if known.is_link_mended_by(file.version.digest) { draft.add(:link_mended(batch)) }
-    }
-
-    if @is_last_version(batch, file.version) { return }
-    if @note_touch(batch, entry.stat, file, edit draft) { return }
-    if not (draft.ledger.batches.get(batch)?.digests.has(file.version.digest) else false) {
-      draft.add(reading_of(batch, :renamed_file, file, draft.ledger.missed_at(batch)))
-    }
-
-    // What can't be read may be a second file, and this one mustn't come to pass for it.
-    if draft.ledger.batches[batch].place is not :unreadable {
-      @tracker.trails.follow(batch, file.version)
-    }
+    @note_whole(batch, entry.stat, file, edit draft)
   } else {
-    if not draft.ledger.batches.has(batch) {
-      draft.add(
-        if is_kept_link(entry.name) { :link_unreadable(batch) } else { :batch_missed(batch) }
-      )
-    }
+    if not draft.ledger.batches.has(batch) { draft.add(:batch_missed(batch)) }
+    keep_place_if_missed(batch, look, edit draft)
+  }
+}
 
-    if look is not :vanished and draft.ledger.batches[batch].was_only_missed() {
-      draft.add(:rename_unreadable(batch))
+fn Outbox.note_kept_link(edit self, batch: Str, entry: io.Entry, edit draft: Draft) {
+  look = @look_unless_finished(batch, entry, draft.ledger) else return
+  known: read Batch? = draft.ledger.batches.get(batch)
+  match look {
+    // The waiting file is read first, or it would count as a second attempt. So every survey comes
+    // back to the link until then, even if an earlier one was done with it.
+    :whole(_) if known?.is_waiting_to_be_mended() == true => {
+      _ = @finished_files.swap_remove(entry.name)
     }
+    :whole(file) => {
+      @finish_if_read(entry, look)
+      if known?.is_link_mended_by(file.version.digest) == true { draft.add(:link_mended(batch)) }
+      @note_whole(batch, entry.stat, file, edit draft)
+    }
+    :damaged(_) | :failed(_) | :vanished => {
+      @finish_if_read(entry, look)
+      if known is none { draft.add(:link_unreadable(batch)) }
+      keep_place_if_missed(batch, look, edit draft)
+    }
+  }
+}
+
+// Returns none if an earlier survey was done with this file, and nothing suggests a change since.
+fn Outbox.look_unless_finished(edit self, batch: Str, entry: io.Entry, known: Ledger) -> Look? {
+  @follow_if_recorded(batch, entry.stat, known)
+  if @finished_files.get(entry.name) == entry.stat and not @written.has(batch) { return none }
+  @look_at(entry)
+}
+
+// A file that couldn't be opened is tried again, since mending that may not change how it's listed.
+fn Outbox.finish_if_read(edit self, entry: io.Entry, look: Look) {
+  if look is :whole(_) | :damaged(_) { @finished_files[entry.name] = entry.stat }
+}
+
+// Records a whole renamed file or kept link, unless it's one that has been read.
+fn Outbox.note_whole(edit self, batch: Str, listed: io.Stat, file: Whole, edit draft: Draft) {
+  was_followed =
+    @is_last_version(batch, file.version) or @note_touch(batch, listed, file, edit draft)
+  if was_followed { return }
+
+  if draft.ledger.batches.get(batch)?.digests.has(file.version.digest) != true {
+    draft.add(reading_of(batch, :renamed_file, file, draft.ledger.missed_at(batch)))
+  }
+
+  // What can't be read may be a second file, and this one mustn't come to pass for it.
+  if draft.ledger.batches[batch].place is not :unreadable {
+    @tracker.trails.follow(batch, file.version)
+  }
+}
+
+// A batch that left unread has a place kept for it, if it left a file that may yet be mended.
+fn keep_place_if_missed(batch: Str, look: Look, edit draft: Draft) {
+  if look is not :vanished and draft.ledger.batches[batch].was_only_missed() {
+    draft.add(:rename_unreadable(batch))
   }
 }
 

@@ -37,7 +37,7 @@ pub type Trails {
 pub fn Trails.new(earlier_files: [Text]) -> Trails {
   var trails = Trails {}
   for name in earlier_files {
-    if classify(name) is :waiting(batch) | :renamed(batch) {
+    if classify(name) is :waiting(batch) | :renamed(batch) | :kept_link(batch) {
       trails.by_batch.get_or_insert(batch, Trail {}).used_names.add(name)
     }
   }
@@ -68,7 +68,7 @@ pub fn Trails.is_unbroken(self, batch: Str) -> Bool {
 pub fn Trails.note(edit self, change: unix.Change) {
   if change.kind is :events_lost | :watch_ended { @has_lost_reports = true }
   name = system.decode_file_name(change.name)
-  :waiting(batch) | :renamed(batch) = classify(name) else return
+  :waiting(batch) | :renamed(batch) | :kept_link(batch) = classify(name) else return
   edit trail = @by_batch.get_or_insert(batch, Trail {})
   if change.kind is :removed | :moved_away { trail.departures.add(change.move_id) }
   if change.kind is :created | :moved_here {
