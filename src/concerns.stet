@@ -1,7 +1,7 @@
 // Works out what a person has to investigate.
 import ./application { Application, Attempt, is_unanswered }
 import ./ledger { Ledger }
-import ./retry
+import ./retry { Outlook }
 
 pub type Concern =
   | vanished(batch: Text, ids: List<Text>)         // It left, and no receipt has mentioned it.
@@ -149,17 +149,11 @@ spec fn is_exhausted_in(concern: Concern, batch: Str, id: Text) -> Bool {
 
 // No deferred application is stranded in silence. Either it only waits for its delay or its turn,
 // or the list shows what stops it. If that's a batch, it's shown once it's late.
-pub proof fn none_is_stranded(
-  known: Ledger,
-  id: Text,
-  now: Moment,
-  patience: Duration,
-  is_left_over: Bool,
-) {
+pub proof fn none_is_stranded(known: Ledger, id: Text, now: Moment, patience: Duration) {
   require known.status(id) == :deferred
 
-  claim if list(known, now, patience) returns found {
-    match retry.state_of(known, known.applications[id], now, retry.is_paused(known), is_left_over) {
+  claim if list(known, now, patience) returns found and Outlook(known, now) returns outlook {
+    match outlook.state_of(id, known.applications[id]) {
       none => false
       some(:due | :queued | :at(_)) => true
       some(:paused) => any concern in found { is_pause(concern) }

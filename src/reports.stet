@@ -5,7 +5,7 @@ import ./application { Application }
 import ./concerns { Concern }
 import ./ledger { Ledger, Status }
 import ./names
-import ./retry { State }
+import ./retry { Outlook, State }
 
 // Returns a line for each of `ids`, or for every application if there are none.
 pub fn statuses(known: Ledger, ids: [Text]) -> Text {
@@ -102,20 +102,18 @@ fn not_resent_line(id: Str, status: Status) -> Text { "not resent: {id} is {stat
 pub fn retries(known: Ledger, now: Moment) -> Text {
   claim printable returned result
   claim before printable(printed) {
-    any retry.left_over(listed, at) returned queue {
+    any Outlook.new(listed, at) returned outlook {
       identical(listed, known) and at == now and every id, application in known.applications {
-        if retry.state_of(known, application, now, retry.is_paused(known), queue.has(id))
-            is some(state) {
+        if outlook.state_of(id, application) is some(state) {
           printed.has(retry_line(id, application, known.limit, state))
         }
       }
     }
   }
 
-  has_pause = retry.is_paused(known)
-  left_over = retry.left_over(known, now)
+  outlook = Outlook(known, now)
   printable(known.applications.filter_map((id, application) => {
-    state = try retry.state_of(known, application, now, has_pause, left_over.has(id))
+    state = try outlook.state_of(id, application)
     retry_line(id, application, known.limit, state)
   }))
 }

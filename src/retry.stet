@@ -14,10 +14,10 @@ pub fn is_paused(known: Ledger) -> Bool {
     or known.has_lost_reports
 }
 
+fn is_deferred(application: Application) -> Bool { application.newest().outcome() == :deferred }
+
 pub fn is_exhausted(known: Ledger, application: Application) -> Bool {
-  application.retries >= known.limit
-    and application.newest().outcome() == :deferred
-    and not application.is_held()
+  application.retries >= known.limit and is_deferred(application) and not application.is_held()
 }
 
 // A batch that's still in the outbox may yet be read again, whatever its receipts say.
@@ -40,41 +40,50 @@ fn end_of_delay(known: Ledger, application: Application, now: Moment) -> Moment?
   if now - last_news >= delay { none } else { last_news + delay }
 }
 
-// Where a deferred application's next retry stands. The first of these that applies counts.
+// Where a deferred application's next retry stands. The first of these that applies counts. One
+// that's ready is `due` if the next retry has room for it, and otherwise `queued`.
 pub type State = held | exhausted | blocked | paused | at(Moment) | queued | due
 
-// Returns none unless it's deferred. `has_pause` is `is_paused(known)`, and `is_left_over` comes
-// from `left_over(known, now)`. Both are too slow to work out for each application.
-pub fn state_of(
-  known: Ledger,
-  application: Application,
-  now: Moment,
-  has_pause: Bool,
-  is_left_over: Bool,
-) -> State? {
-  claim (result is not none) == (known.status_of(application) == :deferred)
-
-  if application.newest().outcome() != :deferred { return none }
+// Returns what keeps a deferred application back, however long it waits.
+fn bar_to(known: Ledger, application: Application) -> State? {
   if application.is_held() { return :held }
   if is_exhausted(known, application) { return :exhausted }
-  if not can_resend(known, application) { return :blocked }
-  if has_pause { return :paused }
-  if end_of_delay(known, application, now) is some(end) { return :at(end) }
-  if is_left_over { :queued } else { :due }
+  if can_resend(known, application) { none } else { :blocked }
+}
+
+// Whether it could go now, unless all retries are paused.
+fn is_ready(known: Ledger, application: Application, now: Moment) -> Bool {
+  is_deferred(application)
+    and bar_to(known, application) is none
+    and end_of_delay(known, application, now) is none
+}
+
+// A ledger's retries at one moment. It keeps what's too slow to work out for each application.
+pub type Outlook { known: read Ledger, now: Moment, has_pause: Bool, left_over: Set<Text> }
+
+pub fn Outlook.new(known: Ledger, now: Moment) -> Outlook {
+  Outlook { known, now, has_pause: is_paused(known), left_over: left_over(known, now) }
+}
+
+// Returns none unless it's deferred.
+pub fn Outlook.state_of(self, id: Str, application: Application) -> State? {
+  claim (result is not none) == (@known.status_of(application) == :deferred)
+
+  if not is_deferred(application) { return none }
+  if bar_to(@known, application) is some(bar) { return bar }
+  if @has_pause { return :paused }
+  if end_of_delay(@known, application, @now) is some(end) { return :at(end) }
+  if @left_over.has(id) { :queued } else { :due }
 }
 
 // The time that's given for a retry is just when it falls due or is queued, unless that's past the
 // clock's end.
-pub proof fn is_due_when_shown(
-  known: Ledger,
-  application: Application,
-  now: Moment,
-  later: Moment,
-) {
-  claim if state_of(known, application, now, false, false) is some(:at(end)) and end + 1us > end {
-    (state_of(known, application, later, false, is_left_over: false) == :due) == (later >= end)
-      and (state_of(known, application, later, false, is_left_over: true) == :queued)
-        == (later >= end)
+pub proof fn is_due_when_shown(first: Outlook, later: Outlook, id: Text, application: Application) {
+  require identical(later.known, first.known) and later.has_pause == first.has_pause
+
+  claim if first.state_of(id, application) is some(:at(end)) and end + 1us > end {
+    ready_state: State = if later.left_over.has(id) { :queued } else { :due }
+    (later.state_of(id, application) == ready_state) == (later.now >= end)
   }
 }
 
@@ -84,16 +93,13 @@ fn ready(known: Ledger, now: Moment) -> List<Record> {
 
   if is_paused(known) { return [] }
   known.applications.filter_map((id, application) => {
-    if state_of(known, application, now, has_pause: false, is_left_over: false) != :due {
-      return none
-    }
-
+    if not is_ready(known, application, now) { return none }
     Record { id, line: try application.line }
   })
 }
 
 // Returns the ids that are ready, and that the next rebuilt batch has no room for.
-pub fn left_over(known: Ledger, now: Moment) -> Set<Text> {
+fn left_over(known: Ledger, now: Moment) -> Set<Text> {
   claim every place, id in ready_ids(known, now) {
     if known.retry_size is some(size) and place >= size { result.has(id) }
   }
@@ -146,10 +152,9 @@ pub fn due(known: Ledger, now: Moment) -> List<Record> {
     == ready_ids(known, now).first_items(known.retry_size else ready_ids(known, now).size)
 
   // It's exactly what `retries` calls due.
-  claim if left_over(known, now) returns queue {
+  claim if Outlook(known, now) returns outlook {
     every id, application in known.applications {
-      (state_of(known, application, now, is_paused(known), queue.has(id)) == :due)
-        == any record in result { record.id == id }
+      (outlook.state_of(id, application) == :due) == any record in result { record.id == id }
     }
   }
 
@@ -160,7 +165,7 @@ pub fn due(known: Ledger, now: Moment) -> List<Record> {
 
 spec fn ready_ids(known: Ledger, now: Moment) -> [Text] {
   known.applications.entry_list()
-    .filter(entry => state_of(known, entry.value, now, is_paused(known), false) == :due)
+    .filter(entry => not is_paused(known) and is_ready(known, entry.value, now))
     .map(entry => entry.key)
 }
 
