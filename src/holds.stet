@@ -42,10 +42,12 @@ pub fn release(edit draft: Draft, ids: Set<Text>) {
   for id in ids { draft.add(:released(id)) }
 }
 
-pub fn release_exhausted(edit draft: Draft) {
+// Returns how many it released.
+pub fn release_exhausted(edit draft: Draft) -> Size {
   exhausted = draft.ledger.applications.filter_map((id, application) => {
     if retry.is_exhausted(draft.ledger, application) { some(copy id) } else { none }
   })
 
   for id in exhausted { draft.add(:released(id)) }
+  exhausted.size
 }

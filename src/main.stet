@@ -5,7 +5,7 @@ import sockets
 import ./batch_file
 import ./event
 import ./holds
-import ./journal { Draft }
+import ./journal { Draft, Journal }
 import ./ledger
 import ./receipt_file { Verdict }
 import ./reports
@@ -104,10 +104,40 @@ Watch is cli.Cli {
 
 fn print(report: Str) { io.with_stdout(add => add(report)) }
 
-// Makes one change to the ledger, and returns how many events it took.
-fn change<E>(folder: Path, plan: fn(edit Draft) fails E) -> Size {
+// Makes one change to the ledger, and returns the journal once that's saved.
+fn change<E>(folder: Path, plan: fn(edit Draft) fails E) -> Journal {
   var saved = journal.open_to_change(folder)
-  saved.change(plan).size
+  _ = saved.change(plan)
+  saved
+}
+
+fn run_resolve(folder: Path, batch: Str, ids: [Text], finding: Finding) {
+  var resolved = List<Text>()
+  saved = change(folder, (edit draft) => {
+    resolved = review.resolve(edit draft, batch, ids, finding.verdict)
+  })
+
+  print("resolved {resolved.size.with_noun("application", "applications")}\n")
+  if finding is :resend { print(reports.not_resent(saved.ledger, Set.of(resolved))) }
+}
+
+fn run_hold(folder: Path, ids: Set<Text>, note: Str) {
+  saved = change(folder, (edit draft) => holds.hold(edit draft, ids, note))
+  print(reports.in_outbox(saved.ledger, ids))
+}
+
+fn run_release(folder: Path, release: Release) {
+  ids = Set.of(release.ids)
+  var count: Size = ids.size
+  _ = change(folder, (edit draft) => {
+    if release.exhausted {
+      count = holds.release_exhausted(edit draft)
+    } else {
+      holds.release(edit draft, ids)
+    }
+  })
+
+  print("released {count.with_noun("application", "applications")}\n")
 }
 
 fn run_watcher(ledger: Path, watch: Watch) {
@@ -158,14 +188,7 @@ fn run(options: Options) {
     :investigate(Investigate { after }) => {
       print(reports.investigations(journal.open(folder).ledger, Clock.now(), after))
     }
-    :resolve(batch, ids, Resolve { finding }) => {
-      var saved = journal.open_to_change(folder)
-      events = saved.change((edit draft) => review.resolve(edit draft, batch, ids, finding.verdict))
-      print("resolved {events.size.with_noun("application", "applications")}\n")
-      if finding is :resend {
-        print(reports.not_resent(saved.ledger, review.resolved_ids(events)))
-      }
-    }
+    :resolve(batch, ids, Resolve { finding }) => run_resolve(folder, batch, ids, finding)
     :settle(id, Settle { outcome }) => {
       _ = change(folder, (edit draft) => review.settle(edit draft, id, outcome is :accepted))
     }
@@ -182,23 +205,8 @@ fn run(options: Options) {
       _ = change(folder, (edit draft) => draft.add(:limit_set(limit)))
     }
     :limit(_) => print("{journal.open(folder).ledger.limit}\n")
-    :hold(named, Hold { why }) => {
-      ids = Set.of(named)
-      var saved = journal.open_to_change(folder)
-      _ = saved.change((edit draft) => holds.hold(edit draft, ids, why))
-      print(reports.in_outbox(saved.ledger, ids))
-    }
-    :release(Release { ids, exhausted }) => {
-      count = change(folder, (edit draft) => {
-        if exhausted {
-          holds.release_exhausted(edit draft)
-        } else {
-          holds.release(edit draft, Set.of(ids))
-        }
-      })
-
-      print("released {count.with_noun("application", "applications")}\n")
-    }
+    :hold(ids, Hold { why }) => run_hold(folder, Set.of(ids), why)
+    :release(release) => run_release(folder, release)
   }
 }
 

@@ -4,7 +4,7 @@ import printf
 import ./application { Application }
 import ./concerns { Concern }
 import ./ledger { Ledger, Status }
-import ./names
+import ./listed_names { as_listed }
 import ./retry { Outlook, State }
 
 // Returns a line for each of `ids`, or for every application if there are none.
@@ -167,7 +167,7 @@ fn describe(concern: Concern) -> Text {
     :partly_answered(batch, ids) => "partial {batch}: no receipt for {ids.join(" ")}"
     :stuck(batch) => "stuck {batch}: it's still in the outbox"
     :unread(batch) =>
-      "unread {names.as_listed(batch)}: it left the outbox with contents that weren't read"
+      "unread {as_listed(batch)}: it left the outbox with contents that weren't read"
     :unreadable(batch, problem) => "unreadable {batch}: {problem}"
     :flawed_receipt(file, problem) => "flawed {file}: {problem}"
     :doubtful(id, doubt) => "doubtful {id}: {doubt.message}"

@@ -1,12 +1,13 @@
 // Records what a person has found out.
 import error
 import system
+import ./application { Application }
 import ./batch_file { Contents }
-import ./event { Event, Reading }
+import ./event { Reading }
 import ./journal { Draft }
 import ./ledger { Ledger }
 import ./ledger_rules as rules
-import ./names
+import ./listed_names { as_listed }
 import ./receipt_file { Verdict }
 
 // What a person finds can't be final while the older system may still take the batch.
@@ -15,41 +16,51 @@ fn check_has_left(known: Ledger, batch: Str) {
   if known.is_in_outbox(batch) { fail error.other("batch {batch} is still in the outbox") }
 }
 
-// An answer that would change nothing mustn't pass for a correction, though it may be a repeat.
-fn check_is_open(known: Ledger, batch: Str, finding: Verdict) {
-  if known.applications.any((_, application) => application.is_unanswered_in(batch)) { return }
-  if known.findings.get(batch) is some(given) and given.keys() == [finding] { return }
-  fail error.other("batch {batch} has nothing unanswered; `settle` changes an answer")
-}
-
-// Answers for these applications in a batch, or for all that it has unanswered if `ids` is empty.
-// It's tied to one batch so that repeating it can't also answer for a retry that has gone since.
-pub fn resolve(edit draft: Draft, batch: Str, ids: [Text], finding: Verdict) {
+// Answers for these applications in a batch, or for all that it has unanswered if `ids` is empty,
+// and returns those that it answered for. It's tied to one batch so that repeating it can't also
+// answer for a retry that has gone since.
+pub fn resolve(edit draft: Draft, batch: Str, ids: [Text], finding: Verdict) -> List<Text> {
   check_has_left(draft.ledger, batch)
-  if ids.is_empty() { check_is_open(draft.ledger, batch, finding) }
+
+  // An answer that would change nothing mustn't pass for a correction, though it may be a repeat.
+  if ids.is_empty()
+      and not has_unanswered(draft.ledger, batch)
+      and not is_repeat_for_batch(draft.ledger, batch, finding) {
+    fail error.other("batch {batch} has nothing unanswered; `settle` changes an answer")
+  }
+
   for id in ids {
     application = draft.ledger.application(id)
-    is_repeated =
-      application.attempts.any(attempt => attempt.batch == batch and attempt.finding == finding)
-    if not application.is_unanswered_in(batch) and not is_repeated {
+    if not application.is_unanswered_in(batch) and not is_repeat_for(application, batch, finding) {
       fail error.other("batch {batch} has no unanswered application {id}")
     }
   }
 
   chosen = if ids.is_empty() { draft.ledger.applications.keys() } else { copy ids }
-  for id in chosen {
+  var resolved = List<Text>()
+  for id in take chosen {
     if draft.ledger.application(id).is_unanswered_in(batch) {
       draft.add(:resolved(id, batch, finding))
+      resolved.push(id)
     }
   }
+
+  resolved
 }
 
-pub fn resolved_ids(events: [Event]) -> Set<Text> {
-  Set.of(events.filter_map(event => if event is :resolved(id, _, _) {
-    some(copy id)
-  } else {
-    none
-  }))
+fn has_unanswered(known: Ledger, batch: Str) -> Bool {
+  known.applications.any((_, application) => application.is_unanswered_in(batch))
+}
+
+// Without ids, it's a repeat if people have answered for something in the batch, and always this
+// way. An answer counts even if it has been overruled since.
+fn is_repeat_for_batch(known: Ledger, batch: Str, finding: Verdict) -> Bool {
+  known.findings.get(batch) is some(given) and given.keys() == [finding]
+}
+
+// For an application that's named, it's only a repeat if that same answer still stands.
+fn is_repeat_for(application: Application, batch: Str, finding: Verdict) -> Bool {
+  application.attempts.any(attempt => attempt.batch == batch and attempt.finding == finding)
 }
 
 // Gives an application a final outcome, whatever its receipts have said.
@@ -113,8 +124,7 @@ fn meant_by(known: Ledger, given: Str) -> Text {
   if known.flawed_receipts.has(given) or can_dismiss_batch(known, given) { return given }
   unread = known.batches.keys()
     .filter(name => known.batches[name].is_unread() and not known.is_in_outbox(name))
-  (known.flawed_receipts.keys() + unread).first_where(name => names.as_listed(name) == given)
-    else given
+  (known.flawed_receipts.keys() + unread).first_where(name => as_listed(name) == given) else given
 }
 
 // Lets retries go on, now that a person has looked into what the lost reports could have hidden.
