@@ -154,7 +154,7 @@ pub fn Application.has_heard(self, batch: Str, verdict: Verdict) -> Bool {
 }
 
 fn Application.was_retried_in(self, batch: Str) -> Bool {
-  @attempts.any(attempt => attempt.batch == batch and attempt.origin is :rebuilt)
+  @attempts.any(attempt => attempt.origin is :rebuilt and attempt.batch == batch)
 }
 
 // Notes that the application is in a batch that has just been handed over.
