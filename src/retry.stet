@@ -62,12 +62,17 @@ fn is_ready(known: Ledger, application: Application, now: Moment) -> Bool {
 pub type Outlook { known: read Ledger, now: Moment, has_pause: Bool, left_over: Set<Text> }
 
 pub fn Outlook.new(known: Ledger, now: Moment) -> Outlook {
+  claim identical(result.known, known) and result.now == now
+  claim result.has_pause == is_paused(known)
+  claim if left_over(known, now) returns queue { identical(result.left_over, queue) }
+
   Outlook { known, now, has_pause: is_paused(known), left_over: left_over(known, now) }
 }
 
 // Returns none unless it's deferred.
 pub fn Outlook.state_of(self, id: Str, application: Application) -> State? {
   claim (result is not none) == (@known.status_of(application) == :deferred)
+  claim (result is some(:due | :queued)) == (not @has_pause and is_ready(@known, application, @now))
 
   if not is_deferred(application) { return none }
   if bar_to(@known, application) is some(bar) { return bar }
